@@ -1,0 +1,99 @@
+// Areas of the plane, kept as convex pieces so that they're easy to intersect and measure.
+import vectors { Vec2 }
+
+pub type Point = Vec2<F64>
+
+// A piece or an edge that's thinner than this many millimeters is only a rounding error.
+const hair = 1e-7
+
+// An area of any form, which may be empty or in several parts.
+pub type Patch { pieces: List<Piece> }
+
+// A convex polygon, with its corners counterclockwise, and the box around it.
+data Piece { corners: List<Point>, low: Point, high: Point }
+
+pub fn Patch.new() -> Patch { Patch { pieces: [] } }
+
+// Adds a convex polygon that overlaps none of the patch. Its corners may go either way around.
+pub fn Patch.add(edit self, take corners: List<Point>) {
+  if corners.size < 3 { return }
+
+  var low = corners[0], high = corners[0]
+  for corner in corners {
+    low = low.min(corner)
+    high = high.max(corner)
+  }
+
+  area = signed_area(corners)
+  if area.abs() <= hair * (high - low).length() { return }
+  if area < 0.0 { corners.reverse() }
+  @pieces.push(Piece { corners, low, high })
+}
+
+pub fn Patch.is_empty(self) -> Bool { @pieces.is_empty() }
+
+pub fn Patch.area(self) -> F64 {
+  var area = 0.0
+  for piece in @pieces { area += signed_area(piece.corners) }
+  area
+}
+
+// A linear function is at its least and its greatest on the patch at two of these points.
+pub fn Patch.corners(self) -> List<Point> { @pieces.flat_map(piece => piece.corners) }
+
+pub fn Patch.intersection(self, other: Patch) -> Patch {
+  var common = Patch.new()
+  for piece in @pieces {
+    for window in other.pieces {
+      if piece.is_clear_of(window) { continue }
+
+      var corners = piece.corners
+      for (from, to) in window.sides() { corners = part_left_of(corners, from, to) }
+      common.add(corners)
+    }
+  }
+
+  common
+}
+
+// The area of a polygon, which is negative if its corners go clockwise.
+pub fn signed_area(corners: [Point]) -> F64 {
+  var doubled = 0.0
+  for i in 2..corners.size {
+    doubled += (corners[i - 1] - corners[0]).cross(corners[i] - corners[0])
+  }
+
+  doubled / 2.0
+}
+
+fn Piece.is_clear_of(self, other: Piece) -> Bool {
+  @high.x <= other.low.x
+    or other.high.x <= @low.x
+    or @high.y <= other.low.y
+    or other.high.y <= @low.y
+}
+
+// Leaves out a side that's too short to have a reliable direction.
+fn Piece.sides(self) -> List<(Point, Point)> {
+  var sides = List<(Point, Point)>()
+  for i, from in @corners {
+    to = @corners[(i + 1) % @corners.size]
+    if (to - from).length() > hair { sides.push((from, to)) }
+  }
+
+  sides
+}
+
+// Cuts a convex polygon along the line through two points, and keeps what's on the left.
+fn part_left_of(corners: [Point], from: Point, to: Point) -> List<Point> {
+  var kept = List<Point>()
+  for i, corner in corners {
+    next = corners[(i + 1) % corners.size]
+    here = (to - from).cross(corner - from)
+    there = (to - from).cross(next - from)
+    if here >= 0.0 { kept.push(corner) }
+    if (here < 0.0) != (there < 0.0) { kept.push(corner.mix(next, here / (here - there))) }
+  }
+
+  kept
+}

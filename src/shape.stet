@@ -1,0 +1,116 @@
+// The flat shape of a panel: a polygon, which may be concave and may have holes.
+import vectors { vec2 }
+import ./patch { Patch, Point }
+
+// An area in square millimeters that's only a rounding error.
+const speck = 1e-9
+
+pub data Edge { from: Point, to: Point }
+
+pub type Shape {
+  pub readonly outline: List<Point>,  // as it was given
+  pub readonly holes: List<List<Point>>,
+  pub readonly edges: List<Edge>,  // Each has the board on its left.
+  pub readonly patch: Patch,
+}
+
+pub table Flaw | message: Str {
+  no_area      | "has an outline or a hole with no area"
+  tangled      | "has edges that cross, or a hole that isn't inside it"
+}
+
+// The outline and the holes may each go either way around. Edges may touch, so a slit can be drawn
+// with no width.
+pub fn Shape.new(take outline: List<Point>, take holes: List<List<Point>>) -> Shape fails Flaw {
+  var edges = ring_edges(outline, is_hole: false)
+  for hole in holes { edges.append(ring_edges(hole, is_hole: true)) }
+
+  inside = trapezoids(edges)
+  if inside.is_empty() or holes.any(hole => patch.signed_area(hole).abs() <= speck) {
+    fail :no_area
+  }
+
+  Shape { outline, holes, edges, patch: inside }
+}
+
+fn ring_edges(ring: [Point], is_hole: Bool) -> List<Edge> {
+  is_backward = (patch.signed_area(ring) < 0.0) != is_hole
+  var edges = List<Edge>()
+  for i, from in ring {
+    to = ring[(i + 1) % ring.size]
+    if from == to { continue }
+    edges.push(if is_backward { Edge { from: to, to: from } } else { Edge { from, to } })
+  }
+
+  edges
+}
+
+// Sweeps from left to right, stopping at each corner. Between two stops, the board lies in strips
+// between pairs of edges, and a strip grows for as long as its pair stays the same.
+fn trapezoids(edges: [Edge]) -> Patch fails Flaw {
+  var stops = edges.map(edge => edge.from.x).sorted_by(x => x)
+  stops.dedup()
+
+  by_left = edges.sorted_by(edge => edge.left())
+  var found = Patch.new(), active = List<Int>(), entered = 0
+  var starts = Map<(Int, Int), F64>()
+  for i, left in stops {
+    while entered < by_left.size and by_left[entered].left() <= left {
+      active.push(entered)
+      entered += 1
+    }
+
+    active.retain(edge => by_left[edge].right() > left)
+
+    var growing = Map<(Int, Int), F64>()
+    if stops.get(i + 1) is some(right) {
+      active.sort_by(edge => by_left[edge].y_at(left) + by_left[edge].y_at(right))
+      for pair in strips(by_left, active, left, right) {
+        growing[pair] = starts.swap_remove(pair) else left
+      }
+    }
+
+    for (below, above), start in starts {
+      found.add(trapezoid(by_left[below], by_left[above], start, left))
+    }
+
+    starts = growing
+  }
+
+  found
+}
+
+// Given the edges between two stops from the bottom up, returns the pairs with board between them.
+// In a proper shape, no two of them cross and no place is enclosed twice or inside out.
+fn strips(edges: [Edge], upward: [Int], left: F64, right: F64) -> List<(Int, Int)> fails Flaw {
+  var pairs = List<(Int, Int)>(), winding = 0
+  for i in 1..upward.size {
+    below = edges[upward[i - 1]]
+    above = edges[upward[i]]
+    winding += if below.from.x < below.to.x { 1 } else { -1 }
+
+    at_left = (above.y_at(left) - below.y_at(left)) * (right - left)
+    at_right = (above.y_at(right) - below.y_at(right)) * (right - left)
+    if min(at_left, at_right) < -speck { fail :tangled }
+    if max(at_left, at_right) > speck and not 0 <= winding <= 1 { fail :tangled }
+    if winding == 1 { pairs.push((upward[i - 1], upward[i])) }
+  }
+
+  pairs
+}
+
+fn trapezoid(below: Edge, above: Edge, left: F64, right: F64) -> List<Point> {
+  [
+    vec2(left, below.y_at(left)),
+    vec2(right, below.y_at(right)),
+    vec2(right, above.y_at(right)),
+    vec2(left, above.y_at(left)),
+  ]
+}
+
+fn Edge.left(self) -> F64 { min(@from.x, @to.x) }
+fn Edge.right(self) -> F64 { max(@from.x, @to.x) }
+
+fn Edge.y_at(self, x: F64) -> F64 {
+  @from.y + (@to.y - @from.y) * ((x - @from.x) / (@to.x - @from.x))
+}
