@@ -14,10 +14,8 @@ pub type Shape {
   pub readonly patch: Patch,
 }
 
-pub table Flaw | message: Str {
-  no_area      | "has an outline or a hole with no area"
-  tangled      | "has edges that cross, or a hole that isn't inside it"
-}
+// A shape is tangled if its edges cross, or if it has a hole that isn't inside it.
+pub type Flaw = no_area | tangled
 
 // The outline and the holes may each go either way around. Edges may touch, so a slit can be drawn
 // with no width.
@@ -31,6 +29,32 @@ pub fn Shape.new(take outline: List<Point>, take holes: List<List<Point>>) -> Sh
   }
 
   Shape { outline, holes, edges, patch: inside }
+}
+
+// The stretches of this shape's edges that have the other shape across them.
+pub fn Shape.shared_edges(self, other: Shape, tolerance: F64) -> List<Edge> {
+  @edges.flat_map(edge => other.edges.filter_map(facing => edge.shared_with(facing, tolerance)))
+}
+
+// The direction of the edge, with a length of 1.
+pub fn Edge.heading(self) -> Point { (@to - @from) / @length() }
+
+pub fn Edge.length(self) -> F64 { (@to - @from).length() }
+
+// Whether both ends are near the endless line through the other edge.
+pub fn Edge.is_along(self, line: Edge, tolerance: F64) -> Bool {
+  line.length() > 0.0
+    and [@from, @to].all(end => line.heading().cross(end - line.from).abs() <= tolerance)
+}
+
+fn Edge.shared_with(self, facing: Edge, tolerance: F64) -> Edge? {
+  if (@to - @from).dot(facing.to - facing.from) >= 0.0 { return none }
+
+  heading = @heading()
+  start = max((facing.to - @from).dot(heading), 0.0)
+  end = min((facing.from - @from).dot(heading), @length())
+  stretch = Edge { from: @from + heading * start, to: @from + heading * end }
+  if end - start > tolerance and stretch.is_along(facing, tolerance) { stretch } else { none }
 }
 
 fn ring_edges(ring: [Point], is_hole: Bool) -> List<Edge> {

@@ -1,0 +1,154 @@
+// A design that's known to make sense: its panels can be cut from one sheet, and its creases lie on
+// their edges and join them all. Panels are known by their position in the design.
+import graph
+import json
+import vectors { Vec3, vec2 }
+import extra/space { Bounds }
+import extra/space/bvh
+import ./design { Design, Direction, Position }
+import ./patch { Point }
+import ./shape { Edge, Shape }
+
+// Two points of a drawing are the same if they're within this many millimeters.
+pub const precision = 0.01
+
+pub type Net {
+  pub readonly thickness: F64,
+  pub readonly panels: List<Panel>,
+  pub readonly creases: List<Crease>,
+}
+
+pub data Panel { name: Text, shape: Shape }
+
+pub data Crease {
+  first: Int,
+  second: Int,
+  angle: F64,
+  direction: Direction,
+  axis: Edge,             // The first panel is on its left.
+  stretches: List<Edge>,  // These are where the panels join, since a slot may interrupt a crease.
+}
+
+// Why a design makes no sense, and the part of it that's at fault.
+pub data Refusal { subject: Text, mistake: Mistake }
+
+pub table Mistake | message: Str {
+  no_panels       | "has no panels"
+  repeated_name   | "is defined twice"
+  unknown_name    | "is named, but isn't defined"
+  no_area         | "has an outline or a hole with no area"
+  tangled         | "has edges that cross, or a hole that isn't inside it"
+  overlapping     | "overlap in the flat net"
+  same_panel      | "joins a panel to itself"
+  no_shared_edge  | "isn't on an edge that both panels have"
+  several_edges   | "could be on several edges, so it needs a line that picks one"
+  disconnected    | "aren't joined by creases"
+}
+
+pub Refusal is Shown {
+  fn text(self) -> Text { "{@subject} {@mistake.message}" }
+}
+
+pub fn Net.new(design: Design) -> Net fails Refusal {
+  if design.panels.is_empty() { fail Refusal { subject: "the net", mistake: :no_panels } }
+
+  var panels = List<Panel>(), numbers = Map<Text, Int>()
+  for panel in design.panels {
+    if numbers.has(panel.name) { fail panel_refusal(panel.name, :repeated_name) }
+    numbers[panel.name] = panels.size
+    panels.push(Panel { name: panel.name, shape: shape_of(panel) })
+  }
+
+  var creases = List<Crease>()
+  for crease in design.creases { creases.push(locate(crease, panels, numbers)) }
+
+  refuse_overlaps(panels)
+  refuse_loose_panels(panels, creases)
+  Net { thickness: design.thickness, panels, creases }
+}
+
+fn point(position: Position) -> Point { vec2(position.0, position.1) }
+
+fn shape_of(panel: design.Panel) -> Shape fails Refusal {
+  Shape(panel.outline.map(point), panel.holes.map(hole => hole.map(point))) catch flaw {
+    fail panel_refusal(panel.name, match flaw {
+      :no_area => :no_area
+      :tangled => :tangled
+    })
+  }
+}
+
+fn number_of(name: Str, numbers: Map<Text, Int>) -> Int fails Refusal {
+  numbers.get(name) else fail panel_refusal(name, :unknown_name)
+}
+
+// Finds where a crease runs.
+fn locate(crease: design.Crease, panels: [Panel], numbers: Map<Text, Int>) -> Crease fails Refusal {
+  first = number_of(crease.between.0, numbers)
+  second = number_of(crease.between.1, numbers)
+  subject = "the crease between {json.quote(crease.between.0)} and {json.quote(crease.between.1)}"
+  if first == second { fail Refusal { subject, mistake: :same_panel } }
+
+  var stretches = panels[first].shape.shared_edges(panels[second].shape, precision)
+  if crease.line is some((from, to)) {
+    line = Edge { from: point(from), to: point(to) }
+    stretches.retain(stretch => stretch.is_along(line, precision))
+  }
+
+  if stretches.is_empty() { fail Refusal { subject, mistake: :no_shared_edge } }
+  axis = common_axis(stretches) else fail Refusal { subject, mistake: :several_edges }
+  Crease { first, second, angle: crease.angle, direction: crease.direction, axis, stretches }
+}
+
+// The edge that spans all of these, if they're on one line and point the same way.
+fn common_axis(stretches: [Edge]) -> Edge? {
+  heading = (try stretches.first()).heading()
+  from = (try stretches.min_by(stretch => stretch.from.dot(heading))).from
+  to = (try stretches.max_by(stretch => stretch.to.dot(heading))).to
+  axis = Edge { from, to }
+  is_straight =
+    stretches.all(each => each.is_along(axis, precision) and each.heading().dot(heading) > 0.0)
+  if is_straight { axis } else { none }
+}
+
+fn refuse_overlaps(panels: [Panel]) fails Refusal {
+  boxes = panels.map(panel => box_around(panel.shape.outline))
+  tree = bvh.new(boxes)
+  var near = List<Int>()
+  for number, panel in panels {
+    tree.query_box(boxes[number], edit near)
+    for other in near.filter(other => other > number).sorted() {
+      // Edges that are meant to be the same may leave a sliver, all the way around at worst.
+      common = panel.shape.patch.intersection(panels[other].shape.patch)
+      size = box_around(common.corners()).size()
+      if common.area() > precision * 2.0 * (size.x + size.y) {
+        fail pair_refusal(panel, panels[other], :overlapping)
+      }
+    }
+  }
+}
+
+fn box_around(points: [Point]) -> Bounds<F64> {
+  Bounds.from_points(points.map(point => Vec3.of(point, 0.0)))
+}
+
+fn refuse_loose_panels(panels: [Panel], creases: [Crease]) fails Refusal {
+  var neighbors = List.filled(panels.size, List<Int>())
+  for crease in creases {
+    neighbors[crease.first].push(crease.second)
+    neighbors[crease.second].push(crease.first)
+  }
+
+  is_joined = graph.Graph.of_lists(neighbors).reached([0])
+  if is_joined.find(false) is some(loose) {
+    fail pair_refusal(panels[0], panels[loose], :disconnected)
+  }
+}
+
+fn panel_refusal(name: Str, mistake: Mistake) -> Refusal {
+  Refusal { subject: "panel {json.quote(name)}", mistake }
+}
+
+fn pair_refusal(a: Panel, b: Panel, mistake: Mistake) -> Refusal {
+  Refusal { subject: "panels {json.quote(a.name)} and {json.quote(b.name)}", mistake }
+}

@@ -1,0 +1,74 @@
+import ./drawing { bend, corners, rectangle, strip }
+
+fn refusal(design: Design) -> Text {
+  _ = Net(design) catch e { return "{e}" }
+  "accepted"
+}
+
+fn pair(take a: design.Panel, take b: design.Panel) -> Design {
+  Design { thickness: 0.4, panels: [a, b], creases: [bend("a", "b", 90.0)] }
+}
+
+fn edge(from: Position, to: Position) -> Edge { Edge { from: point(from), to: point(to) } }
+
+test "a crease is the part of an edge that both panels have" {
+  net = Net(pair(rectangle("a", 0, 0, 10, 20), rectangle("b", 10, 5, 10, 30)))
+  expect net.creases[0].axis == edge((10, 5), (10, 20))
+}
+
+test "a slot may interrupt a crease" {
+  notched = design.Panel {
+    name: "b",
+    outline: [(10, 0), (20, 0), (20, 20), (10, 20), (10, 15), (12, 15), (12, 5), (10, 5)],
+  }
+
+  crease = Net(pair(rectangle("a", 0, 0, 10, 20), notched)).creases[0]
+  expect crease.axis == edge((10, 0), (10, 20)) and crease.stretches.size == 2
+}
+
+test "a flap that's cut out of a panel needs a line to pick its crease" {
+  frame = design.Panel {
+    name: "a",
+    outline: corners(0, 0, 30, 30),
+    holes: [corners(10, 10, 10, 10)],
+  }
+
+  var window = pair(frame, rectangle("b", 10, 10, 10, 10))
+  expect Net(window) fails Refusal { mistake: :several_edges, .. }
+
+  window.creases[0].line = ((0, 10), (1, 10))
+  expect Net(window).creases[0].axis == edge((20, 10), (10, 10))
+
+  window.creases[0].line = each(((0, 15), (1, 15)), ((10, 10), (10, 10)))
+  expect Net(window) fails Refusal { mistake: :no_shared_edge, .. }
+}
+
+test "edges that are within the drawing's precision are the same" {
+  a = rectangle("a", 0, 0, 10, 20)
+  expect refusal(pair(a, rectangle("b", each(9.995, 10.005), 0, 10, 20))) == "accepted"
+  expect refusal(pair(a, rectangle("b", 10.02, 0, 10, 20)))
+    == `the crease between "a" and "b" isn't on an edge that both panels have`
+}
+
+test "panels that meet only at a corner can't be creased" {
+  expect Net(pair(rectangle("a", 0, 0, 10, 20), rectangle("b", 10, 20, 5, 5))) fails Refusal {
+    mistake: :no_shared_edge,
+    ..,
+  }
+}
+
+test "each other mistake is refused by name" {
+  good = strip([10.0, 10.0], [90.0])
+  expect refusal(Design { thickness: 0.4, panels: [] }) == "the net has no panels"
+  expect refusal(Design { ..good, panels: good.panels + [rectangle("a", 50, 0, 1, 1)] })
+    == `panel "a" is defined twice`
+  expect refusal(Design { ..good, panels: good.panels + [rectangle("c", 50, 0, 1, 0)] })
+    == `panel "c" has an outline or a hole with no area`
+  expect refusal(Design { ..good, panels: good.panels + [rectangle("c", 19, 19, 5, 5)] })
+    == `panels "b" and "c" overlap in the flat net`
+  expect refusal(Design { ..good, creases: [bend("a", "z", 90.0)] })
+    == `panel "z" is named, but isn't defined`
+  expect refusal(Design { ..good, creases: [bend("a", "a", 90.0)] })
+    == `the crease between "a" and "a" joins a panel to itself`
+  expect refusal(Design { ..good, creases: [] }) == `panels "a" and "b" aren't joined by creases`
+}
