@@ -31,3 +31,41 @@ pub fn strip(widths: [F64], angles: [F64]) -> Design {
 }
 
 pub fn letter(number: Int) -> Text { "{Char(u8(97 + number))}" }
+
+// The same design, drawn at another angle and place on the sheet.
+pub fn turned(take design: Design, degrees: F64) -> Design {
+  for edit panel in design.panels {
+    panel.outline = panel.outline.map(point => turned_point(point, degrees))
+    panel.holes = panel.holes.map(hole => hole.map(point => turned_point(point, degrees)))
+  }
+
+  for edit crease in design.creases {
+    crease.line = crease.line.map(((a, b)) => (turned_point(a, degrees), turned_point(b, degrees)))
+  }
+
+  design
+}
+
+fn turned_point(point: Position, degrees: F64) -> Position {
+  (cos, sin) = (degrees.to_radians().cos(), degrees.to_radians().sin())
+  (point.0 * cos - point.1 * sin + degrees, point.0 * sin + point.1 * cos - degrees)
+}
+
+// Every angle that's a whole number of degrees, in either direction.
+pub type Angle = Int where -180 <= it <= 180
+
+// A 3 by 3 grid of 10 mm squares, a to i, which is joined along its bottom row and up each column.
+// Every other crease names its panels the other way around.
+pub fn comb(angles: [Angle; 8]) -> Design {
+  panels = List.filled_by(9, i => rectangle(letter(i), F64(i % 3 * 10), F64(i / 3 * 10), 10, 10))
+  creases = List.filled_by(8, i => {
+    (child, parent) = (letter(i + 1), letter(if i < 2 { i } else { i - 2 }))
+    if i % 2 == 0 {
+      bend(parent, child, F64(angles[i]))
+    } else {
+      bend(child, parent, F64(angles[i]))
+    }
+  })
+
+  Design { thickness: 0.4, panels, creases }
+}

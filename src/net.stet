@@ -67,6 +67,10 @@ pub fn Net.new(design: Design) -> Net fails Refusal {
   Net { thickness: design.thickness, panels, creases }
 }
 
+pub fn Net.number_of(self, name: Str) -> Int fails Refusal {
+  @panels.find_where(panel => panel.name == name) else fail panel_refusal(name, :unknown_name)
+}
+
 fn point(position: Position) -> Point { vec2(position.0, position.1) }
 
 fn shape_of(panel: design.Panel) -> Shape fails Refusal {
@@ -78,14 +82,14 @@ fn shape_of(panel: design.Panel) -> Shape fails Refusal {
   }
 }
 
-fn number_of(name: Str, numbers: Map<Text, Int>) -> Int fails Refusal {
+fn look_up(name: Str, numbers: Map<Text, Int>) -> Int fails Refusal {
   numbers.get(name) else fail panel_refusal(name, :unknown_name)
 }
 
 // Finds where a crease runs.
 fn locate(crease: design.Crease, panels: [Panel], numbers: Map<Text, Int>) -> Crease fails Refusal {
-  first = number_of(crease.between.0, numbers)
-  second = number_of(crease.between.1, numbers)
+  first = look_up(crease.between.0, numbers)
+  second = look_up(crease.between.1, numbers)
   subject = "the crease between {json.quote(crease.between.0)} and {json.quote(crease.between.1)}"
   if first == second { fail Refusal { subject, mistake: :same_panel } }
 

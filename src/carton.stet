@@ -1,0 +1,46 @@
+// The library's entry: `check` folds a design, and reports where its panels are.
+import json { Json }
+import ./design { Design }
+import ./fold { Folded, Pose, Spot }
+import ./net { Net, Panel, Refusal }
+import ./numbers { rounded }
+
+pub data Report { held: Text, panels: List<Placed> }
+
+pub type Triple = (F64, F64, F64)
+
+// A panel in the finished shape, with its points in the order that they were drawn.
+pub data Placed {
+  name: Text,
+  outline: List<Triple>,
+  holes: List<List<Triple>>,
+  print_faces: Triple,  // a direction, with a length of 1
+}
+
+pub Report is Json
+
+// The held panel stays where it's drawn, at z = 0 with its print side up. By default it's the
+// first.
+pub fn check(design: Design, hold: Str? = none) -> Report fails Refusal {
+  net = Net(design)
+  held = if hold is some(name) { net.number_of(name) } else { 0 }
+  folded = Folded(net)
+  Report { held: net.panels[held].name, panels: place_all(net, folded, held) }
+}
+
+fn place_all(net: Net, folded: Folded, held: Int) -> List<Placed> {
+  List.filled_by(net.panels.size, number => {
+    place(net.panels[number], folded.poses[number].seen_from(folded.poses[held]))
+  })
+}
+
+fn place(panel: Panel, pose: Pose) -> Placed {
+  Placed {
+    name: panel.name,
+    outline: panel.shape.outline.map(point => triple(pose.place(point))),
+    holes: panel.shape.holes.map(hole => hole.map(point => triple(pose.place(point)))),
+    print_faces: triple(pose.normal()),
+  }
+}
+
+fn triple(spot: Spot) -> Triple { (rounded(spot.x, 6), rounded(spot.y, 6), rounded(spot.z, 6)) }

@@ -1,0 +1,63 @@
+import vectors { vec3 }
+import ./drawing { Angle, comb, letter, strip, turned }
+
+type Square = Int where 0 <= it <= 8
+
+fn spot(triple: Triple) -> Spot { vec3(triple.0, triple.1, triple.2) }
+
+fn Placed.center(self) -> Spot { (spot(@outline[0]) + spot(@outline[2])) / 2.0 }
+
+test "a valley fold lifts a panel, and a mountain fold drops it" {
+  panels = check(strip([10.0, 5.0, 3.0], [90.0, -90.0])).panels
+  expect panels[1].outline == [(10, 0, 0), (10, 0, 5), (10, 20, 5), (10, 20, 0)]
+  expect panels[1].print_faces == (-1, 0, 0)
+  expect panels[2].outline == [(10, 0, 5), (13, 0, 5), (13, 20, 5), (10, 20, 5)]
+}
+
+test "any panel can be held, if it exists" {
+  design = strip([10.0, 5.0], [90.0])
+  expect check(design, "b").panels[0].outline
+    == [(10, 0, 10), (10, 0, 0), (10, 20, 0), (10, 20, 10)]
+  expect check(design, "z") fails Refusal { mistake: :unknown_name, .. }
+}
+
+test "the held panel stays, and no panel is stretched or mirrored" (
+  angles: [Angle; 8],
+  held: Square,
+  degrees: u8,
+) {
+  design = turned(comb(angles), F64(degrees))
+  panels = check(design, letter(held)).panels
+  for i, (x, y) in design.panels[held].outline {
+    expect (spot(panels[held].outline[i]) - vec3(x, y, 0.0)).length() < 1e-5
+  }
+
+  for panel in panels {
+    corners = panel.outline.map(spot)
+    (across, up) = (corners[1] - corners[0], corners[3] - corners[0])
+    expect across.length().is_near(10.0, 1e-5) and up.length().is_near(10.0, 1e-5)
+    expect (corners[0] + across + up - corners[2]).length() < 1e-5
+    expect (across.cross(up) / 100.0 - spot(panel.print_faces)).length() < 1e-5
+  }
+}
+
+test "each crease stays joined, and turns as it was told to" (
+  angles: [Angle; 8],
+  held: Square,
+  degrees: u8,
+) {
+  panels = check(turned(comb(angles), F64(degrees)), letter(held)).panels
+  for i, angle in angles {
+    (child, parent) = (panels[i + 1], panels[if i < 2 { i } else { i - 2 }])
+    (ends, child_ends) = if i < 2 { ([1, 2], [0, 3]) } else { ([3, 2], [0, 1]) }
+    for end in 0..2 {
+      expect (spot(parent.outline[ends[end]]) - spot(child.outline[child_ends[end]])).length()
+        < 1e-5
+    }
+
+    hinge = (spot(parent.outline[ends[0]]) + spot(parent.outline[ends[1]])) / 2.0
+    (straight_on, onward) = ((hinge - parent.center()) / 5.0, (child.center() - hinge) / 5.0)
+    expect onward.dot(straight_on).is_near(F64(angle).to_radians().cos(), 1e-5)
+    expect onward.dot(spot(parent.print_faces)).is_near(F64(angle).to_radians().sin(), 1e-5)
+  }
+}

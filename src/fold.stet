@@ -1,0 +1,75 @@
+// Folds a net into three dimensions. Each panel is a rigid plane, which stands for the middle of
+// the board. The first panel always stays put here, so that no check can depend on which is held.
+import vectors { Vec3 }
+import extra/space { Affine, Mat3 }
+import ./net { Crease, Net }
+import ./patch { Point }
+
+pub type Spot = Vec3<F64>
+
+// A rigid motion, which takes a panel from the flat net to its place.
+pub data Pose { motion: Affine<F64> }
+
+pub type Folded {
+  pub readonly poses: List<Pose>,   // one for each panel
+  pub readonly links: List<Link?>,  // Only the first panel has none.
+}
+
+// How a panel got its pose: across this crease from its parent, this many creases from the start.
+pub data Link { crease: Int, parent: Int, depth: Int }
+
+// Works outward from the first panel. A crease that leads to a panel that's already placed closes a
+// loop, and isn't used.
+pub fn Folded.new(net: Net) -> Folded {
+  var creases_of = List.filled(net.panels.size, List<Int>())
+  for number, crease in net.creases {
+    creases_of[crease.first].push(number)
+    creases_of[crease.second].push(number)
+  }
+
+  var poses = List.filled(net.panels.size, Pose { motion: Affine.identity() })
+  var links = List<Link?>.filled(net.panels.size, none)
+  var waiting = Deque<(Int, Int)>()
+  waiting.push_back((0, 0))
+  while waiting.pop_front() is some((parent, depth)) {
+    for number in creases_of[parent] {
+      crease = net.creases[number]
+      child = if crease.first == parent { crease.second } else { crease.first }
+      if child == 0 or links[child] is not none { continue }
+
+      poses[child] = poses[parent].across(crease, parent)
+      links[child] = Link { crease: number, parent, depth: depth + 1 }
+      waiting.push_back((child, depth + 1))
+    }
+  }
+
+  Folded { poses, links }
+}
+
+// Given the pose of the panel `from`, returns the one that the crease gives to its other panel.
+pub fn Pose.across(self, crease: Crease, from: Int) -> Pose {
+  // The second panel is on the axis's right, so a positive turn takes it away from the print side.
+  is_positive = (crease.direction is :mountain) == (from == crease.first)
+  cos_sin = space.direction_from_degrees(if is_positive { crease.angle } else { -crease.angle })
+  turn = Mat3.from_axis_cos_sin(Vec3.of(crease.axis.heading(), 0.0), cos_sin)
+    else panic("a crease's axis has a length")
+
+  pivot = Vec3.of(crease.axis.from, 0.0)
+  Pose { motion: @motion.times(Affine { linear: turn, at: pivot - turn.apply(pivot) }) }
+}
+
+// Where a point of the panel's drawing ends up.
+pub fn Pose.place(self, point: Point) -> Spot { @motion.transform_point(Vec3.of(point, 0.0)) }
+
+// The way that the panel's print side faces.
+pub fn Pose.normal(self) -> Spot { @motion.linear.z }
+
+// A spot as the panel sees it: x and y are in its drawing, and z is the height above its print
+// side.
+pub fn Pose.locate(self, spot: Spot) -> Spot { @motion.linear.transpose().apply(spot - @motion.at) }
+
+// This pose, in a space where the other panel lies as it's drawn.
+pub fn Pose.seen_from(self, other: Pose) -> Pose {
+  linear = other.motion.linear.transpose().times(@motion.linear)
+  Pose { motion: Affine { linear, at: other.locate(@motion.at) } }
+}
