@@ -1,11 +1,15 @@
-// The library's entry: `check` folds a design, and reports where its panels are.
+// The library's entry: `check` folds a design, and reports where its panels are and what's wrong.
 import json { Json }
 import ./design { Design }
 import ./fold { Folded, Pose, Spot }
+import ./loops { OpenLoop }
 import ./net { Net, Panel, Refusal }
 import ./numbers { rounded }
 
-pub data Report { held: Text, panels: List<Placed> }
+pub data Report { held: Text, panels: List<Placed>, findings: Findings }
+
+// These are worked out without knowing which panel is held.
+pub data Findings { open_loops: List<OpenLoop> }
 
 pub type Triple = (F64, F64, F64)
 
@@ -25,7 +29,17 @@ pub fn check(design: Design, hold: Str? = none) -> Report fails Refusal {
   net = Net(design)
   held = if hold is some(name) { net.number_of(name) } else { 0 }
   folded = Folded(net)
-  Report { held: net.panels[held].name, panels: place_all(net, folded, held) }
+  Report {
+    held: net.panels[held].name,
+    panels: place_all(net, folded, held),
+    findings: inspect(net, folded),
+  }
+}
+
+pub fn Findings.is_sound(self) -> Bool { @open_loops.is_empty() }
+
+fn inspect(net: Net, folded: Folded) -> Findings {
+  Findings { open_loops: loops.find(net, folded) }
 }
 
 fn place_all(net: Net, folded: Folded, held: Int) -> List<Placed> {

@@ -8,7 +8,12 @@ pub type Length = F64 where 0.0 <= it <= 1e6, "must be from 0 to 1000000"
 pub type Degrees = F64 where 0.0 <= it <= 180.0, "must be from 0 to 180"
 pub type Position = (Coordinate, Coordinate)
 
-pub data Design { thickness: Length, panels: List<Panel>, creases: List<Crease> = [] }
+pub data Design {
+  thickness: Length,
+  panels: List<Panel>,
+  creases: List<Crease> = [],
+  angle_tolerance: Degrees = 0.1,  // how far the angles around a loop may disagree
+}
 
 pub data Panel { name: Text, outline: List<Position>, holes: List<List<Position>> = [] }
 

@@ -11,12 +11,12 @@ pub type Spot = Vec3<F64>
 pub data Pose { motion: Affine<F64> }
 
 pub type Folded {
-  pub readonly poses: List<Pose>,   // one for each panel
-  pub readonly links: List<Link?>,  // Only the first panel has none.
+  pub readonly poses: List<Pose>,  // one for each panel
+  links: List<Link?>,              // Only the first panel has none.
 }
 
-// How a panel got its pose: across this crease from its parent, this many creases from the start.
-pub data Link { crease: Int, parent: Int, depth: Int }
+// The panel that another was folded from, and how many creases that one is from the first.
+data Link { parent: Int, depth: Int }
 
 // Works outward from the first panel. A crease that leads to a panel that's already placed closes a
 // loop, and isn't used.
@@ -38,12 +38,18 @@ pub fn Folded.new(net: Net) -> Folded {
       if child == 0 or links[child] is not none { continue }
 
       poses[child] = poses[parent].across(crease, parent)
-      links[child] = Link { crease: number, parent, depth: depth + 1 }
+      links[child] = Link { parent, depth: depth + 1 }
       waiting.push_back((child, depth + 1))
     }
   }
 
   Folded { poses, links }
+}
+
+pub fn Folded.depth(self, panel: Int) -> Int { @links[panel]?.depth else 0 }
+
+pub fn Folded.parent(self, panel: Int) -> Int {
+  @links[panel]?.parent else panic("the first panel has no parent")
 }
 
 // Given the pose of the panel `from`, returns the one that the crease gives to its other panel.

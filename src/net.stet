@@ -14,6 +14,7 @@ pub const precision = 0.01
 
 pub type Net {
   pub readonly thickness: F64,
+  pub readonly angle_tolerance: F64,
   pub readonly panels: List<Panel>,
   pub readonly creases: List<Crease>,
 }
@@ -64,8 +65,12 @@ pub fn Net.new(design: Design) -> Net fails Refusal {
 
   refuse_overlaps(panels)
   refuse_loose_panels(panels, creases)
-  Net { thickness: design.thickness, panels, creases }
+  Net { thickness: design.thickness, angle_tolerance: design.angle_tolerance, panels, creases }
 }
+
+// How far the board reaches on each side of a panel's plane. What's nearer than this is touching
+// it.
+pub fn Net.slack(self) -> F64 { @thickness / 2.0 + precision }
 
 pub fn Net.number_of(self, name: Str) -> Int fails Refusal {
   @panels.find_where(panel => panel.name == name) else fail panel_refusal(name, :unknown_name)
