@@ -1,5 +1,6 @@
 // The library's entry: `check` folds a design, and reports where its panels are and what's wrong.
 import json { Json }
+import ./cuts { Cut }
 import ./design { Design }
 import ./fold { Folded, Pose, Spot }
 import ./loops { OpenLoop }
@@ -9,7 +10,7 @@ import ./numbers { rounded }
 pub data Report { held: Text, panels: List<Placed>, findings: Findings }
 
 // These are worked out without knowing which panel is held.
-pub data Findings { open_loops: List<OpenLoop> }
+pub data Findings { open_loops: List<OpenLoop>, cuts: List<Cut> }
 
 pub type Triple = (F64, F64, F64)
 
@@ -36,10 +37,10 @@ pub fn check(design: Design, hold: Str? = none) -> Report fails Refusal {
   }
 }
 
-pub fn Findings.is_sound(self) -> Bool { @open_loops.is_empty() }
+pub fn Findings.is_sound(self) -> Bool { @open_loops.is_empty() and @cuts.is_empty() }
 
 fn inspect(net: Net, folded: Folded) -> Findings {
-  Findings { open_loops: loops.find(net, folded) }
+  Findings { open_loops: loops.find(net, folded), cuts: cuts.find(net, folded) }
 }
 
 fn place_all(net: Net, folded: Folded, held: Int) -> List<Placed> {

@@ -1,7 +1,8 @@
 // Folds a net into three dimensions. Each panel is a rigid plane, which stands for the middle of
 // the board. The first panel always stays put here, so that no check can depend on which is held.
 import vectors { Vec3 }
-import extra/space { Affine, Mat3 }
+import extra/space { Affine, Bounds, Mat3 }
+import extra/space/bvh
 import ./net { Crease, Net }
 import ./patch { Point }
 
@@ -11,8 +12,10 @@ pub type Spot = Vec3<F64>
 pub data Pose { motion: Affine<F64> }
 
 pub type Folded {
-  pub readonly poses: List<Pose>,  // one for each panel
-  links: List<Link?>,              // Only the first panel has none.
+  pub readonly poses: List<Pose>,         // one for each panel
+  pub readonly boxes: List<Bounds<F64>>,  // Each is around a panel, including its thickness.
+  tree: bvh.Tree,
+  links: List<Link?>,  // Only the first panel has none.
 }
 
 // The panel that another was folded from, and how many creases that one is from the first.
@@ -43,7 +46,18 @@ pub fn Folded.new(net: Net) -> Folded {
     }
   }
 
-  Folded { poses, links }
+  boxes = List.filled_by(
+    poses.size,
+    i => poses[i].box_around(net.panels[i].shape.outline).expand(net.slack()),
+  )
+  Folded { poses, boxes, tree: bvh.new(boxes), links }
+}
+
+// The panels that may reach into a box, in the design's order.
+pub fn Folded.panels_near(self, box: Bounds<F64>) -> List<Int> {
+  var near = List<Int>()
+  @tree.query_box(box, edit near)
+  near.sorted()
 }
 
 pub fn Folded.depth(self, panel: Int) -> Int { @links[panel]?.depth else 0 }
@@ -66,6 +80,10 @@ pub fn Pose.across(self, crease: Crease, from: Int) -> Pose {
 
 // Where a point of the panel's drawing ends up.
 pub fn Pose.place(self, point: Point) -> Spot { @motion.transform_point(Vec3.of(point, 0.0)) }
+
+pub fn Pose.box_around(self, points: [Point]) -> Bounds<F64> {
+  Bounds.from_points(points.map(point => @place(point)))
+}
 
 // The way that the panel's print side faces.
 pub fn Pose.normal(self) -> Spot { @motion.linear.z }

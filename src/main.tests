@@ -42,6 +42,14 @@ test "an open loop is a fault" with scenarios {
   })
 }
 
+test "a cut is a fault" with scenarios {
+  with_tool(() => {
+    ran = run_on(strip([30.0, 10.0, 10.0, 20.0], [90.0, 90.0, 90.0]))
+    expect ran.exit_code == 1
+    expect ran.stdout.contains("CUT   d passes through a, from (20, 0) to (20, 20) in the net\n")
+  })
+}
+
 fn refused(message: Str) -> CommandResult {
   CommandResult { exit_code: 2, stderr: "foldcheck: {message}\n" }
 }

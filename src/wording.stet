@@ -1,6 +1,7 @@
 // A report in words, with a line for each panel and each finding.
 import printf
 import ./carton { Placed, Report, Triple }
+import ./cuts { Cut }
 import ./loops { OpenLoop }
 import ./numbers { rounded }
 
@@ -8,6 +9,7 @@ pub fn describe(report: Report) -> Text {
   var lines: List<Text> = ["Holding {report.held}:"]
   lines.append(report.panels.flat_map(placed_lines))
   lines.append(report.findings.open_loops.map(loop_line))
+  lines.append(report.findings.cuts.map(cut_line))
   lines.push(
     if report.findings.is_sound() { "The carton is sound." } else { "The carton has faults." }
   )
@@ -27,4 +29,12 @@ fn ring(points: [Triple]) -> Text {
 
 fn loop_line(open: OpenLoop) -> Text {
   "LOOP  {open.panels.join(" - ")}: the angles disagree, by {open.angle}° and {open.gap} mm"
+}
+
+fn cut_line(cut: Cut) -> Text {
+  "CUT   {part(cut.panels)} passes through {part(cut.through)}, from {cut.from} to {cut.to} in the net"
+}
+
+fn part(panels: [Text]) -> Text {
+  if panels is [panel] { panel } else { "the crease between {panels.join(" and ")}" }
 }

@@ -1,0 +1,110 @@
+import random
+import vectors { vec3 }
+import extra/space { Affine, Mat3 }
+import ./carton
+import ./design { Design, Position }
+import ./drawing { corners, letter, strip, turned }
+import ./patch { Point }
+
+fn cuts_in(design: Design) -> List<Cut> { carton.check(design).findings.cuts }
+
+// The strip curls around, so that d comes straight down on a at x = 20, and goes `depth` past it.
+fn curl(depth: F64) -> Design { strip([30.0, 10.0, 10.0, 10.0 + depth], [90.0, 90.0, 90.0]) }
+
+test "a panel that comes out of the far side of another cuts it" (degrees: u8) {
+  expect cuts_in(curl(5)) == [Cut { panels: ["d"], through: ["a"], from: (20, 0), to: (20, 20) }]
+  expect cuts_in(turned(curl(0.25), F64(degrees))).size == 1
+}
+
+test "a panel that ends at another, or inside its board, doesn't" (degrees: u8) {
+  expect cuts_in(turned(curl(each(-1.0, 0.0, 0.2)), F64(degrees))).is_empty()
+}
+
+test "with no thickness, a panel may go only as far as the drawing's precision" {
+  expect cuts_in(Design { ..curl(0.005), thickness: 0 }).is_empty()
+  expect cuts_in(Design { ..curl(0.02), thickness: 0 }).size == 1
+}
+
+test "panels that lie flat, or nearly, or that meet at a corner, don't cut" (degrees: u8) {
+  tube = strip([30.0, 10.0, 30.0, 10.0, 8.0], [90.0, 90.0, 90.0, each(89.5, 90.0, 90.5)])
+  expect cuts_in(turned(tube, F64(degrees))).is_empty()
+}
+
+// Narrows the end of d to a tongue, from y = `low` to `high`.
+fn tongue(low: F64, high: F64) -> Design {
+  var design = curl(5)
+  design.panels[3].outline = [
+    (50, 0),
+    (60, 0),
+    (60, low),
+    (65, low),
+    (65, high),
+    (60, high),
+    (60, 20),
+    (50, 20),
+  ]
+  design
+}
+
+test "a tongue may go through a slot, unless it's too wide or out of line" {
+  var design = tongue(5, 15)
+  design.panels[0].holes = [corners(19.8, 5, 0.4, 10)]
+  expect cuts_in(design).is_empty()
+
+  design.panels[0].holes = [corners(19.8, 5, 0.4, 9)]
+  expect cuts_in(design) == [Cut { panels: ["d"], through: ["a"], from: (20, 14), to: (20, 15) }]
+
+  design.panels[0].holes = [corners(21, 5, 0.4, 10)]
+  expect cuts_in(design).size == 1
+}
+
+test "a spike that's narrower than the board still cuts" {
+  expect cuts_in(tongue(10, 10.1)).size == 1
+}
+
+test "a shallow crossing is a cut, once the panel comes out on both sides" {
+  // The last panel starts 1 mm above a, and slopes down over it at 2°.
+  expect cuts_in(strip([100.0, 1.0, 90.0], [90.0, 92.0])).size == 1
+  expect cuts_in(strip([100.0, 1.0, 30.0], [90.0, 92.0])).is_empty()
+}
+
+// A plain model, for shapes in general position: two panels cross if an edge of one goes through
+// the other. A shape here is a row of columns, each 1 wide, of these heights.
+fn pierces(edges: [Edge], pose: Pose, heights: [Int], target: Pose) -> Bool {
+  edges.any(edge => {
+    (a, b) = (target.locate(pose.place(edge.from)), target.locate(pose.place(edge.to)))
+    hit = a.mix(b, a.z / (a.z - b.z))
+    a.z * b.z < 0.0
+      and heights.get(hit.x.floor().to_int_clamped()) is some(height)
+      and 0.0 < hit.y < F64(height)
+  })
+}
+
+fn columns(heights: [Int]) -> Shape {
+  var points: List<Point> = [vec2(F64(heights.size), 0.0), vec2(0.0, 0.0)]
+  for x, height in heights {
+    points += [vec2(F64(x), F64(height)), vec2(F64(x + 1), F64(height))]
+  }
+
+  Shape(points, []) catch _ { panic("columns make a proper shape") }
+}
+
+test "concave panels at any angle cross just when the plain model says so" {
+  var rng = random.new(1), crossed = 0
+  flat = Pose { motion: Affine.identity() }
+  for _ in 0..5000 {
+    a = List.filled_by(5, _ => rng.below(5) + 1)
+    b = List.filled_by(5, _ => rng.below(5) + 1)
+    axis = vec3(rng.normal(), rng.normal(), rng.normal())
+    linear = Mat3.from_axis_cos_sin(axis, space.direction(rng.float() * 6.0)) else panic("no axis")
+    pose = Pose {
+      motion: Affine { linear, at: vec3(rng.float() * 4.0, rng.float() * 4.0, rng.normal()) },
+    }
+
+    expected = pierces(columns(a).edges, flat, b, pose) or pierces(columns(b).edges, pose, a, flat)
+    expect (crossing(columns(a), columns(b), pose, 1e-9) is not none) == expected
+    if expected { crossed += 1 }
+  }
+
+  expect 500 < crossed < 4500
+}
