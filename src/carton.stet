@@ -3,6 +3,7 @@ import json { Json }
 import ./cuts { Cut }
 import ./design { Design }
 import ./fold { Folded, Pose, Spot }
+import ./layers { Layers }
 import ./loops { OpenLoop }
 import ./net { Net, Panel, Refusal }
 import ./numbers { rounded }
@@ -40,7 +41,10 @@ pub fn check(design: Design, hold: Str? = none) -> Report fails Refusal {
 pub fn Findings.is_sound(self) -> Bool { @open_loops.is_empty() and @cuts.is_empty() }
 
 fn inspect(net: Net, folded: Folded) -> Findings {
-  Findings { open_loops: loops.find(net, folded), cuts: cuts.find(net, folded) }
+  Findings {
+    open_loops: loops.find(net, folded),
+    cuts: cuts.find(net, folded) + Layers(net, folded).cuts,
+  }
 }
 
 fn place_all(net: Net, folded: Folded, held: Int) -> List<Placed> {

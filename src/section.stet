@@ -41,6 +41,10 @@ pub fn within_band(start: F64, end: F64, margin: F64) -> Span? {
   Span { low: max(min(a, b), 0.0), high: min(max(a, b), 1.0) }
 }
 
+pub fn Span.middle(self) -> F64 { (@low + @high) / 2.0 }
+
+pub fn Span.scaled(self, factor: F64) -> Span { Span { low: @low * factor, high: @high * factor } }
+
 // The common part of two spans, if sliding one by `margin` wouldn't free it. So a narrow spike in
 // the middle of a wide span counts, and two ends that just catch each other don't.
 pub fn Span.deep_overlap(self, other: Span, margin: F64) -> Span? {

@@ -41,19 +41,28 @@ pub fn Edge.heading(self) -> Point { (@to - @from) / @length() }
 
 pub fn Edge.length(self) -> F64 { (@to - @from).length() }
 
+// A point's distance along the edge from its start, and its distance to the left.
+pub fn Edge.view(self, point: Point) -> Point {
+  heading = @heading()
+  vec2(heading.dot(point - @from), heading.cross(point - @from))
+}
+
+// What's between two distances along the edge.
+pub fn Edge.part(self, start: F64, end: F64) -> Edge {
+  Edge { from: @from + @heading() * start, to: @from + @heading() * end }
+}
+
 // Whether both ends are near the endless line through the other edge.
 pub fn Edge.is_along(self, line: Edge, tolerance: F64) -> Bool {
-  line.length() > 0.0
-    and [@from, @to].all(end => line.heading().cross(end - line.from).abs() <= tolerance)
+  line.length() > 0.0 and [@from, @to].all(end => line.view(end).y.abs() <= tolerance)
 }
 
 fn Edge.shared_with(self, facing: Edge, tolerance: F64) -> Edge? {
   if (@to - @from).dot(facing.to - facing.from) >= 0.0 { return none }
 
-  heading = @heading()
-  start = max((facing.to - @from).dot(heading), 0.0)
-  end = min((facing.from - @from).dot(heading), @length())
-  stretch = Edge { from: @from + heading * start, to: @from + heading * end }
+  start = max(@view(facing.to).x, 0.0)
+  end = min(@view(facing.from).x, @length())
+  stretch = @part(start, end)
   if end - start > tolerance and stretch.is_along(facing, tolerance) { stretch } else { none }
 }
 

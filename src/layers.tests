@@ -1,0 +1,50 @@
+import ./carton
+import ./design { Design }
+import ./drawing { corners, strip, turned }
+
+fn cuts_in(design: Design) -> List<Cut> { carton.check(design).findings.cuts }
+
+// The strip curls around, so that d comes straight down and ends on a at x = 20. More panels
+// follow.
+fn landing(widths: [F64], angles: [F64]) -> Design {
+  strip([30.0, 10.0, 10.0, 10.0] + widths, [90.0, 90.0, 90.0] + angles)
+}
+
+test "board that goes through a wall exactly at a crease cuts it" {
+  expect cuts_in(landing([5.0], [each(0.0, 45.0, -80.0)]))
+    == [Cut { panels: ["d", "e"], through: ["a"], from: (20, 0), to: (20, 20) }]
+}
+
+test "a crease may rest on a wall, if both of its panels stay on one side" (degrees: u8) {
+  expect cuts_in(turned(landing([5.0], [each(90.0, -90.0, 135.0, 180.0, -180.0)]), F64(degrees)))
+    .is_empty()
+}
+
+test "a crease may sit in a slot" {
+  var design = landing([5.0], [0.0])
+  design.panels[0].outline = corners(0, -5, 30, 30)
+  design.panels[0].holes = [corners(19.8, 0, 0.4, 20)]
+  expect cuts_in(design).is_empty()
+}
+
+test "a panel that lies flat on a wall can't come from one side and leave on the other" {
+  expect cuts_in(landing([5.0, 5.0], [90.0, 90.0])).is_empty()
+  expect cuts_in(landing([5.0, 5.0], [90.0, -90.0]))
+    == [Cut { panels: ["e", "f"], through: ["a"], from: (25, 0), to: (25, 20) }]
+
+  // Past the wall's end, it can go around.
+  expect cuts_in(landing([20.0, 5.0], [-90.0, 90.0])).is_empty()
+}
+
+test "a hem is on the side that it was folded toward" {
+  expect cuts_in(strip([30.0, 10.0, 5.0], [180.0, -90.0])).is_empty()
+  expect cuts_in(strip([30.0, 10.0, 5.0], [180.0, 90.0])).size == 1
+  expect cuts_in(strip([30.0, 10.0, 5.0], [-180.0, 90.0])).is_empty()
+  expect cuts_in(strip([30.0, 10.0, 5.0], [-180.0, -90.0])).size == 1
+}
+
+test "a panel can't be doubled over in both directions" {
+  var design = strip([30.0, 10.0], [180.0])
+  design.creases += strip([30.0, 10.0], [-180.0]).creases
+  expect cuts_in(design).map(cut => cut.panels + cut.through) == [["b", "a"]]
+}
