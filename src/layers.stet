@@ -3,15 +3,21 @@
 //
 // - A panel that's doubled over lies on the side that it was folded toward.
 // - The two panels of a crease that lies on a wall are on the same side of that wall.
+// - Where two creases lie on one line, one's panels are both inside or both outside the other's
+//   bend.
 //
-// A fact that can't be true is a cut: the board goes through the wall at that crease.
+// A fact that can't be true is a cut: the board goes through itself at that crease.
+import vectors { vec2 }
+import extra/space
+import extra/space/bvh
 import ./cuts { Cut }
 import ./fold { Folded }
-import ./net { Net }
+import ./net { Crease, Net }
 import ./parity { Facts, Term }
 import ./seam { Leaf, Seam, max_slope, seams_in }
-import ./section
+import ./section { Span }
 import ./shape { Edge }
+import ./patch { Point }
 
 pub type Layers { facts: Facts, pub readonly cuts: List<Cut> }
 
@@ -23,6 +29,15 @@ pub fn Layers.new(net: Net, folded: Folded) -> Layers {
   for seam in seams {
     for wall in folded.panels_near(seam.box) {
       if not seam.panels().has(wall) { layers.add_wall(net, folded, seam, wall) }
+    }
+  }
+
+  tree = bvh.new(seams.map(seam => seam.box))
+  var near = List<Int>()
+  for number, bend in seams {
+    tree.query_box(bend.box, edit near)
+    for other in near.filter(other => other > number).sorted() {
+      layers.add_bend(net, folded, seams[other], bend)
     }
   }
 
@@ -75,4 +90,56 @@ fn side_of_wall(folded: Folded, leaf: Leaf, wall: Int, slack: F64) -> Term {
   } else {
     is_on_print(folded, leaf.panel, wall)
   }
+}
+
+// A leaf as it's seen from the end of a bend. The bend's first panel lies along x, with its print
+// side toward y.
+data Spoke { panel: Int, tip: Point }
+
+fn Layers.add_bend(edit self, net: Net, folded: Folded, seam: Seam, bend: Seam) {
+  if seam.panels().any(panel => bend.panels().has(panel)) { return }
+
+  (in_seam, in_bend) = seam.shared_with(bend, folded, net.slack()) else return
+  spokes = spokes_of(seam.leaves(net, in_seam.middle()), bend, folded)
+  arms = spokes_of(bend.leaves(net, in_bend.middle()), bend, folded)
+
+  // A panel that's no wider than the slack can't come out anywhere.
+  if (spokes + arms).any(spoke => spoke.tip.length() <= net.slack()) { return }
+
+  sides = spokes.map(spoke => side_of_bend(folded, spoke, bend.crease, arms, net.slack()))
+  if not @facts.learn(sides[0].differs_from(sides[1]), false) {
+    @cuts.push(Cut(net, seam.panels(), bend.panels(), bend.part(in_bend)))
+  }
+}
+
+fn spokes_of(leaves: [Leaf], bend: Seam, folded: Folded) -> List<Spoke> {
+  left = bend.stretch.heading().perpendicular()
+  leaves.map(leaf => {
+    pose = folded.poses[leaf.panel].seen_from(folded.poses[bend.crease.first])
+    walk = pose.place(leaf.tip) - pose.place(leaf.start)
+    Spoke { panel: leaf.panel, tip: vec2(walk.xy().dot(left), walk.z) }
+  })
+}
+
+// Whether a spoke is on the print side of a bend, whose own two spokes are `arms`.
+fn side_of_bend(folded: Folded, spoke: Spoke, bend: Crease, arms: [Spoke], slack: F64) -> Term {
+  is_valley = bend.direction is :valley
+  flat_on = arms.filter(arm => spoke.lies_along(arm, slack))
+  match flat_on.map(arm => is_on_print(folded, spoke.panel, arm.panel)) {
+    [side] => side
+
+    // The bend is closed. A spoke that's outside it is on the print side of just one arm.
+    [first, second] => first.differs_from(second).flipped_if(is_valley)
+
+    else => {
+      opening = if is_valley { 180.0 - bend.angle } else { 180.0 + bend.angle }
+      Term.known(space.angle_of(spoke.tip).to_degrees().floor_mod(360.0) < opening)
+    }
+  }
+}
+
+// Whether the shorter of the two stays within the board of the longer.
+fn Spoke.lies_along(self, other: Spoke, slack: F64) -> Bool {
+  longer = max(@tip.length(), other.tip.length())
+  @tip.dot(other.tip) > 0.0 and @tip.cross(other.tip).abs() <= slack * longer
 }

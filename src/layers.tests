@@ -1,6 +1,6 @@
 import ./carton
 import ./design { Design }
-import ./drawing { corners, strip, turned }
+import ./drawing { bend, corners, letter, rectangle, strip, turned }
 
 fn cuts_in(design: Design) -> List<Cut> { carton.check(design).findings.cuts }
 
@@ -47,4 +47,33 @@ test "a panel can't be doubled over in both directions" {
   var design = strip([30.0, 10.0], [180.0])
   design.creases += strip([30.0, 10.0], [-180.0]).creases
   expect cuts_in(design).map(cut => cut.panels + cut.through) == [["b", "a"]]
+}
+
+test "a crease may nest in another, or touch it, but not pass through it" (degrees: u8) {
+  // The crease between e and f lies on the one between a and b, with e along b.
+  nested = strip([10.0, 10.0, 10.0, 10.0, 10.0, 10.0, 5.0], [90.0, 90.0, 90.0, 90.0, 90.0, 90.0])
+  expect cuts_in(turned(nested, F64(degrees))).is_empty()
+
+  // Here d comes diagonally into the corner between a and b.
+  widths = [20.0, 10.0, 10.0, 200.0.sqrt(), 5.0]
+  expect cuts_in(turned(strip(widths, [90.0, 90.0, 135.0, 160.0]), F64(degrees))).is_empty()
+  expect cuts_in(strip(widths, [90.0, 90.0, 135.0, each(0.0, 90.0, -90.0)]))
+    == [Cut { panels: ["d", "e"], through: ["a", "b"], from: (20, 0), to: (20, 20) }]
+}
+
+test "a sheet that's folded in quarters needs three folds one way and one the other" {
+  angles = [each(180.0, -180.0), each(180.0, -180.0), each(180.0, -180.0), each(180.0, -180.0)]
+  quarters = Design {
+    thickness: 0.4,
+    panels: List.filled_by(4, i => rectangle(letter(i), F64(i % 2 * 10), F64(i / 2 * 10), 10, 10)),
+    creases: [
+      bend("a", "b", angles[0]),
+      bend("c", "d", angles[1]),
+      bend("a", "c", angles[2]),
+      bend("b", "d", angles[3]),
+    ],
+  }
+
+  findings = carton.check(quarters, letter(each(0..4))).findings
+  expect findings.is_sound() == (angles.count(angle => angle > 0.0) % 2 == 1)
 }

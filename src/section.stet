@@ -14,8 +14,7 @@ pub fn solid_spans(shape: Shape, margin: F64, view: fn(Point) -> Point) -> List<
   for edge in shape.edges {
     (from, to) = (view(edge.from), view(edge.to))
     near = within_band(from.y, to.y, margin) else continue
-    (a, b) = (from.mix(to, near.low).x, from.mix(to, near.high).x)
-    span = Span { low: min(a, b), high: max(a, b) }
+    span = Span.between(from.mix(to, near.low).x, from.mix(to, near.high).x)
     obstacles.push(Obstacle { span, crosses: (from.y < 0.0) != (to.y < 0.0) })
   }
 
@@ -40,6 +39,8 @@ pub fn within_band(start: F64, end: F64, margin: F64) -> Span? {
   (a, b) = ((-margin - start) / (end - start), (margin - start) / (end - start))
   Span { low: max(min(a, b), 0.0), high: min(max(a, b), 1.0) }
 }
+
+pub fn Span.between(a: F64, b: F64) -> Span { Span { low: min(a, b), high: max(a, b) } }
 
 pub fn Span.middle(self) -> F64 { (@low + @high) / 2.0 }
 
