@@ -3,7 +3,7 @@ import json { Json }
 import ./cuts { Cut }
 import ./design { Design }
 import ./fold { Folded, Pose, Spot }
-import ./layers { Layers }
+import ./layers { Layers, Tangle }
 import ./loops { OpenLoop }
 import ./net { Net, Panel, Refusal }
 import ./numbers { rounded }
@@ -11,7 +11,7 @@ import ./numbers { rounded }
 pub data Report { held: Text, panels: List<Placed>, findings: Findings }
 
 // These are worked out without knowing which panel is held.
-pub data Findings { open_loops: List<OpenLoop>, cuts: List<Cut> }
+pub data Findings { open_loops: List<OpenLoop>, cuts: List<Cut>, tangles: List<Tangle> }
 
 pub type Triple = (F64, F64, F64)
 
@@ -38,12 +38,16 @@ pub fn check(design: Design, hold: Str? = none) -> Report fails Refusal {
   }
 }
 
-pub fn Findings.is_sound(self) -> Bool { @open_loops.is_empty() and @cuts.is_empty() }
+pub fn Findings.is_sound(self) -> Bool {
+  @open_loops.is_empty() and @cuts.is_empty() and @tangles.is_empty()
+}
 
 fn inspect(net: Net, folded: Folded) -> Findings {
+  layers = Layers(net, folded)
   Findings {
     open_loops: loops.find(net, folded),
-    cuts: cuts.find(net, folded) + Layers(net, folded).cuts,
+    cuts: cuts.find(net, folded) + layers.cuts,
+    tangles: layers.tangles,
   }
 }
 

@@ -6,23 +6,29 @@
 // - Where two creases lie on one line, one's panels are both inside or both outside the other's
 //   bend.
 //
-// A fact that can't be true is a cut: the board goes through itself at that crease.
+// If one of those can't be true, the board goes through itself at that crease, which is a cut. Then
+// one more rule is applied for as long as it tells anything new: where three panels overlap, what's
+// above the middle one is above what's below it. If that can't be true, they're a tangle.
 import vectors { vec2 }
 import extra/space
 import extra/space/bvh
 import ./cuts { Cut }
 import ./fold { Folded }
 import ./net { Crease, Net }
+import ./overlay { Overlay }
 import ./parity { Facts, Term }
 import ./seam { Leaf, Seam, max_slope, seams_in }
 import ./section { Span }
 import ./shape { Edge }
 import ./patch { Point }
 
-pub type Layers { facts: Facts, pub readonly cuts: List<Cut> }
+pub type Layers { facts: Facts, pub readonly cuts: List<Cut>, pub readonly tangles: List<Tangle> }
+
+// Three panels that lie flat together, and whose creases put each of them above the next.
+pub data Tangle { panels: List<Text> }
 
 pub fn Layers.new(net: Net, folded: Folded) -> Layers {
-  var layers = Layers { facts: Facts(), cuts: [] }
+  var layers = Layers { facts: Facts(), cuts: [], tangles: [] }
   seams = seams_in(net, folded)
   for seam in seams { layers.add_doubling(net, folded, seam) }
 
@@ -41,6 +47,7 @@ pub fn Layers.new(net: Net, folded: Folded) -> Layers {
     }
   }
 
+  layers.settle(net, folded)
   layers
 }
 
@@ -142,4 +149,38 @@ fn side_of_bend(folded: Folded, spoke: Spoke, bend: Crease, arms: [Spoke], slack
 fn Spoke.lies_along(self, other: Spoke, slack: F64) -> Bool {
   longer = max(@tip.length(), other.tip.length())
   @tip.dot(other.tip) > 0.0 and @tip.cross(other.tip).abs() <= slack * longer
+}
+
+fn Layers.settle(edit self, net: Net, folded: Folded) {
+  stacks = List.filled_by(net.panels.size, wall => overlay.flush_with(net, folded, wall))
+  loop {
+    known_before = @facts.count()
+    for middle, stack in stacks { @order_around(net, folded, middle, stack) }
+    if @facts.count() == known_before { return }
+  }
+}
+
+fn Layers.order_around(edit self, net: Net, folded: Folded, middle: Int, stack: [Overlay]) {
+  sides = stack.map(layer => @facts.value_of(is_on_print(folded, layer.panel, middle)))
+  for i, upper in stack {
+    if sides[i] != true { continue }
+    for j, lower in stack {
+      if sides[j] != false { continue }
+
+      order = is_on_print(folded, upper.panel, lower.panel)
+      lower_faces_up = lower.pose.normal().z > 0.0
+      if @facts.value_of(order) == lower_faces_up { continue }
+      if upper.patch.intersection(lower.patch).is_sliver(net.slack() / 2.0) { continue }
+      if not @facts.learn(order, lower_faces_up) {
+        @add_tangle(net, [lower.panel, middle, upper.panel])
+      }
+    }
+  }
+}
+
+// One mistake can upset many triples of a stack, so a panel is named in only one tangle.
+fn Layers.add_tangle(edit self, net: Net, panels: [Int]) {
+  names = panels.sorted().map(panel => net.panels[panel].name)
+  if @tangles.any(tangle => tangle.panels.any(name => names.has(name))) { return }
+  @tangles.push(Tangle { panels: names })
 }

@@ -77,3 +77,11 @@ test "a sheet that's folded in quarters needs three folds one way and one the ot
   findings = carton.check(quarters, letter(each(0..4))).findings
   expect findings.is_sound() == (angles.count(angle => angle > 0.0) % 2 == 1)
 }
+
+test "a roll is a tangle if its last panel is too long to fit inside" {
+  expect carton.check(strip([20.0, 10.0, 10.0, 10.0], [180.0, 180.0, 180.0])).findings.is_sound()
+
+  findings = carton.check(strip([20.0, 10.0, 10.0, 20.0], [180.0, 180.0, 180.0])).findings
+  expect findings.tangles.size == 1 and findings.tangles[0].panels.has("d")
+  expect not findings.is_sound()
+}

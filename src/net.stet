@@ -129,10 +129,7 @@ fn refuse_overlaps(panels: [Panel]) fails Refusal {
     for other in near.filter(other => other > number).sorted() {
       // Edges that are meant to be the same may leave a sliver, all the way around at worst.
       common = panel.shape.patch.intersection(panels[other].shape.patch)
-      size = box_around(common.corners()).size()
-      if common.area() > precision * 2.0 * (size.x + size.y) {
-        fail pair_refusal(panel, panels[other], :overlapping)
-      }
+      if not common.is_sliver(precision) { fail pair_refusal(panel, panels[other], :overlapping) }
     }
   }
 }

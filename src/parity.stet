@@ -26,6 +26,9 @@ pub type Facts { by_highest: Map<Int, Term> }
 
 pub fn Facts.new() -> Facts { Facts { by_highest: Map() } }
 
+// How many facts there are, leaving out those that follow from the others.
+pub fn Facts.count(self) -> Int { @by_highest.size }
+
 // Returns none if the facts allow either value.
 pub fn Facts.value_of(self, term: Term) -> Bool? {
   rest = @reduced(term)

@@ -41,6 +41,25 @@ pub fn Patch.area(self) -> F64 {
 // A linear function is at its least and its greatest on the patch at two of these points.
 pub fn Patch.corners(self) -> List<Point> { @pieces.flat_map(piece => piece.corners) }
 
+// Whether the patch has no more area than a band of this width around its box.
+pub fn Patch.is_sliver(self, width: F64) -> Bool {
+  first = @pieces.first() else return true
+  var low = first.low, high = first.high
+  for piece in @pieces {
+    low = low.min(piece.low)
+    high = high.max(piece.high)
+  }
+
+  @area() <= width * 2.0 * ((high.x - low.x) + (high.y - low.y))
+}
+
+// The patch after a map that keeps straight lines straight.
+pub fn Patch.mapped(self, move: fn(Point) -> Point) -> Patch {
+  var moved = Patch.new()
+  for piece in @pieces { moved.add(piece.corners.map(move)) }
+  moved
+}
+
 pub fn Patch.intersection(self, other: Patch) -> Patch {
   var common = Patch.new()
   for piece in @pieces {

@@ -2,6 +2,7 @@
 import printf
 import ./carton { Placed, Report, Triple }
 import ./cuts { Cut }
+import ./layers { Tangle }
 import ./loops { OpenLoop }
 import ./numbers { rounded }
 
@@ -10,6 +11,7 @@ pub fn describe(report: Report) -> Text {
   lines.append(report.panels.flat_map(placed_lines))
   lines.append(report.findings.open_loops.map(loop_line))
   lines.append(report.findings.cuts.map(cut_line))
+  lines.append(report.findings.tangles.map(tangle_line))
   lines.push(
     if report.findings.is_sound() { "The carton is sound." } else { "The carton has faults." }
   )
@@ -37,4 +39,8 @@ fn cut_line(cut: Cut) -> Text {
 
 fn part(panels: [Text]) -> Text {
   if panels is [panel] { panel } else { "the crease between {panels.join(" and ")}" }
+}
+
+fn tangle_line(tangle: Tangle) -> Text {
+  "STACK {tangle.panels.join(", ")}: these lie flat together, and can't be stacked as they're creased"
 }
