@@ -1,5 +1,6 @@
 // The library's entry: `check` folds a design, and reports where its panels are and what's wrong.
 import json { Json }
+import ./tabs { TabResult }
 import ./cuts { Cut }
 import ./design { Design }
 import ./fold { Folded, Pose, Spot }
@@ -11,7 +12,12 @@ import ./numbers { rounded }
 pub data Report { held: Text, panels: List<Placed>, findings: Findings }
 
 // These are worked out without knowing which panel is held.
-pub data Findings { open_loops: List<OpenLoop>, cuts: List<Cut>, tangles: List<Tangle> }
+pub data Findings {
+  open_loops: List<OpenLoop>,
+  cuts: List<Cut>,
+  tangles: List<Tangle>,
+  tabs: List<TabResult>,
+}
 
 pub type Triple = (F64, F64, F64)
 
@@ -39,15 +45,20 @@ pub fn check(design: Design, hold: Str? = none) -> Report fails Refusal {
 }
 
 pub fn Findings.is_sound(self) -> Bool {
-  @open_loops.is_empty() and @cuts.is_empty() and @tangles.is_empty()
+  @open_loops.is_empty()
+    and @cuts.is_empty()
+    and @tangles.is_empty()
+    and @tabs.all(tab => tab.misses.is_empty())
 }
 
 fn inspect(net: Net, folded: Folded) -> Findings {
-  layers = Layers(net, folded)
+  var layers = Layers(net, folded)
+  tab_results = tabs.check_all(net, folded, edit layers)
   Findings {
     open_loops: loops.find(net, folded),
     cuts: cuts.find(net, folded) + layers.cuts,
     tangles: layers.tangles,
+    tabs: tab_results,
   }
 }
 

@@ -6,12 +6,14 @@ import json { Json }
 pub type Coordinate = F64 where -1e6 <= it <= 1e6, "must be from -1000000 to 1000000"
 pub type Length = F64 where 0.0 <= it <= 1e6, "must be from 0 to 1000000"
 pub type Degrees = F64 where 0.0 <= it <= 180.0, "must be from 0 to 180"
+pub type Share = F64 where 0.0 < it <= 1.0, "must be above 0, and at most 1"
 pub type Position = (Coordinate, Coordinate)
 
 pub data Design {
   thickness: Length,
   panels: List<Panel>,
   creases: List<Crease> = [],
+  tabs: List<Tab> = [],
   angle_tolerance: Degrees = 0.1,  // how far the angles around a loop may disagree
 }
 
@@ -27,6 +29,22 @@ pub data Crease {
 
 // A mountain fold leaves the print on the outside of the bend, and a valley fold on the inside.
 pub type Direction = mountain | valley
+
+// A panel that's meant to stick to another. A panel with several targets has a Tab for each.
+pub data Tab {
+  panel: Text,
+  glue_side: Side,  // the side of `panel` that has the glue
+  target: Text,
+  target_side: Side,
+  max_gap: Length,
+  min_overlap: Share,  // of the area of `panel`
+}
+
+// The sign is that of z on each side of the flat net.
+pub table Side | sign: F64 {
+  print        | 1.0
+  reverse      | -1.0
+}
 
 pub Design is Json
 

@@ -1,5 +1,5 @@
 // Short ways for tests to draw a design.
-import ./design { Crease, Design, Panel, Position }
+import ./design { Crease, Design, Panel, Position, Side, Tab }
 
 pub fn corners(x: F64, y: F64, width: F64, height: F64) -> List<Position> {
   [(x, y), (x + width, y), (x + width, y + height), (x, y + height)]
@@ -28,6 +28,11 @@ pub fn strip(widths: [F64], angles: [F64]) -> Design {
 
   creases = List.filled_by(angles.size, i => bend(letter(i), letter(i + 1), angles[i]))
   Design { thickness: 0.4, panels, creases }
+}
+
+// A tab that may be 0.1 mm off, and needs 80% of its area on the target.
+pub fn glue(panel: Str, glue_side: Side, target: Str, target_side: Side) -> Tab {
+  Tab { panel, glue_side, target, target_side, max_gap: 0.1, min_overlap: 0.8 }
 }
 
 pub fn letter(number: Int) -> Text { "{Char(u8(97 + number))}" }

@@ -14,7 +14,7 @@ import extra/space
 import extra/space/bvh
 import ./cuts { Cut }
 import ./fold { Folded }
-import ./net { Crease, Net }
+import ./net { Crease, Net, Tab }
 import ./overlay { Overlay }
 import ./parity { Facts, Term }
 import ./seam { Leaf, Seam, max_slope, seams_in }
@@ -49,6 +49,11 @@ pub fn Layers.new(net: Net, folded: Folded) -> Layers {
 
   layers.settle(net, folded)
   layers
+}
+
+// Puts a tab on its side of a target that it's flush with, or returns false if it can't be there.
+pub fn Layers.glue(edit self, folded: Folded, tab: Tab) -> Bool {
+  @facts.learn(is_on_print(folded, tab.panel, tab.target), tab.target_side is :print)
 }
 
 // Whether a panel is on the print side of a wall that it lies flat against.

@@ -1,6 +1,6 @@
 // These tests run the real main on a simulated machine.
 import server/scenarios { CommandResult, run_command }
-import ./drawing { bend, strip }
+import ./drawing { bend, glue, strip }
 
 fn with_tool(scene: fn()) {
   corner = json.encode(strip([10.0, 5.0], [90.0]))
@@ -47,6 +47,20 @@ test "a cut is a fault" with scenarios {
     ran = run_on(strip([30.0, 10.0, 10.0, 20.0], [90.0, 90.0, 90.0]))
     expect ran.exit_code == 1
     expect ran.stdout.contains("CUT   d passes through a, from (20, 0) to (20, 20) in the net\n")
+  })
+}
+
+test "a tab that misses is a fault, and the report says why" with scenarios {
+  var hem = strip([10.0, 5.0], [180.0])
+  hem.tabs = [glue("b", :print, "a", :print)]
+  with_tool(() => {
+    expect run_on(hem).stdout
+      .ends_with("ok    b on the print side of a: gap 0 mm, overlap 100%\nThe carton is sound.\n")
+
+    hem.creases[0].angle = 120
+    ran = run_on(hem)
+    expect ran.exit_code == 1
+    expect ran.stdout.contains("a: gap 3.93 mm (at most 0.1 mm allowed), overlap 50% (needs 80%)\n")
   })
 }
 

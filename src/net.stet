@@ -5,7 +5,7 @@ import json
 import vectors { Vec3, vec2 }
 import extra/space { Bounds }
 import extra/space/bvh
-import ./design { Design, Direction, Position }
+import ./design { Design, Direction, Position, Side }
 import ./patch { Point }
 import ./shape { Edge, Shape }
 
@@ -17,6 +17,7 @@ pub type Net {
   pub readonly angle_tolerance: F64,
   pub readonly panels: List<Panel>,
   pub readonly creases: List<Crease>,
+  pub readonly tabs: List<Tab>,
 }
 
 pub data Panel { name: Text, shape: Shape }
@@ -28,6 +29,15 @@ pub data Crease {
   direction: Direction,
   axis: Edge,             // The first panel is on its left.
   stretches: List<Edge>,  // These are where the panels join, since a slot may interrupt a crease.
+}
+
+pub data Tab {
+  panel: Int,
+  glue_side: Side,
+  target: Int,
+  target_side: Side,
+  max_gap: F64,
+  min_overlap: F64,
 }
 
 // Why a design makes no sense, and the part of it that's at fault.
@@ -63,9 +73,18 @@ pub fn Net.new(design: Design) -> Net fails Refusal {
   var creases = List<Crease>()
   for crease in design.creases { creases.push(locate(crease, panels, numbers)) }
 
+  var tabs = List<Tab>()
+  for tab in design.tabs { tabs.push(resolve(tab, numbers)) }
+
   refuse_overlaps(panels)
   refuse_loose_panels(panels, creases)
-  Net { thickness: design.thickness, angle_tolerance: design.angle_tolerance, panels, creases }
+  Net {
+    thickness: design.thickness,
+    angle_tolerance: design.angle_tolerance,
+    panels,
+    creases,
+    tabs,
+  }
 }
 
 // How far the board reaches on each side of a panel's plane. What's nearer than this is touching
@@ -89,6 +108,22 @@ fn shape_of(panel: design.Panel) -> Shape fails Refusal {
 
 fn look_up(name: Str, numbers: Map<Text, Int>) -> Int fails Refusal {
   numbers.get(name) else fail panel_refusal(name, :unknown_name)
+}
+
+fn resolve(tab: design.Tab, numbers: Map<Text, Int>) -> Tab fails Refusal {
+  (panel, target) = (look_up(tab.panel, numbers), look_up(tab.target, numbers))
+  if panel == target {
+    fail Refusal { subject: "tab {json.quote(tab.panel)}", mistake: :same_panel }
+  }
+
+  Tab {
+    panel,
+    glue_side: tab.glue_side,
+    target,
+    target_side: tab.target_side,
+    max_gap: tab.max_gap,
+    min_overlap: tab.min_overlap,
+  }
 }
 
 // Finds where a crease runs.

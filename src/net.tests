@@ -1,4 +1,4 @@
-import ./drawing { bend, corners, rectangle, strip }
+import ./drawing { bend, corners, glue, rectangle, strip }
 
 fn refusal(design: Design) -> Text {
   _ = Net(design) catch e { return "{e}" }
@@ -70,5 +70,9 @@ test "each other mistake is refused by name" {
     == `panel "z" is named, but isn't defined`
   expect refusal(Design { ..good, creases: [bend("a", "a", 90.0)] })
     == `the crease between "a" and "a" joins a panel to itself`
+  expect refusal(Design { ..good, tabs: [glue("a", :print, "z", :print)] })
+    == `panel "z" is named, but isn't defined`
+  expect refusal(Design { ..good, tabs: [glue("a", :print, "a", :print)] })
+    == `tab "a" joins a panel to itself`
   expect refusal(Design { ..good, creases: [] }) == `panels "a" and "b" aren't joined by creases`
 }

@@ -19,9 +19,7 @@ pub fn flush_with(net: Net, folded: Folded, wall: Int) -> List<Overlay> {
   others = folded.panels_near(folded.boxes[wall])
     .filter(panel => { panel != wall and are_parallel(folded, panel, wall) })
   others.map(panel => Overlay(net, folded, panel, wall)).filter(overlay => {
-    overlay.heights(overlay.patch) is some(span)
-      and -net.slack() <= span.low
-      and span.high <= net.slack()
+    overlay.heights(overlay.patch) is some(span) and span.is_within(net.slack())
   })
 }
 

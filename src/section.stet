@@ -44,7 +44,9 @@ pub fn Span.between(a: F64, b: F64) -> Span { Span { low: min(a, b), high: max(a
 
 pub fn Span.middle(self) -> F64 { (@low + @high) / 2.0 }
 
-pub fn Span.scaled(self, factor: F64) -> Span { Span { low: @low * factor, high: @high * factor } }
+pub fn Span.scaled(self, factor: F64) -> Span { Span.between(@low * factor, @high * factor) }
+
+pub fn Span.is_within(self, margin: F64) -> Bool { -margin <= @low and @high <= margin }
 
 // The common part of two spans, if sliding one by `margin` wouldn't free it. So a narrow spike in
 // the middle of a wide span counts, and two ends that just catch each other don't.

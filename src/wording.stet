@@ -1,5 +1,6 @@
 // A report in words, with a line for each panel and each finding.
 import printf
+import ./tabs { Facing, TabResult }
 import ./carton { Placed, Report, Triple }
 import ./cuts { Cut }
 import ./layers { Tangle }
@@ -12,6 +13,7 @@ pub fn describe(report: Report) -> Text {
   lines.append(report.findings.open_loops.map(loop_line))
   lines.append(report.findings.cuts.map(cut_line))
   lines.append(report.findings.tangles.map(tangle_line))
+  lines.append(report.findings.tabs.map(tab_line))
   lines.push(
     if report.findings.is_sound() { "The carton is sound." } else { "The carton has faults." }
   )
@@ -44,3 +46,30 @@ fn part(panels: [Text]) -> Text {
 fn tangle_line(tangle: Tangle) -> Text {
   "STACK {tangle.panels.join(", ")}: these lie flat together, and can't be stacked as they're creased"
 }
+
+fn tab_line(tab: TabResult) -> Text {
+  var notes = List<Text>()
+  if facing_note(tab.fit.facing) is some(note) { notes.push(note) }
+
+  over = if tab.misses.has(:too_far) { " (at most {tab.max_gap} mm allowed)" } else { "" }
+  notes.push("gap {tab.fit.gap} mm{over}")
+
+  under = if tab.misses.has(:too_little_overlap) {
+    " (needs {percent(tab.min_overlap)})"
+  } else {
+    ""
+  }
+
+  notes.push("overlap {percent(tab.fit.overlap)}{under}")
+
+  verdict = if tab.misses.is_empty() { "ok   " } else { "MISS " }
+  "{verdict} {tab.panel} on the {tab.target_side.name} side of {tab.target}: {notes.join(", ")}"
+}
+
+table facing_note(facing: Facing) -> Str? {
+  :correct     => none
+  :behind      => "it's on the other side"
+  :turned_away => "its glue faces the wrong way"
+}
+
+fn percent(share: F64) -> Text { "{rounded(share * 100.0, 10)}%" }

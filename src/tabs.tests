@@ -1,0 +1,96 @@
+import ./carton
+import ./design { Design }
+import ./drawing { corners, glue, letter, strip, turned }
+
+fn results(design: Design, tabs: [design.Tab]) -> List<TabResult> {
+  carton.check(Design { ..design, tabs }).findings.tabs
+}
+
+fn result(design: Design, tab: design.Tab) -> TabResult { results(design, [tab])[0] }
+
+// A tube with its print on the inside. The 8 mm tab e ends up `height` above the print side of a.
+fn tube(height: F64, tab_angle: F64 = 90.0) -> Design {
+  strip([30.0, 10.0, 30.0, 10.0 - height, 8.0], [90.0, 90.0, 90.0, tab_angle])
+}
+
+fn inside() -> design.Tab { glue("e", :reverse, "a", :print) }
+fn outside() -> design.Tab { glue("e", :print, "a", :reverse) }
+
+test "a tab in its target's plane can go on either side, but not on both" (degrees: u8) {
+  design = turned(tube(0), F64(degrees))
+  expect result(design, each(inside(), outside())).fit
+    == Fit { facing: :correct, gap: 0, overlap: 1 }
+  expect results(design, [inside(), outside()]).map(tab => tab.misses) == [[], [:wrong_side]]
+}
+
+test "a tab that's drawn clear of its target must be on the side that it names" {
+  expect result(tube(0.4), inside()).misses == []
+  expect result(tube(0.4), outside()).fit.facing == :behind
+  expect result(tube(-0.4), outside()).misses == []
+  expect result(tube(-0.4), inside()).fit.facing == :behind
+}
+
+test "the glue must face the target" {
+  expect result(tube(each(0.0, 0.4)), glue("e", :print, "a", :print)).fit.facing == :turned_away
+  expect result(tube(0), glue("e", :reverse, "a", :reverse)).misses == [:wrong_side]
+  expect result(tube(0), glue("b", each(Side.all), "a", :print)).fit
+    == Fit { facing: :turned_away, gap: 9.6, overlap: 0 }
+}
+
+test "a hem can only stick to the side that it was folded toward" (side: Side, glue_side: Side) {
+  expect result(strip([30.0, 8.0], [180.0]), glue("b", glue_side, "a", side)).misses.is_empty()
+    == (side is :print and glue_side is :print)
+  expect result(strip([30.0, 8.0], [-180.0]), glue("b", glue_side, "a", side)).misses.is_empty()
+    == (side is :reverse and glue_side is :reverse)
+}
+
+test "a divider's foot can only stick to the side that the divider stands on" {
+  divider = strip([30.0, 10.0, 15.0, 10.0, 8.0], [90.0, 90.0, 90.0, 90.0])
+  expect result(divider, inside()).misses == []
+  expect result(divider, outside()).fit.facing == :behind
+}
+
+test "the gap is between the boards' faces, and may equal the tolerance" (degrees: u8) {
+  expect result(turned(tube(0.5), F64(degrees)), inside()).misses == []
+  expect result(turned(tube(0.501), F64(degrees)), inside()).misses == [:too_far]
+  expect result(tube(3), inside()).fit.gap == 2.6
+}
+
+test "a tilted tab is measured at its widest gap" {
+  expect result(tube(0, tab_angle: 120), inside()).fit
+    == Fit { facing: :correct, gap: 3.6, overlap: 0.866 }
+}
+
+test "the overlap leaves out what's past the target's edge or over a hole" (degrees: u8) {
+  var design = tube(0)
+  design.panels[0].outline = corners(1.6, 0, 28.4, 20)
+  expect result(turned(design, F64(degrees)), inside()).misses == []
+
+  design.panels[0].holes = [corners(2, 2, 2, 2)]
+  missed = result(turned(design, F64(degrees)), inside())
+  expect missed.fit.overlap == 0.775 and missed.misses == [:too_little_overlap]
+}
+
+test "a tab that's folded the wrong way misses" {
+  expect result(tube(0, tab_angle: -90), inside()).misses == [:wrong_side, :too_little_overlap]
+}
+
+type Tenths = Int where -12 <= it <= 12
+type Setback = Int where 0 <= it <= 10
+
+test "a tab passes just when its three conditions hold, whichever panel is held" (
+  tenths: Tenths,
+  setback: Setback,
+  degrees: u8,
+) {
+  var drawn = Design {
+    ..tube(F64(tenths) / 10.0),
+    tabs: [design.Tab { ..inside(), max_gap: 0.3, min_overlap: 0.5 }],
+  }
+
+  drawn.panels[0].outline = corners(F64(setback), 0, F64(30 - setback), 20)
+  report = carton.check(turned(drawn, F64(degrees)), letter(each(0..5)))
+
+  // Up to half of the thickness behind the target's plane, the tab is still within its board.
+  expect report.findings.tabs[0].misses.is_empty() == (-2 <= tenths <= 7 and setback <= 4)
+}
