@@ -13,6 +13,7 @@ import vectors { vec2 }
 import extra/space
 import extra/space/bvh
 import ./cuts { Cut }
+import ./design { Side }
 import ./fold { Folded }
 import ./net { Crease, Net, Tab }
 import ./overlay { Overlay }
@@ -22,13 +23,19 @@ import ./section { Span }
 import ./shape { Edge }
 import ./patch { Point }
 
-pub type Layers { facts: Facts, pub readonly cuts: List<Cut>, pub readonly tangles: List<Tangle> }
+pub type Layers {
+  facts: Facts,
+  stacks: List<List<Overlay>>,  // for each panel, those that are flush with it
+  pub readonly cuts: List<Cut>,
+  pub readonly tangles: List<Tangle>,
+}
 
-// Three panels that lie flat together, and whose creases put each of them above the next.
+// Three panels that lie flat together, and whose creases or glue put each of them above the next.
 pub data Tangle { panels: List<Text> }
 
 pub fn Layers.new(net: Net, folded: Folded) -> Layers {
-  var layers = Layers { facts: Facts(), cuts: [], tangles: [] }
+  stacks = List.filled_by(net.panels.size, wall => overlay.flush_with(net, folded, wall))
+  var layers = Layers { facts: Facts(), stacks, cuts: [], tangles: [] }
   seams = seams_in(net, folded)
   for seam in seams { layers.add_doubling(net, folded, seam) }
 
@@ -49,6 +56,11 @@ pub fn Layers.new(net: Net, folded: Folded) -> Layers {
 
   layers.settle(net, folded)
   layers
+}
+
+// Whether a panel that's flush with a wall is known to be on this side of it.
+pub fn Layers.must_be_on(self, folded: Folded, panel: Int, wall: Int, side: Side) -> Bool {
+  @facts.value_of(is_on_print(folded, panel, wall)) == (side is :print)
 }
 
 // Puts a tab on its side of a target that it's flush with, or returns false if it can't be there.
@@ -156,16 +168,17 @@ fn Spoke.lies_along(self, other: Spoke, slack: F64) -> Bool {
   @tip.dot(other.tip) > 0.0 and @tip.cross(other.tip).abs() <= slack * longer
 }
 
-fn Layers.settle(edit self, net: Net, folded: Folded) {
-  stacks = List.filled_by(net.panels.size, wall => overlay.flush_with(net, folded, wall))
+// Draws the conclusions about stacks of three. Call it again after gluing tabs.
+pub fn Layers.settle(edit self, net: Net, folded: Folded) {
   loop {
     known_before = @facts.count()
-    for middle, stack in stacks { @order_around(net, folded, middle, stack) }
+    for middle in 0..@stacks.size { @order_around(net, folded, middle) }
     if @facts.count() == known_before { return }
   }
 }
 
-fn Layers.order_around(edit self, net: Net, folded: Folded, middle: Int, stack: [Overlay]) {
+fn Layers.order_around(edit self, net: Net, folded: Folded, middle: Int) {
+  stack = @stacks[middle]
   sides = stack.map(layer => @facts.value_of(is_on_print(folded, layer.panel, middle)))
   for i, upper in stack {
     if sides[i] != true { continue }

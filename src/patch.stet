@@ -75,6 +75,29 @@ pub fn Patch.intersection(self, other: Patch) -> Patch {
   common
 }
 
+// What's left of the patch once the other is taken out of it.
+pub fn Patch.without(take self, other: Patch) -> Patch {
+  for window in other.pieces {
+    var rest = Patch.new()
+    for piece in @pieces {
+      if piece.is_clear_of(window) {
+        rest.pieces.push(piece)
+        continue
+      }
+
+      var corners = piece.corners
+      for (from, to) in window.sides() {
+        rest.add(part_left_of(corners, to, from))
+        corners = part_left_of(corners, from, to)
+      }
+    }
+
+    self = rest
+  }
+
+  self
+}
+
 // The area of a polygon, which is negative if its corners go clockwise.
 pub fn signed_area(corners: [Point]) -> F64 {
   var doubled = 0.0

@@ -53,4 +53,7 @@ test "two concave shapes share the cells that both cover" (a: Skyline, b: Skylin
 
   common = skyline(a, degrees).patch.intersection(skyline(b, degrees).patch)
   expect common.area().is_near(F64(shared), 1e-5)
+
+  rest = skyline(a, degrees).patch.without(skyline(b, degrees).patch)
+  expect rest.area().is_near(F64(a.sum() - shared), 1e-5)
 }

@@ -1,4 +1,5 @@
 // Measures each glue tab against its target, and decides whether it sticks.
+import ./cover
 import ./design { Side }
 import ./fold { Folded }
 import ./layers { Layers }
@@ -22,8 +23,9 @@ pub data TabResult {
 
 pub data Fit {
   facing: Facing,
-  gap: F64,      // between the two boards' faces, where it's widest
-  overlap: F64,  // the share of the tab's area that's over the target
+  gap: F64,  // between the two boards' faces, where it's widest
+  overlap: F64,  // the share of the tab's area that's over the target, with nothing between
+  in_the_way: List<Text> = [],  // the panels that are between
 }
 
 // A tab that's `behind` is on the target's other side. One that's `turned_away` has its glue facing
@@ -35,7 +37,22 @@ pub type Miss = wrong_side | too_far | too_little_overlap
 // A tab that lies in its target's plane is taken to be on the side that it names, if the creases
 // and the tabs before it allow that. So this adds to what the layers know.
 pub fn check_all(net: Net, folded: Folded, edit layers: Layers) -> List<TabResult> {
-  net.tabs.map(tab => result_for(net, tab, measure(net, folded, edit layers, tab)))
+  claim result.size == net.tabs.size
+
+  overlays = net.tabs.map(tab => Overlay(net, folded, tab.panel, tab.target))
+  var facings = List<Facing>()
+  for i, tab in net.tabs {
+    facings.push(stick(net, folded, edit layers, tab, overlays[i]))
+  }
+
+  layers.settle(net, folded)
+
+  var results = List<TabResult>()
+  for i, tab in net.tabs {
+    results.push(result_for(net, tab, measure(net, folded, layers, tab, overlays[i], facings[i])))
+  }
+
+  results
 }
 
 fn result_for(net: Net, tab: Tab, take fit: Fit) -> TabResult {
@@ -63,26 +80,41 @@ fn judge(tab: Tab, fit: Fit) -> List<Miss> {
   misses
 }
 
-fn measure(net: Net, folded: Folded, edit layers: Layers, tab: Tab) -> Fit {
-  over = Overlay(net, folded, tab.panel, tab.target)
+// Tries to put a tab on the side that it names.
+fn stick(net: Net, folded: Folded, edit layers: Layers, tab: Tab, over: Overlay) -> Facing {
   heights = heights_of(net, tab, over)
-  is_glue_toward = over.pose.normal().z * tab.glue_side.sign * tab.target_side.sign < -edge_on
-  is_flush = heights.is_within(net.slack()) and not over.patch.is_empty()
+  if heights.low < -net.slack() { return :behind }
 
-  facing: Facing = if heights.low < -net.slack() {
-    :behind
-  } else if not is_glue_toward {
-    :turned_away
-  } else if is_flush and not layers.glue(folded, tab) {
-    :behind
+  is_glue_toward = over.pose.normal().z * tab.glue_side.sign * tab.target_side.sign < -edge_on
+  if not is_glue_toward { return :turned_away }
+
+  is_flush = heights.is_within(net.slack()) and not over.patch.is_empty()
+  if is_flush and not layers.glue(folded, tab) { :behind } else { :correct }
+}
+
+fn measure(
+  net: Net,
+  folded: Folded,
+  layers: Layers,
+  tab: Tab,
+  over: Overlay,
+  facing: Facing,
+) -> Fit {
+  covers = if facing is :correct {
+    cover.between(net, folded, layers, tab, over)
   } else {
-    :correct
+    List<Overlay>()
   }
 
+  var glued = over.patch
+  for layer in covers { glued = glued.without(layer.patch) }
+
+  heights = heights_of(net, tab, over)
   Fit {
     facing,
     gap: rounded(max(max(heights.high, -heights.low) - net.thickness, 0.0), 3),
-    overlap: rounded(over.patch.area() / net.panels[tab.panel].shape.patch.area(), 4),
+    overlap: rounded(glued.area() / net.panels[tab.panel].shape.patch.area(), 4),
+    in_the_way: covers.map(layer => net.panels[layer.panel].name),
   }
 }
 

@@ -75,6 +75,40 @@ test "a tab that's folded the wrong way misses" {
   expect result(tube(0, tab_angle: -90), inside()).misses == [:wrong_side, :too_little_overlap]
 }
 
+test "the top of a pleat can't reach either side of the bottom" {
+  pleat = strip([10.0, 10.0, 10.0], [180.0, -180.0])
+  expect result(pleat, glue("c", :reverse, "a", :print)).fit
+    == Fit { facing: :correct, gap: 0, overlap: 0, in_the_way: ["b"] }
+  expect result(pleat, glue("c", :print, "a", :reverse)).fit.facing == :behind
+  expect result(pleat, glue("c", :reverse, "b", :reverse)).misses == []
+}
+
+test "a hem that's in the way takes its share from the overlap" (degrees: u8) {
+  // The hem a covers the first 2 mm of b, and the tab f is drawn to clear it.
+  design =
+    turned(strip([2.0, 30.0, 10.0, 30.0, 9.2, 8.0], [180.0, 90.0, 90.0, 90.0, 90.0]), F64(degrees))
+  expect result(design, glue("f", :reverse, "b", :print)).fit
+    == Fit { facing: :correct, gap: 0.4, overlap: 0.75, in_the_way: ["a"] }
+}
+
+test "a hem on the target's other side isn't in the way" {
+  design = strip([2.0, 30.0, 10.0, 30.0, 10.0, 8.0], [-180.0, 90.0, 90.0, 90.0, 90.0])
+  expect result(design, glue("f", :reverse, "b", :print)).fit
+    == Fit { facing: :correct, gap: 0, overlap: 1 }
+}
+
+test "three layers can't each be glued on top of the next" {
+  // The tube goes around twice and a bit, so a, e and i are all in one plane.
+  coil = strip(List.filled(9, 10.0), List.filled(8, 90.0))
+  tabs = [
+    glue("e", :reverse, "a", :print),
+    glue("i", :reverse, "e", :print),
+    glue("a", :reverse, "i", :print),
+  ]
+  expect carton.check(Design { ..coil, tabs: tabs[..2] }).findings.is_sound()
+  expect not carton.check(Design { ..coil, tabs }).findings.is_sound()
+}
+
 type Tenths = Int where -12 <= it <= 12
 type Setback = Int where 0 <= it <= 10
 

@@ -44,7 +44,7 @@ fn part(panels: [Text]) -> Text {
 }
 
 fn tangle_line(tangle: Tangle) -> Text {
-  "STACK {tangle.panels.join(", ")}: these lie flat together, and can't be stacked as they're creased"
+  "STACK {tangle.panels.join(", ")}: these lie flat together, and can't be stacked as they're creased and glued"
 }
 
 fn tab_line(tab: TabResult) -> Text {
@@ -61,6 +61,9 @@ fn tab_line(tab: TabResult) -> Text {
   }
 
   notes.push("overlap {percent(tab.fit.overlap)}{under}")
+  if not tab.fit.in_the_way.is_empty() {
+    notes.push("{tab.fit.in_the_way.join(" and ")} in the way")
+  }
 
   verdict = if tab.misses.is_empty() { "ok   " } else { "MISS " }
   "{verdict} {tab.panel} on the {tab.target_side.name} side of {tab.target}: {notes.join(", ")}"
