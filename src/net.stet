@@ -180,6 +180,7 @@ fn refuse_loose_panels(panels: [Panel], creases: [Crease]) fails Refusal {
     neighbors[crease.second].push(crease.first)
   }
 
+  // allow(slow-guard): the list that it checks has one item.
   is_joined = graph.Graph.of_lists(neighbors).reached([0])
   if is_joined.find(false) is some(loose) {
     fail pair_refusal(panels[0], panels[loose], :disconnected)
