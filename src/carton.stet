@@ -34,6 +34,11 @@ pub Report is Json
 // The held panel stays where it's drawn, at z = 0 with its print side up. By default it's the
 // first.
 pub fn check(design: Design, hold: Str? = none) -> Report fails Refusal {
+  // The findings depend on the design alone, and not on which panel is held.
+  claim if succeeds {
+    identical(result.findings, inspect(Net(design), Folded(Net(design))))
+  }
+
   net = Net(design)
   held = if hold is some(name) { net.number_of(name) } else { 0 }
   folded = Folded(net)
@@ -45,6 +50,10 @@ pub fn check(design: Design, hold: Str? = none) -> Report fails Refusal {
 }
 
 pub fn Findings.is_sound(self) -> Bool {
+  claim result
+    == (@open_loops.size + @cuts.size + @tangles.size + @tabs.count(tab => tab.misses.size > 0)
+      == 0)
+
   @open_loops.is_empty()
     and @cuts.is_empty()
     and @tangles.is_empty()
@@ -52,6 +61,10 @@ pub fn Findings.is_sound(self) -> Bool {
 }
 
 fn inspect(net: Net, folded: Folded) -> Findings {
+  // No crease and no tab is left out of the verdict.
+  claim if result.is_sound() { net.creases.all(crease => loops.is_met(net, folded, crease)) }
+  claim result.tabs.size == net.tabs.size
+
   var layers = Layers(net, folded)
   tab_results = tabs.check_all(net, folded, edit layers)
   Findings {

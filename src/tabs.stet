@@ -34,10 +34,15 @@ pub type Facing = correct | behind | turned_away
 
 pub type Miss = wrong_side | too_far | too_little_overlap
 
+spec fn sticks(tab: Tab, fit: Fit) -> Bool {
+  fit.facing is :correct and fit.gap <= tab.max_gap and fit.overlap >= tab.min_overlap
+}
+
 // A tab that lies in its target's plane is taken to be on the side that it names, if the creases
 // and the tabs before it allow that. So this adds to what the layers know.
 pub fn check_all(net: Net, folded: Folded, edit layers: Layers) -> List<TabResult> {
   claim result.size == net.tabs.size
+  claim every i, tab in net.tabs { result[i].misses.is_empty() == sticks(tab, result[i].fit) }
 
   overlays = net.tabs.map(tab => Overlay(net, folded, tab.panel, tab.target))
   var facings = List<Facing>()
@@ -70,8 +75,7 @@ fn result_for(net: Net, tab: Tab, take fit: Fit) -> TabResult {
 
 // The tests are written so that a NaN would miss.
 fn judge(tab: Tab, fit: Fit) -> List<Miss> {
-  claim result.is_empty()
-    == (fit.facing is :correct and fit.gap <= tab.max_gap and fit.overlap >= tab.min_overlap)
+  claim result.is_empty() == sticks(tab, fit)
 
   var misses = List<Miss>()
   if fit.facing is not :correct { misses.push(:wrong_side) }
