@@ -1,5 +1,6 @@
 import vectors { vec3 }
-import ./drawing { Angle, comb, letter, strip, turned }
+import ./design { Degrees, Direction, Length, Position, Side }
+import ./drawing { Angle, bend, comb, glue, letter, strip, turned }
 
 type Square = Int where 0 <= it <= 8
 
@@ -60,4 +61,77 @@ test "each crease stays joined, and turns as it was told to" (
     expect onward.dot(straight_on).is_near(F64(angle).to_radians().cos(), 1e-5)
     expect onward.dot(spot(parent.print_faces)).is_near(F64(angle).to_radians().sin(), 1e-5)
   }
+}
+
+const tuck_box: [u8] = embed "../examples/tuck-box.json"
+
+test "a real carton is sound, with or without its thickness" {
+  box = Design { ..design.parse(tuck_box), thickness: each(0.0, 0.4, 3.0) }
+  expect check(box, each("front", "seam", "lid", "floor flap")).findings.is_sound()
+}
+
+test "a dust flap that's too long cuts through the far wall" {
+  var box = design.parse(tuck_box)
+  box.panels[7].outline = [(60, 100), (100, 100), (97, 165), (66, 165)]
+  expect check(box).findings.cuts.is_empty()  // So far it only lies across that wall's top edge.
+
+  box.creases[6].angle = 100
+  expect check(box).findings.cuts.map(cut => cut.panels + cut.through).has(["right dust", "left"])
+}
+
+test "a tapered tray that's drawn to a hundredth of a millimeter is sound" (degrees: u8) {
+  // Its walls lean out by 10°, so their ends slope by atan(sin 10°) and meet at acos(sin² 10°).
+  lean = 10.0.to_radians().sin()
+  wall: List<Position> = [
+    (-40, -40),
+    (40, -40),
+    (40.0 + 30.0 * lean, -70),
+    (-40.0 - 30.0 * lean, -70),
+  ]
+  east: List<Position> = wall.map(((x, y)) => (-y, x))
+  flap: List<Position> = [wall[1], wall[2], (55, -62), (52, -52)]
+  var tray = turned(
+    Design {
+      thickness: 0.4,
+      panels: [
+        design.Panel { name: "base", outline: [(-40, -40), (40, -40), (40, 40), (-40, 40)] },
+        design.Panel { name: "south", outline: wall },
+        design.Panel { name: "east", outline: east },
+        design.Panel { name: "flap", outline: flap },
+      ],
+      creases: [bend("base", "south", 80), bend("base", "east", 80), bend("south", "flap", 88.27)],
+      tabs: [glue("flap", :reverse, "east", :print)],
+    },
+    F64(degrees),
+  )
+  for edit panel in tray.panels {
+    panel.outline = panel.outline.map(((x, y)) => (x.round_to(2), y.round_to(2)))
+  }
+
+  expect check(tray).findings.is_sound()
+}
+
+test "any three triangles are either refused, or get a report with real numbers" (
+  points: [Position; 5],
+  angles: [Degrees; 2],
+  direction: Direction,
+  thickness: Length,
+  side: Side,
+) {
+  fan = Design {
+    thickness,
+    panels: List.filled_by(3, i => design.Panel {
+      name: letter(i),
+      outline: [points[0], points[i + 1], points[i + 2]],
+    }),
+    creases: List.filled_by(2, i => design.Crease {
+      between: (letter(i), letter(i + 1)),
+      angle: angles[i],
+      direction,
+    }),
+    tabs: [glue("c", side, "a", :print)],
+  }
+
+  report = check(fan) catch _ { return }
+  _ = json.decode<Report>(json.encode(report), accepts_non_finite: false)
 }

@@ -1,0 +1,52 @@
+#!/usr/bin/env python3
+# Runs the built program, $PROGRAM, on nets that are far larger than a real carton's.
+import json, math, os, subprocess
+
+
+def square(name, x, y):
+    return {"name": name, "outline": [[x, y], [x + 10, y], [x + 10, y + 10], [x, y + 10]]}
+
+
+def crease(first, second, angle):
+    direction = "valley" if angle > 0 else "mountain"
+    return {"between": [first, second], "angle": abs(angle), "direction": direction}
+
+
+def expect_exit(code, **design):
+    command = [os.environ["PROGRAM"], "-", "--json"]
+    source = json.dumps({"thickness": 0.4, **design})
+    ran = subprocess.run(command, input=source, text=True, capture_output=True, timeout=60)
+    assert ran.returncode == code, (ran.returncode, ran.stderr)
+    return json.loads(ran.stdout)["findings"]
+
+
+def zigzag(count, angle):
+    return {
+        "panels": [square(f"{i}", i * 10, 0) for i in range(count)],
+        "creases": [crease(f"{i}", f"{i + 1}", angle * (-1) ** i) for i in range(count - 1)],
+    }
+
+
+# A long chain, and a deep stack.
+expect_exit(0, **zigzag(50_000, 90))
+expect_exit(0, **zigzag(80, 180))
+
+# A corrugated sheet with about 10,000 loops, and then with one angle wrong.
+cells = [(x, y) for x in range(100) for y in range(100)]
+panels = [square(f"{x} {y}", x * 10, y * 10) for x, y in cells]
+creases = [crease(f"{x} {y}", f"{x + 1} {y}", 60 * (-1) ** x) for x, y in cells if x < 99]
+creases += [crease(f"{x} {y}", f"{x} {y + 1}", 0) for x, y in cells if y < 99]
+expect_exit(0, panels=panels, creases=creases)
+creases[5050]["angle"] = 61
+assert expect_exit(1, panels=panels, creases=creases)["open_loops"]
+
+# A wavy disk with 10,000 corners, which is folded in half and glued.
+turns = [math.pi * i / 5000 for i in range(1, 5000)]
+rim = [[(100 + 5 * math.sin(40 * t)) * math.sin(t), -100 * math.cos(t)] for t in turns]
+half = [[0, -100], *rim, [0, 100]]
+expect_exit(
+    0,
+    panels=[{"name": "a", "outline": half}, {"name": "b", "outline": [[-x, y] for x, y in half]}],
+    creases=[crease("a", "b", 180)],
+    tabs=[dict(panel="b", glue_side="print", target="a", target_side="print", max_gap=0, min_overlap=1)],
+)
