@@ -68,6 +68,15 @@ pub fn Layers.glue(edit self, folded: Folded, tab: Tab) -> Bool {
   @facts.learn(is_on_print(folded, tab.panel, tab.target), tab.target_side is :print)
 }
 
+// Puts a panel on this side of a wall, if they're flush and their order is still open.
+pub fn Layers.choose(edit self, net: Net, folded: Folded, panel: Int, wall: Int, side: Side) {
+  order = is_on_print(folded, panel, wall)
+  if @stacks[wall].any(layer => layer.panel == panel) and @facts.value_of(order) is none {
+    _ = @facts.learn(order, side is :print)
+    @settle(net, folded)
+  }
+}
+
 // Whether a panel is on the print side of a wall that it lies flat against.
 fn is_on_print(folded: Folded, panel: Int, wall: Int) -> Term {
   // A pair's unknown says whether the later panel is on the earlier one's print side.

@@ -51,6 +51,7 @@ pub fn check_all(net: Net, folded: Folded, edit layers: Layers) -> List<TabResul
   }
 
   layers.settle(net, folded)
+  stack_in_order(net, folded, edit layers, overlays, facings)
 
   var results = List<TabResult>()
   for i, tab in net.tabs {
@@ -94,6 +95,24 @@ fn stick(net: Net, folded: Folded, edit layers: Layers, tab: Tab, over: Overlay)
 
   is_flush = heights.is_within(net.slack()) and not over.patch.is_empty()
   if is_flush and not layers.glue(folded, tab) { :behind } else { :correct }
+}
+
+// Two tabs can't both have the same spot. If nothing else says which gets it, the earlier one does.
+fn stack_in_order(
+  net: Net,
+  folded: Folded,
+  edit layers: Layers,
+  overlays: [Overlay],
+  facings: [Facing],
+) {
+  for i, tab in net.tabs {
+    for j, earlier in net.tabs[..i] {
+      if earlier.target != tab.target or earlier.target_side != tab.target_side { continue }
+      if facings[i] is not :correct or facings[j] is not :correct { continue }
+      if overlays[i].patch.intersection(overlays[j].patch).is_empty() { continue }
+      layers.choose(net, folded, earlier.panel, tab.panel, tab.glue_side)
+    }
+  }
 }
 
 fn measure(

@@ -109,6 +109,20 @@ test "three layers can't each be glued on top of the next" {
   expect not carton.check(Design { ..coil, tabs }).findings.is_sound()
 }
 
+test "of two tabs that want the same spot, the earlier one gets it" {
+  hems = strip([8.0, 10.0, 8.0], [180.0, 180.0])
+  (a, c) = (glue("a", :print, "b", :print), glue("c", :print, "b", :print))
+  expect results(hems, [a, c]).map(tab => tab.fit.in_the_way) == [[], ["a"]]
+  expect results(hems, [c, a]).map(tab => tab.fit.overlap) == [1.0, 0.25]
+}
+
+test "in a spiral, the creases say which of two tabs gets the spot" {
+  coil = strip(List.filled(9, 10.0), List.filled(8, 90.0))
+  (e, i) = (glue("e", :reverse, "a", :print), glue("i", :reverse, "a", :print))
+  expect results(coil, [e, i]).map(tab => tab.fit.in_the_way) == [[], ["e"]]
+  expect results(coil, [i, e]).map(tab => tab.misses) == [[:too_little_overlap], []]
+}
+
 type Tenths = Int where -12 <= it <= 12
 type Setback = Int where 0 <= it <= 10
 
