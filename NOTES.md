@@ -13,3 +13,18 @@
 5. I'm told when the angles around a loop of creases disagree.
 6. The panel that I hold changes the positions, and never what's found.
 7. A carton with a fault, or a file that makes no sense, is never called sound.
+
+## Other rules
+- A drawing is taken to be exact to 0.01 mm. Edges that are this near are shared, and the same amount is added to half the thickness wherever that's the allowance.
+- A design is refused if its panels overlap in the flat net or aren't all joined by creases, if an outline crosses itself or has no area, if a name is repeated or unknown, or if it has an unknown field.
+- Coordinates and lengths go up to 1,000,000 mm, so that rounding stays far below the drawing's precision.
+- A crease joins panels that touch in the flat net. A seam that closes a tube is a tab.
+- A loop is also open if a crease would be pulled apart by more than half the thickness, even when its turns add up.
+- A loop's report lists all of its panels, since any of its angles may be the wrong one. One wrong angle can open several loops. The positions then follow the fewest creases from the first panel in the file.
+- Panels whose ends catch each other by no more than half the thickness don't cut.
+- Two panels whose faces cross are reported once, at one of the places where they do.
+- Panels don't bend, so a flap can't weave through a slit in the panel that it lies flat on.
+- A tab is on the wrong side if any of it that's over the target is more than half the thickness behind the target's plane.
+- A tab's overlap is its shadow on the target, less any part where another panel has to lie flat between them.
+- Tabs are glued in the file's order. If two need opposite orders of the same layers, the later one misses. If two want the same spot and nothing else says which is nearer, the earlier one is in the later one's way.
+- Gaps are rounded to 0.001 mm, overlaps to 0.01% and a loop's angle to 0.0001°, before they're compared. A value that equals its limit passes.

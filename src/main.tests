@@ -64,6 +64,20 @@ test "a tab that misses is a fault, and the report says why" with scenarios {
   })
 }
 
+const bad_sleeve: [u8] = embed "../examples/bad-sleeve.json"
+
+test "the README's example" with scenarios {
+  with_tool(() => {
+    ran = run_command("- --hold top", input: bad_sleeve)
+    expect ran.exit_code == 1
+    expect ran.stdout.lines().last_items(3) == [
+      "CUT   prop passes through base, from (10, 80) to (10, 0) in the net",
+      "MISS  foot on the reverse side of base: it's on the other side, gap 2.6 mm (at most 0.2 mm allowed), overlap 100%",
+      "The carton has faults.",
+    ]
+  })
+}
+
 fn refused(message: Str) -> CommandResult {
   CommandResult { exit_code: 2, stderr: "foldcheck: {message}\n" }
 }
