@@ -1,20 +1,21 @@
 # Notes
 
 ## Open questions about the spec
-- **What is "the required amount" of overlap?** It's taken as a share of the tab's own area, and not as an area or a width.
-- **Where is a tilted tab's gap measured?** At its widest, over the part of the tab that's above its target. So a tab that touches only at its crease fails.
-- **How closely must a loop's angles agree?** To 0.1°, which a design can change, since most angles can't be written exactly.
+None.
 
 ## Rules that must always hold
 1. My carton is folded as I drew it: no panel is stretched or mirrored, each crease turns by its angle in its direction, and the panel that I hold doesn't move.
-2. I'm told when one panel cuts through another, even if it does so exactly at a crease.
-3. Panels that only meet along an edge, or lie flat against each other, are never called a cut.
+2. I'm always told when one panel comes out of the far side of another, even if it's a spike that's narrower than the board, or goes through exactly at a crease.
+3. Panels that only touch, at an edge or a corner, or that lie flat together, are never called a cut. Nor is a panel that ends inside another's board. That's so whatever their outlines and decimals, wherever the net lies on the sheet, and in whatever order the file lists them.
 4. A tab passes only if it faces the side that I named, is within my gap and overlaps by as much as I asked. A tab that does all three passes.
 5. I'm told when the angles around a loop of creases disagree.
 6. The panel that I hold changes the positions, and never what's found.
 7. A carton with a fault, or a file that makes no sense, is never called sound.
 
 ## Other rules
+- A tab's overlap is a share of the tab's own area.
+- A tab's gap is measured at its widest, over the part of the tab that's above its target. So a tab that touches only at its crease fails.
+- A loop's angles must agree to 0.1°, unless the design says otherwise.
 - A drawing is taken to be exact to 0.01 mm. Edges that are this near are shared, and the same amount is added to half the thickness wherever that's the allowance.
 - A design is refused if its panels overlap in the flat net or aren't all joined by creases, if an outline crosses itself or has no area, if a name is repeated or unknown, or if it has an unknown field.
 - Coordinates and lengths go up to 1,000,000 mm, so that rounding stays far below the drawing's precision.
