@@ -39,13 +39,21 @@ pub fn letter(number: Int) -> Text { "{Char(u8(97 + number))}" }
 
 // The same design, drawn at another angle and place on the sheet.
 pub fn turned(take design: Design, degrees: F64) -> Design {
+  redrawn(design, point => turned_point(point, degrees))
+}
+
+pub fn moved(take design: Design, right: F64, up: F64) -> Design {
+  redrawn(design, ((x, y)) => (x + right, y + up))
+}
+
+fn redrawn(take design: Design, move: fn(Position) -> Position) -> Design {
   for edit panel in design.panels {
-    panel.outline = panel.outline.map(point => turned_point(point, degrees))
-    panel.holes = panel.holes.map(hole => hole.map(point => turned_point(point, degrees)))
+    panel.outline = panel.outline.map(move)
+    panel.holes = panel.holes.map(hole => hole.map(move))
   }
 
   for edit crease in design.creases {
-    crease.line = crease.line.map(((a, b)) => (turned_point(a, degrees), turned_point(b, degrees)))
+    crease.line = crease.line.map(((a, b)) => (move(a), move(b)))
   }
 
   design
