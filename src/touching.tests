@@ -1,7 +1,8 @@
 // Tells panels that touch from panels that cut, in cartons that are drawn with decimals.
+import random { Rng }
 import ./carton
-import ./design { Design, Panel }
-import ./drawing { bend, moved, rectangle }
+import ./design { Design, Panel, Position }
+import ./drawing { bend, moved, rectangle, turned }
 
 // Names what passes through what, if that's all that's wrong.
 fn cuts_in(design: Design) -> List<List<Text>> {
@@ -83,4 +84,107 @@ test "two flaps may each end at the other's crease" {
 
 test "of two flaps that overhang each other's crease, one goes through the far wall" {
   expect cuts_in(two_flaps(62)) == [["right", "right flap", "left flap"]]
+}
+
+// A length from `low` to `high`, to a tenth of a millimeter.
+fn tenths(edit rng: Rng, low: Int, high: Int) -> F64 {
+  F64(rng.between(low * 10, high * 10)) / 10.0
+}
+
+// An outline that starts from x = 0, between y = 0 and 20, and goes just as far as x = `reach`. Its
+// corners are joined in order around (0, 10), which gives tapers, notches and leaning spikes.
+fn random_outline(edit rng: Rng, reach: F64) -> List<Position> {
+  var points: List<Position> = [(reach, tenths(edit rng, -30, 50))]
+  for _ in 0..rng.below(8) {
+    short_by = [0.0, tenths(edit rng, 0, 1), tenths(edit rng, 0, 9)][rng.below(3)]
+    if short_by < reach { points.push((reach - short_by, tenths(edit rng, -30, 50))) }
+  }
+
+  points.sort_by(((x, y)) => (y - 10.0) / x)
+  points.dedup_by(((x, y)) => ((y - 10.0) / x).round_to(9))
+  [(0.0, 0.0)] + points + [(0.0, 20.0)]
+}
+
+// A wall and a top carry a prop, which comes straight down from `height` to the floor at x = 20.
+// The floor may have a flat crease just there.
+fn propped(thickness: F64, height: F64, outline: [Position], is_creased: Bool) -> Design {
+  start = if is_creased { 20.0 } else { 0.0 }
+  var design = Design {
+    thickness,
+    panels: [
+      rectangle("floor", start, -40, 30.0 - start, 100),
+      rectangle("wall", 30, 0, height, 20),
+      rectangle("top", 30.0 + height, 0, 10, 20),
+      Panel { name: "prop", outline: outline.map(((x, y)) => (40.0 + height + x, y)) },
+    ],
+    creases: [bend("floor", "wall", 90), bend("wall", "top", 90), bend("top", "prop", 90)],
+  }
+
+  if is_creased {
+    design.panels.push(rectangle("far floor", 0, -40, 20, 100))
+    design.creases.push(bend("floor", "far floor", 0))
+  }
+
+  design
+}
+
+// The same carton, anywhere on the sheet and with its parts in any order.
+fn scrambled(edit rng: Rng, take design: Design) -> Design {
+  if rng.chance(0.5) { design = turned(design, tenths(edit rng, 0, 360)) }
+  range = [0, 100, 900_000][rng.below(3)]
+  design = moved(design, tenths(edit rng, -range, range), tenths(edit rng, -range, range))
+
+  rng.shuffle(edit design.panels)
+  rng.shuffle(edit design.creases)
+  for edit panel in design.panels {
+    if rng.chance(0.5) { panel.outline.reverse() }
+  }
+
+  for edit crease in design.creases {
+    if rng.chance(0.5) { crease.between = (crease.between.1, crease.between.0) }
+  }
+
+  design
+}
+
+const thicknesses = [0.0, 0.4, 1.5, 4.0]
+
+// A prop of any outline, whose lowest corner is this far below the middle of the floor's board.
+fn random_prop(edit rng: Rng, thickness: F64, depth: F64) -> Design {
+  height = tenths(edit rng, 12, 60)
+  outline = random_outline(edit rng, height + depth)
+  is_creased = rng.chance(0.5)
+  scrambled(edit rng, propped(thickness, height, outline, is_creased))
+}
+
+test "a panel of any outline that ends on another, or inside its board, never cuts it" {
+  var rng = random.new(5)
+  for _ in 0..2000 {
+    thickness = thicknesses[rng.below(4)]
+    depth = thickness * [-0.5, 0.0, 0.5, rng.float() - 0.5][rng.below(4)]
+    design = random_prop(edit rng, thickness, depth)
+    expect (design, cuts_in(design)) == (design, [])
+  }
+}
+
+test "an edge that's drawn twice has no board along it to cut with" {
+  var rng = random.new(6)
+  for _ in 0..500 {
+    (height, past) = (tenths(edit rng, 12, 60), tenths(edit rng, 1, 9))
+    lean = [0.0, tenths(edit rng, -2, 2)][rng.below(2)]
+
+    // A line with no width goes through the floor.
+    tip = (height + past, 7.3 + past * lean)
+    whisker: List<Position> = [(0, 0), (9, 0), (9, 7.3), tip, (9, 7.3), (9, 20), (0, 20)]
+    expect cuts_in(scrambled(edit rng, propped(0.4, height, whisker, false))).is_empty()
+
+    // A hole that shares three edges with the outline takes away all that would have gone through.
+    drop = (height + past) * lean / 4.0
+    outline: List<Position> = [(0, 0), (height + past, drop), (height + past, 20.0 + drop), (0, 20)]
+    var trimmed = propped(0.4, height, outline, false)
+    far = trimmed.panels[3].outline[1..3]
+    (x, y) = (40.0 + height * 2.0, height * lean / 4.0)
+    trimmed.panels[3].holes = [[(x, y), far[0], far[1], (x, 20.0 + y)]]
+    expect cuts_in(turned(trimmed, tenths(edit rng, 0, 360))).is_empty()
+  }
 }
