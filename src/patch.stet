@@ -4,7 +4,7 @@ import vectors { Vec2 }
 pub type Point = Vec2<F64>
 
 // A piece or an edge that's thinner than this many millimeters is only a rounding error.
-const hair = 1e-7
+pub const hair = 1e-7
 
 // An area of any form, which may be empty or in several parts.
 pub type Patch { pieces: List<Piece> }

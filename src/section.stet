@@ -1,6 +1,6 @@
 // Cross-sections of a shape along a line. Each function takes a `view`, a linear map that gives a
 // point's distance along the line as x, and its distance from the line as y.
-import ./patch { Point }
+import ./patch { Point, hair }
 import ./shape { Shape }
 
 pub data Span { low: F64, high: F64 }
@@ -22,7 +22,8 @@ pub fn solid_spans(shape: Shape, margin: F64, view: fn(Point) -> Point) -> List<
 
   var spans = List<Span>(), is_inside = false, reached = -F64.infinity()
   for Obstacle { span, crosses } in obstacles {
-    if is_inside and reached < span.low { spans.push(Span { low: reached, high: span.low }) }
+    // Rounding can part edges that meet, and there's no board between those.
+    if is_inside and reached + hair < span.low { spans.push(Span { low: reached, high: span.low }) }
     reached = max(reached, span.high)
     if crosses { is_inside = not is_inside }
   }
