@@ -86,6 +86,10 @@ test "of two flaps that overhang each other's crease, one goes through the far w
   expect cuts_in(two_flaps(62)) == [["right", "right flap", "left flap"]]
 }
 
+test "a wall may go just as far past the floor as a drawing's precision, wherever it's drawn" {
+  expect cuts_in(moved(tray(-104.76), F64(each(0..20)) * 1.1, 0)).is_empty()
+}
+
 // A length from `low` to `high`, to a tenth of a millimeter.
 fn tenths(edit rng: Rng, low: Int, high: Int) -> F64 {
   F64(rng.between(low * 10, high * 10)) / 10.0
