@@ -165,7 +165,8 @@ test "a panel of any outline that ends on another, or inside its board, never cu
   var rng = random.new(5)
   for _ in 0..2000 {
     thickness = thicknesses[rng.below(4)]
-    depth = thickness * [-0.5, 0.0, 0.5, rng.float() - 0.5][rng.below(4)]
+    half = thickness / 2.0
+    depth = [-half, 0.0, half, half + 0.01, thickness * rng.float() - half][rng.below(5)]
     design = random_prop(edit rng, thickness, depth)
     expect (design, cuts_in(design)) == (design, [])
   }
