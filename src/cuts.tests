@@ -62,6 +62,31 @@ test "a spike that's narrower than the board still cuts" {
   expect cuts_in(tongue(10, 10.1)).size == 1
 }
 
+// Ends d in a spike that's 0.3 mm wide, and leans by 45° as it goes through a from y = 7 to 7.3.
+fn leaning_spike() -> Design {
+  var design = curl(5)
+  design.panels[3].outline = [
+    (50, 0),
+    (58, 0),
+    (58, 5),
+    (65, 12),
+    (65, 12.3),
+    (58, 5.3),
+    (58, 20),
+    (50, 20),
+  ]
+  design
+}
+
+test "a narrow spike cuts even if it leans, unless there's a slot for it" {
+  var design = leaning_spike()
+  expect cuts_in(design)
+    == [Cut { panels: ["d"], through: ["a"], from: (20, 7.09), to: (20, 7.21) }]
+
+  design.panels[0].holes = [corners(19.8, 7, 0.4, 0.3)]
+  expect cuts_in(design).is_empty()
+}
+
 test "a shallow crossing is a cut, once the panel comes out on both sides" {
   // The last panel starts 1 mm above a, and slopes down over it at 2°.
   expect cuts_in(strip([100.0, 1.0, 90.0], [90.0, 92.0])).size == 1
