@@ -172,6 +172,16 @@ test "a panel of any outline that ends on another, or inside its board, never cu
   }
 }
 
+test "a panel of any outline that comes out of the far side of another always cuts it" {
+  var rng = random.new(7)
+  for _ in 0..2000 {
+    thickness = thicknesses[rng.below(4)]
+    depth = thickness / 2.0 + [0.02, 0.1, 0.1 + tenths(edit rng, 0, 9)][rng.below(3)]
+    design = random_prop(edit rng, thickness, depth)
+    expect (design, cuts_in(design).map(names => names.has("prop"))) == (design, [true])
+  }
+}
+
 test "an edge that's drawn twice has no board along it to cut with" {
   var rng = random.new(6)
   for _ in 0..500 {
