@@ -4,14 +4,14 @@ import vectors { Vec3, vec2 }
 import ./fold { Folded, Pose }
 import ./net { Net }
 import ./numbers { rounded }
-import ./section
+import ./section { Span }
 import ./shape { Edge, Shape }
 
 // Planes are parallel if the sine of their angle is this small.
 const level = 1e-12
 
 // Each list has one panel, or the two panels of a crease. The ends of the cut are given where they
-// are in the flat drawing of `through`. If they cross in several places, this is the first.
+// are in the flat drawing of `through`. If they cross in several places, this is one.
 pub data Cut { panels: List<Text>, through: List<Text>, from: (F64, F64), to: (F64, F64) }
 
 pub fn Cut.new(net: Net, panels: [Int], through: [Int], place: Edge) -> Cut {
@@ -56,13 +56,13 @@ fn crossing(wall: Shape, other: Shape, pose: Pose, slack: F64) -> Edge? {
     vec2(spot.xy().dot(along), spot.z)
   })
 
-  origin = tilt * (pose.normal().dot(pose.motion.at) / tilt.length_squared())
-  for span in in_wall {
-    for other_span in in_other {
-      common = span.deep_overlap(other_span, slack) else continue
-      return Edge { from: origin + along * common.low, to: origin + along * common.high }
-    }
-  }
+  commons = in_wall.flat_map(
+    span => in_other.filter_map(other_span => span.deep_overlap(other_span, slack))
+  )
 
-  none
+  // Board that goes squarely through shows the place best.
+  common = try commons.min_by(span => span.is_backward())
+  place = Span.between(common.low, common.high)
+  origin = tilt * (pose.normal().dot(pose.motion.at) / tilt.length_squared())
+  Edge { from: origin + along * place.low, to: origin + along * place.high }
 }

@@ -1,34 +1,76 @@
 // Cross-sections of a shape along a line. Each function takes a `view`, a linear map that gives a
 // point's distance along the line as x, and its distance from the line as y.
+import graph { UnionFind }
+import vectors { Vec3 }
+import extra/space/shapes
 import ./patch { Point, hair }
-import ./shape { Shape }
+import ./shape { Edge, Shape }
 
 pub data Span { low: F64, high: F64 }
 
-// Where an edge comes near the line, and whether it goes from one side to the other.
-data Obstacle { span: Span, crosses: Bool }
+// The part of an edge that's near the line, and whether it goes from one side to the other.
+data Piece { edge: Edge, span: Span, crosses: Bool }
 
-// The stretches of the line that have unbroken board for `margin` on both sides, in order.
+// Pieces that touch each other. It crosses the line if an odd number of them do.
+data Obstacle { span: Span, crosses: Bool = false }
+
+// The stretches of the line where board passes unbroken from `margin` on one side to `margin` on
+// the other. Board that leans by more than its width has no such stretch of its own. It gives a
+// backward span, from where its left edge ends back to where its right edge begins. Each kind is in
+// order, and the backward ones come last.
 pub fn solid_spans(shape: Shape, margin: F64, view: fn(Point) -> Point) -> List<Span> {
-  var obstacles = List<Obstacle>()
+  var pieces = List<Piece>()
   for edge in shape.edges {
     (from, to) = (view(edge.from), view(edge.to))
     near = within_band(from.y, to.y, margin) else continue
-    span = Span.between(from.mix(to, near.low).x, from.mix(to, near.high).x)
-    obstacles.push(Obstacle { span, crosses: (from.y < 0.0) != (to.y < 0.0) })
+    part = Edge { from: from.mix(to, near.low), to: from.mix(to, near.high) }
+    span = Span.between(part.from.x, part.to.x)
+    pieces.push(Piece { edge: part, span, crosses: (from.y < 0.0) != (to.y < 0.0) })
   }
 
-  obstacles.sort_by(obstacle => obstacle.span.low)
-
   var spans = List<Span>(), is_inside = false, reached = -F64.infinity()
-  for Obstacle { span, crosses } in obstacles {
-    // Rounding can part edges that meet, and there's no board between those.
-    if is_inside and reached + hair < span.low { spans.push(Span { low: reached, high: span.low }) }
+  for Obstacle { span, crosses } in obstacles_of(pieces) {
+    if is_inside and reached < span.high { spans.push(Span { low: reached, high: span.low }) }
     reached = max(reached, span.high)
     if crosses { is_inside = not is_inside }
   }
 
-  spans
+  spans.sorted_by(span => span.is_backward())
+}
+
+// Joins the pieces that have no board between them, and returns them in order of their starts.
+// Rounding can part edges that meet, so those within a hair of each other are joined.
+fn obstacles_of(take pieces: List<Piece>) -> List<Obstacle> {
+  pieces.sort_by(piece => piece.span.low)
+
+  var groups = UnionFind(), active = List<Size>()
+  for i, piece in pieces {
+    active.retain(other => pieces[other].span.high + hair >= piece.span.low)
+    for other in active {
+      if ends_on(piece.edge, pieces[other].edge) or ends_on(pieces[other].edge, piece.edge) {
+        _ = groups.union(i, other)
+      }
+    }
+
+    active.push(i)
+  }
+
+  var obstacles = Map<Size, Obstacle>()
+  for i, piece in pieces {
+    edit obstacle = obstacles.get_or_insert(groups.find(i), Obstacle { span: piece.span })
+    obstacle.span.high = max(obstacle.span.high, piece.span.high)
+    if piece.crosses { obstacle.crosses = not obstacle.crosses }
+  }
+
+  obstacles.values()
+}
+
+// A shape's edges never cross, so two of them touch only if one ends on the other.
+fn ends_on(edge: Edge, other: Edge) -> Bool {
+  (from, to) = (Vec3.of(other.from, 0.0), Vec3.of(other.to, 0.0))
+  [Vec3.of(edge.from, 0.0), Vec3.of(edge.to, 0.0)].any(end => {
+    (shapes.closest_point_on_segment(end, from, to) - end).length() <= hair
+  })
 }
 
 // As a value goes steadily from `start` to `end`, the fractions of the way between which it's
@@ -43,6 +85,8 @@ pub fn within_band(start: F64, end: F64, margin: F64) -> Span? {
 
 pub fn Span.between(a: F64, b: F64) -> Span { Span { low: min(a, b), high: max(a, b) } }
 
+pub fn Span.is_backward(self) -> Bool { @high < @low }
+
 pub fn Span.middle(self) -> F64 { (@low + @high) / 2.0 }
 
 pub fn Span.scaled(self, factor: F64) -> Span { Span.between(@low * factor, @high * factor) }
@@ -50,7 +94,8 @@ pub fn Span.scaled(self, factor: F64) -> Span { Span.between(@low * factor, @hig
 pub fn Span.is_within(self, margin: F64) -> Bool { -margin <= @low and @high <= margin }
 
 // The common part of two spans, if sliding one by `margin` wouldn't free it. So a narrow spike in
-// the middle of a wide span counts, and two ends that just catch each other don't.
+// the middle of a wide span counts, and two ends that just catch each other don't. A backward span
+// counts only if all of it is that far inside the other, and then it's the common part.
 pub fn Span.deep_overlap(self, other: Span, margin: F64) -> Span? {
   if min(@high - other.low, other.high - @low) <= margin { return none }
   Span { low: max(@low, other.low), high: min(@high, other.high) }
