@@ -36,6 +36,13 @@ test "a panel that lies flat on a wall can't come from one side and leave on the
   expect cuts_in(landing([20.0, 5.0], [-90.0, 90.0])).is_empty()
 }
 
+test "a panel that lies flat on a wall may droop once it's past the wall's end" {
+  expect cuts_in(landing([100.0], [-89.5])).is_empty()
+
+  // It may not droop out of the wall's far side, nor leave under the crease at the other end.
+  expect cuts_in(landing([100.0], [each(-89.0, 89.5)])).size == 1
+}
+
 test "a hem is on the side that it was folded toward" {
   expect cuts_in(strip([30.0, 10.0, 5.0], [180.0, -90.0])).is_empty()
   expect cuts_in(strip([30.0, 10.0, 5.0], [180.0, 90.0])).size == 1
