@@ -2,7 +2,7 @@
 import random { Rng }
 import ./carton
 import ./design { Design, Panel, Position }
-import ./drawing { bend, moved, rectangle, turned }
+import ./drawing { bend, corners, moved, rectangle, turned }
 
 // Names what passes through what, if that's all that's wrong.
 fn cuts_in(design: Design) -> List<List<Text>> {
@@ -179,6 +179,31 @@ test "a panel of any outline that comes out of the far side of another always cu
     depth = thickness / 2.0 + [0.02, 0.1, 0.1 + tenths(edit rng, 0, 9)][rng.below(3)]
     design = random_prop(edit rng, thickness, depth)
     expect (design, cuts_in(design).map(names => names.has("prop"))) == (design, [true])
+  }
+}
+
+// Continues a prop that's 20 mm wide with a foot, which is creased to it at `depth` in the floor.
+fn footed(thickness: F64, depth: F64, angle: F64, outline: [Position]) -> Design {
+  var design = propped(thickness, 30, corners(0, 0, 30.0 + depth, 20), false)
+  design.panels.push(Panel {
+    name: "foot",
+    outline: outline.map(((x, y)) => (100.0 + depth + x, y)),
+  })
+
+  design.creases.push(bend("prop", "foot", angle))
+  design
+}
+
+test "a panel that lies flat in another's board never cuts it, wherever it goes past its end" {
+  var rng = random.new(8)
+  for _ in 0..1000 {
+    // The floor ends 20 mm from the foot's crease, so in this board the foot slopes by under 6°.
+    thickness = tenths(edit rng, 0, 2)
+    (depth, end_depth) = (thickness * (rng.float() - 0.5), thickness * (rng.float() - 0.5))
+    droop = (end_depth - depth).atan2(20.0).to_degrees()
+    outline = random_outline(edit rng, tenths(edit rng, 1, 200))
+    design = scrambled(edit rng, footed(thickness, depth, droop - 90.0, outline))
+    expect (design, cuts_in(design)) == (design, [])
   }
 }
 
