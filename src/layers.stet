@@ -71,10 +71,14 @@ pub fn Layers.glue(edit self, folded: Folded, tab: Tab) -> Bool {
 // Puts a panel on this side of a wall, if they're flush and their order is still open.
 pub fn Layers.choose(edit self, net: Net, folded: Folded, panel: Int, wall: Int, side: Side) {
   order = is_on_print(folded, panel, wall)
-  if @stacks[wall].any(layer => layer.panel == panel) and @facts.value_of(order) is none {
+  if @is_flush(panel, wall) and @facts.value_of(order) is none {
     _ = @facts.learn(order, side is :print)
     @settle(net, folded)
   }
+}
+
+fn Layers.is_flush(self, panel: Int, wall: Int) -> Bool {
+  @stacks[wall].any(layer => layer.panel == panel)
 }
 
 // Whether a panel is on the print side of a wall that it lies flat against.
@@ -108,17 +112,18 @@ fn Layers.add_wall(edit self, net: Net, folded: Folded, seam: Seam, wall: Int) {
   for span in section.solid_spans(net.panels[wall].shape, slack, point => line.view(point)) {
     common = span.deep_overlap(in_board.scaled(length), slack) else continue
     [first, second] = seam.leaves(net, common.middle() / length)
-    sides = [first, second].map(leaf => side_of_wall(folded, leaf, wall, slack))
+    sides = [first, second].map(leaf => @side_of_wall(folded, leaf, wall, slack))
     if not @facts.learn(sides[0].differs_from(sides[1]), false) {
       return @cuts.push(Cut(net, seam.panels(), [wall], line.part(common.low, common.high)))
     }
   }
 }
 
-// Whether a leaf that starts in a wall's board is on its print side.
-fn side_of_wall(folded: Folded, leaf: Leaf, wall: Int, slack: F64) -> Term {
+// Whether a leaf that starts in a wall's board is on its print side. One that's flush with the
+// wall may drift off its plane once it's past the wall's end, and that doesn't put it on a side.
+fn Layers.side_of_wall(self, folded: Folded, leaf: Leaf, wall: Int, slack: F64) -> Term {
   height = folded.poses[wall].locate(folded.poses[leaf.panel].place(leaf.tip)).z
-  if height.abs() > slack {
+  if height.abs() > slack and not @is_flush(leaf.panel, wall) {
     Term.known(height > 0.0)
   } else {
     is_on_print(folded, leaf.panel, wall)
