@@ -15,6 +15,22 @@ test "board that goes through a wall exactly at a crease cuts it" {
     == [Cut { panels: ["d", "e"], through: ["a"], from: (20, 0), to: (20, 20) }]
 }
 
+test "a panel that comes out from a crease cuts, even if it's short at the crease's middle" {
+  var pointed = landing([5.0], [0.0])
+  pointed.panels[4].outline = [(60, 0), (60.35, 1), (60, 20)]
+  var windowed = landing([5.0], [0.0])
+  windowed.panels[4].holes = [corners(60.1, 8, 3, 4)]
+  expect cuts_in(each(pointed, windowed))
+    == [Cut { panels: ["d", "e"], through: ["a"], from: (20, 0), to: (20, 20) }]
+}
+
+test "the same holds where the crease goes through another crease" {
+  var design = strip([20.0, 10.0, 10.0, 200.0.sqrt(), 5.0], [90.0, 90.0, 135.0, 0.0])
+  design.panels[4].holes = [corners(40.1 + 200.0.sqrt(), 8, 3, 4)]
+  expect cuts_in(design)
+    == [Cut { panels: ["d", "e"], through: ["a", "b"], from: (20, 0), to: (20, 20) }]
+}
+
 test "a crease may rest on a wall, if both of its panels stay on one side" (degrees: u8) {
   expect cuts_in(turned(landing([5.0], [each(90.0, -90.0, 135.0, 180.0, -180.0)]), F64(degrees)))
     .is_empty()
@@ -24,6 +40,15 @@ test "a crease may sit in a slot" {
   var design = landing([5.0], [0.0])
   design.panels[0].outline = corners(0, -5, 30, 30)
   design.panels[0].holes = [corners(19.8, 0, 0.4, 20)]
+  expect cuts_in(design).is_empty()
+}
+
+test "a tongue may go through a slot that's drawn as a hole beside a crease" {
+  var design = strip([20.0, 10.0, 10.0, 10.0, 15.0], [0.0, 90.0, 90.0, 90.0])
+  design.panels[4].outline = corners(50, 5, 15, 10)
+  expect cuts_in(design).size == 1
+
+  design.panels[1].holes = [corners(20, 5, 0.5, 10)]
   expect cuts_in(design).is_empty()
 }
 
