@@ -183,15 +183,29 @@ test "a panel of any outline that comes out of the far side of another always cu
 }
 
 // Continues a prop that's 20 mm wide with a foot, which is creased to it at `depth` in the floor.
-fn footed(thickness: F64, depth: F64, angle: F64, outline: [Position]) -> Design {
-  var design = propped(thickness, 30, corners(0, 0, 30.0 + depth, 20), false)
-  design.panels.push(Panel {
-    name: "foot",
-    outline: outline.map(((x, y)) => (100.0 + depth + x, y)),
-  })
-
+fn footed(thickness: F64, depth: F64, angle: F64, outline: [Position], is_creased: Bool) -> Design {
+  var design = propped(thickness, 30, corners(0, 0, 30.0 + depth, 20), is_creased)
+  foot = Panel { name: "foot", outline: outline.map(((x, y)) => (100.0 + depth + x, y)) }
+  design.panels.push(foot)
   design.creases.push(bend("prop", "foot", angle))
   design
+}
+
+test "a panel that's creased inside another's board cuts it just when it comes out of the far side" {
+  var rng = random.new(9)
+  for _ in 0..2000 {
+    thickness = thicknesses[rng.below(4)]
+    half = thickness / 2.0
+    depth = [-half, 0.0, half, thickness * rng.float() - half][rng.below(4)]
+    end_depth = half + [-0.1, 0.0, 0.02, 0.1, tenths(edit rng, 0, 5)][rng.below(5)]
+    if end_depth - depth < 0.02 { continue }
+
+    angle = [0.0, tenths(edit rng, -45, 45)][rng.below(2)]
+    outline = random_outline(edit rng, (end_depth - depth) / angle.to_radians().cos())
+    is_creased = rng.chance(0.5)
+    design = scrambled(edit rng, footed(thickness, depth, angle, outline, is_creased))
+    expect (design, cuts_in(design).is_empty()) == (design, end_depth <= half)
+  }
 }
 
 test "a panel that lies flat in another's board never cuts it, wherever it goes past its end" {
@@ -202,7 +216,7 @@ test "a panel that lies flat in another's board never cuts it, wherever it goes 
     (depth, end_depth) = (thickness * (rng.float() - 0.5), thickness * (rng.float() - 0.5))
     droop = (end_depth - depth).atan2(20.0).to_degrees()
     outline = random_outline(edit rng, tenths(edit rng, 1, 200))
-    design = scrambled(edit rng, footed(thickness, depth, droop - 90.0, outline))
+    design = scrambled(edit rng, footed(thickness, depth, droop - 90.0, outline, false))
     expect (design, cuts_in(design)) == (design, [])
   }
 }
