@@ -111,8 +111,9 @@ fn Layers.add_wall(edit self, net: Net, folded: Folded, seam: Seam, wall: Int) {
   length = line.length()
   for span in section.solid_spans(net.panels[wall].shape, slack, point => line.view(point)) {
     common = span.deep_overlap(in_board.scaled(length), slack) else continue
-    [first, second] = seam.leaves(net, common.middle() / length)
-    sides = [first, second].map(leaf => @side_of_wall(folded, leaf, wall, slack))
+    beside = Span { low: span.low / length, high: span.high / length }
+    leaves = seam.leaves(common.middle() / length, beside, slack)
+    sides = leaves.map(leaf => @side_of_wall(net, folded, leaf, wall))
     if not @facts.learn(sides[0].differs_from(sides[1]), false) {
       return @cuts.push(Cut(net, seam.panels(), [wall], line.part(common.low, common.high)))
     }
@@ -121,10 +122,9 @@ fn Layers.add_wall(edit self, net: Net, folded: Folded, seam: Seam, wall: Int) {
 
 // Whether a leaf that starts in a wall's board is on its print side. One that's flush with the
 // wall may drift off its plane once it's past the wall's end, and that doesn't put it on a side.
-fn Layers.side_of_wall(self, folded: Folded, leaf: Leaf, wall: Int, slack: F64) -> Term {
-  height = folded.poses[wall].locate(folded.poses[leaf.panel].place(leaf.tip)).z
-  if height.abs() > slack and not @is_flush(leaf.panel, wall) {
-    Term.known(height > 0.0)
+fn Layers.side_of_wall(self, net: Net, folded: Folded, leaf: Leaf, wall: Int) -> Term {
+  if leaf.exit_from(net, folded, wall) is some(side) and not @is_flush(leaf.panel, wall) {
+    Term.known(side is :print)
   } else {
     is_on_print(folded, leaf.panel, wall)
   }
@@ -132,38 +132,43 @@ fn Layers.side_of_wall(self, folded: Folded, leaf: Leaf, wall: Int, slack: F64) 
 
 // A leaf as it's seen from the end of a bend. The bend's first panel lies along x, with its print
 // side toward y.
-data Spoke { panel: Int, tip: Point }
+data Spoke { leaf: Leaf, heading: Point }
 
 fn Layers.add_bend(edit self, net: Net, folded: Folded, seam: Seam, bend: Seam) {
   if seam.panels().any(panel => bend.panels().has(panel)) { return }
 
   (in_seam, in_bend) = seam.shared_with(bend, folded, net.slack()) else return
-  spokes = spokes_of(seam.leaves(net, in_seam.middle()), bend, folded)
-  arms = spokes_of(bend.leaves(net, in_bend.middle()), bend, folded)
+  seam_leaves = seam.leaves(in_seam.middle(), seam.extent_of(bend, folded), net.slack())
+  bend_leaves = bend.leaves(in_bend.middle(), bend.extent_of(seam, folded), net.slack())
+  if has_stub(net, folded, seam_leaves, bend) or has_stub(net, folded, bend_leaves, seam) { return }
 
-  // A panel that's no wider than the slack can't come out anywhere.
-  if (spokes + arms).any(spoke => spoke.tip.length() <= net.slack()) { return }
-
-  sides = spokes.map(spoke => side_of_bend(folded, spoke, bend.crease, arms, net.slack()))
+  (spokes, arms) = (spokes_of(seam_leaves, bend, folded), spokes_of(bend_leaves, bend, folded))
+  sides = spokes.map(spoke => side_of_bend(net, folded, spoke, bend.crease, arms))
   if not @facts.learn(sides[0].differs_from(sides[1]), false) {
     @cuts.push(Cut(net, seam.panels(), bend.panels(), bend.part(in_bend)))
   }
 }
 
+// Whether one of the leaves is too short to come out anywhere around the other seam.
+fn has_stub(net: Net, folded: Folded, leaves: [Leaf], other: Seam) -> Bool {
+  leaves.any(leaf => {
+    leaf.is_short(net) and other.panels().all(wall => leaf.exit_from(net, folded, wall) is none)
+  })
+}
+
 fn spokes_of(leaves: [Leaf], bend: Seam, folded: Folded) -> List<Spoke> {
   left = bend.stretch.heading().perpendicular()
   leaves.map(leaf => {
-    pose = folded.poses[leaf.panel].seen_from(folded.poses[bend.crease.first])
-    walk = pose.place(leaf.tip) - pose.place(leaf.start)
-    Spoke { panel: leaf.panel, tip: vec2(walk.xy().dot(left), walk.z) }
+    heading = leaf.heading_from(folded, bend.crease.first)
+    Spoke { leaf, heading: vec2(heading.xy().dot(left), heading.z) }
   })
 }
 
 // Whether a spoke is on the print side of a bend, whose own two spokes are `arms`.
-fn side_of_bend(folded: Folded, spoke: Spoke, bend: Crease, arms: [Spoke], slack: F64) -> Term {
+fn side_of_bend(net: Net, folded: Folded, spoke: Spoke, bend: Crease, arms: [Spoke]) -> Term {
   is_valley = bend.direction is :valley
-  flat_on = arms.filter(arm => spoke.lies_along(arm, slack))
-  match flat_on.map(arm => is_on_print(folded, spoke.panel, arm.panel)) {
+  flat_on = arms.filter(arm => spoke.lies_along(net, folded, arm))
+  match flat_on.map(arm => is_on_print(folded, spoke.leaf.panel, arm.leaf.panel)) {
     [side] => side
 
     // The bend is closed. A spoke that's outside it is on the print side of just one arm.
@@ -171,15 +176,16 @@ fn side_of_bend(folded: Folded, spoke: Spoke, bend: Crease, arms: [Spoke], slack
 
     else => {
       opening = if is_valley { 180.0 - bend.angle } else { 180.0 + bend.angle }
-      Term.known(space.angle_of(spoke.tip).to_degrees().floor_mod(360.0) < opening)
+      Term.known(space.angle_of(spoke.heading).to_degrees().floor_mod(360.0) < opening)
     }
   }
 }
 
-// Whether the shorter of the two stays within the board of the longer.
-fn Spoke.lies_along(self, other: Spoke, slack: F64) -> Bool {
-  longer = max(@tip.length(), other.tip.length())
-  @tip.dot(other.tip) > 0.0 and @tip.cross(other.tip).abs() <= slack * longer
+// Whether either of the two stays within the other's board, and doesn't point away from it.
+fn Spoke.lies_along(self, net: Net, folded: Folded, other: Spoke) -> Bool {
+  @heading.dot(other.heading) > -max_slope
+    and (@leaf.exit_from(net, folded, other.leaf.panel) is none
+      or other.leaf.exit_from(net, folded, @leaf.panel) is none)
 }
 
 // Draws the conclusions about stacks of three. Call it again after gluing tabs.

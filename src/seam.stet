@@ -1,9 +1,11 @@
 // A seam is one unbroken stretch of a crease in the folded shape, with a panel on each side of it.
+import vectors { Vec3, vec2 }
 import extra/space { Bounds }
-import ./fold { Folded }
+import ./design { Side }
+import ./fold { Folded, Spot }
 import ./loops
 import ./net { Crease, Net, precision }
-import ./patch { Point }
+import ./patch { Point, hair }
 import ./section { Span }
 import ./shape { Edge }
 
@@ -12,8 +14,9 @@ pub const max_slope = 0.1
 
 pub data Seam { crease: Crease, stretch: Edge, box: Bounds<F64> }
 
-// A straight walk across a panel, from the seam to the panel's far edge, as it is in the drawing.
-pub data Leaf { panel: Int, start: Point, tip: Point }
+// One of a seam's panels, as it goes straight away from a point on the seam in the drawing. Only
+// the board in `window` counts, which is measured to the left of that way.
+pub data Leaf { panel: Int, start: Point, heading: Point, window: Span }
 
 // Leaves out the creases of open loops, since their panels aren't where they should be.
 pub fn seams_in(net: Net, folded: Folded) -> List<Seam> {
@@ -27,11 +30,27 @@ pub fn seams_in(net: Net, folded: Folded) -> List<Seam> {
 
 pub fn Seam.panels(self) -> [Int; 2] { [@crease.first, @crease.second] }
 
-// The first and the second panel's leaves, starting this fraction of the way along the seam.
-pub fn Seam.leaves(self, net: Net, fraction: F64) -> [Leaf; 2] {
+// The first and the second panel's leaves, starting this fraction of the way along the seam. They
+// take in the board that's beside a span of such fractions, less the slack at each end.
+pub fn Seam.leaves(self, fraction: F64, beside: Span, slack: F64) -> [Leaf; 2] {
   start = @stretch.from.mix(@stretch.to, fraction)
   left = @stretch.heading().perpendicular()
-  [leaf(net, @crease.first, start, left), leaf(net, @crease.second, start, -left)]
+  window = Span {
+    low: min((beside.low - fraction) * @stretch.length() + slack, 0.0),
+    high: max((beside.high - fraction) * @stretch.length() - slack, 0.0),
+  }
+
+  [
+    Leaf { panel: @crease.first, start, heading: left, window: window.scaled(-1.0) },
+    Leaf { panel: @crease.second, start, heading: -left, window },
+  ]
+}
+
+// Where another seam's ends are, as fractions of the way along this one.
+pub fn Seam.extent_of(self, other: Seam, folded: Folded) -> Span {
+  pose = folded.poses[other.crease.first].seen_from(folded.poses[@crease.first])
+  ends = [other.stretch.from, other.stretch.to].map(end => @stretch.view(pose.place(end).xy()).x)
+  Span.between(ends[0], ends[1]).scaled(1.0 / @stretch.length())
 }
 
 // What's between two fractions of the way along the seam, in the drawing.
@@ -62,11 +81,39 @@ pub fn Seam.shared_with(self, other: Seam, folded: Folded, slack: F64) -> (Span,
   (own, common.scaled(1.0 / length))
 }
 
-fn leaf(net: Net, panel: Int, start: Point, heading: Point) -> Leaf {
-  line = Edge { from: start, to: start + heading }
-  spans = section.solid_spans(net.panels[panel].shape, 0.0, point => line.view(point))
+// The way that the leaf goes, in a space where the wall lies as it's drawn.
+pub fn Leaf.heading_from(self, folded: Folded, wall: Int) -> Spot {
+  pose = folded.poses[@panel].seen_from(folded.poses[wall])
+  pose.motion.linear.apply(Vec3.of(@heading, 0.0))
+}
 
-  // There's no span if the seam is on a part of the panel that has no width.
-  reach = spans.first_where(span => span.high > precision)?.high else 0.0
-  Leaf { panel, start, tip: start + heading * reach }
+// The side on which the leaf comes out of a wall's board, taking the wall to be endless.
+pub fn Leaf.exit_from(self, net: Net, folded: Folded, wall: Int) -> Side? {
+  pose = folded.poses[@panel].seen_from(folded.poses[wall])
+  side: Side = if @heading_from(folded, wall).z > 0.0 { :print } else { :reverse }
+  if @gets_past_slack(net, point => pose.place(point).z * side.sign) { side } else { none }
+}
+
+// Whether the leaf goes no farther from its seam than the slack.
+pub fn Leaf.is_short(self, net: Net) -> Bool {
+  not @gets_past_slack(net, point => @heading.dot(point - @start))
+}
+
+// Whether board goes on unbroken from the seam until `level` is over the slack. That's a linear
+// measure, which doesn't fall along the leaf's heading.
+fn Leaf.gets_past_slack(self, net: Net, level: fn(Point) -> F64) -> Bool {
+  shape = net.panels[@panel].shape
+
+  // The panel's own edge may be this far from the seam, and a smaller rise means nothing.
+  step = precision + hair
+  goal = max(net.slack(), level(@start) + step)
+  if shape.outline.all(corner => level(corner) <= goal) { return false }
+
+  climb = Span.between(level(@start + @heading * step), goal)
+  spans = section.solid_spans(
+    shape,
+    climb.high - climb.middle(),
+    point => vec2(@heading.cross(point - @start), level(point) - climb.middle()),
+  )
+  spans.any(span => span.deep_overlap(@window, 0.0) is not none)
 }
