@@ -102,16 +102,11 @@ pub fn Leaf.is_short(self, net: Net) -> Bool {
 // Whether board goes on unbroken from the seam until `level` is over the slack. That's a linear
 // measure, which doesn't fall along the leaf's heading.
 fn Leaf.gets_past_slack(self, net: Net, level: fn(Point) -> F64) -> Bool {
-  shape = net.panels[@panel].shape
-
   // The panel's own edge may be this far from the seam, and a smaller rise means nothing.
   step = precision + hair
-  goal = max(net.slack(), level(@start) + step)
-  if shape.outline.all(corner => level(corner) <= goal) { return false }
-
-  climb = Span.between(level(@start + @heading * step), goal)
+  climb = Span.between(level(@start + @heading * step), max(net.slack(), level(@start) + step))
   spans = section.solid_spans(
-    shape,
+    net.panels[@panel].shape,
     climb.high - climb.middle(),
     point => vec2(@heading.cross(point - @start), level(point) - climb.middle()),
   )

@@ -2,14 +2,16 @@
 // point's distance along the line as x, and its distance from the line as y.
 import graph { UnionFind }
 import vectors { Vec3 }
+import extra/space { Bounds }
+import extra/space/bvh
 import extra/space/shapes
 import ./patch { Point, hair }
-import ./shape { Edge, Shape }
+import ./shape { Shape }
 
 pub data Span { low: F64, high: F64 }
 
 // The part of an edge that's near the line, and whether it goes from one side to the other.
-data Piece { edge: Edge, span: Span, crosses: Bool }
+data Piece { ends: [Vec3<F64>; 2], span: Span, crosses: Bool }
 
 // Pieces that touch each other. It crosses the line if an odd number of them do.
 data Obstacle { span: Span, crosses: Bool = false }
@@ -19,13 +21,17 @@ data Obstacle { span: Span, crosses: Bool = false }
 // backward span, from where its left edge ends back to where its right edge begins. Each kind is in
 // order, and the backward ones come last.
 pub fn solid_spans(shape: Shape, margin: F64, view: fn(Point) -> Point) -> List<Span> {
+  // Most shapes don't reach both sides, and can be ruled out quickly.
+  if shape.outline.all(corner => view(corner).y >= -margin) { return [] }
+  if shape.outline.all(corner => view(corner).y <= margin) { return [] }
+
   var pieces = List<Piece>()
   for edge in shape.edges {
     (from, to) = (view(edge.from), view(edge.to))
     near = within_band(from.y, to.y, margin) else continue
-    part = Edge { from: from.mix(to, near.low), to: from.mix(to, near.high) }
-    span = Span.between(part.from.x, part.to.x)
-    pieces.push(Piece { edge: part, span, crosses: (from.y < 0.0) != (to.y < 0.0) })
+    ends = [Vec3.of(from.mix(to, near.low), 0.0), Vec3.of(from.mix(to, near.high), 0.0)]
+    span = Span.between(ends[0].x, ends[1].x)
+    pieces.push(Piece { ends, span, crosses: (from.y < 0.0) != (to.y < 0.0) })
   }
 
   var spans = List<Span>(), is_inside = false, reached = -F64.infinity()
@@ -43,16 +49,14 @@ pub fn solid_spans(shape: Shape, margin: F64, view: fn(Point) -> Point) -> List<
 fn obstacles_of(take pieces: List<Piece>) -> List<Obstacle> {
   pieces.sort_by(piece => piece.span.low)
 
-  var groups = UnionFind(), active = List<Size>()
+  boxes = pieces.map(piece => Bounds.from_points(piece.ends).expand(hair))
+  tree = bvh.new(boxes)
+  var groups = UnionFind(), near = List<Int>()
   for i, piece in pieces {
-    active.retain(other => pieces[other].span.high + hair >= piece.span.low)
-    for other in active {
-      if ends_on(piece.edge, pieces[other].edge) or ends_on(pieces[other].edge, piece.edge) {
-        _ = groups.union(i, other)
-      }
+    tree.query_box(boxes[i], edit near)
+    for other in near {
+      if other != i and piece.ends_on(pieces[other]) { _ = groups.union(i, other) }
     }
-
-    active.push(i)
   }
 
   var obstacles = Map<Size, Obstacle>()
@@ -66,11 +70,9 @@ fn obstacles_of(take pieces: List<Piece>) -> List<Obstacle> {
 }
 
 // A shape's edges never cross, so two of them touch only if one ends on the other.
-fn ends_on(edge: Edge, other: Edge) -> Bool {
-  (from, to) = (Vec3.of(other.from, 0.0), Vec3.of(other.to, 0.0))
-  [Vec3.of(edge.from, 0.0), Vec3.of(edge.to, 0.0)].any(end => {
-    (shapes.closest_point_on_segment(end, from, to) - end).length() <= hair
-  })
+fn Piece.ends_on(self, other: Piece) -> Bool {
+  [from, to] = other.ends
+  @ends.any(end => (shapes.closest_point_on_segment(end, from, to) - end).length() <= hair)
 }
 
 // As a value goes steadily from `start` to `end`, the fractions of the way between which it's

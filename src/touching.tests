@@ -153,10 +153,18 @@ fn scrambled(edit rng: Rng, take design: Design) -> Design {
 
 const thicknesses = [0.0, 0.4, 1.5, 4.0]
 
-// A prop of any outline, whose lowest corner is this far below the middle of the floor's board.
+// A prop of any outline, whose lowest corner over the floor is this far below the middle of the
+// floor's board.
 fn random_prop(edit rng: Rng, thickness: F64, depth: F64) -> Design {
   height = tenths(edit rng, 12, 60)
-  outline = random_outline(edit rng, height + depth)
+  var outline = random_outline(edit rng, height + depth)
+
+  // It may also have a leg that goes on down beside the floor.
+  if rng.chance(0.5) {
+    _ = outline.pop()
+    outline += [(0.5, 62), (99, 62), (99, 70), (0, 70)]
+  }
+
   is_creased = rng.chance(0.5)
   scrambled(edit rng, propped(thickness, height, outline, is_creased))
 }

@@ -50,3 +50,8 @@ expect_exit(
     creases=[crease("a", "b", 180)],
     tabs=[dict(panel="b", glue_side="print", target="a", target_side="print", max_gap=0, min_overlap=1)],
 )
+
+# A comb with 10,000 corners, whose teeth all lie in the board of the panel that it's folded onto.
+teeth = [[[15 - i / 1000, 10], [15 - (i + 0.5) / 1000, 1]] for i in range(5000)]
+comb = [[10, 0], [15, 0], *(corner for tooth in teeth for corner in tooth), [10, 10]]
+expect_exit(0, panels=[square("a", 0, 0), {"name": "b", "outline": comb}], creases=[crease("a", "b", 179)])
