@@ -16,7 +16,7 @@ None.
 - A tab's overlap is a share of the tab's own area.
 - A tab's gap is measured at its widest, over the part of the tab that's above its target. So a tab that touches only at its crease fails.
 - A loop's angles must agree to 0.1°, unless the design says otherwise.
-- A drawing is taken to be exact to 0.01 mm. Edges that are this near are shared, and the same amount is added to half the thickness wherever that's the allowance. What's exactly at the allowance is within it.
+- A drawing is taken to be exact to 0.01 mm. Edges that are this near are shared, and the same amount is added to half the thickness wherever that's the allowance. A panel that ends exactly at the allowance doesn't cut.
 - A design is refused if its panels overlap in the flat net or aren't all joined by creases, if an outline crosses itself or has no area, if a name is repeated or unknown, or if it has an unknown field.
 - Coordinates and lengths go up to 1,000,000 mm, so that rounding stays far below the drawing's precision.
 - A crease joins panels that touch in the flat net. A seam that closes a tube is a tab.

@@ -58,6 +58,12 @@ test "a tongue may go through a slot, unless it's too wide or out of line" {
   expect cuts_in(design).size == 1
 }
 
+test "a tongue may catch the end of its slot by just the allowance" (degrees: u8) {
+  var design = tongue(5, 15.21)
+  design.panels[0].holes = [corners(19.8, 5, 0.4, 10)]
+  expect cuts_in(turned(design, F64(degrees))).is_empty()
+}
+
 test "a spike that's narrower than the board still cuts" {
   expect cuts_in(tongue(10, 10.1)).size == 1
 }

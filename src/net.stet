@@ -6,7 +6,7 @@ import vectors { Vec3, vec2 }
 import extra/space { Bounds }
 import extra/space/bvh
 import ./design { Design, Direction, Position, Side }
-import ./patch { Point, hair }
+import ./patch { Point }
 import ./shape { Edge, Shape }
 
 // Two points of a drawing are the same if they're within this many millimeters.
@@ -88,8 +88,8 @@ pub fn Net.new(design: Design) -> Net fails Refusal {
 }
 
 // How far the board reaches on each side of a panel's plane. What's nearer than this is touching
-// it. The hair keeps rounding from deciding about something that's drawn exactly at the limit.
-pub fn Net.slack(self) -> F64 { @thickness / 2.0 + precision + hair }
+// it.
+pub fn Net.slack(self) -> F64 { @thickness / 2.0 + precision }
 
 pub fn Net.number_of(self, name: Str) -> Int fails Refusal {
   @panels.find_where(panel => panel.name == name) else fail panel_refusal(name, :unknown_name)

@@ -103,7 +103,7 @@ pub fn Leaf.is_short(self, net: Net) -> Bool {
 // measure, which doesn't fall along the leaf's heading.
 fn Leaf.gets_past_slack(self, net: Net, level: fn(Point) -> F64) -> Bool {
   // The panel's own edge may be this far from the seam, and a smaller rise means nothing.
-  step = precision + hair
+  step = precision + 2.0 * hair
   climb = Span.between(level(@start + @heading * step), max(net.slack(), level(@start) + step))
   spans = section.solid_spans(
     net.panels[@panel].shape,

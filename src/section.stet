@@ -78,11 +78,17 @@ fn Piece.ends_on(self, other: Piece) -> Bool {
 // As a value goes steadily from `start` to `end`, the fractions of the way between which it's
 // within `margin` of 0.
 pub fn within_band(start: F64, end: F64, margin: F64) -> Span? {
-  if min(start, end) > margin or max(start, end) < -margin { return none }
-  if start == end { return Span { low: 0.0, high: 1.0 } }
+  (from, to) = (snapped(start, margin), snapped(end, margin))
+  if min(from, to) > margin or max(from, to) < -margin { return none }
+  if from == to { return Span { low: 0.0, high: 1.0 } }
 
-  (a, b) = ((-margin - start) / (end - start), (margin - start) / (end - start))
+  (a, b) = ((-margin - from) / (to - from), (margin - from) / (to - from))
   Span { low: max(min(a, b), 0.0), high: min(max(a, b), 1.0) }
+}
+
+// What's drawn exactly at the margin stays within it, however it was rounded.
+fn snapped(value: F64, margin: F64) -> F64 {
+  if value.abs() <= margin + hair { value.clamp(-margin, margin) } else { value }
 }
 
 pub fn Span.between(a: F64, b: F64) -> Span { Span { low: min(a, b), high: max(a, b) } }
@@ -99,6 +105,6 @@ pub fn Span.is_within(self, margin: F64) -> Bool { -margin <= @low and @high <= 
 // the middle of a wide span counts, and two ends that just catch each other don't. A backward span
 // counts only if all of it is that far inside the other, and then it's the common part.
 pub fn Span.deep_overlap(self, other: Span, margin: F64) -> Span? {
-  if min(@high - other.low, other.high - @low) <= margin { return none }
+  if min(@high - other.low, other.high - @low) <= margin + hair { return none }
   Span { low: max(@low, other.low), high: min(@high, other.high) }
 }
