@@ -1,4 +1,5 @@
 // Short ways for tests to draw a design.
+import random { Rng }
 import ./design { Crease, Design, Panel, Position, Side, Tab }
 
 pub fn corners(x: F64, y: F64, width: F64, height: F64) -> List<Position> {
@@ -79,6 +80,74 @@ pub fn comb(angles: [Angle; 8]) -> Design {
       bend(child, parent, F64(angles[i]))
     }
   })
+
+  Design { thickness: 0.4, panels, creases }
+}
+
+// A length from `low` to `high`, to a tenth of a millimeter.
+pub fn tenths(edit rng: Rng, low: Int, high: Int) -> F64 {
+  F64(rng.between(low * 10, high * 10)) / 10.0
+}
+
+// An outline that starts from x = 0, between y = 0 and 20, and goes just as far as x = `reach`. Its
+// corners are joined in order around (0, 10), which gives tapers, notches and leaning spikes.
+pub fn random_outline(edit rng: Rng, reach: F64) -> List<Position> {
+  var points: List<Position> = [(reach, tenths(edit rng, -30, 50))]
+  for _ in 0..rng.below(8) {
+    short_by = [0.0, tenths(edit rng, 0, 1), tenths(edit rng, 0, 9)][rng.below(3)]
+    if short_by < reach { points.push((reach - short_by, tenths(edit rng, -30, 50))) }
+  }
+
+  points.sort_by(((x, y)) => (y - 10.0) / x)
+  points.dedup_by(((x, y)) => ((y - 10.0) / x).round_to(9))
+  [(0.0, 0.0)] + points + [(0.0, 20.0)]
+}
+
+// The same carton, anywhere on the sheet and with its parts in any order.
+pub fn scrambled(edit rng: Rng, take design: Design) -> Design {
+  if rng.chance(0.5) { design = turned(design, tenths(edit rng, 0, 360)) }
+  range = [0, 100, 900_000][rng.below(3)]
+  design = moved(design, tenths(edit rng, -range, range), tenths(edit rng, -range, range))
+
+  rng.shuffle(edit design.panels)
+  rng.shuffle(edit design.creases)
+  for edit panel in design.panels {
+    if rng.chance(0.5) { panel.outline.reverse() }
+  }
+
+  for edit crease in design.creases {
+    if rng.chance(0.5) { crease.between = (crease.between.1, crease.between.0) }
+  }
+
+  design
+}
+
+// A length from `low` to `high`, with all of its decimals.
+pub fn anywhere(edit rng: Rng, low: F64, high: F64) -> F64 { low + (high - low) * rng.float() }
+
+// A 4 by 3 grid of uneven four-sided panels, a to l, so that no two creases are square or parallel.
+// A random choice of creases joins them with no loop, and each turns by up to `max_angle`.
+pub fn patchwork(edit rng: Rng, max_angle: F64) -> Design {
+  var points = List<Position>()
+  for i in 0..20 {
+    (right, up) = (anywhere(edit rng, -4, 4), anywhere(edit rng, -4, 4))
+    points.push((F64(i % 5 * 20) + right, F64(i / 5 * 20) + up))
+  }
+
+  panels = List.filled_by(12, i => {
+    corner = i + i / 4
+    Panel { name: letter(i), outline: [0, 1, 6, 5].map(step => points[corner + step]) }
+  })
+
+  var joined: List<Int> = [0], creases = List<Crease>()
+  while joined.size < 12 {
+    (parent, child) = (joined[rng.below(joined.size)], rng.below(12))
+    is_beside = (parent % 4 - child % 4).abs() + (parent / 4 - child / 4).abs() == 1
+    if joined.has(child) or not is_beside { continue }
+
+    joined.push(child)
+    creases.push(bend(letter(parent), letter(child), anywhere(edit rng, -max_angle, max_angle)))
+  }
 
   Design { thickness: 0.4, panels, creases }
 }

@@ -2,7 +2,7 @@
 import random { Rng }
 import ./carton
 import ./design { Design, Panel, Position }
-import ./drawing { bend, corners, moved, rectangle, turned }
+import ./drawing { bend, corners, moved, random_outline, rectangle, scrambled, tenths, turned }
 
 // Names what passes through what, if that's all that's wrong.
 fn cuts_in(design: Design) -> List<List<Text>> {
@@ -90,25 +90,6 @@ test "a wall may go just as far past the floor as a drawing's precision, whereve
   expect cuts_in(moved(tray(-104.76), F64(each(0..20)) * 1.1, 0)).is_empty()
 }
 
-// A length from `low` to `high`, to a tenth of a millimeter.
-fn tenths(edit rng: Rng, low: Int, high: Int) -> F64 {
-  F64(rng.between(low * 10, high * 10)) / 10.0
-}
-
-// An outline that starts from x = 0, between y = 0 and 20, and goes just as far as x = `reach`. Its
-// corners are joined in order around (0, 10), which gives tapers, notches and leaning spikes.
-fn random_outline(edit rng: Rng, reach: F64) -> List<Position> {
-  var points: List<Position> = [(reach, tenths(edit rng, -30, 50))]
-  for _ in 0..rng.below(8) {
-    short_by = [0.0, tenths(edit rng, 0, 1), tenths(edit rng, 0, 9)][rng.below(3)]
-    if short_by < reach { points.push((reach - short_by, tenths(edit rng, -30, 50))) }
-  }
-
-  points.sort_by(((x, y)) => (y - 10.0) / x)
-  points.dedup_by(((x, y)) => ((y - 10.0) / x).round_to(9))
-  [(0.0, 0.0)] + points + [(0.0, 20.0)]
-}
-
 // A wall and a top carry a prop, which comes straight down from `height` to the floor at x = 20.
 // The floor may have a flat crease just there.
 fn propped(thickness: F64, height: F64, outline: [Position], is_creased: Bool) -> Design {
@@ -127,25 +108,6 @@ fn propped(thickness: F64, height: F64, outline: [Position], is_creased: Bool) -
   if is_creased {
     design.panels.push(rectangle("far floor", 0, -40, 20, 100))
     design.creases.push(bend("floor", "far floor", 0))
-  }
-
-  design
-}
-
-// The same carton, anywhere on the sheet and with its parts in any order.
-fn scrambled(edit rng: Rng, take design: Design) -> Design {
-  if rng.chance(0.5) { design = turned(design, tenths(edit rng, 0, 360)) }
-  range = [0, 100, 900_000][rng.below(3)]
-  design = moved(design, tenths(edit rng, -range, range), tenths(edit rng, -range, range))
-
-  rng.shuffle(edit design.panels)
-  rng.shuffle(edit design.creases)
-  for edit panel in design.panels {
-    if rng.chance(0.5) { panel.outline.reverse() }
-  }
-
-  for edit crease in design.creases {
-    if rng.chance(0.5) { crease.between = (crease.between.1, crease.between.0) }
   }
 
   design
