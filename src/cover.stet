@@ -3,6 +3,7 @@ import ./fold { Folded }
 import ./layers { Layers }
 import ./net { Net, Tab }
 import ./overlay { Overlay, are_parallel }
+import ./section { is_past }
 
 // The panels that lie flat between a tab and its target, as overlays on the target. A panel that
 // could just as well be outside the two isn't counted.
@@ -31,5 +32,5 @@ pub fn between(net: Net, folded: Folded, layers: Layers, tab: Tab, over: Overlay
 
 // Whether a distance is positive, or none if it's too small to say.
 fn is_clear(distance: F64, slack: F64) -> Bool? {
-  if distance.abs() > slack { distance > 0.0 } else { none }
+  if is_past(distance.abs(), slack) { distance > 0.0 } else { none }
 }

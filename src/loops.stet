@@ -3,6 +3,7 @@ import vectors { vec3 }
 import ./fold { Folded }
 import ./net { Crease, Net }
 import ./numbers { rounded }
+import ./section { is_past }
 
 // With all of the loop's other creases folded, the one from its last panel to its first would be
 // off by `angle` and pulled apart by `gap`. Any of the loop's angles may be the wrong one.
@@ -29,7 +30,7 @@ pub fn find(net: Net, folded: Folded) -> List<OpenLoop> {
 // Whether the folded shape has this crease joined, and at its angle.
 pub fn is_met(net: Net, folded: Folded, crease: Crease) -> Bool {
   Mismatch { angle, gap } = mismatch(folded, crease)
-  angle <= net.angle_tolerance and gap <= net.slack()
+  angle <= net.angle_tolerance and not is_past(gap, net.slack())
 }
 
 fn mismatch(folded: Folded, crease: Crease) -> Mismatch {

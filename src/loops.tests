@@ -177,14 +177,21 @@ test "a point that can fold closes at every stage, until any one of its angles i
   }
 }
 
-test "a long crease is pulled apart by an error that's within the angle tolerance" {
-  // The crease between c and d turns by 0.1° about the line between the rows, which lifts its far
-  // end by 0.21 mm if it's 120.3 mm long.
-  length = each(120.3, 121.0)
-  var design = window(0, 0, 0.1, 0)
+// The crease between c and d is turned by 0.1° about the line between the rows. That's within the
+// angle tolerance, but it's long enough for its far end to lift by `gap`.
+fn pulled_apart(thickness: F64, gap: F64) -> Design {
+  length = gap / 0.1.to_radians()
+  var design = Design { ..window(0, 0, 0.1, 0), thickness }
   design.panels[2] = rectangle("c", 0, 10, 10, length)
   design.panels[3] = rectangle("d", 10, 10, 10, length)
-  if each(false, true) { design.creases[1] = bend("d", "c", 0) }
+  design
+}
 
-  expect open_loops(design, "a").map(open => open.gap) == if length < 121.0 { [] } else { [0.211] }
+test "a crease may be pulled apart by just the allowance, and no more, at either end" {
+  thickness = each(0.0, 0.12, 0.4, 4.1)
+  allowance = rounded(thickness / 2.0 + 0.01, 3)
+  gap = rounded(allowance + each(0.0, 0.001), 3)
+  var design = pulled_apart(thickness, gap)
+  if each(false, true) { design.creases[1] = bend("d", "c", 0) }
+  expect open_loops(design, "a").map(open => open.gap) == if gap > allowance { [gap] } else { [] }
 }

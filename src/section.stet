@@ -86,9 +86,11 @@ pub fn within_band(start: F64, end: F64, margin: F64) -> Span? {
   Span { low: max(min(a, b), 0.0), high: min(max(a, b), 1.0) }
 }
 
-// What's drawn exactly at the margin stays within it, however it was rounded.
+// What's drawn exactly at the margin stays within it, however it was rounded. A NaN is past it.
+pub fn is_past(distance: F64, margin: F64) -> Bool { not (distance <= margin + hair) }
+
 fn snapped(value: F64, margin: F64) -> F64 {
-  if value.abs() <= margin + hair { value.clamp(-margin, margin) } else { value }
+  if is_past(value.abs(), margin) { value } else { value.clamp(-margin, margin) }
 }
 
 pub fn Span.between(a: F64, b: F64) -> Span { Span { low: min(a, b), high: max(a, b) } }
@@ -99,12 +101,14 @@ pub fn Span.middle(self) -> F64 { (@low + @high) / 2.0 }
 
 pub fn Span.scaled(self, factor: F64) -> Span { Span.between(@low * factor, @high * factor) }
 
-pub fn Span.is_within(self, margin: F64) -> Bool { -margin <= @low and @high <= margin }
+pub fn Span.is_within(self, margin: F64) -> Bool {
+  not is_past(-@low, margin) and not is_past(@high, margin)
+}
 
 // The common part of two spans, if sliding one by `margin` wouldn't free it. So a narrow spike in
 // the middle of a wide span counts, and two ends that just catch each other don't. A backward span
 // counts only if all of it is that far inside the other, and then it's the common part.
 pub fn Span.deep_overlap(self, other: Span, margin: F64) -> Span? {
-  if min(@high - other.low, other.high - @low) <= margin + hair { return none }
+  if not is_past(min(@high - other.low, other.high - @low), margin) { return none }
   Span { low: max(@low, other.low), high: min(@high, other.high) }
 }

@@ -6,7 +6,7 @@ import ./layers { Layers }
 import ./net { Net, Tab }
 import ./numbers { rounded }
 import ./overlay { Overlay }
-import ./section { Span }
+import ./section { Span, is_past }
 
 // A tab is edge on to its target if the cosine of their angle is this small.
 const edge_on = 1e-9
@@ -88,7 +88,7 @@ fn judge(tab: Tab, fit: Fit) -> List<Miss> {
 // Tries to put a tab on the side that it names.
 fn stick(net: Net, folded: Folded, edit layers: Layers, tab: Tab, over: Overlay) -> Facing {
   heights = heights_of(net, tab, over)
-  if heights.low < -net.slack() { return :behind }
+  if is_past(-heights.low, net.slack()) { return :behind }
 
   is_glue_toward = over.pose.normal().z * tab.glue_side.sign * tab.target_side.sign < -edge_on
   if not is_glue_toward { return :turned_away }

@@ -1,6 +1,6 @@
 import ./carton
 import ./design { Design }
-import ./drawing { corners, glue, letter, strip, turned }
+import ./drawing { corners, glue, letter, moved, strip, turned }
 
 fn results(design: Design, tabs: [design.Tab]) -> List<TabResult> {
   carton.check(Design { ..design, tabs }).findings.tabs
@@ -141,4 +141,17 @@ test "a tab passes just when its three conditions hold, whichever panel is held"
 
   // Up to half of the thickness behind the target's plane, the tab is still within its board.
   expect report.findings.tabs[0].misses.is_empty() == (-2 <= tenths <= 7 and setback <= 4)
+}
+
+test "a tab may be just as deep in its target as the allowance, wherever it's drawn" {
+  right = F64(each(0..20)) * 1.1
+  expect result(moved(tube(-0.21), right, 0), inside()).misses == []
+  expect result(moved(tube(0.21), right, 0), outside()).misses == []
+  expect result(moved(tube(-0.211), right, 0), inside()).misses == [:wrong_side]
+}
+
+test "a tab that's just at the allowance can go on either side, but not on both" {
+  design = moved(tube(each(0.21, -0.21)), F64(each(0..20)) * 1.1, 0)
+  tabs = each([inside(), outside()], [outside(), inside()])
+  expect results(design, tabs).map(tab => tab.misses) == [[], [:wrong_side]]
 }
