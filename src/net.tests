@@ -1,4 +1,4 @@
-import ./drawing { bend, corners, glue, rectangle, strip }
+import ./drawing { bend, corners, glue, rectangle, strip, turned }
 
 fn refusal(design: Design) -> Text {
   _ = Net(design) catch e { return "{e}" }
@@ -75,4 +75,30 @@ test "each other mistake is refused by name" {
   expect refusal(Design { ..good, tabs: [glue("a", :print, "a", :print)] })
     == `tab "a" joins a panel to itself`
   expect refusal(Design { ..good, creases: [] }) == `panels "a" and "b" aren't joined by creases`
+}
+
+// A bump that goes 1.5 mm to the left from x = 10, and is drawn downward with this many edges.
+fn tooth(y: F64, edge_count: Int) -> List<Position> {
+  List.filled_by(edge_count + 1, i => {
+    turn = (180.0 * F64(i) / F64(edge_count)).to_radians()
+    (10.0 - 1.5 * turn.sin(), y + turn.cos())
+  })
+}
+
+test "small overlaps are refused however far apart they are, and however finely they're drawn" (
+  degrees: u8,
+) {
+  (edge_count, shift) = (each(2, 300), each(0.0, 0.005))
+  body: List<Position> = [(10, 0), (20, 0), (20, 600), (10, 600)]
+  teeth = design.Panel { name: "b", outline: body + tooth(598, edge_count) + tooth(2, edge_count) }
+  expect refusal(turned(pair(rectangle("a", shift, 0, 10, 600), teeth), F64(degrees)))
+    == `panels "a" and "b" overlap in the flat net`
+}
+
+test "a flap may overlap its window by the drawing's precision, all the way around" (degrees: u8) {
+  hole = corners(10.009, 10.009, 9.982, 9.982)
+  frame = design.Panel { name: "a", outline: corners(0, 0, 30, 30), holes: [hole] }
+  var window = pair(frame, rectangle("b", 10, 10, 10, 10))
+  window.creases[0].line = ((0, 10), (1, 10))
+  expect refusal(turned(window, F64(degrees))) == "accepted"
 }

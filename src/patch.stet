@@ -1,5 +1,5 @@
 // Areas of the plane, kept as convex pieces so that they're easy to intersect and measure.
-import vectors { Vec2 }
+import vectors { Vec2, vec2 }
 
 pub type Point = Vec2<F64>
 
@@ -41,8 +41,15 @@ pub fn Patch.area(self) -> F64 {
 // A linear function is at its least and its greatest on the patch at two of these points.
 pub fn Patch.corners(self) -> List<Point> { @pieces.flat_map(piece => piece.corners) }
 
-// Whether the patch has no more area than a band of this width around its box.
+// Whether the patch is no more than edges that are off by this width would leave. Spots that are
+// far apart look thin as a whole, so it's also tried close up, around each piece.
 pub fn Patch.is_sliver(self, width: F64) -> Bool {
+  @is_thin(width)
+    and @pieces.all(piece => @intersection(square(piece.center(), 20.0 * width)).is_thin(width))
+}
+
+// Whether the patch has no more area than a band of this width around its box.
+fn Patch.is_thin(self, width: F64) -> Bool {
   first = @pieces.first() else return true
   var low = first.low, high = first.high
   for piece in @pieces {
@@ -106,6 +113,19 @@ pub fn signed_area(corners: [Point]) -> F64 {
   }
 
   doubled / 2.0
+}
+
+fn square(center: Point, side: F64) -> Patch {
+  corners = [vec2(-0.5, -0.5), vec2(0.5, -0.5), vec2(0.5, 0.5), vec2(-0.5, 0.5)]
+  var patch = Patch.new()
+  patch.add(corners.map(corner => center + corner * side))
+  patch
+}
+
+fn Piece.center(self) -> Point {
+  var sum = vec2(0.0, 0.0)
+  for corner in @corners { sum = sum + corner }
+  sum / F64(@corners.size)
 }
 
 fn Piece.is_clear_of(self, other: Piece) -> Bool {

@@ -155,3 +155,22 @@ test "a tab that's just at the allowance can go on either side, but not on both"
   tabs = each([inside(), outside()], [outside(), inside()])
   expect results(design, tabs).map(tab => tab.misses) == [[], [:wrong_side]]
 }
+
+test "the top of a pleat can't reach the bottom's far side, even at two small ears" (degrees: u8) {
+  // All three layers overlap only in two 3 mm squares, which are at opposite ends of a.
+  var pleat = strip([10.0, 10.0, 3.0], [180.0, -180.0])
+  pleat.panels[0].outline = [
+    (0, 0),
+    (10, 0),
+    (10, 300),
+    (0, 300),
+    (0, 297),
+    (7, 297),
+    (7, 3),
+    (0, 3),
+  ]
+  pleat.panels[1].outline = corners(10, 0, 10, 300)
+  pleat.panels[2].outline = corners(20, 0, 3, 300)
+  tab = design.Tab { ..glue("c", :print, "a", :reverse), min_overlap: 0.02 }
+  expect result(turned(pleat, F64(degrees)), tab).misses == [:wrong_side]
+}
