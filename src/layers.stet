@@ -140,7 +140,8 @@ fn Layers.add_bend(edit self, net: Net, folded: Folded, seam: Seam, bend: Seam) 
   (in_seam, in_bend) = seam.shared_with(bend, folded, net.slack()) else return
   seam_leaves = seam.leaves(in_seam.middle(), seam.extent_of(bend, folded), net.slack())
   bend_leaves = bend.leaves(in_bend.middle(), bend.extent_of(seam, folded), net.slack())
-  if has_stub(net, folded, seam_leaves, bend) or has_stub(net, folded, bend_leaves, seam) { return }
+  if has_stub(net, folded, seam_leaves, bend_leaves) { return }
+  if has_stub(net, folded, bend_leaves, seam_leaves) { return }
 
   (spokes, arms) = (spokes_of(seam_leaves, bend, folded), spokes_of(bend_leaves, bend, folded))
   sides = spokes.map(spoke => side_of_bend(net, folded, spoke, bend.crease, arms))
@@ -150,9 +151,11 @@ fn Layers.add_bend(edit self, net: Net, folded: Folded, seam: Seam, bend: Seam) 
 }
 
 // Whether one of the leaves is too short to come out anywhere around the other seam.
-fn has_stub(net: Net, folded: Folded, leaves: [Leaf], other: Seam) -> Bool {
+fn has_stub(net: Net, folded: Folded, leaves: [Leaf], others: [Leaf]) -> Bool {
   leaves.any(leaf => {
-    leaf.is_short(net) and other.panels().all(wall => leaf.exit_from(net, folded, wall) is none)
+    others.all(other => {
+      leaf.stops_at(net, folded, other) and leaf.exit_from(net, folded, other.panel) is none
+    })
   })
 }
 

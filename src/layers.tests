@@ -117,3 +117,10 @@ test "a roll is a tangle if its last panel is too long to fit inside" {
   expect findings.tangles.size == 1 and findings.tangles[0].panels.has("d")
   expect not findings.is_sound()
 }
+
+test "a lip that ends inside a bend doesn't cut it, though its own crease is close by" {
+  // The roll's inner panel goes on as d, which starts 0.25 mm before the bend between a and b.
+  (lip, way) = (each(0.25, 0.46, 0.47), each(180.0, -180.0))
+  roll = strip([20.0, 10.0, 9.75, lip], [way, way, 0.0])
+  expect carton.check(turned(roll, each(0.0, 31.0))).findings.is_sound() == (lip <= 0.46)
+}

@@ -94,9 +94,10 @@ pub fn Leaf.exit_from(self, net: Net, folded: Folded, wall: Int) -> Side? {
   if @gets_past_slack(net, point => pose.place(point).z * side.sign) { side } else { none }
 }
 
-// Whether the leaf goes no farther from its seam than the slack.
-pub fn Leaf.is_short(self, net: Net) -> Bool {
-  not @gets_past_slack(net, point => @heading.dot(point - @start))
+// Whether the leaf goes no farther than the slack past the start of a leaf that's beside it.
+pub fn Leaf.stops_at(self, net: Net, folded: Folded, other: Leaf) -> Bool {
+  mark = folded.poses[other.panel].seen_from(folded.poses[@panel]).place(other.start).xy()
+  not @gets_past_slack(net, point => @heading.dot(point - mark))
 }
 
 // Whether board goes on unbroken from the seam until `level` is over the slack. That's a linear
