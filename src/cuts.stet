@@ -23,6 +23,14 @@ pub fn Cut.new(net: Net, panels: [Int], through: [Int], place: Edge) -> Cut {
   }
 }
 
+// Whether the two cuts name one pair of panels, with one of the pair on each side.
+pub fn Cut.is_like(self, other: Cut) -> Bool {
+  (share_a_name(@panels, other.panels) and share_a_name(@through, other.through))
+    or (share_a_name(@panels, other.through) and share_a_name(@through, other.panels))
+}
+
+fn share_a_name(names: [Text], others: [Text]) -> Bool { names.any(name => others.has(name)) }
+
 pub fn find(net: Net, folded: Folded) -> List<Cut> {
   var cuts = List<Cut>()
   for wall, panel in net.panels {

@@ -11,16 +11,13 @@
 // above the middle one is above what's below it. If that can't be true, they're a tangle.
 import vectors { vec2 }
 import extra/space
-import extra/space/bvh
 import ./cuts { Cut }
 import ./design { Side }
 import ./fold { Folded }
-import ./net { Crease, Net, Tab }
+import ./net { Net, Tab }
 import ./overlay { Overlay }
 import ./parity { Facts, Term }
-import ./seam { Leaf, Seam, max_slope, seams_in }
-import ./section { Span }
-import ./shape { Edge }
+import ./seam { Bed, Leaf, Seam, Seams, max_slope }
 import ./patch { Point }
 
 pub type Layers {
@@ -36,21 +33,18 @@ pub data Tangle { panels: List<Text> }
 pub fn Layers.new(net: Net, folded: Folded) -> Layers {
   stacks = List.filled_by(net.panels.size, wall => overlay.flush_with(net, folded, wall))
   var layers = Layers { facts: Facts(), stacks, cuts: [], tangles: [] }
-  seams = seams_in(net, folded)
-  for seam in seams { layers.add_doubling(net, folded, seam) }
+  seams = Seams(net, folded)
+  for seam in seams.all { layers.add_doubling(net, folded, seam) }
 
-  for seam in seams {
+  for seam in seams.all {
     for wall in folded.panels_near(seam.box) {
-      if not seam.panels().has(wall) { layers.add_wall(net, folded, seam, wall) }
+      if not seam.has(wall) { layers.add_wall(net, folded, seam, wall) }
     }
   }
 
-  tree = bvh.new(seams.map(seam => seam.box))
-  var near = List<Int>()
-  for number, bend in seams {
-    tree.query_box(bend.box, edit near)
-    for other in near.filter(other => other > number).sorted() {
-      layers.add_bend(net, folded, seams[other], bend)
+  for number, bend in seams.all {
+    for other in seams.near(bend.box).filter(other => other > number).sorted() {
+      layers.add_bend(net, folded, seams.all[other], bend)
     }
   }
 
@@ -90,32 +84,21 @@ fn is_on_print(folded: Folded, panel: Int, wall: Int) -> Term {
 }
 
 fn Layers.add_doubling(edit self, net: Net, folded: Folded, seam: Seam) {
-  if seam.crease.angle <= 90.0 { return }
+  if seam.turn.abs() <= 90.0 { return }
 
   [first, second] = seam.panels()
-  if not @facts.learn(is_on_print(folded, second, first), seam.crease.direction is :valley) {
-    @cuts.push(Cut(net, [second], [first], seam.stretch))
+  if not @facts.learn(is_on_print(folded, second, first), seam.turn > 0.0) {
+    @add_cut(Cut(net, [second], [first], seam.stretch), is_wide: seam.is_wide())
   }
 }
 
 fn Layers.add_wall(edit self, net: Net, folded: Folded, seam: Seam, wall: Int) {
-  slack = net.slack()
-  pose = folded.poses[seam.crease.first].seen_from(folded.poses[wall])
-  (from, to) = (pose.place(seam.stretch.from), pose.place(seam.stretch.to))
+  if seam.is_wide() and seam.reversed().beds_in(net, folded, wall).is_empty() { return }
 
-  // If a steeper seam goes through the wall, so do its panels' faces.
-  if (to.z - from.z).abs() > max_slope * seam.stretch.length() { return }
-
-  in_board = section.within_band(from.z, to.z, slack) else return
-  line = Edge { from: from.xy(), to: to.xy() }
-  length = line.length()
-  for span in section.solid_spans(net.panels[wall].shape, slack, point => line.view(point)) {
-    common = span.deep_overlap(in_board.scaled(length), slack) else continue
-    beside = Span { low: span.low / length, high: span.high / length }
-    leaves = seam.leaves(common.middle() / length, beside, slack)
+  for Bed { place, leaves } in seam.beds_in(net, folded, wall) {
     sides = leaves.map(leaf => @side_of_wall(net, folded, leaf, wall))
     if not @facts.learn(sides[0].differs_from(sides[1]), false) {
-      return @cuts.push(Cut(net, seam.panels(), [wall], line.part(common.low, common.high)))
+      return @add_cut(Cut(net, seam.panels(), [wall], place), is_wide: seam.is_wide())
     }
   }
 }
@@ -135,52 +118,56 @@ fn Layers.side_of_wall(self, net: Net, folded: Folded, leaf: Leaf, wall: Int) ->
 data Spoke { leaf: Leaf, heading: Point }
 
 fn Layers.add_bend(edit self, net: Net, folded: Folded, seam: Seam, bend: Seam) {
-  if seam.panels().any(panel => bend.panels().has(panel)) { return }
+  if seam.shares_a_panel(bend) { return }
 
   (in_seam, in_bend) = seam.shared_with(bend, folded, net.slack()) else return
+  if not seam.is_wholly_at(bend, folded, net.slack()) { return }
+
   seam_leaves = seam.leaves(in_seam.middle(), seam.extent_of(bend, folded), net.slack())
   bend_leaves = bend.leaves(in_bend.middle(), bend.extent_of(seam, folded), net.slack())
   if has_stub(net, folded, seam_leaves, bend_leaves) { return }
   if has_stub(net, folded, bend_leaves, seam_leaves) { return }
 
   (spokes, arms) = (spokes_of(seam_leaves, bend, folded), spokes_of(bend_leaves, bend, folded))
-  sides = spokes.map(spoke => side_of_bend(net, folded, spoke, bend.crease, arms))
+  sides = spokes.map(spoke => side_of_bend(net, folded, spoke, bend.turn, arms))
   if not @facts.learn(sides[0].differs_from(sides[1]), false) {
-    @cuts.push(Cut(net, seam.panels(), bend.panels(), bend.part(in_bend)))
+    cut = Cut(net, seam.panels(), bend.panels(), bend.part(in_bend))
+    @add_cut(cut, is_wide: seam.is_wide() or bend.is_wide())
   }
 }
 
+// A seam that spans narrow panels covers the same place as its creases do, so its cut is left out
+// if that's been reported.
+fn Layers.add_cut(edit self, take cut: Cut, is_wide: Bool) {
+  if not (is_wide and @cuts.any(known => known.is_like(cut))) { @cuts.push(cut) }
+}
+
 // Whether one of the leaves is too short to come out anywhere around the other seam.
-fn has_stub(net: Net, folded: Folded, leaves: [Leaf], others: [Leaf]) -> Bool {
+fn has_stub(net: Net, folded: Folded, leaves: [Leaf], others: [Leaf; 2]) -> Bool {
   leaves.any(leaf => {
-    others.all(other => {
-      leaf.stops_at(net, folded, other) and leaf.exit_from(net, folded, other.panel) is none
-    })
+    leaf.stops_at(net, folded, others)
+      and others.all(other => leaf.exit_from(net, folded, other.panel) is none)
   })
 }
 
 fn spokes_of(leaves: [Leaf], bend: Seam, folded: Folded) -> List<Spoke> {
   left = bend.stretch.heading().perpendicular()
   leaves.map(leaf => {
-    heading = leaf.heading_from(folded, bend.crease.first)
+    heading = leaf.heading_from(folded, bend.first)
     Spoke { leaf, heading: vec2(heading.xy().dot(left), heading.z) }
   })
 }
 
 // Whether a spoke is on the print side of a bend, whose own two spokes are `arms`.
-fn side_of_bend(net: Net, folded: Folded, spoke: Spoke, bend: Crease, arms: [Spoke]) -> Term {
-  is_valley = bend.direction is :valley
+fn side_of_bend(net: Net, folded: Folded, spoke: Spoke, turn: F64, arms: [Spoke]) -> Term {
   flat_on = arms.filter(arm => spoke.lies_along(net, folded, arm))
   match flat_on.map(arm => is_on_print(folded, spoke.leaf.panel, arm.leaf.panel)) {
     [side] => side
 
     // The bend is closed. A spoke that's outside it is on the print side of just one arm.
-    [first, second] => first.differs_from(second).flipped_if(is_valley)
+    [first, second] => first.differs_from(second).flipped_if(turn > 0.0)
 
-    else => {
-      opening = if is_valley { 180.0 - bend.angle } else { 180.0 + bend.angle }
-      Term.known(space.angle_of(spoke.heading).to_degrees().floor_mod(360.0) < opening)
-    }
+    else => Term.known(space.angle_of(spoke.heading).to_degrees().floor_mod(360.0) < 180.0 - turn)
   }
 }
 

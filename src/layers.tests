@@ -124,3 +124,22 @@ test "a lip that ends inside a bend doesn't cut it, though its own crease is clo
   roll = strip([20.0, 10.0, 9.75, lip], [way, way, 0.0])
   expect carton.check(turned(roll, each(0.0, 31.0))).findings.is_sound() == (lip <= 0.46)
 }
+
+test "board that carries on from a narrow panel is followed through a bend" {
+  widths = [20.0, 10.0, 10.0, 200.0.sqrt(), each(0.05, 0.2), 5.0]
+  expect cuts_in(strip(widths, [90.0, 90.0, 135.0, 0.0, 0.0])).map(cut => cut.panels + cut.through)
+    == [["d", "f", "a", "b"]]
+  expect cuts_in(strip(widths, [90.0, 90.0, 135.0, 80.0, 80.0])).is_empty()
+}
+
+test "a crease can't slip through a wall where that has a narrow panel" {
+  width = each(0.1, 0.3, 0.42)
+  widths = [20.0, width, 10.0, 10.0, 10.0 + width / 2.0, 10.0, 5.0]
+  expect cuts_in(strip(widths, [0.0, 0.0, 90.0, 90.0, 90.0, 0.0])).size == 1
+}
+
+test "a hem with a narrow spine is on the side that it was folded toward, and is cut once" {
+  widths = [30.0, each(0.1, 0.2, 0.4), 10.0, 5.0]
+  expect cuts_in(strip(widths, [90.0, 90.0, -90.0])).is_empty()
+  expect cuts_in(strip(widths, [90.0, 90.0, 90.0])).size == 1
+}

@@ -1,54 +1,201 @@
 // A seam is one unbroken stretch of a crease in the folded shape, with a panel on each side of it.
+// Creases that are no farther apart than the board is thick also act as one seam, since the narrow
+// panels between them may never come out of the board that they're in.
+import arrays
 import vectors { Vec3, vec2 }
 import extra/space { Bounds }
+import extra/space/bvh
 import ./design { Side }
 import ./fold { Folded, Spot }
 import ./loops
-import ./net { Crease, Net, precision }
+import ./net { Net, precision }
 import ./patch { Point, hair }
-import ./section { Span }
+import ./section { Span, is_past }
 import ./shape { Edge }
 
 // Lines and planes run together if the sine of their angle is at most this, which is about 6°.
 pub const max_slope = 0.1
 
-pub data Seam { crease: Crease, stretch: Edge, box: Bounds<F64> }
+// One seam spans at most this many narrow panels. Each more would multiply the work on a curve
+// that's drawn with fine facets.
+const max_narrow_panels = 3
+
+pub data Seam {
+  first: Int,
+  second: Int,
+  narrow: List<Int> = [],  // the panels between those two
+  turn: F64,               // in degrees, which are positive for a valley
+  stretch: Edge,           // on the first panel's edge, which is on its left
+  far_stretch: Edge,       // the same on the second panel's edge, which is on its right
+  box: Bounds<F64>,
+}
 
 // One of a seam's panels, as it goes straight away from a point on the seam in the drawing. Only
 // the board in `window` counts, which is measured to the left of that way.
 pub data Leaf { panel: Int, start: Point, heading: Point, window: Span }
 
+// A place in a wall's drawing where a seam lies in its board, and the seam's leaves from there.
+pub data Bed { place: Edge, leaves: [Leaf; 2] }
+
+// All of a carton's seams. The ones that span narrow panels come last.
+pub type Seams { pub readonly all: List<Seam>, tree: bvh.Tree }
+
 // Leaves out the creases of open loops, since their panels aren't where they should be.
-pub fn seams_in(net: Net, folded: Folded) -> List<Seam> {
-  net.creases.filter(crease => loops.is_met(net, folded, crease)).flat_map(crease => {
+pub fn Seams.new(net: Net, folded: Folded) -> Seams {
+  met = net.creases.filter(crease => loops.is_met(net, folded, crease))
+  plain = Seams.of(met.flat_map(crease => {
+    turn = if crease.direction is :valley { crease.angle } else { -crease.angle }
     crease.stretches.map(stretch => {
-      box = folded.poses[crease.first].box_around([stretch.from, stretch.to]).expand(net.slack())
-      Seam { crease, stretch, box }
+      box = box_around(net, folded, crease.first, stretch)
+      Seam { first: crease.first, second: crease.second, turn, stretch, far_stretch: stretch, box }
     })
-  })
+  }))
+
+  // Each wide seam is found from both of its sides, and is kept from one.
+  var wide = List<Seam>(), widest = plain.widen(net, folded, plain.all, both_ways: true)
+  for _ in 0..max_narrow_panels {
+    wide.append(widest.filter(seam => seam.first < seam.second))
+    widest = plain.widen(net, folded, widest, both_ways: false)
+  }
+
+  if wide.is_empty() { plain } else { Seams.of(plain.all + wide) }
 }
 
-pub fn Seam.panels(self) -> [Int; 2] { [@crease.first, @crease.second] }
+fn Seams.of(take all: List<Seam>) -> Seams {
+  tree = bvh.new(all.map(seam => seam.box))
+  Seams { all, tree }
+}
+
+// The positions of the seams that may reach into a box, in no order.
+pub fn Seams.near(self, box: Bounds<F64>) -> List<Int> {
+  var near = List<Int>()
+  @tree.query_box(box, edit near)
+  near
+}
+
+// Takes these seams across their second panels, or across either, wherever those are narrow.
+fn Seams.widen(self, net: Net, folded: Folded, seams: [Seam], both_ways: Bool) -> List<Seam> {
+  var wider = List<Seam>()
+  for seam in seams {
+    for number in @near(seam.box) {
+      next = @all[number]
+      if seam.joined_to(next, net, folded) is some(joined) { wider.push(joined) }
+      if both_ways
+          and next.has(seam.first)
+          and seam.reversed().joined_to(next, net, folded) is some(joined) {
+        wider.push(joined)
+      }
+    }
+  }
+
+  wider
+}
+
+fn box_around(net: Net, folded: Folded, panel: Int, stretch: Edge) -> Bounds<F64> {
+  folded.poses[panel].box_around([stretch.from, stretch.to]).expand(net.slack())
+}
+
+pub fn Seam.reversed(self) -> Seam {
+  Seam {
+    ..self,
+    first: @second,
+    second: @first,
+    stretch: Edge { from: @far_stretch.to, to: @far_stretch.from },
+    far_stretch: Edge { from: @stretch.to, to: @stretch.from },
+  }
+}
+
+// The seam that also takes in the second panel, if that's narrow and the other seam is beyond it.
+fn Seam.joined_to(self, other: Seam, net: Net, folded: Folded) -> Seam? {
+  if not other.has(@second) { return none }
+  next = if other.first == @second { other } else { other.reversed() }
+  if @has(next.second) { return none }
+
+  // Board that curls by more than a half turn goes back across itself, and isn't a simple bend.
+  turn = @turn + next.turn
+  if is_past(turn.abs(), 180.0) { return none }
+
+  (from, to) = (next.stretch.view(@stretch.from), next.stretch.view(@stretch.to))
+  if to.x <= from.x or (to.y - from.y).abs() > max_slope * @stretch.length() { return none }
+
+  // The next crease has to be ahead of this seam's start, by no more than the board's thickness.
+  slack = net.slack()
+  near = try section.within_band(from.y - slack, to.y - slack, slack)
+  alongside =
+    Span { low: -from.x, high: next.stretch.length() - from.x }.scaled(1.0 / (to.x - from.x))
+  common = try near.deep_overlap(alongside, slack / @stretch.length())
+  if (common.high - common.low) * @stretch.length() <= precision { return none }
+
+  stretch = @part(common)
+  Seam {
+    first: @first,
+    second: next.second,
+    narrow: @narrow + [@second],
+    turn,
+    stretch,
+    far_stretch: next.stretch.part(from.mix(to, common.low).x, from.mix(to, common.high).x),
+    box: box_around(net, folded, @first, stretch),
+  }
+}
+
+pub fn Seam.panels(self) -> [Int; 2] { [@first, @second] }
+
+pub fn Seam.is_wide(self) -> Bool { not @narrow.is_empty() }
+
+pub fn Seam.has(self, panel: Int) -> Bool {
+  panel == @first or panel == @second or @narrow.has(panel)
+}
+
+pub fn Seam.shares_a_panel(self, other: Seam) -> Bool {
+  @has(other.first) or @has(other.second) or other.narrow.any(panel => @has(panel))
+}
+
+pub fn Seam.beds_in(self, net: Net, folded: Folded, wall: Int) -> List<Bed> {
+  slack = net.slack()
+  pose = folded.poses[@first].seen_from(folded.poses[wall])
+  (from, to) = (pose.place(@stretch.from), pose.place(@stretch.to))
+
+  // If a steeper seam goes through the wall, so do its panels' faces.
+  if (to.z - from.z).abs() > max_slope * @stretch.length() { return [] }
+
+  in_board = section.within_band(from.z, to.z, slack) else return []
+  line = Edge { from: from.xy(), to: to.xy() }
+  length = line.length()
+  section.solid_spans(net.panels[wall].shape, slack, point => line.view(point)).filter_map(span => {
+    common = try span.deep_overlap(in_board.scaled(length), slack)
+    beside = Span { low: span.low / length, high: span.high / length }
+    leaves = @leaves(common.middle() / length, beside, slack)
+    Bed { place: line.part(common.low, common.high), leaves }
+  })
+}
 
 // The first and the second panel's leaves, starting this fraction of the way along the seam. They
 // take in the board that's beside a span of such fractions, less the slack at each end.
 pub fn Seam.leaves(self, fraction: F64, beside: Span, slack: F64) -> [Leaf; 2] {
-  start = @stretch.from.mix(@stretch.to, fraction)
-  left = @stretch.heading().perpendicular()
   window = Span {
     low: min((beside.low - fraction) * @stretch.length() + slack, 0.0),
     high: max((beside.high - fraction) * @stretch.length() - slack, 0.0),
   }
 
   [
-    Leaf { panel: @crease.first, start, heading: left, window: window.scaled(-1.0) },
-    Leaf { panel: @crease.second, start, heading: -left, window },
+    Leaf {
+      panel: @first,
+      start: @stretch.from.mix(@stretch.to, fraction),
+      heading: @stretch.heading().perpendicular(),
+      window: window.scaled(-1.0),
+    },
+    Leaf {
+      panel: @second,
+      start: @far_stretch.from.mix(@far_stretch.to, fraction),
+      heading: -@far_stretch.heading().perpendicular(),
+      window,
+    },
   ]
 }
 
 // Where another seam's ends are, as fractions of the way along this one.
 pub fn Seam.extent_of(self, other: Seam, folded: Folded) -> Span {
-  pose = folded.poses[other.crease.first].seen_from(folded.poses[@crease.first])
+  pose = folded.poses[other.first].seen_from(folded.poses[@first])
   ends = [other.stretch.from, other.stretch.to].map(end => @stretch.view(pose.place(end).xy()).x)
   Span.between(ends[0], ends[1]).scaled(1.0 / @stretch.length())
 }
@@ -60,7 +207,7 @@ pub fn Seam.part(self, fractions: Span) -> Edge {
 
 // Where two seams run together, as fractions of this one and of the other.
 pub fn Seam.shared_with(self, other: Seam, folded: Folded, slack: F64) -> (Span, Span)? {
-  pose = folded.poses[@crease.first].seen_from(folded.poses[other.crease.first])
+  pose = folded.poses[@first].seen_from(folded.poses[other.first])
   ends = [@stretch.from, @stretch.to].map(end => pose.place(end))
   (from, to) = (other.stretch.view(ends[0].xy()), other.stretch.view(ends[1].xy()))
   if (to.y - from.y).hypot(ends[1].z - ends[0].z) > max_slope * @stretch.length() { return none }
@@ -81,6 +228,16 @@ pub fn Seam.shared_with(self, other: Seam, folded: Folded, slack: F64) -> (Span,
   (own, common.scaled(1.0 / length))
 }
 
+// Given two seams that run together, whether the far creases of wide ones do too.
+pub fn Seam.is_wholly_at(self, other: Seam, folded: Folded, slack: F64) -> Bool {
+  if not @is_wide() and not other.is_wide() { return true }
+
+  (far, other_far) = (@reversed(), other.reversed())
+  far.shared_with(other, folded, slack) is not none
+    and @shared_with(other_far, folded, slack) is not none
+    and far.shared_with(other_far, folded, slack) is not none
+}
+
 // The way that the leaf goes, in a space where the wall lies as it's drawn.
 pub fn Leaf.heading_from(self, folded: Folded, wall: Int) -> Spot {
   pose = folded.poses[@panel].seen_from(folded.poses[wall])
@@ -94,10 +251,13 @@ pub fn Leaf.exit_from(self, net: Net, folded: Folded, wall: Int) -> Side? {
   if @gets_past_slack(net, point => pose.place(point).z * side.sign) { side } else { none }
 }
 
-// Whether the leaf goes no farther than the slack past the start of a leaf that's beside it.
-pub fn Leaf.stops_at(self, net: Net, folded: Folded, other: Leaf) -> Bool {
-  mark = folded.poses[other.panel].seen_from(folded.poses[@panel]).place(other.start).xy()
-  not @gets_past_slack(net, point => @heading.dot(point - mark))
+// Whether the leaf goes no farther than the slack past the seam that these other leaves start from.
+pub fn Leaf.stops_at(self, net: Net, folded: Folded, others: [Leaf; 2]) -> Bool {
+  starts = arrays.map(others, other => {
+    @heading.dot(folded.poses[@panel].locate(folded.poses[other.panel].place(other.start)).xy())
+  })
+
+  not @gets_past_slack(net, point => @heading.dot(point) - max(starts[0], starts[1]))
 }
 
 // Whether board goes on unbroken from the seam until `level` is over the slack. That's a linear

@@ -1,9 +1,10 @@
 // Compares the cuts in a folded strip with a plain model. From the side, a strip with square folds
 // is a path on a grid. It's free of cuts if each straight run can be nudged sideways so that no two
 // runs touch, and the model tries every way of doing that.
-import random
+import random { Rng }
 import ./carton
-import ./drawing { strip, turned }
+import ./design { Design }
+import ./drawing { scrambled, strip, turned }
 
 // One cell of the grid, in nudges.
 const cell = 100
@@ -87,4 +88,43 @@ test "a strip has a fault just when it can't be untangled" {
   }
 
   expect 1000 < sound_count < 3000
+}
+
+// The same strip, with flat creases added at these distances from its start.
+fn sliced(widths: [Int], quarter_turns: [Int], slices: [F64]) -> Design {
+  var creases: List<(F64, F64)> = slices.map(x => (x, 0.0)), length = 0.0
+  for i, width in widths {
+    length += F64(width * 10)
+    if quarter_turns.get(i) is some(count) { creases.push((length, F64(count * 90))) }
+  }
+
+  creases.retain(((x, _)) => 0.0 < x < length)
+  creases.sort_by(((x, _)) => x)
+  stops = [0.0] + creases.map(((x, _)) => x) + [length]
+  strip(List.filled_by(stops.size - 1, i => stops[i + 1] - stops[i]), creases.map(((_, a)) => a))
+}
+
+// Makes one to three narrow panels beside a line of the grid, where everything else meets.
+fn random_slices(edit rng: Rng, length: Int) -> List<F64> {
+  line = F64(rng.between(0, length) * 10)
+  offsets = if rng.chance(0.5) { [-0.2, -0.05, 0.1, 0.22] } else { [0.02, 0.2, 0.25, 0.42] }
+  way = if rng.chance(0.5) { 1.0 } else { -1.0 }
+  rng.sample(offsets, rng.between(1, 3)).map(offset => line + offset * way)
+}
+
+test "narrow panels neither hide a strip's fault nor make one" {
+  set_time_limit(120s)
+  var rng = random.new(8), sound_count = 0
+  for _ in 0..3000 {
+    widths = List.filled_by(rng.between(3, 6), _ => rng.between(1, 2))
+    turns = List.filled_by(widths.size - 1, _ => rng.between(-2, 2))
+    slices = random_slices(edit rng, widths.sum())
+
+    is_sound = carton.check(scrambled(edit rng, sliced(widths, turns, slices))).findings.is_sound()
+    expect (widths, turns, slices, is_sound)
+      == (widths, turns, slices, can_untangle(runs_of(widths, turns), []))
+    if is_sound { sound_count += 1 }
+  }
+
+  expect 1000 < sound_count < 2700
 }

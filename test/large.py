@@ -55,3 +55,13 @@ expect_exit(
 teeth = [[[15 - i / 1000, 10], [15 - (i + 0.5) / 1000, 1]] for i in range(5000)]
 comb = [[10, 0], [15, 0], *(corner for tooth in teeth for corner in tooth), [10, 10]]
 expect_exit(0, panels=[square("a", 0, 0), {"name": "b", "outline": comb}], creases=[crease("a", "b", 179)])
+
+# A fringe of 10,000 flaps on one panel, and a curve of 10,000 facets that are narrower than the board.
+flaps = [square(f"{i}", i * 11, 10) for i in range(10_000)]
+base = {"name": "base", "outline": [[0, 0], [110_000, 0], [110_000, 10], [0, 10]]}
+expect_exit(0, panels=[base, *flaps], creases=[crease("base", flap["name"], 90) for flap in flaps])
+curve = zigzag(10_000, 0.03)
+for panel, joint in zip(curve["panels"], [*curve["creases"], {}]):
+    panel["outline"] = [[x / 80, y] for x, y in panel["outline"]]
+    joint["direction"] = "valley"
+expect_exit(0, **curve)
