@@ -1,9 +1,9 @@
 import random
 import vectors { vec3 }
 import extra/space { Affine, Mat3 }
-import ./carton
+import ./carton { Placed }
 import ./design { Design, Position }
-import ./drawing { corners, letter, strip, turned }
+import ./drawing { corners, letter, patchwork, scrambled, strip, turned }
 import ./patch { Point }
 
 fn cuts_in(design: Design) -> List<Cut> { carton.check(design).findings.cuts }
@@ -138,4 +138,52 @@ test "concave panels at any angle cross just when the plain model says so" {
   }
 
   expect 500 < crossed < 4500
+}
+
+fn spot(triple: carton.Triple) -> fold.Spot { vec3(triple.0, triple.1, triple.2) }
+
+// Another plain model, which starts from the positions in a report. It says whether an edge of one
+// convex panel goes `depth` past both sides of another, at least `margin` in from that one's edges.
+fn goes_through(panel: Placed, wall: Placed, depth: F64, margin: F64) -> Bool {
+  (normal, rim) = (spot(wall.print_faces), wall.outline.map(spot))
+  center = (rim[0] + rim[2]) / 2.0
+  [0, 1, 2, 3].any(i => {
+    (from, to) = (spot(panel.outline[i]), spot(panel.outline[(i + 1) % 4]))
+    (start, end) = ((from - center).dot(normal), (to - center).dot(normal))
+    hit = from.mix(to, start / (start - end))
+    min(start, end) < -depth and max(start, end) > depth and [0, 1, 2, 3].all(j => {
+      across = normal.cross(rim[(j + 1) % 4] - rim[j])
+      inward = if across.dot(center - rim[j]) > 0.0 { across } else { -across }
+      (hit - rim[j]).dot(inward) / inward.length() > margin
+    })
+  })
+}
+
+fn cross(a: Placed, b: Placed, depth: F64, margin: F64) -> Bool {
+  goes_through(a, b, depth, margin) or goes_through(b, a, depth, margin)
+}
+
+test "a crumpled net's report has each pair of panels that cross, and no pair that's clear" {
+  var rng = random.new(2), crossed_count = 0
+  for _ in 0..1000 {
+    thickness = [0.0, 0.4][rng.below(2)]
+    drawn = Design { ..patchwork(edit rng, 170), thickness }
+    report = carton.check(scrambled(edit rng, drawn), letter(rng.below(12)))
+    for i, wall in report.panels {
+      for panel in report.panels[i + 1..] {
+        count =
+          report.findings.cuts.count(cut => cut.panels + cut.through == [panel.name, wall.name])
+        expect count <= if cross(panel, wall, 1e-4, -1e-4) { 1 } else { 0 }
+
+        // A shallower pair may both end inside the other's board.
+        is_steep = spot(panel.print_faces).cross(spot(wall.print_faces)).length() > 0.5
+        if is_steep and cross(panel, wall, 1.0, 1.0) {
+          expect count == 1
+          crossed_count += 1
+        }
+      }
+    }
+  }
+
+  expect crossed_count > 1000
 }
