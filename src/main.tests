@@ -1,6 +1,6 @@
 // These tests run the real main on a simulated machine.
 import server/scenarios { CommandResult, run_command }
-import ./drawing { bend, glue, strip }
+import ./drawing { bend, corners, glue, strip }
 
 fn with_tool(scene: fn()) {
   corner = json.encode(strip([10.0, 5.0], [90.0]))
@@ -61,6 +61,54 @@ test "a tab that misses is a fault, and the report says why" with scenarios {
     ran = run_on(hem)
     expect ran.exit_code == 1
     expect ran.stdout.contains("a: gap 3.93 mm (at most 0.1 mm allowed), overlap 50% (needs 80%)\n")
+  })
+}
+
+// Checks that the one fault is printed, and gives an exit code of 1 in either format.
+fn expect_fault(given: design.Design, line: Str) {
+  with_tool(() => {
+    ran = run_on(given)
+    expect ran.exit_code == 1
+    expect ran.stdout.lines().filter(each => not each.starts_with(" "))
+      == ["Holding a:", line, "The carton has faults."]
+
+    as_json = run_command("- --json", input: json.encode(given))
+    expect as_json.exit_code == 1 and json.decode<Report>(as_json.stdout) == carton.check(given)
+  })
+}
+
+test "a cut at a crease is a fault" with scenarios {
+  expect_fault(
+    strip([30.0, 10.0, 5.0], [180.0, 90.0]),
+    "CUT   the crease between b and c passes through a, from (20, 0) to (20, 20) in the net",
+  )
+}
+
+test "a bad stack is a fault" with scenarios {
+  expect_fault(
+    strip([20.0, 10.0, 10.0, 20.0], [180.0, 180.0, 180.0]),
+    "STACK a, b, d: these lie flat together, and can't be stacked as they're creased and glued",
+  )
+}
+
+test "a tab that's turned away or covered is a fault" with scenarios {
+  pleat = strip([10.0, 10.0, 10.0], [180.0, -180.0])
+  expect_fault(
+    design.Design { ..pleat, tabs: [glue("b", :reverse, "a", :print)] },
+    "MISS  b on the print side of a: its glue faces the wrong way, gap 0 mm, overlap 100%",
+  )
+  expect_fault(
+    design.Design { ..pleat, tabs: [glue("c", :reverse, "a", :print)] },
+    "MISS  c on the print side of a: gap 0 mm, overlap 0% (needs 80%), b in the way",
+  )
+}
+
+test "a hole is printed below its panel" with scenarios {
+  var windowed = strip([10.0, 5.0], [90.0])
+  windowed.panels[1].holes = [corners(11, 2, 3, 4)]
+  with_tool(() => {
+    expect run_on(windowed).stdout.lines()[3]
+      == "    hole: (10, 2, 1) (10, 2, 4) (10, 6, 4) (10, 6, 1)"
   })
 }
 

@@ -24,5 +24,10 @@ expect_text out '"held":"a"'
 expect_exit 2 missing
 expect_text err 'no such file or folder'
 
+code=0
+"$PROGRAM" one.json > /dev/full 2> err || code=$?
+[ "$code" = 3 ] || { echo "a full disk: exit code $code, not 3"; exit 1; }
+expect_text err 'the report is incomplete'
+
 expect_exit 0 --help
 expect_text out usage
