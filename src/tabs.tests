@@ -174,3 +174,30 @@ test "the top of a pleat can't reach the bottom's far side, even at two small ea
   tab = design.Tab { ..glue("c", :print, "a", :reverse), min_overlap: 0.02 }
   expect result(turned(pleat, F64(degrees)), tab).misses == [:wrong_side]
 }
+
+test "a shelf that's clear of both is in a tab's way only if it's between it and its target" {
+  // The shelf a is 3 mm wide, and stands on the spacer b. The tab g is 2 mm above the target c.
+  height = each(-1.0, 1.0, 3.0)
+  way = if height > 0.0 { 90.0 } else { -90.0 }
+  design =
+    strip([3.0, height.abs(), 30.0, 10.0, 31.0, 8.0, 10.0], [way, way, 90.0, 90.0, 90.0, 90.0])
+  fit = result(design, glue("g", :reverse, "c", :print)).fit
+  expect fit
+    == if height == 1.0 {
+      Fit { facing: :correct, gap: 1.6, overlap: 0.6, in_the_way: ["a"] }
+    } else {
+      Fit { facing: :correct, gap: 1.6, overlap: 0.9 }
+    }
+}
+
+test "a tab that can't stick doesn't take the spot from a later one" {
+  hems = strip([8.0, 10.0, 8.0], [180.0, 180.0])
+  tabs = [glue("a", :reverse, "b", :print), glue("c", :print, "b", :print)]
+  expect results(hems, tabs).map(tab => tab.misses) == [[:wrong_side], []]
+}
+
+test "two tabs that are side by side both stick" {
+  hems = strip([5.0, 10.0, 5.0], [180.0, 180.0])
+  tabs = [glue("a", :print, "b", :print), glue("c", :print, "b", :print)]
+  expect results(hems, tabs).all(tab => tab.fit == Fit { facing: :correct, gap: 0, overlap: 1 })
+}
