@@ -19,6 +19,13 @@ pub type Net {
   pub readonly creases: List<Crease>,
   pub readonly tabs: List<Tab>,
 }
+  claim @panels.size > 0
+  claim every crease in @creases { are_two_panels(crease.first, crease.second, @panels.size) }
+  claim every tab in @tabs { are_two_panels(tab.panel, tab.target, @panels.size) }
+
+spec fn are_two_panels(a: Int, b: Int, count: Int) -> Bool {
+  0 <= a < count and 0 <= b < count and a != b
+}
 
 pub data Panel { name: Text, shape: Shape }
 
@@ -60,21 +67,94 @@ pub Refusal is Shown {
   fn text(self) -> Text { "{@subject} {@mistake.message}" }
 }
 
+pub spec fn Panel.is_from(self, drawn: design.Panel) -> Bool {
+  @name == drawn.name
+    and is_ring_from(@shape.outline, drawn.outline)
+    and @shape.holes.size == drawn.holes.size
+    and every i, hole in drawn.holes { is_ring_from(@shape.holes[i], hole) }
+}
+
+pub spec fn is_ring_from(ring: [Point], drawn: [Position]) -> Bool {
+  ring.size == drawn.size
+    and every i, (x, y) in drawn { identical(ring[i].x, x) and identical(ring[i].y, y) }
+}
+
+pub spec fn Crease.is_from(self, drawn: design.Crease, panels: [Panel]) -> Bool {
+  panels.get(@first)?.name == drawn.between.0
+    and panels.get(@second)?.name == drawn.between.1
+    and identical(@angle, drawn.angle)
+    and @direction == drawn.direction
+}
+
+pub spec fn Tab.is_from(self, drawn: design.Tab, panels: [Panel]) -> Bool {
+  panels.get(@panel)?.name == drawn.panel
+    and panels.get(@target)?.name == drawn.target
+    and @glue_side == drawn.glue_side
+    and @target_side == drawn.target_side
+    and identical(@max_gap, drawn.max_gap)
+    and identical(@min_overlap, drawn.min_overlap)
+}
+
 pub fn Net.new(design: Design) -> Net fails Refusal {
+  // Nothing in the design is dropped, changed or matched with the wrong panel.
+  claim if succeeds {
+    identical(result.thickness, design.thickness)
+      and identical(result.angle_tolerance, design.angle_tolerance)
+  }
+
+  claim if succeeds {
+    result.panels.size == design.panels.size
+      and every i, drawn in design.panels { result.panels[i].is_from(drawn) }
+  }
+
+  claim if succeeds {
+    result.creases.size == design.creases.size
+      and every i, drawn in design.creases { result.creases[i].is_from(drawn, result.panels) }
+  }
+
+  claim if succeeds {
+    result.tabs.size == design.tabs.size
+      and every i, drawn in design.tabs { result.tabs[i].is_from(drawn, result.panels) }
+  }
+
+  // A name means one panel.
+  claim if succeeds {
+    every i, panel in design.panels {
+      every j in 0..i { design.panels[j].name != panel.name }
+    }
+  }
+
   if design.panels.is_empty() { fail Refusal { subject: "the net", mistake: :no_panels } }
 
   var panels = List<Panel>(), numbers = Map<Text, Int>()
-  for panel in design.panels {
+  for at, panel in design.panels {
+    invariant panels.size == at
+    invariant every i in 0..at { panels[i].is_from(design.panels[i]) }
+    invariant every i in 0..at { numbers.get(panels[i].name) == i }
+    invariant every name, number in numbers { 0 <= number < at and panels[number].name == name }
+
     if numbers.has(panel.name) { fail panel_refusal(panel.name, :repeated_name) }
     numbers[panel.name] = panels.size
     panels.push(Panel { name: panel.name, shape: shape_of(panel) })
   }
 
   var creases = List<Crease>()
-  for crease in design.creases { creases.push(locate(crease, panels, numbers)) }
+  for at, crease in design.creases {
+    invariant creases.size == at
+    invariant every i in 0..at { creases[i].is_from(design.creases[i], panels) }
+    invariant every each in creases { are_two_panels(each.first, each.second, panels.size) }
+
+    creases.push(locate(crease, panels, numbers))
+  }
 
   var tabs = List<Tab>()
-  for tab in design.tabs { tabs.push(resolve(tab, numbers)) }
+  for at, tab in design.tabs {
+    invariant tabs.size == at
+    invariant every i in 0..at { tabs[i].is_from(design.tabs[i], panels) }
+    invariant every each in tabs { are_two_panels(each.panel, each.target, panels.size) }
+
+    tabs.push(resolve(tab, numbers))
+  }
 
   refuse_overlaps(panels)
   refuse_loose_panels(panels, creases)
@@ -98,6 +178,8 @@ pub fn Net.number_of(self, name: Str) -> Int fails Refusal {
 fn point(position: Position) -> Point { vec2(position.0, position.1) }
 
 fn shape_of(panel: design.Panel) -> Shape fails Refusal {
+  claim if succeeds { Panel { name: panel.name, shape: result }.is_from(panel) }
+
   Shape(panel.outline.map(point), panel.holes.map(hole => hole.map(point))) catch flaw {
     fail panel_refusal(panel.name, match flaw {
       :no_area => :no_area
@@ -128,6 +210,14 @@ fn resolve(tab: design.Tab, numbers: Map<Text, Int>) -> Tab fails Refusal {
 
 // Finds where a crease runs.
 fn locate(crease: design.Crease, panels: [Panel], numbers: Map<Text, Int>) -> Crease fails Refusal {
+  claim if succeeds {
+    numbers.get(crease.between.0) == result.first
+      and numbers.get(crease.between.1) == result.second
+      and result.first != result.second
+      and identical(result.angle, crease.angle)
+      and result.direction == crease.direction
+  }
+
   first = look_up(crease.between.0, numbers)
   second = look_up(crease.between.1, numbers)
   subject = "the crease between {json.quote(crease.between.0)} and {json.quote(crease.between.1)}"

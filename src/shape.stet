@@ -20,6 +20,10 @@ pub type Flaw = no_area | tangled
 // The outline and the holes may each go either way around. Edges may touch, so a slit can be drawn
 // with no width.
 pub fn Shape.new(take outline: List<Point>, take holes: List<List<Point>>) -> Shape fails Flaw {
+  claim if succeeds {
+    identical(result.outline, outline) and identical(result.holes, holes)
+  }
+
   var edges = ring_edges(outline, is_hole: false)
   for hole in holes { edges.append(ring_edges(hole, is_hole: true)) }
 
