@@ -1,8 +1,9 @@
 // Folds a net into three dimensions. Each panel is a rigid plane, which stands for the middle of
 // the board. The first panel always stays put here, so that no check can depend on which is held.
-import vectors { Vec3 }
+import vectors { Vec3, vec2 }
 import extra/space { Affine, Bounds, Mat3 }
 import extra/space/bvh
+import ./design { Direction }
 import ./net { Crease, Net }
 import ./patch { Point }
 
@@ -68,14 +69,37 @@ pub fn Folded.parent(self, panel: Int) -> Int {
 
 // Given the pose of the panel `from`, returns the one that the crease gives to its other panel.
 pub fn Pose.across(self, crease: Crease, from: Int) -> Pose {
-  // The second panel is on the axis's right, so a positive turn takes it away from the print side.
-  is_positive = (crease.direction is :mountain) == (from == crease.first)
-  cos_sin = space.direction_from_degrees(if is_positive { crease.angle } else { -crease.angle })
-  turn = Mat3.from_axis_cos_sin(Vec3.of(crease.axis.heading(), 0.0), cos_sin)
-    else panic("a crease's axis has a length")
-
+  cos_sin = space.direction_from_degrees(crease.angle)
+  turn = hinge(crease.axis.heading(), cos_sin, crease.direction, is_on_left: from != crease.first)
   pivot = Vec3.of(crease.axis.from, 0.0)
   Pose { motion: @motion.times(Affine { linear: turn, at: pivot - turn.apply(pivot) }) }
+}
+
+spec fn is_near(a: Spot, b: Spot) -> Bool {
+  (a.x - b.x).abs() <= 1e-12 and (a.y - b.y).abs() <= 1e-12 and (a.z - b.z).abs() <= 1e-12
+}
+
+fn is_unit(way: Point) -> Bool {
+  way.x.abs() <= 1.001
+    and way.y.abs() <= 1.001
+    and (way.x * way.x + way.y * way.y - 1.0).abs() <= 1e-14
+}
+
+// The turn of a panel that's on one side of a crease, as seen by the panel on the other.
+fn hinge(along: Point, cos_sin: Point, direction: Direction, is_on_left: Bool) -> Mat3<F64> {
+  require is_unit(along), is_unit(cos_sin)
+
+  spec onward = if is_on_left { vec2(-along.y, along.x) } else { vec2(along.y, -along.x) }
+  spec lift = if direction is :valley { cos_sin.y } else { -cos_sin.y }
+
+  claim is_near(result.apply(Vec3.of(along, 0.0)), Vec3.of(along, 0.0))
+  claim is_near(result.apply(Vec3.of(onward, 0.0)), Vec3.of(onward * cos_sin.x, lift))
+  claim is_near(result.z, Vec3.of(onward * -lift, cos_sin.x))
+
+  // A positive turn takes what's on the axis's right away from the print side.
+  is_positive = (direction is :valley) == is_on_left
+  turn = vec2(cos_sin.x, if is_positive { cos_sin.y } else { -cos_sin.y })
+  Mat3.from_axis_cos_sin(Vec3.of(along, 0.0), turn) else panic("a crease's axis has a length")
 }
 
 // Where a point of the panel's drawing ends up.
