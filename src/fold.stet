@@ -19,33 +19,102 @@ pub type Folded {
   links: List<Link?>,  // Only the first panel has none.
 }
 
-// The panel that another was folded from, and how many creases that one is from the first.
-data Link { parent: Int, depth: Int }
+// The panel and the crease that another was folded from, and how many creases that one is from the
+// first.
+data Link { parent: Int, crease: Int, depth: Int }
+
+spec fn joins(crease: Crease, a: Int, b: Int) -> Bool {
+  (crease.first == a and crease.second == b) or (crease.first == b and crease.second == a)
+}
+
+// Whether a link leads along one of the panel's creases to a panel that's nearer the first.
+spec fn leads_back(net: Net, links: [Link?], panel: Int, link: Link) -> Bool {
+  0 <= link.crease < net.creases.size
+    and joins(net.creases[link.crease], link.parent, panel)
+    and is_at_depth(links, link.parent, link.depth - 1)
+}
+
+spec fn is_crease_of(net: Net, number: Int, panel: Int) -> Bool {
+  0 <= number < net.creases.size
+    and (net.creases[number].first == panel or net.creases[number].second == panel)
+}
+
+spec fn is_at_depth(links: [Link?], panel: Int, depth: Int) -> Bool {
+  0 <= panel < links.size
+    and if panel == 0 { depth == 0 } else { links[panel] is some(link) and link.depth == depth }
+}
 
 // Works outward from the first panel. A crease that leads to a panel that's already placed closes a
 // loop, and isn't used.
 pub fn Folded.new(net: Net) -> Folded {
+  claim result.poses.size == net.panels.size and result.links.size == net.panels.size
+  claim identical(result.poses[0], Pose.flat())
+
+  // Every other panel is where one of its creases puts it.
+  claim every panel in 1..net.panels.size {
+    result.links[panel] is some(link)
+      and leads_back(net, result.links, panel, link)
+      and identical(
+        result.poses[panel],
+        result.poses[link.parent].across(net.creases[link.crease], link.parent),
+      )
+  }
+
   var creases_of = List.filled(net.panels.size, List<Int>())
   for number, crease in net.creases {
+    invariant creases_of.size == net.panels.size
+    invariant every panel, numbers in creases_of {
+      every each in numbers { is_crease_of(net, each, panel) }
+    }
+
     creases_of[crease.first].push(number)
     creases_of[crease.second].push(number)
   }
 
-  var poses = List.filled(net.panels.size, Pose { motion: Affine.identity() })
+  var poses = List.filled(net.panels.size, Pose.flat())
   var links = List<Link?>.filled(net.panels.size, none)
   var waiting = Deque<(Int, Int)>()
   waiting.push_back((0, 0))
   while waiting.pop_front() is some((parent, depth)) {
+    invariant poses.size == net.panels.size and links.size == net.panels.size
+    invariant identical(poses[0], Pose.flat())
+    invariant every (panel, at) in waiting { is_at_depth(links, panel, at) }
+    invariant every panel in 1..links.size {
+      if links[panel] is some(link) {
+        leads_back(net, links, panel, link)
+          and identical(
+            poses[panel],
+            poses[link.parent].across(net.creases[link.crease], link.parent),
+          )
+      }
+    }
+
     for number in creases_of[parent] {
+      invariant is_at_depth(links, parent, depth)
+      invariant poses.size == net.panels.size and links.size == net.panels.size
+      invariant identical(poses[0], Pose.flat())
+      invariant every (panel, at) in waiting { is_at_depth(links, panel, at) }
+      invariant every panel in 1..links.size {
+        if links[panel] is some(link) {
+          leads_back(net, links, panel, link)
+            and identical(
+              poses[panel],
+              poses[link.parent].across(net.creases[link.crease], link.parent),
+            )
+        }
+      }
+
       crease = net.creases[number]
       child = if crease.first == parent { crease.second } else { crease.first }
       if child == 0 or links[child] is not none { continue }
 
       poses[child] = poses[parent].across(crease, parent)
-      links[child] = Link { parent, depth: depth + 1 }
+      links[child] = Link { parent, crease: number, depth: depth + 1 }
       waiting.push_back((child, depth + 1))
     }
   }
+
+  if links[1..].any(link => link is none) { panic("a net's creases join all of its panels") }
 
   boxes = List.filled_by(
     poses.size,
@@ -66,6 +135,9 @@ pub fn Folded.depth(self, panel: Int) -> Int { @links[panel]?.depth else 0 }
 pub fn Folded.parent(self, panel: Int) -> Int {
   @links[panel]?.parent else panic("the first panel has no parent")
 }
+
+// The pose of a panel that lies as it's drawn.
+pub fn Pose.flat() -> Pose { Pose { motion: Affine.identity() } }
 
 // Given the pose of the panel `from`, returns the one that the crease gives to its other panel.
 pub fn Pose.across(self, crease: Crease, from: Int) -> Pose {
