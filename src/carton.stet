@@ -1,8 +1,9 @@
 // The library's entry: `check` folds a design, and reports where its panels are and what's wrong.
 import json { Json }
+import vectors { vec2 }
 import ./tabs { TabResult }
 import ./cuts { Cut }
-import ./design { Design }
+import ./design { Design, Position }
 import ./fold { Folded, Pose, Spot }
 import ./layers { Layers, Tangle }
 import ./loops { OpenLoop }
@@ -31,12 +32,42 @@ pub data Placed {
 
 pub Report is Json
 
+// Whether one rigid motion takes every point that was drawn to where it's reported.
+spec fn is_placed(placed: Placed, drawn: design.Panel, pose: Pose) -> Bool {
+  placed.name == drawn.name
+    and identical(placed.print_faces, triple(pose.normal()))
+    and is_ring_placed(placed.outline, drawn.outline, pose)
+    and placed.holes.size == drawn.holes.size
+    and every i, hole in drawn.holes { is_ring_placed(placed.holes[i], hole, pose) }
+}
+
+spec fn is_ring_placed(ring: [Triple], drawn: [Position], pose: Pose) -> Bool {
+  ring.size == drawn.size
+    and every i, (x, y) in drawn { identical(ring[i], triple(pose.place(vec2(x, y)))) }
+}
+
+spec fn pose_when_held(poses: [Pose], panel: Int, held: Int) -> Pose {
+  require 0 <= panel < poses.size, 0 <= held < poses.size
+
+  if panel == held { Pose.flat() } else { poses[panel].seen_from(poses[held]) }
+}
+
 // The held panel stays where it's drawn, at z = 0 with its print side up. By default it's the
 // first.
 pub fn check(design: Design, hold: Str? = none) -> Report fails Refusal {
   // The findings depend on the design alone, and not on which panel is held.
   claim if succeeds {
     identical(result.findings, inspect(Net(design), Folded(Net(design))))
+  }
+
+  // The panel that's named is the one that's held, and the others are where the checks had them.
+  claim if succeeds { result.held == (hold else design.panels[0].name) }
+  claim if succeeds {
+    result.panels.size == design.panels.size and any held, still in design.panels {
+      still.name == result.held and every i, drawn in design.panels {
+        is_placed(result.panels[i], drawn, pose_when_held(Folded(Net(design)).poses, i, held))
+      }
+    }
   }
 
   net = Net(design)
@@ -76,12 +107,32 @@ fn inspect(net: Net, folded: Folded) -> Findings {
 }
 
 fn place_all(net: Net, folded: Folded, held: Int) -> List<Placed> {
+  proved require 0 <= held < net.panels.size, folded.poses.size == net.panels.size
+  claim result.size == net.panels.size
+  claim every i, panel in net.panels {
+    every drawn: design.Panel {
+      if panel.is_from(drawn) {
+        is_placed(result[i], drawn, pose_when_held(folded.poses, i, held))
+      }
+    }
+  }
+
   List.filled_by(net.panels.size, number => {
-    place(net.panels[number], folded.poses[number].seen_from(folded.poses[held]))
+    pose = if number == held {
+      Pose.flat()
+    } else {
+      folded.poses[number].seen_from(folded.poses[held])
+    }
+
+    place(net.panels[number], pose)
   })
 }
 
 fn place(panel: Panel, pose: Pose) -> Placed {
+  claim every drawn: design.Panel {
+    if panel.is_from(drawn) { is_placed(result, drawn, pose) }
+  }
+
   Placed {
     name: panel.name,
     outline: panel.shape.outline.map(point => triple(pose.place(point))),

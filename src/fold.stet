@@ -1,9 +1,9 @@
 // Folds a net into three dimensions. Each panel is a rigid plane, which stands for the middle of
 // the board. The first panel always stays put here, so that no check can depend on which is held.
-import vectors { Vec3, vec2 }
+import vectors { Vec3, vec2, vec3 }
 import extra/space { Affine, Bounds, Mat3 }
 import extra/space/bvh
-import ./design { Direction }
+import ./design { Direction, Position }
 import ./net { Crease, Net }
 import ./patch { Point }
 
@@ -138,6 +138,11 @@ pub fn Folded.parent(self, panel: Int) -> Int {
 
 // The pose of a panel that lies as it's drawn.
 pub fn Pose.flat() -> Pose { Pose { motion: Affine.identity() } }
+
+pub proof fn flat_pose_moves_nothing(position: Position) {
+  claim Pose.flat().place(vec2(position.0, position.1)) == vec3(position.0, position.1, 0.0)
+  claim Pose.flat().normal() == vec3(0.0, 0.0, 1.0)
+}
 
 // Given the pose of the panel `from`, returns the one that the crease gives to its other panel.
 pub fn Pose.across(self, crease: Crease, from: Int) -> Pose {
