@@ -70,6 +70,13 @@ pub fn check(design: Design, hold: Str? = none) -> Report fails Refusal {
     }
   }
 
+  // A loop is reported just when some crease doesn't close.
+  claim if succeeds {
+    result.findings.open_loops.is_empty() == every crease in Net(design).creases {
+      loops.closes(Net(design), Folded(Net(design)), crease)
+    }
+  }
+
   net = Net(design)
   held = if hold is some(name) { net.number_of(name) } else { 0 }
   folded = Folded(net)
@@ -93,7 +100,8 @@ pub fn Findings.is_sound(self) -> Bool {
 
 fn inspect(net: Net, folded: Folded) -> Findings {
   // No crease and no tab is left out of the verdict.
-  claim if result.is_sound() { net.creases.all(crease => loops.is_met(net, folded, crease)) }
+  claim result.open_loops.is_empty()
+    == every crease in net.creases { loops.closes(net, folded, crease) }
   claim result.tabs.size == net.tabs.size
 
   var layers = Layers(net, folded)

@@ -3,49 +3,65 @@ import vectors { vec3 }
 import ./fold { Folded }
 import ./net { Crease, Net }
 import ./numbers { rounded }
+import ./patch { Point }
 import ./section { is_past }
 
 // With all of the loop's other creases folded, the one from its last panel to its first would be
 // off by `angle` and pulled apart by `gap`. Any of the loop's angles may be the wrong one.
 pub data OpenLoop { panels: List<Text>, angle: F64, gap: F64 }
 
-data Mismatch { angle: F64, gap: F64 }
+// What it is for a folded shape to have a crease joined, and at its angle. The limits are written
+// out from NOTES.md, so that a slip in the code's can't change them.
+pub spec fn closes(net: Net, folded: Folded, crease: Crease) -> Bool {
+  opaque
+
+  allowance = net.thickness / 2.0 + 0.01 + 1e-7
+  angle_error(folded, crease) <= net.angle_tolerance
+    and parting(folded, crease, crease.axis.from) <= allowance
+    and parting(folded, crease, crease.axis.to) <= allowance
+}
 
 // Checking each crease is enough, since every loop closes if all the creases fit one set of poses.
 pub fn find(net: Net, folded: Folded) -> List<OpenLoop> {
-  claim result.is_empty() == net.creases.all(crease => is_met(net, folded, crease))
+  claim result.is_empty() == every crease in net.creases { closes(net, folded, crease) }
 
   var loops = List<OpenLoop>()
-  for crease in net.creases {
+  for at, crease in net.creases {
+    invariant loops.is_empty() == every each in net.creases[..at] { closes(net, folded, each) }
+
     if is_met(net, folded, crease) { continue }
 
-    Mismatch { angle, gap } = mismatch(folded, crease)
-    panels = path(folded, crease.first, crease.second).map(number => net.panels[number].name)
-    loops.push(OpenLoop { panels, angle, gap })
+    loops.push(OpenLoop {
+      panels: path(folded, crease.first, crease.second).map(number => net.panels[number].name),
+      angle: angle_error(folded, crease),
+      gap: max(parting(folded, crease, crease.axis.from), parting(folded, crease, crease.axis.to)),
+    })
   }
 
   loops
 }
 
-// Whether the folded shape has this crease joined, and at its angle.
 pub fn is_met(net: Net, folded: Folded, crease: Crease) -> Bool {
-  Mismatch { angle, gap } = mismatch(folded, crease)
-  angle <= net.angle_tolerance and not is_past(gap, net.slack())
+  claim result == closes(net, folded, crease)
+
+  ends = [crease.axis.from, crease.axis.to]
+  angle_error(folded, crease) <= net.angle_tolerance
+    and not ends.any(end => is_past(parting(folded, crease, end), net.slack()))
 }
 
-fn mismatch(folded: Folded, crease: Crease) -> Mismatch {
-  wanted = folded.poses[crease.first].across(crease, crease.first)
-  actual = folded.poses[crease.second]
-  apart =
-    [crease.axis.from, crease.axis.to].map(end => (wanted.place(end) - actual.place(end)).length())
+// How far apart a crease's two panels put one of its points.
+fn parting(folded: Folded, crease: Crease, point: Point) -> F64 {
+  apart = folded.poses[crease.first].place(point) - folded.poses[crease.second].place(point)
+  rounded(apart.length(), 3)
+}
 
-  turn = actual.seen_from(wanted).motion.linear
+// How far the second panel is turned from where the crease would put it, in degrees.
+fn angle_error(folded: Folded, crease: Crease) -> F64 {
+  wanted = folded.poses[crease.first].across(crease, crease.first)
+  turn = folded.poses[crease.second].seen_from(wanted).motion.linear
   twice_sine = vec3(turn.y.z - turn.z.y, turn.z.x - turn.x.z, turn.x.y - turn.y.x).length()
   twice_cosine = turn.x.x + turn.y.y + turn.z.z - 1.0
-  Mismatch {
-    angle: rounded(twice_sine.atan2(twice_cosine).to_degrees(), 4),
-    gap: rounded(max(apart[0], apart[1]), 3),
-  }
+  rounded(twice_sine.atan2(twice_cosine).to_degrees(), 4)
 }
 
 // The panels from one to another, along the creases that were used for folding.
