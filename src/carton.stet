@@ -9,6 +9,7 @@ import ./layers { Layers, Tangle }
 import ./loops { OpenLoop }
 import ./net { Net, Panel, Refusal }
 import ./numbers { rounded }
+import ./overlay { Overlay }
 
 pub data Report { held: Text, panels: List<Placed>, findings: Findings }
 
@@ -77,6 +78,27 @@ pub fn check(design: Design, hold: Str? = none) -> Report fails Refusal {
     }
   }
 
+  // Each tab is judged by the limits that its designer gave, and one that passes is in place.
+  claim if succeeds {
+    result.findings.tabs.size == design.tabs.size and every i, tab in design.tabs {
+      result.findings.tabs[i].panel == tab.panel
+        and result.findings.tabs[i].target == tab.target
+        and result.findings.tabs[i].is_judged_by(tab.target_side, tab.max_gap, tab.min_overlap)
+    }
+  }
+
+  claim if succeeds {
+    every i, tab in Net(design).tabs {
+      if result.findings.tabs[i].misses.is_empty() {
+        tabs.is_in_place(
+          Overlay(Net(design), Folded(Net(design)), tab.panel, tab.target),
+          tab,
+          design.thickness,
+        )
+      }
+    }
+  }
+
   net = Net(design)
   held = if hold is some(name) { net.number_of(name) } else { 0 }
   folded = Folded(net)
@@ -103,6 +125,17 @@ fn inspect(net: Net, folded: Folded) -> Findings {
   claim result.open_loops.is_empty()
     == every crease in net.creases { loops.closes(net, folded, crease) }
   claim result.tabs.size == net.tabs.size
+  claim every i, tab in net.tabs {
+    result.tabs[i].panel == net.panels[tab.panel].name
+      and result.tabs[i].target == net.panels[tab.target].name
+      and result.tabs[i].is_judged_by(tab.target_side, tab.max_gap, tab.min_overlap)
+  }
+
+  claim every i, tab in net.tabs {
+    if result.tabs[i].misses.is_empty() {
+      tabs.is_in_place(Overlay(net, folded, tab.panel, tab.target), tab, net.thickness)
+    }
+  }
 
   var layers = Layers(net, folded)
   tab_results = tabs.check_all(net, folded, edit layers)

@@ -29,11 +29,13 @@ pub fn are_parallel(folded: Folded, a: Int, b: Int) -> Bool {
 
 // How high the panel is above the wall's print side, over some part of the overlay's patch.
 pub fn Overlay.heights(self, part: Patch) -> Span? {
+  claim every corner in part.corners() { result is some(span) and span.covers(@height_at(corner)) }
+
   heights = part.corners().map(corner => @height_at(corner))
   Span { low: try heights.min(), high: try heights.max() }
 }
 
-fn Overlay.height_at(self, point: Point) -> F64 {
+pub fn Overlay.height_at(self, point: Point) -> F64 {
   normal = @pose.normal()
   (normal.dot(@pose.motion.at) - normal.xy().dot(point)) / normal.z
 }

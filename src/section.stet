@@ -95,6 +95,11 @@ fn snapped(value: F64, margin: F64) -> F64 {
 
 pub fn Span.between(a: F64, b: F64) -> Span { Span { low: min(a, b), high: max(a, b) } }
 
+// A NaN can't be placed, so a span that's made from one has NaNs for its ends.
+pub spec fn Span.covers(self, value: F64) -> Bool {
+  @low <= value <= @high or (@low.is_nan() and @high.is_nan())
+}
+
 pub fn Span.is_backward(self) -> Bool { @high < @low }
 
 pub fn Span.middle(self) -> F64 { (@low + @high) / 2.0 }

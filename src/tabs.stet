@@ -34,19 +34,71 @@ pub type Facing = correct | behind | turned_away
 
 pub type Miss = wrong_side | too_far | too_little_overlap
 
-spec fn sticks(tab: Tab, fit: Fit) -> Bool {
-  fit.facing is :correct and fit.gap <= tab.max_gap and fit.overlap >= tab.min_overlap
+// Whether a result repeats the tab's limits, and has a miss for just those that it doesn't meet.
+pub spec fn TabResult.is_judged_by(self, side: Side, max_gap: F64, min_overlap: F64) -> Bool {
+  @target_side == side
+    and identical(@max_gap, max_gap)
+    and identical(@min_overlap, min_overlap)
+    and @misses.has(:wrong_side) == (@fit.facing is not :correct)
+    and @misses.has(:too_far) == not (@fit.gap <= max_gap)
+    and @misses.has(:too_little_overlap) == not (@fit.overlap >= min_overlap)
+}
+
+// What has to be so of a tab that passes, whatever was measured.
+pub spec fn is_in_place(over: Overlay, tab: Tab, thickness: F64) -> Bool {
+  faces_its_side(over, tab, thickness)
+    and any gap: F64 { gap <= tab.max_gap and is_within_gap(over, gap, thickness) }
+}
+
+// Whether the glue looks toward the named side, and no corner of what's over the target is beyond
+// the target's board.
+pub spec fn faces_its_side(over: Overlay, tab: Tab, thickness: F64) -> Bool {
+  print_z = over.pose.normal().z
+  allowance = thickness / 2.0 + 0.01 + 1e-7
+  (if tab.glue_side == tab.target_side { print_z < 0.0 } else { print_z > 0.0 })
+    and every corner in over.patch.corners() {
+      if tab.target_side is :print {
+        -over.height_at(corner) <= allowance
+      } else {
+        over.height_at(corner) <= allowance
+      }
+    }
+}
+
+// Whether no corner of what's over the target is farther from it than this gap, before it's
+// rounded.
+pub spec fn is_within_gap(over: Overlay, gap: F64, thickness: F64) -> Bool {
+  any widest: F64 {
+    identical(gap, rounded(widest, 3)) and every corner in over.patch.corners() {
+      not (over.height_at(corner).abs() - thickness > widest)
+    }
+  }
 }
 
 // A tab that lies in its target's plane is taken to be on the side that it names, if the creases
 // and the tabs before it allow that. So this adds to what the layers know.
 pub fn check_all(net: Net, folded: Folded, edit layers: Layers) -> List<TabResult> {
   claim result.size == net.tabs.size
-  claim every i, tab in net.tabs { result[i].misses.is_empty() == sticks(tab, result[i].fit) }
+  claim every i, tab in net.tabs {
+    result[i].panel == net.panels[tab.panel].name
+      and result[i].target == net.panels[tab.target].name
+      and result[i].is_judged_by(tab.target_side, tab.max_gap, tab.min_overlap)
+  }
+
+  claim every i, tab in net.tabs {
+    if result[i].misses.is_empty() {
+      is_in_place(Overlay(net, folded, tab.panel, tab.target), tab, net.thickness)
+    }
+  }
 
   overlays = net.tabs.map(tab => Overlay(net, folded, tab.panel, tab.target))
   var facings = List<Facing>()
   for i, tab in net.tabs {
+    invariant facings.size == i
+    invariant every j in 0..i {
+      if facings[j] is :correct { faces_its_side(overlays[j], net.tabs[j], net.thickness) }
+    }
+
     facings.push(stick(net, folded, edit layers, tab, overlays[i]))
   }
 
@@ -55,6 +107,21 @@ pub fn check_all(net: Net, folded: Folded, edit layers: Layers) -> List<TabResul
 
   var results = List<TabResult>()
   for i, tab in net.tabs {
+    invariant results.size == i
+    invariant every j in 0..i {
+      results[j].panel == net.panels[net.tabs[j].panel].name
+        and results[j].target == net.panels[net.tabs[j].target].name
+        and results[j].is_judged_by(
+          net.tabs[j].target_side,
+          net.tabs[j].max_gap,
+          net.tabs[j].min_overlap,
+        )
+    }
+
+    invariant every j in 0..i {
+      if results[j].misses.is_empty() { is_in_place(overlays[j], net.tabs[j], net.thickness) }
+    }
+
     results.push(result_for(net, tab, measure(net, folded, layers, tab, overlays[i], facings[i])))
   }
 
@@ -76,8 +143,6 @@ fn result_for(net: Net, tab: Tab, take fit: Fit) -> TabResult {
 
 // The tests are written so that a NaN would miss.
 fn judge(tab: Tab, fit: Fit) -> List<Miss> {
-  claim result.is_empty() == sticks(tab, fit)
-
   var misses = List<Miss>()
   if fit.facing is not :correct { misses.push(:wrong_side) }
   if not (fit.gap <= tab.max_gap) { misses.push(:too_far) }
@@ -87,6 +152,8 @@ fn judge(tab: Tab, fit: Fit) -> List<Miss> {
 
 // Tries to put a tab on the side that it names.
 fn stick(net: Net, folded: Folded, edit layers: Layers, tab: Tab, over: Overlay) -> Facing {
+  claim if result is :correct { faces_its_side(over, tab, net.thickness) }
+
   heights = heights_of(net, tab, over)
   if is_past(-heights.low, net.slack()) { return :behind }
 
@@ -123,6 +190,9 @@ fn measure(
   over: Overlay,
   facing: Facing,
 ) -> Fit {
+  claim result.facing == facing
+  claim is_within_gap(over, result.gap, net.thickness)
+
   covers = if facing is :correct {
     cover.between(net, folded, layers, tab, over)
   } else {
@@ -144,10 +214,16 @@ fn measure(
 // How far the tab's plane is out from the named side of the target's, where it's over the target.
 // If it's nowhere over it, the whole tab is measured.
 fn heights_of(net: Net, tab: Tab, over: Overlay) -> Span {
+  claim every corner in over.patch.corners() {
+    result.covers(
+      if tab.target_side is :print { over.height_at(corner) } else { -over.height_at(corner) }
+    )
+  }
+
   heights = over.heights(over.patch) else {
     box = over.pose.box_around(net.panels[tab.panel].shape.outline)
     Span { low: box.low.z, high: box.high.z }
   }
 
-  heights.scaled(tab.target_side.sign)
+  if tab.target_side is :print { heights } else { Span { low: -heights.high, high: -heights.low } }
 }
