@@ -78,6 +78,19 @@ pub fn check(design: Design, hold: Str? = none) -> Report fails Refusal {
     }
   }
 
+  // Every two panels whose boxes meet are tried, and a cut between them is reported.
+  claim if succeeds {
+    every wall, box in Folded(Net(design)).boxes {
+      every other, other_box in Folded(Net(design)).boxes {
+        if other > wall
+            and fold.do_meet(box, other_box)
+            and cuts.between(Net(design), Folded(Net(design)), wall, other) is some(cut) {
+          cut.is_in(result.findings.cuts)
+        }
+      }
+    }
+  }
+
   // Each tab is judged by the limits that its designer gave, and one that passes is in place.
   claim if succeeds {
     result.findings.tabs.size == design.tabs.size and every i, tab in design.tabs {
@@ -124,6 +137,14 @@ fn inspect(net: Net, folded: Folded) -> Findings {
   // No crease and no tab is left out of the verdict.
   claim result.open_loops.is_empty()
     == every crease in net.creases { loops.closes(net, folded, crease) }
+  claim every wall in 0..net.panels.size {
+    every other in folded.panels_near(folded.boxes[wall]) {
+      if other > wall and cuts.between(net, folded, wall, other) is some(cut) {
+        cut.is_in(result.cuts)
+      }
+    }
+  }
+
   claim result.tabs.size == net.tabs.size
   claim every i, tab in net.tabs {
     result.tabs[i].panel == net.panels[tab.panel].name

@@ -4,6 +4,7 @@ import vectors { Vec3, vec2 }
 import ./fold { Folded, Pose }
 import ./net { Net }
 import ./numbers { rounded }
+import ./patch { Point }
 import ./section { Span }
 import ./shape { Edge, Shape }
 
@@ -31,19 +32,70 @@ pub fn Cut.is_like(self, other: Cut) -> Bool {
 
 fn share_a_name(names: [Text], others: [Text]) -> Bool { names.any(name => others.has(name)) }
 
-pub fn find(net: Net, folded: Folded) -> List<Cut> {
-  var cuts = List<Cut>()
-  for wall, panel in net.panels {
-    for other in folded.panels_near(folded.boxes[wall]) {
-      if other <= wall { continue }
+// Whether an outline has corners that are farther than the allowance from a plane, on both sides.
+pub spec fn straddles(outline: [Point], allowance: F64, height: fn(Point) -> F64) -> Bool {
+  not outline.all(corner => height(corner) >= -allowance)
+    and not outline.all(corner => height(corner) <= allowance)
+}
 
-      pose = folded.poses[other].seen_from(folded.poses[wall])
-      place = crossing(panel.shape, net.panels[other].shape, pose, net.slack()) else continue
-      cuts.push(Cut(net, [other], [wall], place))
+// Whether a cut names two panels that each come out on both sides of the other's plane. So neither
+// one just touches the other, lies flat on it or ends inside its board.
+pub spec fn Cut.is_between(self, net: Net, poses: [Pose], wall: Int, other: Int) -> Bool {
+  if not (0 <= wall < other < min(net.panels.size, poses.size)) { return false }
+
+  pose = poses[other].seen_from(poses[wall])
+  allowance = net.thickness / 2.0 + 0.01
+  @through == [net.panels[wall].name]
+    and @panels == [net.panels[other].name]
+    and straddles(net.panels[other].shape.outline, allowance, corner => pose.place(corner).z)
+    and straddles(
+      net.panels[wall].shape.outline,
+      allowance,
+      corner => pose.locate(Vec3.of(corner, 0.0)).z,
+    )
+}
+
+pub spec fn Cut.is_between_faces(self, net: Net, poses: [Pose]) -> Bool {
+  any wall in 0..poses.size {
+    any other in 0..poses.size { @is_between(net, poses, wall, other) }
+  }
+}
+
+pub spec fn Cut.is_in(self, cuts: [Cut]) -> Bool {
+  any cut in cuts { identical(cut, self) }
+}
+
+pub fn find(net: Net, folded: Folded) -> List<Cut> {
+  claim every cut in result { cut.is_between_faces(net, folded.poses) }
+  claim every wall in 0..net.panels.size {
+    every other in folded.panels_near(folded.boxes[wall]) {
+      if other > wall and between(net, folded, wall, other) is some(cut) { cut.is_in(result) }
+    }
+  }
+
+  var cuts = List<Cut>()
+  for wall in 0..net.panels.size {
+    invariant every cut in cuts { cut.is_between_faces(net, folded.poses) }
+
+    for other in folded.panels_near(folded.boxes[wall]) {
+      invariant every cut in cuts { cut.is_between_faces(net, folded.poses) }
+
+      if other > wall and between(net, folded, wall, other) is some(cut) { cuts.push(cut) }
     }
   }
 
   cuts
+}
+
+// The cut that a later panel's face makes in an earlier one's.
+pub fn between(net: Net, folded: Folded, wall: Int, other: Int) -> Cut? {
+  require wall < other
+
+  claim if result is some(cut) { cut.is_between(net, folded.poses, wall, other) }
+
+  pose = folded.poses[other].seen_from(folded.poses[wall])
+  place = try crossing(net.panels[wall].shape, net.panels[other].shape, pose, net.slack())
+  Cut(net, [other], [wall], place)
 }
 
 // Where the other shape, in that pose, cuts through a wall that lies as it's drawn.

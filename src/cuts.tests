@@ -4,7 +4,6 @@ import extra/space { Affine, Mat3 }
 import ./carton { Placed }
 import ./design { Design, Position }
 import ./drawing { corners, letter, patchwork, scrambled, strip, turned }
-import ./patch { Point }
 
 fn cuts_in(design: Design) -> List<Cut> { carton.check(design).findings.cuts }
 

@@ -23,6 +23,10 @@ pub type Folded {
 // first.
 data Link { parent: Int, crease: Int, depth: Int }
 
+pub spec fn do_meet(a: Bounds<F64>, b: Bounds<F64>) -> Bool {
+  not a.is_empty() and not b.is_empty() and a.intersects(b)
+}
+
 spec fn joins(crease: Crease, a: Int, b: Int) -> Bool {
   (crease.first == a and crease.second == b) or (crease.first == b and crease.second == a)
 }
@@ -49,6 +53,15 @@ spec fn is_at_depth(links: [Link?], panel: Int, depth: Int) -> Bool {
 pub fn Folded.new(net: Net) -> Folded {
   claim result.poses.size == net.panels.size and result.links.size == net.panels.size
   claim identical(result.poses[0], Pose.flat())
+
+  claim result.boxes.size == net.panels.size
+
+  // The search tree never hides a neighbor.
+  claim every box in result.boxes {
+    every other, other_box in result.boxes {
+      if do_meet(box, other_box) { result.panels_near(box).has(other) }
+    }
+  }
 
   // Every other panel is where one of its creases puts it.
   claim every panel in 1..net.panels.size {

@@ -21,6 +21,9 @@ data Obstacle { span: Span, crosses: Bool = false }
 // backward span, from where its left edge ends back to where its right edge begins. Each kind is in
 // order, and the backward ones come last.
 pub fn solid_spans(shape: Shape, margin: F64, view: fn(Point) -> Point) -> List<Span> {
+  claim if shape.outline.all(corner => view(corner).y >= -margin) { result.is_empty() }
+  claim if shape.outline.all(corner => view(corner).y <= margin) { result.is_empty() }
+
   // Most shapes don't reach both sides, and can be ruled out quickly.
   if shape.outline.all(corner => view(corner).y >= -margin) { return [] }
   if shape.outline.all(corner => view(corner).y <= margin) { return [] }
