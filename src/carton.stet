@@ -91,6 +91,25 @@ pub fn check(design: Design, hold: Str? = none) -> Report fails Refusal {
     }
   }
 
+  // The layers' cuts and bad stacks are all reported, and no cut comes from anywhere else.
+  claim if succeeds {
+    every cut in Layers(Net(design), Folded(Net(design))).cuts { cut.is_in(result.findings.cuts) }
+  }
+
+  claim if succeeds {
+    every tangle in Layers(Net(design), Folded(Net(design))).tangles {
+      result.findings.tangles.has(tangle)
+    }
+  }
+
+  claim if succeeds and Layers.add_tangle called { result.findings.tangles.size > 0 }
+  claim if succeeds {
+    every cut in result.findings.cuts {
+      cut.is_between_faces(Net(design), Folded(Net(design)).poses)
+        or cut.is_in(Layers(Net(design), Folded(Net(design))).cuts)
+    }
+  }
+
   // Each tab is judged by the limits that its designer gave, and one that passes is in place.
   claim if succeeds {
     result.findings.tabs.size == design.tabs.size and every i, tab in design.tabs {
@@ -134,7 +153,7 @@ pub fn Findings.is_sound(self) -> Bool {
 }
 
 fn inspect(net: Net, folded: Folded) -> Findings {
-  // No crease and no tab is left out of the verdict.
+  // Nothing that's found is left out of the verdict.
   claim result.open_loops.is_empty()
     == every crease in net.creases { loops.closes(net, folded, crease) }
   claim every wall in 0..net.panels.size {
@@ -143,6 +162,13 @@ fn inspect(net: Net, folded: Folded) -> Findings {
         cut.is_in(result.cuts)
       }
     }
+  }
+
+  claim every cut in Layers(net, folded).cuts { cut.is_in(result.cuts) }
+  claim every tangle in Layers(net, folded).tangles { result.tangles.has(tangle) }
+  claim if Layers.add_tangle called { result.tangles.size > 0 }
+  claim every cut in result.cuts {
+    cut.is_between_faces(net, folded.poses) or cut.is_in(Layers(net, folded).cuts)
   }
 
   claim result.tabs.size == net.tabs.size

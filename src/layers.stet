@@ -30,20 +30,43 @@ pub type Layers {
 // Three panels that lie flat together, and whose creases or glue put each of them above the next.
 pub data Tangle { panels: List<Text> }
 
+// Whether an earlier state had the same cuts, and all of its tangles are still there.
+pub spec fn Layers.follows(self, earlier: Layers) -> Bool {
+  earlier.cuts.size == @cuts.size
+    and earlier.tangles.size <= @tangles.size
+    and (every i, cut in earlier.cuts { identical(@cuts[i], cut) })
+    and every i, tangle in earlier.tangles { @tangles[i] == tangle }
+}
+
 pub fn Layers.new(net: Net, folded: Folded) -> Layers {
+  // No contradiction about the order of the layers goes unreported.
+  claim if Facts.learn returned false { result.cuts.size + result.tangles.size > 0 }
+
   stacks = List.filled_by(net.panels.size, wall => overlay.flush_with(net, folded, wall))
   var layers = Layers { facts: Facts(), stacks, cuts: [], tangles: [] }
   seams = Seams(net, folded)
-  for seam in seams.all { layers.add_doubling(net, folded, seam) }
+  for seam in seams.all {
+    invariant if Facts.learn returned false { layers.cuts.size > 0 }
+
+    layers.add_doubling(net, folded, seam)
+  }
 
   for seam in seams.all {
+    invariant if Facts.learn returned false { layers.cuts.size > 0 }
+
     for wall in folded.panels_near(seam.box) {
+      invariant if Facts.learn returned false { layers.cuts.size > 0 }
+
       if not seam.has(wall) { layers.add_wall(net, folded, seam, wall) }
     }
   }
 
   for number, bend in seams.all {
+    invariant if Facts.learn returned false { layers.cuts.size > 0 }
+
     for other in seams.near(bend.box).filter(other => other > number).sorted() {
+      invariant if Facts.learn returned false { layers.cuts.size > 0 }
+
       layers.add_bend(net, folded, seams.all[other], bend)
     }
   }
@@ -64,6 +87,8 @@ pub fn Layers.glue(edit self, folded: Folded, tab: Tab) -> Bool {
 
 // Puts a panel on this side of a wall, if they're flush and their order is still open.
 pub fn Layers.choose(edit self, net: Net, folded: Folded, panel: Int, wall: Int, side: Side) {
+  claim @follows(old self)
+
   order = is_on_print(folded, panel, wall)
   if @is_flush(panel, wall) and @facts.value_of(order) is none {
     _ = @facts.learn(order, side is :print)
@@ -84,6 +109,9 @@ fn is_on_print(folded: Folded, panel: Int, wall: Int) -> Term {
 }
 
 fn Layers.add_doubling(edit self, net: Net, folded: Folded, seam: Seam) {
+  claim @cuts.size >= (old @cuts).size
+  claim if Facts.learn returned false { @cuts.size > 0 }
+
   if seam.turn.abs() <= 90.0 { return }
 
   [first, second] = seam.panels()
@@ -93,6 +121,9 @@ fn Layers.add_doubling(edit self, net: Net, folded: Folded, seam: Seam) {
 }
 
 fn Layers.add_wall(edit self, net: Net, folded: Folded, seam: Seam, wall: Int) {
+  claim @cuts.size >= (old @cuts).size
+  claim if Facts.learn returned false { @cuts.size > 0 }
+
   if seam.is_wide() and seam.reversed().beds_in(net, folded, wall).is_empty() { return }
 
   for Bed { place, leaves } in seam.beds_in(net, folded, wall) {
@@ -118,6 +149,9 @@ fn Layers.side_of_wall(self, net: Net, folded: Folded, leaf: Leaf, wall: Int) ->
 data Spoke { leaf: Leaf, heading: Point }
 
 fn Layers.add_bend(edit self, net: Net, folded: Folded, seam: Seam, bend: Seam) {
+  claim @cuts.size >= (old @cuts).size
+  claim if Facts.learn returned false { @cuts.size > 0 }
+
   if seam.shares_a_panel(bend) { return }
 
   (in_seam, in_bend) = seam.shared_with(bend, folded, net.slack()) else return
@@ -180,6 +214,9 @@ fn Spoke.lies_along(self, net: Net, folded: Folded, other: Spoke) -> Bool {
 
 // Draws the conclusions about stacks of three. Call it again after gluing tabs.
 pub fn Layers.settle(edit self, net: Net, folded: Folded) {
+  claim @follows(old self)
+  claim if Facts.learn returned false { @tangles.size > 0 }
+
   loop {
     known_before = @facts.count()
     for middle in 0..@stacks.size { @order_around(net, folded, middle) }
@@ -207,7 +244,7 @@ fn Layers.order_around(edit self, net: Net, folded: Folded, middle: Int) {
 }
 
 // One mistake can upset many triples of a stack, so a panel is named in only one tangle.
-fn Layers.add_tangle(edit self, net: Net, panels: [Int]) {
+pub fn Layers.add_tangle(edit self, net: Net, panels: [Int]) {
   names = panels.sorted().map(panel => net.panels[panel].name)
   if @tangles.any(tangle => tangle.panels.any(name => names.has(name))) { return }
   @tangles.push(Tangle { panels: names })

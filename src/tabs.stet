@@ -78,6 +78,8 @@ pub spec fn is_within_gap(over: Overlay, gap: F64, thickness: F64) -> Bool {
 // A tab that lies in its target's plane is taken to be on the side that it names, if the creases
 // and the tabs before it allow that. So this adds to what the layers know.
 pub fn check_all(net: Net, folded: Folded, edit layers: Layers) -> List<TabResult> {
+  claim layers.follows(old layers)
+  claim if Layers.add_tangle called { layers.tangles.size > 0 }
   claim result.size == net.tabs.size
   claim every i, tab in net.tabs {
     result[i].panel == net.panels[tab.panel].name
@@ -152,6 +154,7 @@ fn judge(tab: Tab, fit: Fit) -> List<Miss> {
 
 // Tries to put a tab on the side that it names.
 fn stick(net: Net, folded: Folded, edit layers: Layers, tab: Tab, over: Overlay) -> Facing {
+  claim if Layers.glue returned false { result is :behind }
   claim if result is :correct { faces_its_side(over, tab, net.thickness) }
 
   heights = heights_of(net, tab, over)
