@@ -56,6 +56,11 @@ spec fn pose_when_held(poses: [Pose], panel: Int, held: Int) -> Pose {
 // The held panel stays where it's drawn, at z = 0 with its print side up. By default it's the
 // first.
 pub fn check(design: Design, hold: Str? = none) -> Report fails Refusal {
+  // Any panel of a good design can be held.
+  claim if Net(design) returns _ {
+    succeeds == (hold is none or design.panels.any(panel => panel.name == hold))
+  }
+
   // The findings depend on the design alone, and not on which panel is held.
   claim if succeeds {
     identical(result.findings, inspect(Net(design), Folded(Net(design))))

@@ -19,6 +19,10 @@ data Options {
 Options is cli.Cli { file as "FILE", hold as "--hold PANEL", as_json as "--json" }
 
 fn check_file(options: Options) -> Report {
+  claim if succeeds {
+    last carton.check returned report and identical(report, result)
+  }
+
   source = io.reader_or_stdin(options.file.path()).read_all()
   carton.check(design.parse(source), options.hold)
 }
@@ -28,6 +32,15 @@ fn complain(exit_code: u8, message: Str) -> u8 {
 }
 
 fn main() -> u8 {
+  // The exit code is the library's verdict, unless the design is refused or the report is lost.
+  claim if check_file failed _ { result == 2 }
+  claim if io.write_stdout failed _ { result == 3 }
+  claim every check_file(_) returned report {
+    result == 3 or result == if report.findings.is_sound() { 0 } else { 1 }
+  }
+
+  claim result != 3 or io.write_stdout failed _ or check_file never called
+
   options = cli.read<Options>("foldcheck") catch e { return cli.report(e) }
   report = check_file(options) catch e { return complain(2, "{e}") }
 
