@@ -75,11 +75,7 @@ pub fn find(net: Net, folded: Folded) -> List<Cut> {
 
   var cuts = List<Cut>()
   for wall in 0..net.panels.size {
-    invariant every cut in cuts { cut.is_between_faces(net, folded.poses) }
-
     for other in folded.panels_near(folded.boxes[wall]) {
-      invariant every cut in cuts { cut.is_between_faces(net, folded.poses) }
-
       if other > wall and between(net, folded, wall, other) is some(cut) { cuts.push(cut) }
     }
   }

@@ -75,7 +75,6 @@ pub fn Folded.new(net: Net) -> Folded {
 
   var creases_of = List.filled(net.panels.size, List<Int>())
   for number, crease in net.creases {
-    invariant creases_of.size == net.panels.size
     invariant every panel, numbers in creases_of {
       every each in numbers { is_crease_of(net, each, panel) }
     }
@@ -89,24 +88,11 @@ pub fn Folded.new(net: Net) -> Folded {
   var waiting = Deque<(Int, Int)>()
   waiting.push_back((0, 0))
   while waiting.pop_front() is some((parent, depth)) {
-    invariant poses.size == net.panels.size and links.size == net.panels.size
     invariant identical(poses[0], Pose.flat())
     invariant every (panel, at) in waiting { is_at_depth(links, panel, at) }
-    invariant every panel in 1..links.size {
-      if links[panel] is some(link) {
-        leads_back(net, links, panel, link)
-          and identical(
-            poses[panel],
-            poses[link.parent].across(net.creases[link.crease], link.parent),
-          )
-      }
-    }
 
     for number in creases_of[parent] {
       invariant is_at_depth(links, parent, depth)
-      invariant poses.size == net.panels.size and links.size == net.panels.size
-      invariant identical(poses[0], Pose.flat())
-      invariant every (panel, at) in waiting { is_at_depth(links, panel, at) }
       invariant every panel in 1..links.size {
         if links[panel] is some(link) {
           leads_back(net, links, panel, link)

@@ -45,18 +45,10 @@ pub fn Layers.new(net: Net, folded: Folded) -> Layers {
   stacks = List.filled_by(net.panels.size, wall => overlay.flush_with(net, folded, wall))
   var layers = Layers { facts: Facts(), stacks, cuts: [], tangles: [] }
   seams = Seams(net, folded)
-  for seam in seams.all {
-    invariant if Facts.learn returned false { layers.cuts.size > 0 }
-
-    layers.add_doubling(net, folded, seam)
-  }
+  for seam in seams.all { layers.add_doubling(net, folded, seam) }
 
   for seam in seams.all {
-    invariant if Facts.learn returned false { layers.cuts.size > 0 }
-
     for wall in folded.panels_near(seam.box) {
-      invariant if Facts.learn returned false { layers.cuts.size > 0 }
-
       if not seam.has(wall) { layers.add_wall(net, folded, seam, wall) }
     }
   }
@@ -65,8 +57,6 @@ pub fn Layers.new(net: Net, folded: Folded) -> Layers {
     invariant if Facts.learn returned false { layers.cuts.size > 0 }
 
     for other in seams.near(bend.box).filter(other => other > number).sorted() {
-      invariant if Facts.learn returned false { layers.cuts.size > 0 }
-
       layers.add_bend(net, folded, seams.all[other], bend)
     }
   }

@@ -26,9 +26,7 @@ pub fn find(net: Net, folded: Folded) -> List<OpenLoop> {
   claim result.is_empty() == every crease in net.creases { closes(net, folded, crease) }
 
   var loops = List<OpenLoop>()
-  for at, crease in net.creases {
-    invariant loops.is_empty() == every each in net.creases[..at] { closes(net, folded, each) }
-
+  for crease in net.creases {
     if is_met(net, folded, crease) { continue }
 
     loops.push(OpenLoop {

@@ -141,8 +141,6 @@ pub fn Net.new(design: Design) -> Net fails Refusal {
   var creases = List<Crease>()
   for at, crease in design.creases {
     invariant creases.size == at
-    invariant every i in 0..at { creases[i].is_from(design.creases[i], panels) }
-    invariant every each in creases { are_two_panels(each.first, each.second, panels.size) }
 
     creases.push(locate(crease, panels, numbers))
   }
