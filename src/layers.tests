@@ -143,3 +143,24 @@ test "a hem with a narrow spine is on the side that it was folded toward, and is
   expect cuts_in(strip(widths, [90.0, 90.0, -90.0])).is_empty()
   expect cuts_in(strip(widths, [90.0, 90.0, 90.0])).size == 1
 }
+
+test "a hem that's not quite closed is on the side that it was folded toward" {
+  way = each(1.0, -1.0)
+  expect cuts_in(strip([30.0, 10.0, 5.0], [179.0 * way, -90.0 * way])).is_empty()
+  expect cuts_in(strip([30.0, 10.0, 5.0], [179.0 * way, 90.0 * way])).size == 1
+}
+
+test "a cut across a narrow panel is reported beside another in the same wall" {
+  // The strip goes down through the narrow panel b, and comes back up through a.
+  widths = [20.0, 0.2, 10.0, 10.0, 10.1, 10.0, 5.0, 10.0, 5.0, 5.0]
+  design = strip(widths, [0.0, 0.0, 90.0, 90.0, 90.0, 0.0, -90.0, -90.0, 0.0])
+  expect cuts_in(design).map(cut => (cut.panels + cut.through).sorted())
+    == [["a", "i", "j"], ["a", "c", "f", "g"]]
+}
+
+test "a crease that's left open isn't also called a cut" {
+  var design = strip([30.0, 10.0], [180.0])
+  design.creases += strip([30.0, 10.0], [-170.0]).creases
+  findings = carton.check(design).findings
+  expect findings.open_loops.size == 1 and findings.cuts.is_empty()
+}

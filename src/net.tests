@@ -102,3 +102,35 @@ test "a flap may overlap its window by the drawing's precision, all the way arou
   window.creases[0].line = ((0, 10), (1, 10))
   expect refusal(turned(window, F64(degrees))) == "accepted"
 }
+
+test "panels can't overlap along an edge by three times the drawing's precision" (degrees: u8) {
+  var design = strip([10.0, 10.0], [90.0])
+  design.panels.push(rectangle("c", 19.97, 0, 10, 20))
+  expect refusal(turned(design, F64(degrees))) == `panels "b" and "c" overlap in the flat net`
+}
+
+test "a crease can't have a panel first on one side of it and then on the other" {
+  // Along x = 10, a is on the left up to y = 10, and on the right from y = 20.
+  a = design.Panel {
+    name: "a",
+    outline: [(0, 0), (10, 0), (10, 10), (20, 20), (20, 30), (10, 30), (10, 20), (0, 10)],
+  }
+
+  b = design.Panel {
+    name: "b",
+    outline: [
+      (10, 0),
+      (30, 0),
+      (30, 40),
+      (0, 40),
+      (0, 20),
+      (10, 20),
+      (10, 35),
+      (25, 35),
+      (25, 10),
+      (10, 10),
+    ],
+  }
+
+  expect Net(pair(a, b)) fails Refusal { mistake: :several_edges, .. }
+}

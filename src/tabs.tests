@@ -179,9 +179,10 @@ test "a shelf that's clear of both is in a tab's way only if it's between it and
   // The shelf a is 3 mm wide, and stands on the spacer b. The tab g is 2 mm above the target c.
   height = each(-1.0, 1.0, 3.0)
   way = if height > 0.0 { 90.0 } else { -90.0 }
-  design =
-    strip([3.0, height.abs(), 30.0, 10.0, 31.0, 8.0, 10.0], [way, way, 90.0, 90.0, 90.0, 90.0])
-  fit = result(design, glue("g", :reverse, "c", :print)).fit
+  (inner, outer): (design.Side, design.Side) = each((:print, :reverse), (:reverse, :print))
+  angles = [way, way, 90.0, 90.0, 90.0, 90.0].map(angle => angle * inner.sign)
+  design = strip([3.0, height.abs(), 30.0, 10.0, 31.0, 8.0, 10.0], angles)
+  fit = result(design, glue("g", outer, "c", inner)).fit
   expect fit
     == if height == 1.0 {
       Fit { facing: :correct, gap: 1.6, overlap: 0.6, in_the_way: ["a"] }
@@ -200,4 +201,10 @@ test "two tabs that are side by side both stick" {
   hems = strip([5.0, 10.0, 5.0], [180.0, 180.0])
   tabs = [glue("a", :print, "b", :print), glue("c", :print, "b", :print)]
   expect results(hems, tabs).all(tab => tab.fit == Fit { facing: :correct, gap: 0, overlap: 1 })
+}
+
+test "a tab that's beside its target, in its plane, misses for that reason alone" {
+  tabs = [glue("b", :reverse, "a", :print), glue("b", :print, "a", :reverse)]
+  expect results(strip([10.0, 10.0], [0.0]), tabs).map(tab => tab.misses)
+    == [[:too_little_overlap], [:too_little_overlap]]
 }
