@@ -1,7 +1,6 @@
 // A seam is one unbroken stretch of a crease in the folded shape, with a panel on each side of it.
 // Creases that are no farther apart than the board is thick also act as one seam, since the narrow
 // panels between them may never come out of the board that they're in.
-import arrays
 import vectors { Vec3, vec2 }
 import extra/space { Bounds }
 import extra/space/bvh
@@ -253,7 +252,7 @@ pub fn Leaf.exit_from(self, net: Net, folded: Folded, wall: Int) -> Side? {
 
 // Whether the leaf goes no farther than the slack past the seam that these other leaves start from.
 pub fn Leaf.stops_at(self, net: Net, folded: Folded, others: [Leaf; 2]) -> Bool {
-  starts = arrays.map(others, other => {
+  starts = others.map(other => {
     @heading.dot(folded.poses[@panel].locate(folded.poses[other.panel].place(other.start)).xy())
   })
 
