@@ -1,7 +1,7 @@
 # Notes
 
 ## Open questions about the spec
-None.
+- Should the angle tolerance hold for every loop, or for each crease? Today the net is folded by the fewest creases from its first panel, and each other crease has to be within the tolerance of that shape. So a loop through two such creases can be off by twice the tolerance, and near the limit the order of the file can decide. One crease that's given three times, at 90°, 90.1° and 89.9°, is sound, but it's open if 90.1° comes first. The held panel never matters.
 
 ## Rules that must always hold
 1. My carton is folded as I drew it: no panel is stretched or mirrored, each crease turns by its angle in its direction, and the panel that I hold doesn't move.
@@ -16,8 +16,9 @@ None.
 - A tab's overlap is a share of the tab's own area.
 - A tab's gap is measured at its widest, over the part of the tab that's above its target. So a tab that touches only at its crease fails.
 - A loop's angles must agree to 0.1°, unless the design says otherwise.
-- A drawing is taken to be exact to 0.01 mm. Edges that are this near are shared, and the same amount is added to half the thickness wherever that's the allowance. A panel that ends exactly at the allowance doesn't cut.
+- A drawing is taken to be exact to 0.01 mm. Edges that are this near are shared, and the same amount is added to half the thickness wherever that's the allowance. What's exactly at the allowance is within it, whether it's a panel's end, a tab or a loop's gap.
 - A design is refused if its panels overlap in the flat net or aren't all joined by creases, if an outline crosses itself or has no area, if a name is repeated or unknown, or if it has an unknown field.
+- Panels may overlap in the flat net by a sliver along their edges, of up to about 0.02 mm.
 - Coordinates and lengths go up to 1,000,000 mm, so that rounding stays far below the drawing's precision.
 - A crease joins panels that touch in the flat net. A seam that closes a tube is a tab.
 - A loop is also open if a crease would be pulled apart by more than half the thickness, even when its turns add up.
