@@ -134,3 +134,16 @@ test "a crease can't have a panel first on one side of it and then on the other"
 
   expect Net(pair(a, b)) fails Refusal { mistake: :several_edges, .. }
 }
+
+test "a window may go around a corner, with a hole in each panel" {
+  var design = strip([30.0, 30.0], [90.0])
+  design.panels[0].holes = [corners(20, 5, 10, 10)]
+  design.panels[1].holes = [corners(30, 5, 10, 10)]
+  expect refusal(design) == "accepted"
+}
+
+test "a crease can't be where a hole has taken all of the board" {
+  var design = strip([30.0, 30.0], [90.0])
+  design.panels[0].holes = [corners(20, 0, 10, 20)]
+  expect Net(design) fails Refusal { mistake: :no_shared_edge, .. }
+}
