@@ -1,3 +1,4 @@
+import random
 import ./drawing { bend, corners, glue, rectangle, strip, turned }
 
 fn refusal(design: Design) -> Text {
@@ -146,4 +147,39 @@ test "a crease can't be where a hole has taken all of the board" {
   var design = strip([30.0, 30.0], [90.0])
   design.panels[0].holes = [corners(20, 0, 10, 20)]
   expect Net(design) fails Refusal { mistake: :no_shared_edge, .. }
+}
+
+test "a crease is just where there's board on both sides of it, however holes take that away" {
+  var rng = random.new(1), refused_count = 0
+  for _ in 0..500 {
+    // Along the crease, each panel has four cells that may be holes. Some of those stop short of
+    // it by less than the drawing's precision.
+    var design = strip([30.0, 30.0], [90.0]), joined = 0.0
+    for cell in 0..4 {
+      (y, short_by) = (F64(cell * 5), [0.0, 0.004][rng.below(2)])
+      (is_left_out, is_right_out) = (rng.chance(0.4), rng.chance(0.4))
+      if is_left_out {
+        design.panels[0].holes.push(corners(20, y, 10.0 - short_by, 5))
+      }
+
+      if is_right_out {
+        design.panels[1].holes.push(corners(30.0 + short_by, y, 10, 5))
+      }
+
+      if not is_left_out and not is_right_out { joined += 5.0 }
+    }
+
+    design = turned(design, [0.0, 90.0, 31.0][rng.below(3)])
+    if rng.chance(0.5) { design.creases = [bend("b", "a", 90)] }
+    if joined == 0.0 {
+      expect Net(design) fails Refusal { mistake: :no_shared_edge, .. }
+      refused_count += 1
+    } else {
+      var length = 0.0
+      for stretch in Net(design).creases[0].stretches { length += stretch.length() }
+      expect length.round_to(6) == joined
+    }
+  }
+
+  expect 20 < refused_count < 200
 }
