@@ -20,7 +20,7 @@
 - A design is refused if its panels overlap in the flat net or aren't all joined by creases, if an outline crosses itself or has no area, if a name is repeated or unknown, or if it has an unknown field.
 - Panels may overlap in the flat net by a sliver along their edges, of up to about 0.02 mm.
 - Coordinates and lengths go up to 1,000,000 mm, so that rounding stays far below the drawing's precision.
-- A crease joins panels that touch in the flat net. A seam that closes a tube is a tab.
+- A crease joins panels where they touch in the flat net, so a hole that reaches it interrupts it. A seam that closes a tube is a tab.
 - A loop is also open if a crease would be pulled apart by more than half the thickness, even when its turns add up.
 - A loop's report lists all of its panels, since any of its angles may be the wrong one. One wrong angle can open several loops. The positions then follow the fewest creases from the first panel in the file.
 - Panels whose ends catch each other by no more than half the thickness don't cut.

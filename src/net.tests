@@ -183,3 +183,15 @@ test "a crease is just where there's board on both sides of it, however holes ta
 
   expect 20 < refused_count < 200
 }
+
+test "a panel may be thinner than the drawing's precision at its crease, but it has to be there" {
+  a = rectangle("a", 0, 0, 10, 20)
+  expect refusal(pair(a, design.Panel { name: "b", outline: [(10, 0), (10.02, -30), (10, 20)] }))
+    == "accepted"
+
+  whiskered: List<Position> = [(10, 20), (20, 20), (20, 30), (10, 30), (10, 0)]
+  expect Net(pair(a, design.Panel { name: "b", outline: whiskered })) fails Refusal {
+    mistake: :no_shared_edge,
+    ..,
+  }
+}

@@ -99,8 +99,8 @@ pub fn Seam.reversed(self) -> Seam {
     ..self,
     first: @second,
     second: @first,
-    stretch: Edge { from: @far_stretch.to, to: @far_stretch.from },
-    far_stretch: Edge { from: @stretch.to, to: @stretch.from },
+    stretch: @far_stretch.reversed(),
+    far_stretch: @stretch.reversed(),
   }
 }
 

@@ -35,10 +35,22 @@ pub fn Shape.new(take outline: List<Point>, take holes: List<List<Point>>) -> Sh
   Shape { outline, holes, edges, patch: inside }
 }
 
-// The stretches of this shape's edges that have the other shape across them.
+// The stretches of this shape's edges that have its board on one side, and the other's across them.
 pub fn Shape.shared_edges(self, other: Shape, tolerance: F64) -> List<Edge> {
-  @edges.flat_map(edge => other.edges.filter_map(facing => edge.shared_with(facing, tolerance)))
+  @edges
+    .flat_map(edge => other.edges.filter_map(facing => edge.shared_with(facing, tolerance)))
+    .flat_map(stretch => @backed_parts(stretch, tolerance))
+    .flat_map(stretch => other.backed_parts(stretch.reversed(), tolerance))
+    .map(stretch => stretch.reversed())
 }
+
+// There's no board behind an edge where another of the shape's runs back along it. A hole only has
+// to come near the outline for that, but an outline that comes near itself is a thin panel.
+fn Shape.backed_parts(self, stretch: Edge, tolerance: F64) -> List<Edge> {
+  stretch.without(@edges, if @holes.is_empty() { patch.hair } else { tolerance })
+}
+
+pub fn Edge.reversed(self) -> Edge { Edge { from: @to, to: @from } }
 
 // The direction of the edge, with a length of 1.
 pub fn Edge.heading(self) -> Point { (@to - @from) / @length() }
@@ -59,6 +71,22 @@ pub fn Edge.part(self, start: F64, end: F64) -> Edge {
 // Whether both ends are near the endless line through the other edge.
 pub fn Edge.is_along(self, line: Edge, tolerance: F64) -> Bool {
   line.length() > 0.0 and [@from, @to].all(end => line.view(end).y.abs() <= tolerance)
+}
+
+// What's left of the edge where none of the others runs back along it.
+pub fn Edge.without(self, others: [Edge], tolerance: F64) -> List<Edge> {
+  shared = others.filter_map(other => @shared_with(other, tolerance))
+  var rest = List<Edge>(), from = @from
+  for stretch in shared.sorted_by(stretch => @view(stretch.from).x) {
+    if @view(stretch.from).x - @view(from).x > tolerance {
+      rest.push(Edge { from, to: stretch.from })
+    }
+
+    if @view(stretch.to).x > @view(from).x { from = stretch.to }
+  }
+
+  if @length() - @view(from).x > tolerance { rest.push(Edge { from, to: @to }) }
+  rest
 }
 
 fn Edge.shared_with(self, facing: Edge, tolerance: F64) -> Edge? {
