@@ -195,3 +195,9 @@ test "a panel may be thinner than the drawing's precision at its crease, but it 
     ..,
   }
 }
+
+test "a slot may be drawn on a slanted edge, though rounding puts it just outside" {
+  slot: List<Position> = [(10, 3.333), (20, 6.667), (20, 9), (10, 9)]
+  panel = design.Panel { name: "a", outline: [(0, 0), (30, 10), (30, 20), (0, 20)], holes: [slot] }
+  expect refusal(Design { thickness: 0.4, panels: [panel] }) == "accepted"
+}
