@@ -1,5 +1,5 @@
-import random
-import ./drawing { bend, corners, glue, rectangle, strip, turned }
+import random { Rng }
+import ./drawing { anywhere, bend, corners, glue, rectangle, scrambled, strip, turned }
 
 fn refusal(design: Design) -> Text {
   _ = Net(design) catch e { return "{e}" }
@@ -200,4 +200,38 @@ test "a slot may be drawn on a slanted edge, though rounding puts it just outsid
   slot: List<Position> = [(10, 3.333), (20, 6.667), (20, 9), (10, 9)]
   panel = design.Panel { name: "a", outline: [(0, 0), (30, 10), (30, 20), (0, 20)], holes: [slot] }
   expect refusal(Design { thickness: 0.4, panels: [panel] }) == "accepted"
+}
+
+// A square with a slit, and with holes on its outline and on each other. Every edge that touches
+// another may be moved across it or away from it, and one of them is moved across by `worst`.
+fn touching_edges(edit rng: Rng, worst: F64) -> Design {
+  var over = List.filled_by(4, _ => [0.0, anywhere(edit rng, -0.005, 0.005)][rng.below(2)])
+  over[rng.below(4)] = worst
+  slit: List<Position> = [(20, 0), (20, 12), (20.0 - over[0], 5), (20, 0)]
+  panel = design.Panel {
+    name: "a",
+    outline: [(0, 0)] + slit + [(30, 0), (30, 30), (0, 30)],
+    holes: [
+      corners(-over[1], 5, 10, 5),
+      corners(2, 10.0 - over[2], 5, 5),
+      corners(25, 25, 5.0 + over[3], 5),
+    ],
+  }
+
+  Design { thickness: 0.4, panels: [panel] }
+}
+
+test "a panel's edges may cross by less than the drawing's precision, and not by twice that" {
+  var rng = random.new(2)
+  for _ in 0..1000 {
+    worst = [0.0, 1e-6, 0.009, 0.021, 1.0][rng.below(5)]
+    drawn = touching_edges(edit rng, worst)
+    design = scrambled(edit rng, drawn)
+    if worst < 0.01 {
+      expect (worst, refusal(design)) == (worst, "accepted")
+      expect Net(design).panels[0].shape.patch.area().is_near(800.0, 0.5)
+    } else {
+      expect Net(design) fails Refusal { mistake: :tangled, .. }
+    }
+  }
 }
