@@ -178,7 +178,7 @@ fn point(position: Position) -> Point { vec2(position.0, position.1) }
 fn shape_of(panel: design.Panel) -> Shape fails Refusal {
   claim if succeeds { Panel { name: panel.name, shape: result }.is_from(panel) }
 
-  Shape(panel.outline.map(point), panel.holes.map(hole => hole.map(point))) catch flaw {
+  Shape(panel.outline.map(point), panel.holes.map(hole => hole.map(point)), precision) catch flaw {
     fail panel_refusal(panel.name, match flaw {
       :no_area => :no_area
       :tangled => :tangled

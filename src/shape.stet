@@ -1,5 +1,7 @@
 // The flat shape of a panel: a polygon, which may be concave and may have holes.
-import vectors { vec2 }
+import vectors { Vec3, vec2 }
+import extra/space { Bounds }
+import extra/space/bvh
 import ./patch { Patch, Point }
 
 // An area in square millimeters that's only a rounding error.
@@ -18,8 +20,12 @@ pub type Shape {
 pub type Flaw = no_area | tangled
 
 // The outline and the holes may each go either way around. Edges may touch, so a slit can be drawn
-// with no width.
-pub fn Shape.new(take outline: List<Point>, take holes: List<List<Point>>) -> Shape fails Flaw {
+// with no width, and those that cross by no more than `tolerance` are taken to touch.
+pub fn Shape.new(
+  take outline: List<Point>,
+  take holes: List<List<Point>>,
+  tolerance: F64 = 0.0,
+) -> Shape fails Flaw {
   claim if succeeds {
     identical(result.outline, outline) and identical(result.holes, holes)
   }
@@ -27,7 +33,11 @@ pub fn Shape.new(take outline: List<Point>, take holes: List<List<Point>>) -> Sh
   var edges = ring_edges(outline, is_hole: false)
   for hole in holes { edges.append(ring_edges(hole, is_hole: true)) }
 
-  inside = trapezoids(edges)
+  inside = trapezoids(edges) catch _ {
+    edges = welded(edges, tolerance)
+    trapezoids(edges)
+  }
+
   if inside.is_empty() or holes.any(hole => patch.signed_area(hole).abs() <= speck) {
     fail :no_area
   }
@@ -110,6 +120,37 @@ fn ring_edges(ring: [Point], is_hole: Bool) -> List<Edge> {
   edges
 }
 
+// Makes edges that nearly touch do so exactly. Corners that are near each other become one, and an
+// edge is led through each corner that's near it.
+fn welded(edges: [Edge], tolerance: F64) -> List<Edge> {
+  tree = bvh.new(edges.map(edge => edge.box()))
+  moved = edges.map(edge => Edge {
+    from: first_corner_near(edge.from, edges, tree, tolerance),
+    to: first_corner_near(edge.to, edges, tree, tolerance),
+  })
+
+  var parts = List<Edge>(), near = List<Int>()
+  for edge in moved.filter(edge => edge.from != edge.to) {
+    tree.query_box(edge.box().expand(2.0 * tolerance), edit near)
+    on_edge = near.map(other => moved[other].from).filter(corner => {
+      0.0 < edge.view(corner).x < edge.length() and edge.view(corner).y.abs() <= tolerance
+    })
+
+    var stops = [edge.from] + on_edge.sorted_by(corner => edge.view(corner).x) + [edge.to]
+    stops.dedup()
+    for i in 1..stops.size { parts.push(Edge { from: stops[i - 1], to: stops[i] }) }
+  }
+
+  parts
+}
+
+fn first_corner_near(corner: Point, edges: [Edge], tree: bvh.Tree, tolerance: F64) -> Point {
+  var near = List<Int>()
+  tree.query_box(Bounds.from_points([Vec3.of(corner, 0.0)]).expand(tolerance), edit near)
+  first = near.filter(other => (edges[other].from - corner).length() <= tolerance).min()
+  edges[first else panic("each corner starts an edge")].from
+}
+
 // Sweeps from left to right, stopping at each corner. Between two stops, the board lies in strips
 // between pairs of edges, and a strip grows for as long as its pair stays the same.
 fn trapezoids(edges: [Edge]) -> Patch fails Flaw {
@@ -172,6 +213,8 @@ fn trapezoid(below: Edge, above: Edge, left: F64, right: F64) -> List<Point> {
     vec2(left, above.y_at(left)),
   ]
 }
+
+fn Edge.box(self) -> Bounds<F64> { Bounds.from_points([Vec3.of(@from, 0.0), Vec3.of(@to, 0.0)]) }
 
 fn Edge.left(self) -> F64 { min(@from.x, @to.x) }
 fn Edge.right(self) -> F64 { max(@from.x, @to.x) }
