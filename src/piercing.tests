@@ -1,7 +1,8 @@
 // Board that goes through a floor is a cut, wherever either of them is creased.
+import random { Rng }
 import ./carton
 import ./design { Design, Panel, Position }
-import ./drawing { bend, rectangle }
+import ./drawing { anywhere, bend, corners, rectangle, scrambled }
 
 // A wall and a top hold a prop, which comes straight down on the floor at (30, 10) or near it.
 data Piercing {
@@ -68,4 +69,85 @@ test "a tongue that's as narrow as the board is thick cuts the floor across its 
   thickness = each(0.4, 4.0)
   tongue = Piercing { thickness, width: thickness, twist: 90, floor_angle: each(0.0, 45.0, -45.0) }
   expect cuts_in(tongue.design()) == [["prop", "floor", "far floor"]]
+}
+
+// Either 0, or up to `size` from it.
+fn nudge(edit rng: Rng, size: F64) -> F64 {
+  if rng.chance(0.3) { 0.0 } else { anywhere(edit rng, -size, size) }
+}
+
+// A prop from a spike to a strip, with it or the floor or both creased just where they meet.
+fn random_piercing(edit rng: Rng) -> Piercing {
+  thickness = [0.4, 1.5, 4.0][rng.below(3)]
+  width = thickness * [0.3, 0.9, 2.0, 5.0][rng.below(4)]
+  var prop = Piercing {
+    thickness,
+    width,
+    twist: [0.0, 90.0, anywhere(edit rng, 0, 25), anywhere(edit rng, 0, 90)][rng.below(4)],
+    offset: nudge(edit rng, thickness / 2.0),
+  }
+
+  if rng.chance(0.7) { prop.floor_angle = nudge(edit rng, 45) }
+  if rng.chance(0.7) {
+    (depth, slant) = (nudge(edit rng, thickness / 2.0), nudge(edit rng, thickness))
+    prop.knee = Knee { depth, slant, angle: nudge(edit rng, 30) }
+  }
+
+  prop
+}
+
+test "board that goes right through a floor cuts it, however each of them is creased there" {
+  set_time_limit(120s)
+  var rng = random.new(1)
+  for _ in 0..3000 {
+    prop = random_piercing(edit rng)
+    is_cut = cuts_in(scrambled(edit rng, prop.design())).any(names => {
+      (names.has("prop") or names.has("foot")) and (names.has("floor") or names.has("far floor"))
+    })
+
+    expect (prop, is_cut) == (prop, true)
+  }
+}
+
+test "the same board doesn't if it ends inside the floor, or has a slot or a slit to go through" {
+  set_time_limit(120s)
+  var rng = random.new(2)
+  for _ in 0..1500 {
+    var prop = random_piercing(edit rng)
+    half = prop.thickness / 2.0
+    if prop.floor_angle is not none { prop.floor_angle = 0.0 }
+    if edit prop.knee is some(knee) { knee.angle = 0.0 }
+
+    var short = Piercing { ..prop, length: 30.0 + [0.0, half, half + 0.01][rng.below(3)] }
+    if edit short.knee is some(knee) { knee.depth = -knee.slant.abs() - half / 2.0 }
+    expect (short, cuts_in(scrambled(edit rng, short.design()))) == (short, [])
+
+    // A wide prop may catch each end of its slot by the allowance.
+    caught = if prop.width > 3.0 * half and rng.chance(0.5) { half + 0.01 } else { 0.0 }
+    reach = prop.width / 2.0 - caught
+    across = Piercing { ..prop, twist: 90, offset: 0 }
+    slotted = with_slot(across.design(), reach, [0.0, half][rng.below(2)])
+    expect (across, cuts_in(scrambled(edit rng, slotted))) == (across, [])
+  }
+}
+
+// Opens the floor from y = 10 - `half_width` to 10 + `half_width`, for `reach` on each side of
+// x = 30. With no width, that's a slit.
+fn with_slot(take design: Design, reach: F64, half_width: F64) -> Design {
+  is_creased = design.panels.any(panel => panel.name == "far floor")
+  for edit panel in design.panels {
+    if not panel.name.ends_with("floor") { continue }
+
+    way = if panel.name == "floor" { 1.0 } else { -1.0 }
+    (low, high, end) = (10.0 - half_width, 10.0 + half_width, 30.0 + reach * way)
+    if is_creased {
+      notch: List<Position> = [(30, high), (end, high), (end, low), (30, low)]
+      far = 30.0 + 30.0 * way
+      panel.outline = [(30, -40), (far, -40), (far, 60), (30, 60)] + notch
+    } else {
+      panel.holes = [corners(30.0 - reach, low, 2.0 * reach, max(high - low, 0.001))]
+    }
+  }
+
+  design
 }
