@@ -27,6 +27,7 @@
 - Two panels whose faces cross are reported once, at one of the places where they do.
 - A panel that lies flat in another's board, to within about 6°, doesn't cut it by drooping once it's past that panel's end. A steeper one that's creased inside the board is judged as if the board went on.
 - Creases that are no farther apart than the board is thick are also judged as one. A cut there is reported once, and may name it by the panels on its two sides.
+- Where creases hide a cut from the faces, it's found by following the board from one face of the wall to the other. That's done only more than half the thickness in from the wall's edges, or a whole thickness if the wall is creased there. It's named by the panels that come out on the two sides.
 - Panels don't bend, so a flap can't weave through a slit in the panel that it lies flat on.
 - A tab is on the wrong side if any of it that's over the target is more than half the thickness behind the target's plane.
 - A tab's overlap is its shadow on the target, less any part where another panel has to lie flat between them.

@@ -10,6 +10,7 @@ import ./loops { OpenLoop }
 import ./net { Net, Panel, Refusal }
 import ./numbers { rounded }
 import ./overlay { Overlay }
+import ./passages
 
 pub data Report { held: Text, panels: List<Placed>, findings: Findings }
 
@@ -51,6 +52,10 @@ spec fn pose_when_held(poses: [Pose], panel: Int, held: Int) -> Pose {
   require 0 <= panel < poses.size, 0 <= held < poses.size
 
   if panel == held { Pose.flat() } else { poses[panel].seen_from(poses[held]) }
+}
+
+spec fn hidden_cuts(net: Net, folded: Folded) -> List<Cut> {
+  passages.find(net, folded, cuts.find(net, folded), Layers(net, folded).cuts)
 }
 
 // The held panel stays where it's drawn, at z = 0 with its print side up. By default it's the
@@ -96,7 +101,11 @@ pub fn check(design: Design, hold: Str? = none) -> Report fails Refusal {
     }
   }
 
-  // The layers' cuts and bad stacks are all reported, and no cut comes from anywhere else.
+  // The cuts at creases and the bad stacks are all reported, and no cut comes from anywhere else.
+  claim if succeeds {
+    every cut in hidden_cuts(Net(design), Folded(Net(design))) { cut.is_in(result.findings.cuts) }
+  }
+
   claim if succeeds {
     every cut in Layers(Net(design), Folded(Net(design))).cuts { cut.is_in(result.findings.cuts) }
   }
@@ -112,6 +121,7 @@ pub fn check(design: Design, hold: Str? = none) -> Report fails Refusal {
     every cut in result.findings.cuts {
       cut.is_between_faces(Net(design), Folded(Net(design)).poses)
         or cut.is_in(Layers(Net(design), Folded(Net(design))).cuts)
+        or cut.is_in(hidden_cuts(Net(design), Folded(Net(design))))
     }
   }
 
@@ -170,10 +180,13 @@ fn inspect(net: Net, folded: Folded) -> Findings {
   }
 
   claim every cut in Layers(net, folded).cuts { cut.is_in(result.cuts) }
+  claim every cut in hidden_cuts(net, folded) { cut.is_in(result.cuts) }
   claim every tangle in Layers(net, folded).tangles { result.tangles.has(tangle) }
   claim if Layers.add_tangle called { result.tangles.size > 0 }
   claim every cut in result.cuts {
-    cut.is_between_faces(net, folded.poses) or cut.is_in(Layers(net, folded).cuts)
+    cut.is_between_faces(net, folded.poses)
+      or cut.is_in(Layers(net, folded).cuts)
+      or cut.is_in(hidden_cuts(net, folded))
   }
 
   claim result.tabs.size == net.tabs.size
@@ -190,10 +203,12 @@ fn inspect(net: Net, folded: Folded) -> Findings {
   }
 
   var layers = Layers(net, folded)
+  face_cuts = cuts.find(net, folded)
+  hidden = passages.find(net, folded, face_cuts, layers.cuts)
   tab_results = tabs.check_all(net, folded, edit layers)
   Findings {
     open_loops: loops.find(net, folded),
-    cuts: cuts.find(net, folded) + layers.cuts,
+    cuts: face_cuts + layers.cuts + hidden,
     tangles: layers.tangles,
     tabs: tab_results,
   }

@@ -38,6 +38,11 @@ pub data Crease {
   stretches: List<Edge>,  // These are where the panels join, since a slot may interrupt a crease.
 }
 
+// The angle in degrees, which are positive for a valley.
+pub fn Crease.turn(self) -> F64 {
+  if @direction is :valley { @angle } else { -@angle }
+}
+
 pub data Tab {
   panel: Int,
   glue_side: Side,

@@ -14,16 +14,18 @@ data Piece { corners: List<Point>, low: Point, high: Point }
 
 pub fn Patch.new() -> Patch { Patch { pieces: [] } }
 
+// The patch of one convex polygon.
+pub fn Patch.of(take corners: List<Point>) -> Patch {
+  var patch = Patch.new()
+  patch.add(corners)
+  patch
+}
+
 // Adds a convex polygon that overlaps none of the patch. Its corners may go either way around.
 pub fn Patch.add(edit self, take corners: List<Point>) {
   if corners.size < 3 { return }
 
-  var low = corners[0], high = corners[0]
-  for corner in corners {
-    low = low.min(corner)
-    high = high.max(corner)
-  }
-
+  (low, high) = box_of(corners)
   area = signed_area(corners)
   if area.abs() <= hair * (high - low).length() { return }
   if area < 0.0 { corners.reverse() }
@@ -82,11 +84,45 @@ pub fn Patch.intersection(self, other: Patch) -> Patch {
   common
 }
 
+pub fn Patch.union(take self, other: Patch) -> Patch {
+  Patch { pieces: @without(other).pieces + other.pieces }
+}
+
+// The part of the patch where a linear measure isn't negative.
+pub fn Patch.part_where(self, level: fn(Point) -> F64) -> Patch {
+  var part = Patch.new()
+  for piece in @pieces { part.add(polygon_where(piece.corners, level)) }
+  part
+}
+
+// The convex parts of the patch that a linear map takes to within a hair of the other. The map may
+// flatten the patch to a line, and then the parts can overlap.
+pub fn Patch.parts_over(self, other: Patch, shadow: fn(Point) -> Point) -> List<List<Point>> {
+  var parts = List<List<Point>>()
+  for piece in @pieces {
+    (low, high) = box_of(piece.corners.map(shadow))
+    reach = Piece { corners: [], low: low - vec2(hair, hair), high: high + vec2(hair, hair) }
+    for window in other.pieces {
+      if reach.is_clear_of(window) { continue }
+
+      var corners = piece.corners
+      for (from, to) in window.sides() {
+        heading = (to - from) / (to - from).length()
+        corners = polygon_where(corners, corner => heading.cross(shadow(corner) - from) + hair)
+      }
+
+      if not corners.is_empty() { parts.push(corners) }
+    }
+  }
+
+  parts
+}
+
 // What's left of the patch once the other is taken out of it.
 pub fn Patch.without(take self, other: Patch) -> Patch {
   for window in other.pieces {
     var rest = Patch.new()
-    for piece in @pieces {
+    for piece in take @pieces {
       if piece.is_clear_of(window) {
         rest.pieces.push(piece)
         continue
@@ -115,11 +151,19 @@ pub fn signed_area(corners: [Point]) -> F64 {
   doubled / 2.0
 }
 
+fn box_of(corners: [Point]) -> (Point, Point) {
+  var low = corners[0], high = corners[0]
+  for corner in corners {
+    low = low.min(corner)
+    high = high.max(corner)
+  }
+
+  (low, high)
+}
+
 fn square(center: Point, side: F64) -> Patch {
   corners = [vec2(-0.5, -0.5), vec2(0.5, -0.5), vec2(0.5, 0.5), vec2(-0.5, 0.5)]
-  var patch = Patch.new()
-  patch.add(corners.map(corner => center + corner * side))
-  patch
+  Patch.of(corners.map(corner => center + corner * side))
 }
 
 fn Piece.center(self) -> Point {
@@ -148,11 +192,14 @@ fn Piece.sides(self) -> List<(Point, Point)> {
 
 // Cuts a convex polygon along the line through two points, and keeps what's on the left.
 fn part_left_of(corners: [Point], from: Point, to: Point) -> List<Point> {
+  polygon_where(corners, corner => (to - from).cross(corner - from))
+}
+
+fn polygon_where(corners: [Point], level: fn(Point) -> F64) -> List<Point> {
   var kept = List<Point>()
   for i, corner in corners {
     next = corners[(i + 1) % corners.size]
-    here = (to - from).cross(corner - from)
-    there = (to - from).cross(next - from)
+    (here, there) = (level(corner), level(next))
     if here >= 0.0 { kept.push(corner) }
     if (here < 0.0) != (there < 0.0) { kept.push(corner.mix(next, here / (here - there))) }
   }

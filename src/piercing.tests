@@ -2,7 +2,7 @@
 import random { Rng }
 import ./carton
 import ./design { Design, Panel, Position }
-import ./drawing { anywhere, bend, corners, rectangle, scrambled }
+import ./drawing { anywhere, bend, corners, rectangle, scrambled, strip }
 
 // A wall and a top hold a prop, which comes straight down on the floor at (30, 10) or near it.
 data Piercing {
@@ -150,4 +150,10 @@ fn with_slot(take design: Design, reach: F64, half_width: F64) -> Design {
   }
 
   design
+}
+
+test "board that's creased just above a corner can't go out through it" {
+  // The shelf e touches the wall b 0.25 mm above the floor a, and f slopes down from there.
+  design = strip([14.0, 10.25, 20.0, 10.0, 20.0, 10.0], [-90.0, -90.0, -90.0, -90.0, 135.0])
+  expect cuts_in(design) == [["e", "f", "a", "b"]]
 }

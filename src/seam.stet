@@ -43,7 +43,7 @@ pub type Seams { pub readonly all: List<Seam>, tree: bvh.Tree }
 pub fn Seams.new(net: Net, folded: Folded) -> Seams {
   met = net.creases.filter(crease => loops.is_met(net, folded, crease))
   plain = Seams.of(met.flat_map(crease => {
-    turn = if crease.direction is :valley { crease.angle } else { -crease.angle }
+    turn = crease.turn()
     crease.stretches.map(stretch => {
       box = box_around(net, folded, crease.first, stretch)
       Seam { first: crease.first, second: crease.second, turn, stretch, far_stretch: stretch, box }
@@ -90,7 +90,7 @@ fn Seams.widen(self, net: Net, folded: Folded, seams: [Seam], both_ways: Bool) -
   wider
 }
 
-fn box_around(net: Net, folded: Folded, panel: Int, stretch: Edge) -> Bounds<F64> {
+pub fn box_around(net: Net, folded: Folded, panel: Int, stretch: Edge) -> Bounds<F64> {
   folded.poses[panel].box_around([stretch.from, stretch.to]).expand(net.slack())
 }
 

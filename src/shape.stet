@@ -78,6 +78,17 @@ pub fn Edge.part(self, start: F64, end: F64) -> Edge {
   Edge { from: @from + @heading() * start, to: @from + @heading() * end }
 }
 
+// The rectangle that reaches this far to each side of the edge.
+pub fn Edge.band(self, left: F64, right: F64) -> Patch {
+  across = @heading().perpendicular()
+  Patch.of([
+    @from - across * right,
+    @to - across * right,
+    @to + across * left,
+    @from + across * left,
+  ])
+}
+
 // Whether both ends are near the endless line through the other edge.
 pub fn Edge.is_along(self, line: Edge, tolerance: F64) -> Bool {
   line.length() > 0.0 and [@from, @to].all(end => line.view(end).y.abs() <= tolerance)
@@ -86,6 +97,8 @@ pub fn Edge.is_along(self, line: Edge, tolerance: F64) -> Bool {
 // What's left of the edge where none of the others runs back along it.
 pub fn Edge.without(self, others: [Edge], tolerance: F64) -> List<Edge> {
   shared = others.filter_map(other => @shared_with(other, tolerance))
+  if shared.is_empty() { return [self] }
+
   var rest = List<Edge>(), from = @from
   for stretch in shared.sorted_by(stretch => @view(stretch.from).x) {
     if @view(stretch.from).x - @view(from).x > tolerance {
