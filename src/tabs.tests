@@ -208,3 +208,11 @@ test "a tab that's beside its target, in its plane, misses for that reason alone
   expect results(strip([10.0, 10.0], [0.0]), tabs).map(tab => tab.misses)
     == [[:too_little_overlap], [:too_little_overlap]]
 }
+
+test "a hem that's sprung open is still in a tab's way" {
+  // The hem a lies under all of the tab f, and its edge rises toward it.
+  (width, angle) = each((2.0, 172.0), (10.0, 177.7))
+  design = strip([width, 30.0, 10.0, 30.0, 9.6, width], [angle, 90.0, 90.0, 90.0, 90.0])
+  missed = result(design, glue("f", :reverse, "b", :print))
+  expect missed.fit.in_the_way == ["a"] and missed.misses == [:too_little_overlap]
+}
