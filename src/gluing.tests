@@ -219,3 +219,33 @@ test "a hem of any outline takes from a tab's overlap just what it covers" {
 
   expect covered_count > 200
 }
+
+test "a hem that's open by any angle takes from a tab's overlap just what's under the tab" {
+  set_time_limit(120s)
+  var rng = random.new(3), covered_count = 0
+  for _ in 0..500 {
+    // The hem's tip rises to the tab, or part of the way. On the reverse side it isn't in the way.
+    height = [0.4, 0.8, 4.0, 12.0][rng.below(4)]
+    rise = height * [1.0, rng.float()][rng.below(2)]
+    angle = 180.0 - (rise / 30.0).asin().to_degrees()
+    is_inside = rng.chance(0.8)
+    var drawn = random_tube(edit rng, height, 0, 0)
+    drawn.panels[0] = rectangle("target", -49, -40, 49, 100)
+    drawn.panels.push(random_panel(edit rng, "hem", 30, ((x, y)) => (-49.0 - x, y)))
+    drawn.creases.push(bend("target", "hem", if is_inside { angle } else { -angle }))
+    drawn.tabs = [drawing.glue("tab", :reverse, "target", :print)]
+
+    design = scrambled(edit rng, drawn)
+    (tab, hem) = (placed(design, "tab"), placed(design, "hem"))
+
+    // If they meet only inside each other's boards, either could be on top.
+    if heights_over(hem, tab).all(z => z > height - 0.22) { continue }
+
+    covered = if is_inside { share_over(tab, hem) } else { 0.0 }
+    fit = carton.check(design).findings.tabs[0].fit
+    expect fit.overlap.is_near(share_over(tab, placed(design, "target")) - covered, 0.00006)
+    if covered > 0.0001 { covered_count += 1 }
+  }
+
+  expect covered_count > 200
+}
