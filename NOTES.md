@@ -30,6 +30,6 @@
 - Where creases hide a cut from the faces, it's found by following the board from one face of the wall to the other. That's done only more than half the thickness in from the wall's edges, or a whole thickness if the wall is creased there. It's named by the panels that come out on the two sides.
 - Panels don't bend, so a flap can't weave through a slit in the panel that it lies flat on.
 - A tab is on the wrong side if any of it that's over the target is more than half the thickness behind the target's plane.
-- A tab's overlap is its shadow on the target, less any part where another panel has to lie flat between them.
+- A tab's overlap is its shadow on the target, less any part where another panel, flat or tilted, has to lie between them.
 - Tabs are glued in the file's order. If two need opposite orders of the same layers, the later one misses. If two want the same spot and nothing else says which is nearer, the earlier one is in the later one's way.
 - Gaps are rounded to 0.001 mm, overlaps to 0.01% and a loop's angle to 0.0001°, before they're compared. A value that equals its limit passes.

@@ -2,35 +2,50 @@
 import ./fold { Folded }
 import ./layers { Layers }
 import ./net { Net, Tab }
-import ./overlay { Overlay, are_parallel }
+import ./overlay { Overlay }
+import ./patch { Patch, Point }
 import ./section { is_past }
 
-// The panels that lie flat between a tab and its target, as overlays on the target. A panel that
-// could just as well be outside the two isn't counted.
+// The parts of panels that lie between a tab and its target, as overlays on the target. A panel
+// that could just as well be outside the two isn't counted.
 pub fn between(net: Net, folded: Folded, layers: Layers, tab: Tab, over: Overlay) -> List<Overlay> {
   reach = folded.poses[tab.target].box_around(over.patch.corners()).expand(net.slack())
-  var covers = List<Overlay>()
-  for panel in folded.panels_near(reach.union(folded.boxes[tab.panel])) {
-    if panel == tab.panel or panel == tab.target { continue }
-    if not are_parallel(folded, panel, tab.target) { continue }
-
-    cover = Overlay(net, folded, panel, tab.target)
-    common = cover.patch.intersection(over.patch)
-    height = cover.heights(common)?.middle() else continue
-    tab_height = over.heights(common)?.middle() else continue
+  folded.panels_near(reach.union(folded.boxes[tab.panel])).filter_map(panel => {
+    if panel == tab.panel or panel == tab.target { return none }
 
     // Heights decide where they're far enough apart, and otherwise the creases may.
-    is_over_target = is_clear(height * tab.target_side.sign, net.slack())
-      else layers.must_be_on(folded, panel, tab.target, tab.target_side)
-    is_under_tab = is_clear((tab_height - height) * tab.target_side.sign, net.slack())
-      else layers.must_be_on(folded, panel, tab.panel, tab.glue_side)
-    if is_over_target and is_under_tab { covers.push(cover) }
-  }
+    cover = Overlay(net, folded, panel, tab.target)
+    var patch = cover.patch.intersection(over.patch)
+    sign = tab.target_side.sign
+    if clear_part(patch, net.slack(), point => cover.height_at(point) * sign) is some(part) {
+      patch = part
+    } else if not layers.must_be_on(folded, panel, tab.target, tab.target_side) {
+      return none
+    }
 
-  covers
+    if clear_part(
+      patch,
+      net.slack(),
+      point => (over.height_at(point) - cover.height_at(point)) * sign,
+    ) is some(part) {
+      patch = part
+    } else if not layers.must_be_on(folded, panel, tab.panel, tab.glue_side) {
+      return none
+    }
+
+    if patch.is_empty() { none } else { Overlay { ..cover, patch } }
+  })
 }
 
-// Whether a distance is positive, or none if it's too small to say.
-fn is_clear(distance: F64, slack: F64) -> Bool? {
-  if is_past(distance.abs(), slack) { distance > 0.0 } else { none }
+// The part of a patch where a distance is positive, or none if it's too small to say anywhere.
+// Board stays on the side that it's clear on, unless it comes out of the other too.
+fn clear_part(patch: Patch, slack: F64, distance: fn(Point) -> F64) -> Patch? {
+  is_ahead = patch.corners().any(corner => is_past(distance(corner), slack))
+  is_behind = patch.corners().any(corner => is_past(-distance(corner), slack))
+  match (is_ahead, is_behind) {
+    (false, false) => none
+    (true, false) => patch
+    (false, true) => Patch.new()
+    (true, true) => patch.part_where(distance)
+  }
 }

@@ -23,7 +23,7 @@ pub fn flush_with(net: Net, folded: Folded, wall: Int) -> List<Overlay> {
   })
 }
 
-pub fn are_parallel(folded: Folded, a: Int, b: Int) -> Bool {
+fn are_parallel(folded: Folded, a: Int, b: Int) -> Bool {
   folded.poses[a].normal().cross(folded.poses[b].normal()).length() <= max_slope
 }
 

@@ -6,6 +6,7 @@ import ./layers { Layers }
 import ./net { Net, Tab }
 import ./numbers { rounded }
 import ./overlay { Overlay }
+import ./patch { Patch }
 import ./section { Span, is_past }
 
 // A tab is edge on to its target if the cosine of their angle is this small.
@@ -209,9 +210,15 @@ fn measure(
   Fit {
     facing,
     gap: rounded(max(max(heights.high, -heights.low) - net.thickness, 0.0), 3),
-    overlap: rounded(glued.area() / net.panels[tab.panel].shape.patch.area(), 4),
-    in_the_way: covers.map(layer => net.panels[layer.panel].name),
+    overlap: share_of(net, tab, glued),
+    in_the_way: covers
+      .filter(layer => share_of(net, tab, layer.patch) > 0.0)
+      .map(layer => net.panels[layer.panel].name),
   }
+}
+
+fn share_of(net: Net, tab: Tab, part: Patch) -> F64 {
+  rounded(part.area() / net.panels[tab.panel].shape.patch.area(), 4)
 }
 
 // How far the tab's plane is out from the named side of the target's, where it's over the target.

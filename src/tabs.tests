@@ -1,6 +1,6 @@
 import ./carton
 import ./design { Design }
-import ./drawing { corners, glue, letter, moved, strip, turned }
+import ./drawing { bend, corners, glue, letter, moved, rectangle, strip, turned }
 
 fn results(design: Design, tabs: [design.Tab]) -> List<TabResult> {
   carton.check(Design { ..design, tabs }).findings.tabs
@@ -215,4 +215,20 @@ test "a hem that's sprung open is still in a tab's way" {
   design = strip([width, 30.0, 10.0, 30.0, 9.6, width], [angle, 90.0, 90.0, 90.0, 90.0])
   missed = result(design, glue("f", :reverse, "b", :print))
   expect missed.fit.in_the_way == ["a"] and missed.misses == [:too_little_overlap]
+}
+
+test "a tongue that slants through slots in a tab and its target is only in the way between them" {
+  // The tab f is 2 mm above a. The tongue h goes down through both at 45°, from 5 mm to 7 mm along.
+  var design = strip([10.0, 20.0, 10.0, 30.0, 8.0, 12.0], [0.0, 90.0, 90.0, 90.0, 90.0])
+  design.panels[0].holes = [corners(6.5, 5, 1, 10)]
+  design.panels[5].holes = [corners(82.5, 5, 1, 10)]
+  design.panels += [rectangle("g", -7, 5, 7, 10), rectangle("h", -27, 5, 20, 10)]
+  design.creases += [bend("a", "g", 90), bend("g", "h", 135)]
+  fit = result(design, glue("f", :reverse, "a", :print)).fit
+  expect fit.in_the_way == ["h"] and fit.overlap == (170.0 / 230.0).round_to(4)
+}
+
+test "a wall that leans over a tab's end by a hair isn't named as in its way" {
+  design = strip([30.0, 10.0, 30.0, 9.6, 31.0], [90.01, 89.99, 90.0, 90.0])
+  expect result(design, inside()).fit.in_the_way == []
 }
