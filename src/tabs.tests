@@ -232,3 +232,10 @@ test "a wall that leans over a tab's end by a hair isn't named as in its way" {
   design = strip([30.0, 10.0, 30.0, 9.6, 31.0], [90.01, 89.99, 90.0, 90.0])
   expect result(design, inside()).fit.in_the_way == []
 }
+
+test "two tabs can't have the same spot, whichever panel of each is called the tab" {
+  hems = strip([8.0, 10.0, 8.0], [180.0, 180.0])
+  first = each(glue("a", :print, "b", :print), glue("b", :print, "a", :print))
+  second = each(glue("c", :print, "b", :print), glue("b", :print, "c", :print))
+  expect results(hems, [first, second]).map(tab => tab.fit.in_the_way) == [[], ["a"]]
+}
