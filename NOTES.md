@@ -31,5 +31,6 @@
 - Panels don't bend, so a flap can't weave through a slit in the panel that it lies flat on.
 - A tab is on the wrong side if any of it that's over the target is more than half the thickness behind the target's plane.
 - A tab's overlap is its shadow on the target, less any part where another panel, flat or tilted, has to lie between them.
-- Tabs are glued in the file's order. If two need opposite orders of the same layers, the later one misses. If two want the same spot and nothing else says which is nearer, the earlier one is in the later one's way.
+- Tabs are glued in the file's order. If two need opposite orders of the same layers, the later one misses.
+- Where the creases leave the order of layers open, one order is chosen for all of the tabs. Each tab in turn has the other layers put out of its way, unless that makes a tab miss or a bad stack and the other order doesn't. So if two need the same spot, the earlier one gets it, whichever panel of each is called the tab.
 - Gaps are rounded to 0.001 mm, overlaps to 0.01% and a loop's angle to 0.0001°, before they're compared. A value that equals its limit passes.

@@ -21,7 +21,7 @@ import ./seam { Bed, Leaf, Seam, Seams, max_slope }
 import ./patch { Point }
 
 pub type Layers {
-  facts: Facts,
+  pub readonly facts: Facts,
   stacks: List<List<Overlay>>,  // for each panel, those that are flush with it
   pub readonly cuts: List<Cut>,
   pub readonly tangles: List<Tangle>,
@@ -65,25 +65,29 @@ pub fn Layers.new(net: Net, folded: Folded) -> Layers {
   layers
 }
 
-// Whether a panel that's flush with a wall is known to be on this side of it.
-pub fn Layers.must_be_on(self, folded: Folded, panel: Int, wall: Int, side: Side) -> Bool {
-  @facts.value_of(is_on_print(folded, panel, wall)) == (side is :print)
-}
-
 // Puts a tab on its side of a target that it's flush with, or returns false if it can't be there.
 pub fn Layers.glue(edit self, folded: Folded, tab: Tab) -> Bool {
-  @facts.learn(is_on_print(folded, tab.panel, tab.target), tab.target_side is :print)
+  @facts.learn(is_on(folded, tab.panel, tab.target, tab.target_side), true)
 }
 
-// Puts a panel on this side of a wall, if they're flush and their order is still open.
-pub fn Layers.choose(edit self, net: Net, folded: Folded, panel: Int, wall: Int, side: Side) {
+// All that would be known if an open question had this answer, or none if that makes a tangle.
+pub fn Layers.supposing(self, net: Net, folded: Folded, question: Term, answer: Bool) -> Facts? {
+  var facts = @facts
+  _ = facts.learn(question, answer)
+  if deduce(net, folded, @stacks, edit facts).is_empty() { facts } else { none }
+}
+
+// Answers a question about the order of the layers that's still open.
+pub fn Layers.choose(edit self, net: Net, folded: Folded, question: Term, answer: Bool) {
   claim @follows(old self)
 
-  order = is_on_print(folded, panel, wall)
-  if @is_flush(panel, wall) and @facts.value_of(order) is none {
-    _ = @facts.learn(order, side is :print)
-    @settle(net, folded)
-  }
+  _ = @facts.learn(question, answer)
+  @settle(net, folded)
+}
+
+// Whether a panel is on this side of a wall that it lies flat against.
+pub fn is_on(folded: Folded, panel: Int, wall: Int, side: Side) -> Term {
+  is_on_print(folded, panel, wall).flipped_if(side is :reverse)
 }
 
 fn Layers.is_flush(self, panel: Int, wall: Int) -> Bool {
@@ -207,16 +211,35 @@ pub fn Layers.settle(edit self, net: Net, folded: Folded) {
   claim @follows(old self)
   claim if Facts.learn returned false { @tangles.size > 0 }
 
+  for panels in deduce(net, folded, @stacks, edit @facts) { @add_tangle(net, panels) }
+}
+
+// Adds to the facts all that follows from stacks of three, and returns those that have no order.
+fn deduce(net: Net, folded: Folded, stacks: [List<Overlay>], edit facts: Facts) -> List<[Int; 3]> {
+  claim if Facts.learn returned false { result.size > 0 }
+
+  var tangled = List<[Int; 3]>()
   loop {
-    known_before = @facts.count()
-    for middle in 0..@stacks.size { @order_around(net, folded, middle) }
-    if @facts.count() == known_before { return }
+    known_before = facts.count()
+    for middle, stack in stacks {
+      tangled.append(order_around(net, folded, middle, stack, edit facts))
+    }
+
+    if facts.count() == known_before { return tangled }
   }
 }
 
-fn Layers.order_around(edit self, net: Net, folded: Folded, middle: Int) {
-  stack = @stacks[middle]
-  sides = stack.map(layer => @facts.value_of(is_on_print(folded, layer.panel, middle)))
+fn order_around(
+  net: Net,
+  folded: Folded,
+  middle: Int,
+  stack: [Overlay],
+  edit facts: Facts,
+) -> List<[Int; 3]> {
+  claim if Facts.learn returned false { result.size > 0 }
+
+  var tangled = List<[Int; 3]>()
+  sides = stack.map(layer => facts.value_of(is_on_print(folded, layer.panel, middle)))
   for i, upper in stack {
     if sides[i] != true { continue }
     for j, lower in stack {
@@ -224,13 +247,13 @@ fn Layers.order_around(edit self, net: Net, folded: Folded, middle: Int) {
 
       order = is_on_print(folded, upper.panel, lower.panel)
       lower_faces_up = lower.pose.normal().z > 0.0
-      if @facts.value_of(order) == lower_faces_up { continue }
+      if facts.value_of(order) == lower_faces_up { continue }
       if upper.patch.intersection(lower.patch).is_sliver(net.slack() / 2.0) { continue }
-      if not @facts.learn(order, lower_faces_up) {
-        @add_tangle(net, [lower.panel, middle, upper.panel])
-      }
+      if not facts.learn(order, lower_faces_up) { tangled.push([lower.panel, middle, upper.panel]) }
     }
   }
+
+  tangled
 }
 
 // One mistake can upset many triples of a stack, so a panel is named in only one tangle.

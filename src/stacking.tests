@@ -97,7 +97,7 @@ fn Bond.tab(self, widths: [Int]) -> Tab {
   }
 }
 
-test "a stack is sound only if its tabs can all stick at once" {
+test "a stack is sound just when its tabs can all stick at once" {
   set_time_limit(120s)
   var rng = random.new(1), verdicts = Map<(Bool, Bool), Int>()
   all_orders = List.filled_by(7, orders)
@@ -119,12 +119,8 @@ test "a stack is sound only if its tabs can all stick at once" {
       tabs: bonds.map(bond => bond.tab(widths)),
     }
 
-    // Tabs with some overlap to spare could share a spot in a way that the file's order rules out.
     is_sound = carton.check(scrambled(edit rng, drawn)).findings.is_sound()
-    if needs_all or is_sound {
-      expect (widths, valleys, bonds, is_sound) == (widths, valleys, bonds, can_stick)
-    }
-
+    expect (widths, valleys, bonds, is_sound) == (widths, valleys, bonds, can_stick)
     verdicts.increment((needs_all, is_sound))
   }
 

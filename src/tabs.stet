@@ -1,11 +1,12 @@
 // Measures each glue tab against its target, and decides whether it sticks.
-import ./cover
+import ./cover { Cover }
 import ./design { Side }
 import ./fold { Folded }
 import ./layers { Layers }
-import ./net { Net, Tab }
+import ./net { Net, Tab, precision }
 import ./numbers { rounded }
 import ./overlay { Overlay }
+import ./parity { Facts, Term }
 import ./patch { Patch }
 import ./section { Span, is_past }
 
@@ -106,7 +107,15 @@ pub fn check_all(net: Net, folded: Folded, edit layers: Layers) -> List<TabResul
   }
 
   layers.settle(net, folded)
-  stack_in_order(net, folded, edit layers, overlays, facings)
+  covers = List.filled_by(net.tabs.size, i => {
+    if facings[i] is :correct {
+      cover.candidates(net, folded, net.tabs[i], overlays[i])
+    } else {
+      List<Cover>()
+    }
+  })
+
+  clear_the_way(net, folded, edit layers, overlays, covers)
 
   var results = List<TabResult>()
   for i, tab in net.tabs {
@@ -125,7 +134,8 @@ pub fn check_all(net: Net, folded: Folded, edit layers: Layers) -> List<TabResul
       if results[j].misses.is_empty() { is_in_place(overlays[j], net.tabs[j], net.thickness) }
     }
 
-    results.push(result_for(net, tab, measure(net, folded, layers, tab, overlays[i], facings[i])))
+    fit = measure(net, tab, overlays[i], facings[i], in_the_way(covers[i], layers.facts))
+    results.push(result_for(net, tab, fit))
   }
 
   results
@@ -168,53 +178,79 @@ fn stick(net: Net, folded: Folded, edit layers: Layers, tab: Tab, over: Overlay)
   if is_flush and not layers.glue(folded, tab) { :behind } else { :correct }
 }
 
-// Two tabs can't both have the same spot. If nothing else says which gets it, the earlier one does.
-fn stack_in_order(
+// Settles the order of the layers wherever that's still open and matters to a tab. Each tab in turn
+// has the others put out of its way, unless that does harm and the other order doesn't.
+fn clear_the_way(
   net: Net,
   folded: Folded,
   edit layers: Layers,
   overlays: [Overlay],
-  facings: [Facing],
+  covers: [List<Cover>],
 ) {
-  for i, tab in net.tabs {
-    for j, earlier in net.tabs[..i] {
-      if earlier.target != tab.target or earlier.target_side != tab.target_side { continue }
-      if facings[i] is not :correct or facings[j] is not :correct { continue }
-      if overlays[i].patch.intersection(overlays[j].patch).is_empty() { continue }
-      layers.choose(net, folded, earlier.panel, tab.panel, tab.glue_side)
+  claim layers.follows(old layers)
+
+  for candidates in covers {
+    for layer in candidates {
+      question = layer.is_in_the_way
+      if layers.facts.value_of(question) is not none or layer.patch.is_sliver(precision) {
+        continue
+      }
+
+      gives_way = does_harm(net, folded, layers, overlays, covers, question, false)
+        and not does_harm(net, folded, layers, overlays, covers, question, true)
+      layers.choose(net, folded, question, gives_way)
     }
   }
 }
 
-fn measure(
+// Whether an answer would make a tangle, or leave a tab short that has enough overlap so far.
+fn does_harm(
   net: Net,
   folded: Folded,
   layers: Layers,
-  tab: Tab,
-  over: Overlay,
-  facing: Facing,
-) -> Fit {
-  claim result.facing == facing
-  claim is_within_gap(over, result.gap, net.thickness)
-
-  covers = if facing is :correct {
-    cover.between(net, folded, layers, tab, over)
-  } else {
-    List<Overlay>()
+  overlays: [Overlay],
+  covers: [List<Cover>],
+  question: Term,
+  answer: Bool,
+) -> Bool {
+  facts = layers.supposing(net, folded, question, answer) else return true
+  for i, tab in net.tabs {
+    (before, after) = (in_the_way(covers[i], layers.facts), in_the_way(covers[i], facts))
+    if after.size > before.size
+        and overlap(net, tab, overlays[i], after)
+          < tab.min_overlap
+          <= overlap(net, tab, overlays[i], before) {
+      return true
+    }
   }
 
-  var glued = over.patch
-  for layer in covers { glued = glued.without(layer.patch) }
+  false
+}
+
+fn in_the_way(candidates: [Cover], facts: Facts) -> List<Cover> {
+  candidates.filter(layer => facts.value_of(layer.is_in_the_way) == true)
+}
+
+// The covers are those that are in the way.
+fn measure(net: Net, tab: Tab, over: Overlay, facing: Facing, covers: [Cover]) -> Fit {
+  claim result.facing == facing
+  claim is_within_gap(over, result.gap, net.thickness)
 
   heights = heights_of(net, tab, over)
   Fit {
     facing,
     gap: rounded(max(max(heights.high, -heights.low) - net.thickness, 0.0), 3),
-    overlap: share_of(net, tab, glued),
+    overlap: overlap(net, tab, over, covers),
     in_the_way: covers
       .filter(layer => share_of(net, tab, layer.patch) > 0.0)
       .map(layer => net.panels[layer.panel].name),
   }
+}
+
+fn overlap(net: Net, tab: Tab, over: Overlay, covers: [Cover]) -> F64 {
+  var glued = over.patch
+  for layer in covers { glued = glued.without(layer.patch) }
+  share_of(net, tab, glued)
 }
 
 fn share_of(net: Net, tab: Tab, part: Patch) -> F64 {

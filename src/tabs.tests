@@ -239,3 +239,12 @@ test "two tabs can't have the same spot, whichever panel of each is called the t
   second = each(glue("c", :print, "b", :print), glue("b", :print, "c", :print))
   expect results(hems, [first, second]).map(tab => tab.fit.in_the_way) == [[], ["a"]]
 }
+
+test "an earlier tab gives up a spot that it can spare, if a later one needs it" {
+  hems = strip([8.0, 10.0, 8.0], [180.0, 180.0])
+  tabs = [
+    design.Tab { ..glue("a", :print, "b", :print), min_overlap: 0.25 },
+    glue("c", :print, "b", :print),
+  ]
+  expect results(hems, tabs).map(tab => (tab.fit.overlap, tab.misses)) == [(0.25, []), (1.0, [])]
+}
