@@ -2,12 +2,11 @@
 // their edges and join them all. Panels are known by their position in the design.
 import graph
 import json
-import vectors { Vec3, vec2 }
-import extra/space { Bounds }
+import vectors { vec2 }
 import extra/space/bvh
 import ./design { Design, Direction, Position, Side }
 import ./patch { Point }
-import ./shape { Edge, Shape }
+import ./shape { Edge, Shape, box_around }
 
 // Two points of a drawing are the same if they're within this many millimeters.
 pub const precision = 0.01
@@ -260,10 +259,6 @@ fn refuse_overlaps(panels: [Panel]) fails Refusal {
       if not common.is_sliver(precision) { fail pair_refusal(panel, panels[other], :overlapping) }
     }
   }
-}
-
-fn box_around(points: [Point]) -> Bounds<F64> {
-  Bounds.from_points(points.map(point => Vec3.of(point, 0.0)))
 }
 
 fn refuse_loose_panels(panels: [Panel], creases: [Crease]) fails Refusal {

@@ -2,7 +2,7 @@
 // both sides of another. So this takes all that's inside a wall's board, whichever panels it's made
 // of, and sees whether it joins the wall's two faces. A wall is one panel, or the two of a crease.
 import graph { UnionFind }
-import vectors { Vec3, vec3 }
+import vectors { Vec3, vec2, vec3 }
 import extra/space { Bounds }
 import extra/space/bvh
 import extra/space/shapes
@@ -14,7 +14,7 @@ import ./net { Crease, Net, precision }
 import ./patch { Patch, Point, hair }
 import ./seam { max_slope }
 import ./section { is_past }
-import ./shape { Edge, Shape }
+import ./shape { Edge, Shape, box_around }
 
 // A crease's wall is around one of its stretches, which has the first panel on its left.
 type Wall = panel(Int) | crease(Crease, Edge)
@@ -65,8 +65,8 @@ pub fn find(net: Net, folded: Folded, face_cuts: [Cut], layer_cuts: [Cut]) -> Li
 }
 
 // Board that only catches the wall's edge doesn't pass through it, and pieces that only touch
-// aren't joined. So both have their open edges trimmed off. That's slow, and is done only for the
-// panels that would pass through without it.
+// aren't joined. So both have their open edges trimmed off. That's slow, and is done only around
+// the board that would pass through without it.
 fn Wall.passages(
   self,
   net: Net,
@@ -82,20 +82,25 @@ fn Wall.passages(
   rough = near.flat_map(panel => cells(net, folded, slabs, panel, net.panels[panel].shape.patch))
   suspects = passages_among(net, rough)
     .filter(passage => not named.has(net, passage, self))
-    .flat_map(passage => passage.cells.map(cell => cell.panel))
+    .flat_map(passage => passage.cells)
   if suspects.is_empty() { return [] }
 
   // A crease is the wall's edge too, if the panel beyond it soon ends. That panel may turn aside,
   // and so can need twice the length to come out of the other's board.
   width = (net.slack() + precision) * if self is :panel(_) { 1.0 } else { 2.0 }
   edges = slabs.flat_map(slab => open_edges(net.panels[slab.panel].shape, slab.joint))
-  for edit slab in slabs { slab.patch = trimmed(slab.patch, edges, width) }
+  spots = suspects.flat_map(cell => cell.spots.map(spot => spot.xy()))
+  for edit slab in slabs { slab.patch = trimmed(slab.patch, spots, edges, width) }
 
-  passages_among(net, Set.of(suspects).keys().flat_map(panel => {
+  var inside = List<Cell>()
+  for panel, group in suspects.group_by(cell => cell.panel) {
     shape = net.panels[panel].shape
-    patch = trimmed(shape.patch, open_edges(shape, joints[panel]), 2.0 * precision)
-    cells(net, folded, slabs, panel, patch)
-  }))
+    corners = group.flat_map(cell => cell.corners)
+    patch = trimmed(shape.patch, corners, open_edges(shape, joints[panel]), 2.0 * precision)
+    inside.append(cells(net, folded, slabs, panel, patch))
+  }
+
+  passages_among(net, inside)
 }
 
 fn Wall.panels(self) -> List<Int> {
@@ -147,13 +152,16 @@ fn open_edges(shape: Shape, joints: [Edge]) -> List<Edge> {
   shape.edges.flat_map(edge => edge.without(joints, precision)).filter(edge => edge.length() > hair)
 }
 
-// Takes off what's within `width` of any of the edges.
-fn trimmed(take patch: Patch, edges: [Edge], width: F64) -> Patch {
-  for edge in edges {
-    patch = patch.without(edge.part(-width, edge.length() + width).band(left: width, right: width))
+// The part of a patch that's in the box around some points, less what's within `width` of an edge.
+fn trimmed(patch: Patch, around: [Point], edges: [Edge], width: F64) -> Patch {
+  box = box_around(around).expand(precision)
+  (low, high) = (box.low.xy(), box.high.xy())
+  var rest = patch.intersection(Patch.of([low, vec2(high.x, low.y), high, vec2(low.x, high.y)]))
+  for edge in edges.filter(edge => edge.box().expand(2.0 * width).intersects(box)) {
+    rest = rest.without(edge.part(-width, edge.length() + width).band(left: width, right: width))
   }
 
-  patch
+  rest
 }
 
 // The parts of a panel's patch that are in the slabs, or just past their faces.
@@ -175,7 +183,7 @@ fn passages_among(net: Net, cells: [Cell]) -> List<Passage> {
 
   // A crease's two panels may be drawn a little apart.
   gap = precision + hair
-  boxes = cells.map(cell => Bounds.from_points(cell.corners.map(corner => Vec3.of(corner, 0.0))))
+  boxes = cells.map(cell => box_around(cell.corners))
   tree = bvh.new(boxes)
   var groups = UnionFind(), near = List<Int>()
   for i, cell in cells {

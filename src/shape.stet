@@ -159,7 +159,7 @@ fn welded(edges: [Edge], tolerance: F64) -> List<Edge> {
 
 fn first_corner_near(corner: Point, edges: [Edge], tree: bvh.Tree, tolerance: F64) -> Point {
   var near = List<Int>()
-  tree.query_box(Bounds.from_points([Vec3.of(corner, 0.0)]).expand(tolerance), edit near)
+  tree.query_box(box_around([corner]).expand(tolerance), edit near)
   first = near.filter(other => (edges[other].from - corner).length() <= tolerance).min()
   edges[first else panic("each corner starts an edge")].from
 }
@@ -227,7 +227,11 @@ fn trapezoid(below: Edge, above: Edge, left: F64, right: F64) -> List<Point> {
   ]
 }
 
-fn Edge.box(self) -> Bounds<F64> { Bounds.from_points([Vec3.of(@from, 0.0), Vec3.of(@to, 0.0)]) }
+pub fn box_around(points: [Point]) -> Bounds<F64> {
+  Bounds.from_points(points.map(point => Vec3.of(point, 0.0)))
+}
+
+pub fn Edge.box(self) -> Bounds<F64> { box_around([@from, @to]) }
 
 fn Edge.left(self) -> F64 { min(@from.x, @to.x) }
 fn Edge.right(self) -> F64 { max(@from.x, @to.x) }

@@ -56,6 +56,16 @@ teeth = [[[15 - i / 1000, 10], [15 - (i + 0.5) / 1000, 1]] for i in range(5000)]
 comb = [[10, 0], [15, 0], *(corner for tooth in teeth for corner in tooth), [10, 10]]
 expect_exit(0, panels=[square("a", 0, 0), {"name": "b", "outline": comb}], creases=[crease("a", "b", 179)])
 
+# A prop that just catches an edge with 50,000 corners.
+edge = [[29 - 29 * i / 50_000, 0.1 + 0.05 * math.sin(i)] for i in range(50_000)]
+floor = {"name": "floor", "outline": [[30, -10], [30, 10], [29.5, 10], *edge, [0, -10]]}
+prop = {"name": "prop", "outline": [[50, 0], [70, 0], [70, 10], [50, 10]]}
+expect_exit(
+    0,
+    panels=[floor, square("wall", 30, 0), square("top", 40, 0), prop],
+    creases=[crease("floor", "wall", 90), crease("wall", "top", 90), crease("top", "prop", 90)],
+)
+
 # A fringe of 10,000 flaps on one panel, and a curve of 10,000 facets that are narrower than the board.
 flaps = [square(f"{i}", i * 11, 10) for i in range(10_000)]
 base = {"name": "base", "outline": [[0, 0], [110_000, 0], [110_000, 10], [0, 10]]}
