@@ -248,3 +248,11 @@ test "an earlier tab gives up a spot that it can spare, if a later one needs it"
   ]
   expect results(hems, tabs).map(tab => (tab.fit.overlap, tab.misses)) == [(0.25, []), (1.0, [])]
 }
+
+test "a tab may equal a limit that has many decimals, such as a third or 1/32 of an inch" {
+  expect result(tube(0.4 + 0.79375), design.Tab { ..inside(), max_gap: 0.79375 }).misses == []
+
+  var drawn = strip([30.0, 10.0, 30.0, 10.0, 9.0], [90.0, 90.0, 90.0, 90.0])
+  drawn.panels[0].outline = corners(6, 0, 24, 20)
+  expect result(drawn, design.Tab { ..inside(), min_overlap: 1.0 / 3.0 }).misses == []
+}
