@@ -195,3 +195,17 @@ test "a crease may be pulled apart by just the allowance, and no more, at either
   if each(false, true) { design.creases[1] = bend("d", "c", 0) }
   expect open_loops(design, "a").map(open => open.gap) == if gap > allowance { [gap] } else { [] }
 }
+
+test "a loop that's within its limits is closed whatever their decimals" {
+  var rng = random.new(3)
+  for _ in 0..200 {
+    error = anywhere(edit rng, 0.001, 0.2)
+    bent = window(90, 90.0 + error, 0, 0)
+    expect open_loops(Design { ..bent, angle_tolerance: error }, "a") == []
+    expect open_loops(Design { ..bent, angle_tolerance: error - 0.0001 }, "a").size == 1
+
+    thickness = anywhere(edit rng, 0, 4)
+    expect open_loops(pulled_apart(thickness, thickness / 2.0 + 0.01), "a") == []
+    expect open_loops(pulled_apart(thickness, thickness / 2.0 + 0.011), "a").size == 1
+  }
+}

@@ -1,6 +1,9 @@
+import random
 import ./carton
 import ./design { Design }
-import ./drawing { bend, corners, glue, letter, moved, rectangle, strip, turned }
+import ./drawing {
+  anywhere, bend, corners, glue, letter, moved, rectangle, scrambled, strip, turned,
+}
 
 fn results(design: Design, tabs: [design.Tab]) -> List<TabResult> {
   carton.check(Design { ..design, tabs }).findings.tabs
@@ -255,4 +258,23 @@ test "a tab may equal a limit that has many decimals, such as a third or 1/32 of
   var drawn = strip([30.0, 10.0, 30.0, 10.0, 9.0], [90.0, 90.0, 90.0, 90.0])
   drawn.panels[0].outline = corners(6, 0, 24, 20)
   expect result(drawn, design.Tab { ..inside(), min_overlap: 1.0 / 3.0 }).misses == []
+}
+
+test "a tab that meets its limits passes whatever their decimals, and one that's short misses" {
+  var rng = random.new(1)
+  for _ in 0..500 {
+    (gap, share) = (anywhere(edit rng, 0.002, 3), anywhere(edit rng, 0.001, 0.999))
+    var drawn = tube(0.4 + gap)
+    drawn.panels[0].outline = corners(8.0 - 8.0 * share, 0, 22.0 + 8.0 * share, 20)
+    drawn = scrambled(edit rng, drawn)
+
+    exact = design.Tab { ..inside(), max_gap: gap, min_overlap: share }
+    expect (gap, share, result(drawn, exact).misses) == (gap, share, [])
+
+    strict = design.Tab { ..inside(), max_gap: gap - 0.001, min_overlap: share + 0.0001 }
+    expect result(drawn, strict).misses == [:too_far, :too_little_overlap]
+  }
+
+  expect result(tube(0, tab_angle: -90), design.Tab { ..inside(), min_overlap: 1e-9 }).fit.overlap
+    == 0
 }
