@@ -2,7 +2,7 @@
 import vectors { vec3 }
 import ./fold { Folded }
 import ./net { Crease, Net }
-import ./numbers { rounded }
+import ./numbers { rounded_within }
 import ./patch { Point }
 import ./section { is_past }
 
@@ -16,9 +16,9 @@ pub spec fn closes(net: Net, folded: Folded, crease: Crease) -> Bool {
   opaque
 
   allowance = net.thickness / 2.0 + 0.01 + 1e-7
-  angle_error(folded, crease) <= net.angle_tolerance
-    and parting(folded, crease, crease.axis.from) <= allowance
-    and parting(folded, crease, crease.axis.to) <= allowance
+  angle_error(net, folded, crease) <= net.angle_tolerance
+    and parting(net, folded, crease, crease.axis.from) <= allowance
+    and parting(net, folded, crease, crease.axis.to) <= allowance
 }
 
 // Checking each crease is enough, since every loop closes if all the creases fit one set of poses.
@@ -31,8 +31,11 @@ pub fn find(net: Net, folded: Folded) -> List<OpenLoop> {
 
     loops.push(OpenLoop {
       panels: path(folded, crease.first, crease.second).map(number => net.panels[number].name),
-      angle: angle_error(folded, crease),
-      gap: max(parting(folded, crease, crease.axis.from), parting(folded, crease, crease.axis.to)),
+      angle: angle_error(net, folded, crease),
+      gap: max(
+        parting(net, folded, crease, crease.axis.from),
+        parting(net, folded, crease, crease.axis.to),
+      ),
     })
   }
 
@@ -43,23 +46,23 @@ pub fn is_met(net: Net, folded: Folded, crease: Crease) -> Bool {
   claim result == closes(net, folded, crease)
 
   ends = [crease.axis.from, crease.axis.to]
-  angle_error(folded, crease) <= net.angle_tolerance
-    and not ends.any(end => is_past(parting(folded, crease, end), net.slack()))
+  angle_error(net, folded, crease) <= net.angle_tolerance
+    and not ends.any(end => is_past(parting(net, folded, crease, end), net.slack()))
 }
 
 // How far apart a crease's two panels put one of its points.
-fn parting(folded: Folded, crease: Crease, point: Point) -> F64 {
+fn parting(net: Net, folded: Folded, crease: Crease, point: Point) -> F64 {
   apart = folded.poses[crease.first].place(point) - folded.poses[crease.second].place(point)
-  rounded(apart.length(), 3)
+  rounded_within(apart.length(), 3, net.slack())
 }
 
 // How far the second panel is turned from where the crease would put it, in degrees.
-fn angle_error(folded: Folded, crease: Crease) -> F64 {
+fn angle_error(net: Net, folded: Folded, crease: Crease) -> F64 {
   wanted = folded.poses[crease.first].across(crease, crease.first)
   turn = folded.poses[crease.second].seen_from(wanted).motion.linear
   twice_sine = vec3(turn.y.z - turn.z.y, turn.z.x - turn.x.z, turn.x.y - turn.y.x).length()
   twice_cosine = turn.x.x + turn.y.y + turn.z.z - 1.0
-  rounded(twice_sine.atan2(twice_cosine).to_degrees(), 4)
+  rounded_within(twice_sine.atan2(twice_cosine).to_degrees(), 4, net.angle_tolerance)
 }
 
 // The panels from one to another, along the creases that were used for folding.

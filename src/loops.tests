@@ -2,6 +2,7 @@ import random
 import ./carton
 import ./design { Design, Panel, Position }
 import ./drawing { Angle, anywhere, bend, comb, letter, rectangle, scrambled, turned }
+import ./numbers { rounded }
 
 fn open_loops(design: Design, hold: Str) -> List<OpenLoop> {
   carton.check(design, hold).findings.open_loops

@@ -4,7 +4,7 @@ import ./design { Side }
 import ./fold { Folded }
 import ./layers { Layers }
 import ./net { Net, Tab, precision }
-import ./numbers { rounded }
+import ./numbers { rounded, rounded_within }
 import ./overlay { Overlay }
 import ./parity { Facts, Term }
 import ./patch { Patch }
@@ -71,9 +71,10 @@ pub spec fn faces_its_side(over: Overlay, tab: Tab, thickness: F64) -> Bool {
 // rounded.
 pub spec fn is_within_gap(over: Overlay, gap: F64, thickness: F64) -> Bool {
   any widest: F64 {
-    identical(gap, rounded(widest, 3)) and every corner in over.patch.corners() {
-      not (over.height_at(corner).abs() - thickness > widest)
-    }
+    (identical(gap, rounded(widest, 3)) or widest <= gap + 1e-7)
+      and every corner in over.patch.corners() {
+        not (over.height_at(corner).abs() - thickness > widest)
+      }
   }
 }
 
@@ -237,12 +238,20 @@ fn measure(net: Net, tab: Tab, over: Overlay, facing: Facing, covers: [Cover]) -
   claim is_within_gap(over, result.gap, net.thickness)
 
   heights = heights_of(net, tab, over)
+  widest = max(max(heights.high, -heights.low) - net.thickness, 0.0)
+  gap = rounded_within(widest, 3, tab.max_gap)
+  prove every corner in over.patch.corners() {
+    not (over.height_at(corner).abs() - net.thickness > widest)
+  }
+
+  prove identical(gap, rounded(widest, 3)) or widest <= gap + 1e-7
+
   Fit {
     facing,
-    gap: rounded(max(max(heights.high, -heights.low) - net.thickness, 0.0), 3),
+    gap,
     overlap: overlap(net, tab, over, covers),
     in_the_way: covers
-      .filter(layer => share_of(net, tab, layer.patch) > 0.0)
+      .filter(layer => rounded(share_of(net, tab, layer.patch), 4) > 0.0)
       .map(layer => net.panels[layer.panel].name),
   }
 }
@@ -250,11 +259,14 @@ fn measure(net: Net, tab: Tab, over: Overlay, facing: Facing, covers: [Cover]) -
 fn overlap(net: Net, tab: Tab, over: Overlay, covers: [Cover]) -> F64 {
   var glued = over.patch
   for layer in covers { glued = glued.without(layer.patch) }
-  share_of(net, tab, glued)
+  if glued.is_empty() { return 0.0 }
+
+  // Its limit is a lower one, so both are negated.
+  0.0 - rounded_within(-share_of(net, tab, glued), 4, -tab.min_overlap)
 }
 
 fn share_of(net: Net, tab: Tab, part: Patch) -> F64 {
-  rounded(part.area() / net.panels[tab.panel].shape.patch.area(), 4)
+  part.area() / net.panels[tab.panel].shape.patch.area()
 }
 
 // How far the tab's plane is out from the named side of the target's, where it's over the target.
