@@ -164,3 +164,16 @@ test "a crease that's left open isn't also called a cut" {
   findings = carton.check(design).findings
   expect findings.open_loops.size == 1 and findings.cuts.is_empty()
 }
+
+// A roll whose inner panel c ends in a flat crease, from `near` to `far` short of the bend between
+// a and b. The lip d goes on from there, to `past` beyond that bend.
+fn lipped_roll(near: F64, far: F64, past: F64, way: F64) -> Design {
+  var roll = strip([20.0, 10.0, 10.0, 1.0], [way, way, 0.0])
+  roll.panels[2].outline = [(30, 0), (40.0 - near, 0), (40.0 - far, 20), (30, 20)]
+  roll.panels[3].outline = [(40.0 - near, 0), (40.0 + past, 0), (40.0 + past, 20), (40.0 - far, 20)]
+  roll
+}
+
+test "a tapered lip that ends at a bend doesn't cut it" {
+  expect cuts_in(lipped_roll(0, 1.5, 0, 180)) == []
+}
