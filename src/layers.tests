@@ -1,6 +1,7 @@
+import random
 import ./carton
 import ./design { Design }
-import ./drawing { bend, corners, letter, rectangle, strip, turned }
+import ./drawing { anywhere, bend, corners, letter, rectangle, scrambled, strip, turned }
 
 fn cuts_in(design: Design) -> List<Cut> { carton.check(design).findings.cuts }
 
@@ -176,4 +177,16 @@ fn lipped_roll(near: F64, far: F64, past: F64, way: F64) -> Design {
 
 test "a tapered lip that ends at a bend doesn't cut it" {
   expect cuts_in(lipped_roll(0, 1.5, 0, 180)) == []
+}
+
+test "a lip cuts a bend just when it comes out of it, however its crease slants" {
+  var rng = random.new(1)
+  for _ in 0..1000 {
+    past = [0.0, 0.1, 0.21, 0.23, 1.0, 5.0][rng.below(6)]
+    (near, far) = (anywhere(edit rng, 0.02, 0.3), anywhere(edit rng, 0.02, 4))
+    way = [180.0, -180.0][rng.below(2)]
+    is_sound =
+      carton.check(scrambled(edit rng, lipped_roll(near, far, past, way))).findings.is_sound()
+    expect (near, far, past, is_sound) == (near, far, past, past <= 0.21)
+  }
 }
