@@ -252,11 +252,16 @@ pub fn Leaf.exit_from(self, net: Net, folded: Folded, wall: Int) -> Side? {
 
 // Whether the leaf goes no farther than the slack past the seam that these other leaves start from.
 pub fn Leaf.stops_at(self, net: Net, folded: Folded, others: [Leaf; 2]) -> Bool {
+  // The two seams needn't be quite parallel, so this goes squarely from the other one.
+  pose = folded.poses[others[0].panel].seen_from(folded.poses[@panel])
+  across =
+    pose.motion.linear.apply(Vec3.of(others[0].heading.perpendicular(), 0.0)).xy().perpendicular()
+  onward = if across.dot(@heading) > 0.0 { across } else { -across }
   starts = others.map(other => {
-    @heading.dot(folded.poses[@panel].locate(folded.poses[other.panel].place(other.start)).xy())
+    onward.dot(folded.poses[@panel].locate(folded.poses[other.panel].place(other.start)).xy())
   })
 
-  not @gets_past_slack(net, point => @heading.dot(point) - max(starts[0], starts[1]))
+  not @gets_past_slack(net, point => onward.dot(point) - max(starts[0], starts[1]))
 }
 
 // Whether board goes on unbroken from the seam until `level` is over the slack. That's a linear
