@@ -190,3 +190,17 @@ test "a lip cuts a bend just when it comes out of it, however its crease slants"
     expect (near, far, past, is_sound) == (near, far, past, past <= 0.21)
   }
 }
+
+// A hem c on the floor a and b, with a 10 mm flap d that's creased down through the floor at x =
+// 20, or up away from it. The floor's own crease crosses that place, `slant` to each side of it.
+fn flap_on_crease(thickness: F64, slant: F64, angle: F64) -> Design {
+  var design = Design { ..strip([20.0, 10.0, 10.0, 10.0], [0.0, 180.0, angle]), thickness }
+  design.panels[0].outline = [(0, 0), (20.0 - slant * 2.0, 0), (20.0 + slant * 2.0, 20), (0, 20)]
+  design.panels[1].outline = [(20.0 - slant * 2.0, 0), (30, 0), (30, 20), (20.0 + slant * 2.0, 20)]
+  design.panels[3].outline = corners(40, 5, 10, 10)
+  design
+}
+
+test "a hem's flap can't go through the floor where that has a slanted crease" {
+  expect cuts_in(flap_on_crease(1.5, 0.75, 90)).size == 1
+}
