@@ -204,3 +204,13 @@ fn flap_on_crease(thickness: F64, slant: F64, angle: F64) -> Design {
 test "a hem's flap can't go through the floor where that has a slanted crease" {
   expect cuts_in(flap_on_crease(1.5, 0.75, 90)).size == 1
 }
+
+test "a hem's flap cuts a creased floor just when it turns into it, however that crease slants" {
+  var rng = random.new(2)
+  for _ in 0..1000 {
+    (thickness, slant) = ([0.4, 1.5, 3.0][rng.below(3)], anywhere(edit rng, -3, 3))
+    angle = anywhere(edit rng, 45, 135) * [1.0, -1.0][rng.below(2)]
+    is_sound = cuts_in(scrambled(edit rng, flap_on_crease(thickness, slant, angle))).is_empty()
+    expect (thickness, slant, angle, is_sound) == (thickness, slant, angle, angle < 0.0)
+  }
+}
