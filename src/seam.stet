@@ -15,6 +15,9 @@ import ./shape { Edge }
 // Lines and planes run together if the sine of their angle is at most this, which is about 6°.
 pub const max_slope = 0.1
 
+// The same for a seam that's too short to get clear of another, which is about 45°.
+const max_short_slope = 0.7
+
 // One seam spans at most this many narrow panels. Each more would multiply the work on a curve
 // that's drawn with fine facets.
 const max_narrow_panels = 3
@@ -209,10 +212,16 @@ pub fn Seam.shared_with(self, other: Seam, folded: Folded, slack: F64) -> (Span,
   pose = folded.poses[@first].seen_from(folded.poses[other.first])
   ends = [@stretch.from, @stretch.to].map(end => pose.place(end))
   (from, to) = (other.stretch.view(ends[0].xy()), other.stretch.view(ends[1].xy()))
-  if (to.y - from.y).hypot(ends[1].z - ends[0].z) > max_slope * @stretch.length() { return none }
 
   // This reaches all that's within the slack of the edge of either panel, at any angle.
   reach = slack * 2.0.sqrt()
+
+  // A short seam can cross at a steeper slant, and still never get clear of the other.
+  slope = (to.y - from.y).hypot(ends[1].z - ends[0].z) / @stretch.length()
+  is_short = slope * min(@stretch.length(), other.stretch.length()) <= 4.0 * reach
+  steepest = if is_short { max_short_slope } else { max_slope }
+  if slope > steepest { return none }
+
   beside = try section.within_band(from.y, to.y, reach)
   level = try section.within_band(ends[0].z, ends[1].z, reach)
   near = try beside.deep_overlap(level, 0.0)
