@@ -2,6 +2,8 @@
 
 ## Open questions about the spec
 - Should the angle tolerance hold for every loop, or for each crease? Today the net is folded by the fewest creases from its first panel, and each other crease has to be within the tolerance of that shape. So a loop through two such creases can be off by twice the tolerance, and near the limit the order of the file can decide. One crease that's given three times, at 90°, 90.1° and 89.9°, is sound, but it's open if 90.1° comes first. The held panel never matters.
+- Should a panel that a hole or a slit cuts in two be refused? Today it's accepted and folded as one piece. That's right if both parts are on its crease, but a part that's on no crease would fall off, and a tab there can pass.
+- Should a panel that's creased inside a board be let off if it passes the board's end before it's through? Today it's a cut if it's steeper than about 6°. A foot that overlaps a 0.4 mm floor by 1 mm and droops by 10° is reported, though it's still inside the floor at its end. Letting it off means fewer false alarms, but could hide a cut where the floor goes on past a crease.
 
 ## Rules that must always hold
 1. My carton is folded as I drew it: no panel is stretched or mirrored, each crease turns by its angle in its direction, and the panel that I hold doesn't move.
@@ -18,6 +20,7 @@
 - A loop's angles must agree to 0.1°, unless the design says otherwise.
 - A drawing is taken to be exact to 0.01 mm. Edges that are this near are shared, and the same amount is added to half the thickness wherever that's the allowance. What's exactly at the allowance is within it, whether it's a panel's end, a tab or a loop's gap.
 - A design is refused if its panels overlap in the flat net or aren't all joined by creases, if an outline crosses itself or has no area, if a name is repeated or unknown, or if it has an unknown field.
+- A panel's own edges may cross by up to 0.01 mm, and are then taken to touch.
 - Panels may overlap in the flat net by a sliver along their edges, of up to about 0.02 mm.
 - Coordinates and lengths go up to 1,000,000 mm, so that rounding stays far below the drawing's precision.
 - A crease joins panels where they touch in the flat net, so a hole that reaches it interrupts it. A seam that closes a tube is a tab.
@@ -26,6 +29,7 @@
 - Panels whose ends catch each other by no more than half the thickness don't cut.
 - Two panels whose faces cross are reported once, at one of the places where they do.
 - A panel that lies flat in another's board, to within about 6°, doesn't cut it by drooping once it's past that panel's end. A steeper one that's creased inside the board is judged as if the board went on.
+- Two creases lie together if they're within about 6° of each other, or 45° if one is too short to get clear of the other.
 - Creases that are no farther apart than the board is thick are also judged as one. A cut there is reported once, and may name it by the panels on its two sides.
 - Where creases hide a cut from the faces, it's found by following the board from one face of the wall to the other. That's done only more than half the thickness in from the wall's edges, or a whole thickness if the wall is creased there. It's named by the panels that come out on the two sides.
 - Panels don't bend, so a flap can't weave through a slit in the panel that it lies flat on.
