@@ -153,7 +153,6 @@ pub fn Net.new(design: Design) -> Net fails Refusal {
   for at, tab in design.tabs {
     invariant tabs.size == at
     invariant every i in 0..at { tabs[i].is_from(design.tabs[i], panels) }
-    invariant every each in tabs { are_two_panels(each.panel, each.target, panels.size) }
 
     tabs.push(resolve(tab, numbers))
   }

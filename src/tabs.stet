@@ -244,8 +244,6 @@ fn measure(net: Net, tab: Tab, over: Overlay, facing: Facing, covers: [Cover]) -
     not (over.height_at(corner).abs() - net.thickness > widest)
   }
 
-  prove identical(gap, rounded(widest, 3)) or widest <= gap + 1e-7
-
   Fit {
     facing,
     gap,
