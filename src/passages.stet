@@ -10,14 +10,16 @@ import ./cuts { Cut }
 import ./design { Side }
 import ./fold { Folded, Spot }
 import ./loops
-import ./net { Crease, Net, precision }
+import ./net { Net, precision }
 import ./patch { Patch, Point, hair }
 import ./seam { max_slope }
 import ./section { is_past }
 import ./shape { Edge, Shape, box_around }
 
-// A crease's wall is around one of its stretches, which has the first panel on its left.
-type Wall = panel(Int) | crease(Crease, Edge)
+type Wall = panel(Int) | bend(Bend)
+
+// One stretch of a crease, which has the first panel on its left.
+data Bend { first: Int, second: Int, turn: F64, stretch: Edge }
 
 // One panel's share of a wall: what's over its patch, and on the `inward` side of the miter where
 // it meets the other panel. This is all in a space where the panel lies as it's drawn.
@@ -42,7 +44,13 @@ pub fn find(net: Net, folded: Folded, face_cuts: [Cut], layer_cuts: [Cut]) -> Li
   var joints = List.filled(net.panels.size, List<Edge>())
   for crease in net.creases.filter(crease => loops.is_met(net, folded, crease)) {
     for stretch in crease.stretches {
-      walls.push(:crease(crease, stretch))
+      walls.push(:bend(Bend {
+        first: crease.first,
+        second: crease.second,
+        turn: crease.turn(),
+        stretch,
+      }))
+
       joints[crease.first].push(stretch.reversed())
       joints[crease.second].push(stretch)
     }
@@ -106,23 +114,23 @@ fn Wall.passages(
 fn Wall.panels(self) -> List<Int> {
   match self {
     :panel(panel) => [panel]
-    :crease(crease, _) => [crease.first, crease.second]
+    :bend(bend) => [bend.first, bend.second]
   }
 }
 
 fn Wall.box(self, net: Net, folded: Folded) -> Bounds<F64> {
   match self {
     :panel(panel) => folded.boxes[panel]
-    :crease(crease, stretch) => seam.box_around(net, folded, crease.first, stretch)
+    :bend(bend) => seam.box_around(net, folded, bend.first, bend.stretch)
   }
 }
 
 fn Wall.slabs(self, net: Net) -> List<Slab> {
   match self {
     :panel(panel) => [Slab { panel, patch: net.panels[panel].shape.patch }]
-    :crease(crease, stretch) => [
-      mitered(net, crease.first, stretch, crease.turn()),
-      mitered(net, crease.second, stretch.reversed(), crease.turn()),
+    :bend(Bend { first, second, turn, stretch }) => [
+      mitered(net, first, stretch, turn),
+      mitered(net, second, stretch.reversed(), turn),
     ]
   }
 }

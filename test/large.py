@@ -66,6 +66,12 @@ expect_exit(
     creases=[crease("floor", "wall", 90), crease("wall", "top", 90), crease("top", "prop", 90)],
 )
 
+# A crease that's perforated by 5,000 holes.
+holes = [[[9, y], [10, y], [10, y + 1], [9, y + 1]] for y in range(1, 10_000, 2)]
+sheets = [{"name": f"{x}", "outline": [[x, 0], [x + 10, 0], [x + 10, 10_001], [x, 10_001]]} for x in (0, 10)]
+sheets[0]["holes"] = holes
+expect_exit(0, panels=sheets, creases=[crease("0", "10", 90)])
+
 # A fringe of 10,000 flaps on one panel, and a curve of 10,000 facets that are narrower than the board.
 flaps = [square(f"{i}", i * 11, 10) for i in range(10_000)]
 base = {"name": "base", "outline": [[0, 0], [110_000, 0], [110_000, 10], [0, 10]]}
