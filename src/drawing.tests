@@ -47,6 +47,8 @@ pub fn moved(take design: Design, right: F64, up: F64) -> Design {
   redrawn(design, ((x, y)) => (x + right, y + up))
 }
 
+pub fn mirrored(take design: Design) -> Design { redrawn(design, ((x, y)) => (-x, y)) }
+
 fn redrawn(take design: Design, move: fn(Position) -> Position) -> Design {
   for edit panel in design.panels {
     panel.outline = panel.outline.map(move)
@@ -120,6 +122,19 @@ pub fn scrambled(edit rng: Rng, take design: Design) -> Design {
   }
 
   design
+}
+
+// The same carton or its mirror image, anywhere on the sheet and with its parts in any order.
+pub fn any_way(edit rng: Rng, take design: Design) -> Design {
+  if rng.chance(0.5) { design = mirrored(design) }
+  scrambled(edit rng, design)
+}
+
+// The design as it's given, and drawn in many other ways.
+pub fn many_ways(design: Design) -> List<Design> {
+  var rng = random.new(1), ways: List<Design> = [design]
+  for _ in 0..20 { ways.push(any_way(edit rng, design)) }
+  ways
 }
 
 // A length from `low` to `high`, with all of its decimals.
