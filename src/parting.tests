@@ -1,7 +1,8 @@
 // A panel has to be one piece of board.
+import random
 import ./carton
 import ./design { Design, Panel, Position }
-import ./drawing { bend, corners, many_ways }
+import ./drawing { any_way, anywhere, bend, corners, many_ways }
 
 const tuck_box: [u8] = embed "../examples/tuck-box.json"
 
@@ -74,4 +75,78 @@ test "a hole may reach an edge, if it leaves the panel whole" {
   box.panels[1].holes = [corners(60, 40, 20, 40)]
   expect_verdict(box, "sound")
   expect_verdict(box_with_holes(lid, [corners(150, 130, 9.995, 9.995)]), "sound")
+}
+
+fn alone(take outline: List<Position>, take holes: List<List<Position>>) -> Design {
+  Design { thickness: 0.4, panels: [Panel { name: "a", outline, holes }] }
+}
+
+// A plain model: squares of a grid are one piece if they can all be reached by crossing their
+// sides.
+fn hang_together(squares: [(Int, Int)]) -> Bool {
+  var reached: List<(Int, Int)> = [squares[0]]
+  for _ in squares {
+    reached =
+      squares.filter(((x, y)) => reached.any(((i, j)) => (x - i).abs() + (y - j).abs() <= 1))
+  }
+
+  reached.size == squares.size
+}
+
+test "a panel with any squares cut out is refused just when the rest don't hang together" {
+  var rng = random.new(1), refused_count = 0
+  for _ in 0..1500 {
+    // Each hole leaves a rim of its square, which is nothing, a sliver or a bridge.
+    rim = [-0.003, 0.0, 0.003, 0.021][rng.below(4)]
+    var squares: List<(Int, Int)> = [], holes = List<List<Position>>()
+    for i in 0..16 {
+      (x, y) = (i % 4, i / 4)
+      if i != 5 and rng.chance(0.35) {
+        side = 10.0 - 2.0 * rim
+        holes.push(corners(F64(x * 10) + rim, F64(y * 10) + rim, side, side))
+      } else {
+        squares.push((x, y))
+      }
+    }
+
+    is_whole = rim > 0.02 or hang_together(squares)
+    found = verdict(any_way(edit rng, alone(corners(0, 0, 40, 40), holes)))
+    expect (squares, rim, found) == (squares, rim, if is_whole { "sound" } else { in_pieces("a") })
+    if not is_whole { refused_count += 1 }
+  }
+
+  expect 300 < refused_count < 1200
+}
+
+test "a neck between slits or notches at any slant holds just when it's wider than a sliver" {
+  var rng = random.new(2)
+  for _ in 0..1500 {
+    width = [0.0, 0.002, 0.0099, 0.0201, 0.5][rng.below(5)]
+    (left, right) = (anywhere(edit rng, 5, 30), anywhere(edit rng, 5, 30))
+    mouth = [0.0, anywhere(edit rng, 0, 5)][rng.below(2)]
+    from_right: List<Position> = [(40, right), (20.0 + width, 20), (40, right + mouth)]
+    from_left: List<Position> = [(0, left + mouth), (20, 20), (0, left)]
+    outline = [(0.0, 0.0), (40.0, 0.0)] + from_right + [(40.0, 40.0), (0.0, 40.0)] + from_left
+    found = verdict(any_way(edit rng, alone(outline, [])))
+    expect (outline, found) == (outline, if width > 0.02 { "sound" } else { in_pieces("a") })
+  }
+}
+
+test "a bridge is as wide as it's drawn, even beside a hole that's just off the edge" {
+  width = each(0.009, 0.021)
+  beside = corners(each(-0.009, 0.009), 16, 5, 5)
+  holes: List<List<Position>> = [corners(width, 10, 40.005 - width, 5), beside]
+  expect_verdict(
+    alone(corners(0, 0, 40, 40), holes),
+    if width > 0.02 { "sound" } else { in_pieces("a") },
+  )
+}
+
+test "what a hole cuts off is a piece just when it's wider than a sliver" {
+  width = each(0.0099, 0.0201)
+  hole = each(corners(width, 0, 10, 40), [(0, width), (width, width), (width, 0), (9, 0), (0, 9)])
+  expect_verdict(
+    alone(corners(0, 0, 40, 40), [hole]),
+    if width > 0.02 { in_pieces("a") } else { "sound" },
+  )
 }
