@@ -2,7 +2,6 @@
 
 ## Open questions about the spec
 - Should the angle tolerance hold for every loop, or for each crease? Today the net is folded by the fewest creases from its first panel, and each other crease has to be within the tolerance of that shape. So a loop through two such creases can be off by twice the tolerance, and near the limit the order of the file can decide. One crease that's given three times, at 90°, 90.1° and 89.9°, is sound, but it's open if 90.1° comes first. The held panel never matters.
-- Should a panel that a hole or a slit cuts in two be refused? Today it's accepted and folded as one piece. That's right if both parts are on its crease, but a part that's on no crease would fall off, and a tab there can pass.
 - Should a panel that's creased inside a board be let off if it passes the board's end before it's through? Today it's a cut if it's steeper than about 6°. A foot that overlaps a 0.4 mm floor by 1 mm and droops by 10° is reported, though it's still inside the floor at its end. Letting it off means fewer false alarms, but could hide a cut where the floor goes on past a crease.
 
 ## Rules that must always hold
@@ -13,6 +12,7 @@
 5. I'm told when the angles around a loop of creases disagree.
 6. The panel that I hold changes the positions, and never what's found.
 7. A carton with a fault, or a file that makes no sense, is never called sound.
+8. A design with a panel in more than one piece is never called sound.
 
 ## Other rules
 - A tab's overlap is a share of the tab's own area.
@@ -20,6 +20,8 @@
 - A loop's angles must agree to 0.1°, unless the design says otherwise.
 - A drawing is taken to be exact to 0.01 mm. Edges that are this near are shared, and the same amount is added to half the thickness wherever that's the allowance. What's exactly at the allowance is within it, whether it's a panel's end, a tab or a loop's gap.
 - A design is refused if its panels overlap in the flat net or aren't all joined by creases, if an outline crosses itself or has no area, if a name is repeated or unknown, or if it has an unknown field.
+- A panel that its holes or slits part, alone or together, is refused, even if every piece is on a crease. Pieces that meet only at points are separate. A hole or a slit may reach an edge if it leaves the panel whole.
+- A sliver that's narrower than 0.01 mm is neither a piece nor a bridge between pieces. Board that's wider than 0.02 mm is. Between those widths, it may go either way.
 - A panel's own edges may cross by up to 0.01 mm, and are then taken to touch.
 - Panels may overlap in the flat net by a sliver along their edges, of up to about 0.02 mm.
 - Coordinates and lengths go up to 1,000,000 mm, so that rounding stays far below the drawing's precision.

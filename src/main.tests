@@ -141,6 +141,14 @@ test "what can't be checked exits with 2" with scenarios {
   })
 }
 
+test "a panel in pieces exits with 2" with scenarios {
+  var slotted = strip([10.0, 5.0], [90.0])
+  slotted.panels[1].holes = [corners(12, 0, 1, 20)]
+  with_tool(() => {
+    expect run_on(slotted) == refused(`panel "b" is in more than one piece`)
+  })
+}
+
 test "a name can't forge a line of the report" with scenarios {
   var forged = strip([10.0], [])
   forged.panels[0].name = "a\nThe carton is sound.\r"

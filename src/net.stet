@@ -60,6 +60,7 @@ pub table Mistake | message: Str {
   unknown_name    | "is named, but isn't defined"
   no_area         | "has an outline or a hole with no area"
   tangled         | "has edges that cross, or a hole that isn't inside it"
+  in_pieces       | "is in more than one piece"
   overlapping     | "overlap in the flat net"
   same_panel      | "joins a panel to itself"
   no_shared_edge  | "isn't on an edge that both panels have"
@@ -185,6 +186,7 @@ fn shape_of(panel: design.Panel) -> Shape fails Refusal {
     fail panel_refusal(panel.name, match flaw {
       :no_area => :no_area
       :tangled => :tangled
+      :in_pieces => :in_pieces
     })
   }
 }

@@ -1,5 +1,8 @@
 // Areas of the plane, kept as convex pieces so that they're easy to intersect and measure.
-import vectors { Vec2, vec2 }
+import graph { UnionFind }
+import vectors { Vec2, Vec3, vec2 }
+import extra/space { Bounds }
+import extra/space/bvh
 
 pub type Point = Vec2<F64>
 
@@ -31,6 +34,11 @@ pub fn Patch.add(edit self, take corners: List<Point>) {
   if area < 0.0 { corners.reverse() }
   @pieces.push(Piece { corners, low, high })
 }
+
+// Adds a patch that overlaps none of this one.
+pub fn Patch.append(edit self, take other: Patch) { @pieces.append(take other.pieces) }
+
+pub fn Patch.convex_parts(self) -> List<Patch> { @pieces.map(piece => Patch { pieces: [piece] }) }
 
 pub fn Patch.is_empty(self) -> Bool { @pieces.is_empty() }
 
@@ -139,6 +147,50 @@ pub fn Patch.without(take self, other: Patch) -> Patch {
   }
 
   self
+}
+
+// Sorts patches, by their positions, into the groups that hang together. Two are joined if they're
+// within about `gap` of each other and `may_join` allows it.
+pub fn touching_groups(
+  patches: [Patch],
+  gap: F64,
+  may_join: fn(Int, Int) -> Bool,
+) -> List<List<Int>> {
+  boxes =
+    patches.map(each => Bounds.from_points(each.corners().map(corner => Vec3.of(corner, 0.0))))
+  tree = bvh.new(boxes)
+  var joined = UnionFind(), near = List<Int>()
+  for i, patch in patches {
+    tree.query_box(boxes[i].expand(gap), edit near)
+    for other in near {
+      if other > i
+          and joined.find(i) != joined.find(other)
+          and may_join(i, other)
+          and patch.touches(patches[other], gap) {
+        _ = joined.union(i, other)
+      }
+    }
+  }
+
+  var groups = Map<Size, List<Int>>()
+  for i in 0..patches.size { groups.get_or_insert(joined.find(i), []).push(i) }
+  groups.values()
+}
+
+fn Patch.touches(self, other: Patch, gap: F64) -> Bool {
+  @pieces.any(a => other.pieces.any(b => not a.is_beyond(b, gap) and not b.is_beyond(a, gap)))
+}
+
+// Whether there's more than a gap between the pieces, going out from some side of the other.
+fn Piece.is_beyond(self, other: Piece, gap: F64) -> Bool {
+  other.sides().any(((from, to)) => {
+    heading = (to - from) / (to - from).length()
+
+    // A short side may point a little askew, so that other corners stick out past it.
+    var limit = 0.0
+    for corner in other.corners { limit = min(limit, heading.cross(corner - from)) }
+    @corners.all(corner => heading.cross(corner - from) < limit - gap)
+  })
 }
 
 // The area of a polygon, which is negative if its corners go clockwise.

@@ -1,4 +1,4 @@
-// The flat shape of a panel: a polygon, which may be concave and may have holes.
+// The flat shape of a panel: a polygon in one piece, which may be concave and may have holes.
 import vectors { Vec3, vec2 }
 import extra/space { Bounds }
 import extra/space/bvh
@@ -17,10 +17,11 @@ pub type Shape {
 }
 
 // A shape is tangled if its edges cross, or if it has a hole that isn't inside it.
-pub type Flaw = no_area | tangled
+pub type Flaw = no_area | tangled | in_pieces
 
 // The outline and the holes may each go either way around. Edges may touch, so a slit can be drawn
-// with no width, and those that cross by no more than `tolerance` are taken to touch.
+// with no width, and those that cross by no more than `tolerance` are taken to touch. Board that's
+// narrower than that is neither a piece nor a bridge between pieces.
 pub fn Shape.new(
   take outline: List<Point>,
   take holes: List<List<Point>>,
@@ -30,9 +31,10 @@ pub fn Shape.new(
     identical(result.outline, outline) and identical(result.holes, holes)
   }
 
-  var edges = ring_edges(outline, is_hole: false)
-  for hole in holes { edges.append(ring_edges(hole, is_hole: true)) }
+  var drawn = ring_edges(outline, is_hole: false)
+  for hole in holes { drawn.append(ring_edges(hole, is_hole: true)) }
 
+  var edges = drawn
   inside = trapezoids(edges) catch _ {
     edges = welded(edges, tolerance)
     trapezoids(edges)
@@ -42,7 +44,61 @@ pub fn Shape.new(
     fail :no_area
   }
 
+  if is_in_pieces(inside, drawn, tolerance) { fail :in_pieces }
+
   Shape { outline, holes, edges, patch: inside }
+}
+
+// Shaves every edge by enough to take away what's narrower than the tolerance. Even at a corner,
+// that leaves some of what's twice as wide. Welding changes widths, so this goes by the drawn
+// edges.
+fn is_in_pieces(inside: Patch, drawn: [Edge], tolerance: F64) -> Bool {
+  if is_convex(drawn) { return false }
+
+  cores = Border(drawn).shave(inside, 0.6 * tolerance).convex_parts()
+  groups = patch.touching_groups(cores, 0.01 * tolerance + patch.hair, (_, _) => true)
+  first =
+    groups.find_where(group => encloses(drawn, cores[group[0]].corners()[0])) else return false
+  groups[first + 1..].any(group => encloses(drawn, cores[group[0]].corners()[0]))
+}
+
+fn is_convex(edges: [Edge]) -> Bool {
+  for i, edge in edges {
+    next = edges[(i + 1) % edges.size]
+    if next.from != edge.to or edge.view(next.to).y <= patch.hair { return false }
+  }
+
+  true
+}
+
+fn encloses(edges: [Edge], point: Point) -> Bool {
+  edges.count(edge => edge.left() <= point.x < edge.right() and edge.y_at(point.x) < point.y) % 2
+    == 1
+}
+
+// Edges that are quick to find by where they are.
+pub type Border { edges: List<Edge>, tree: bvh.Tree }
+
+pub fn Border.new(take edges: List<Edge>) -> Border {
+  tree = bvh.new(edges.map(edge => edge.box()))
+  Border { edges, tree }
+}
+
+// What's left of a patch without all that's within `width` of an edge, across it or past its ends.
+pub fn Border.shave(self, whole: Patch, width: F64) -> Patch {
+  var shaved = Patch.new(), near = List<Int>()
+  for part in whole.convex_parts() {
+    @tree.query_box(box_around(part.corners()).expand(2.0 * width), edit near)
+    var rest = part
+    for number in near {
+      edge = @edges[number]
+      rest = rest.without(edge.part(-width, edge.length() + width).band(left: width, right: width))
+    }
+
+    shaved.append(rest)
+  }
+
+  shaved
 }
 
 // The stretches of this shape's edges that have its board on one side, and the other's across them.

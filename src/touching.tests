@@ -174,7 +174,13 @@ test "a panel that's creased inside another's board cuts it just when it comes o
     outline = random_outline(edit rng, (end_depth - depth) / angle.to_radians().cos())
     is_creased = rng.chance(0.5)
     design = scrambled(edit rng, footed(thickness, depth, angle, outline, is_creased))
-    expect (design, cuts_in(design).is_empty()) == (design, end_depth <= half)
+    cuts = cuts_in(design) catch refusal {
+      // A notch that leaves only a sliver along the crease parts the foot.
+      expect refusal.mistake is :in_pieces and outline.any(((x, _)) => 0.0 < x < 0.01)
+      continue
+    }
+
+    expect (design, cuts.is_empty()) == (design, end_depth <= half)
   }
 }
 
