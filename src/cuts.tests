@@ -1,6 +1,7 @@
 import random
 import vectors { vec3 }
 import extra/space { Affine, Mat3 }
+import extra/space/shapes
 import ./carton { Placed }
 import ./design { Design, Position }
 import ./drawing { corners, letter, patchwork, scrambled, strip, turned }
@@ -141,9 +142,26 @@ test "concave panels at any angle cross just when the plain model says so" {
 
 fn spot(triple: carton.Triple) -> fold.Spot { vec3(triple.0, triple.1, triple.2) }
 
+// The least distance between two straight edges. That's from an end of one, unless they pass each
+// other between their ends.
+fn distance_between(a: fold.Spot, b: fold.Spot, c: fold.Spot, d: fold.Spot) -> F64 {
+  square = (b - a).cross(d - c)
+  fraction = (c - a).cross(d - c).dot(square) / square.length_squared()
+  passing = if 0.0 < fraction < 1.0 { a.mix(b, fraction) } else { a }
+
+  var least = F64.infinity()
+  for (point, from, to) in [(passing, c, d), (a, c, d), (b, c, d), (c, a, b), (d, a, b)] {
+    least = min(least, (shapes.closest_point_on_segment(point, from, to) - point).length())
+  }
+
+  least
+}
+
 // Another plain model, which starts from the positions in a report. It says whether an edge of one
 // convex panel goes `depth` past both sides of another, at least `margin` in from that one's edges.
-fn goes_through(panel: Placed, wall: Placed, depth: F64, margin: F64) -> Bool {
+// An edge that leans can do so and still only graze one of them, so it also has to stay `clearance`
+// away from them all along.
+fn goes_through(panel: Placed, wall: Placed, depth: F64, margin: F64, clearance: F64) -> Bool {
   (normal, rim) = (spot(wall.print_faces), wall.outline.map(spot))
   center = (rim[0] + rim[2]) / 2.0
   [0, 1, 2, 3].any(i => {
@@ -154,29 +172,36 @@ fn goes_through(panel: Placed, wall: Placed, depth: F64, margin: F64) -> Bool {
       across = normal.cross(rim[(j + 1) % 4] - rim[j])
       inward = if across.dot(center - rim[j]) > 0.0 { across } else { -across }
       (hit - rim[j]).dot(inward) / inward.length() > margin
+        and distance_between(from, to, rim[j], rim[(j + 1) % 4]) >= clearance
     })
   })
 }
 
-fn cross(a: Placed, b: Placed, depth: F64, margin: F64) -> Bool {
-  goes_through(a, b, depth, margin) or goes_through(b, a, depth, margin)
+fn cross(a: Placed, b: Placed, depth: F64, margin: F64, clearance: F64 = 0.0) -> Bool {
+  goes_through(a, b, depth, margin, clearance) or goes_through(b, a, depth, margin, clearance)
 }
 
 test "a crumpled net's report has each pair of panels that cross, and no pair that's clear" {
-  var rng = random.new(2), crossed_count = 0
+  set_time_limit(120s)
+
+  // Seeds 8, 11 and 12 draw two edges that graze, and 72 draws two that catch by a little more.
+  var rng = random.new(each(2, 8, 11, 12, 72)), crossed_count = 0
   for _ in 0..1000 {
     thickness = [0.0, 0.4][rng.below(2)]
+
+    // An edge may catch another by the allowance both ways, across the board and along it.
+    graze = 1.5 * (thickness / 2.0 + 0.02)
     drawn = Design { ..patchwork(edit rng, 170), thickness }
     report = carton.check(scrambled(edit rng, drawn), letter(rng.below(12)))
     for i, wall in report.panels {
       for panel in report.panels[i + 1..] {
-        count =
-          report.findings.cuts.count(cut => cut.panels + cut.through == [panel.name, wall.name])
+        pair = [panel.name, wall.name].sorted()
+        count = report.findings.cuts.count(cut => (cut.panels + cut.through).sorted() == pair)
         expect count <= if cross(panel, wall, 1e-4, -1e-4) { 1 } else { 0 }
 
         // A shallower pair may both end inside the other's board.
         is_steep = spot(panel.print_faces).cross(spot(wall.print_faces)).length() > 0.5
-        if is_steep and cross(panel, wall, 1.0, 1.0) {
+        if is_steep and cross(panel, wall, 1.0, 1.0, clearance: graze) {
           expect count == 1
           crossed_count += 1
         }
