@@ -1,7 +1,8 @@
 // Board that goes through a point where creases meet is a cut, however narrow it is.
+import random { Rng }
 import ./carton
-import ./design { Design }
-import ./drawing { bend, many_ways, rectangle }
+import ./design { Design, Panel, Position }
+import ./drawing { any_way, anywhere, bend, letter, many_ways, rectangle }
 
 // The prop comes straight down on the point where a, b, c and d meet, and reaches it at x = 156.
 fn tongue(width: F64, end: F64) -> Design {
@@ -46,5 +47,90 @@ test "a tongue of any width cuts a floor where its creases meet" {
 test "the same tongue may end inside the floor's board" {
   for design in many_ways(tongue(each(4.0, 3.0, 0.5, 0.03, 0.012), 157.5)) {
     expect carton.check(design).findings.is_sound()
+  }
+}
+
+// A floor of triangles around the origin, and a prop that comes straight down on it from 40 mm up.
+data Fan {
+  thickness: F64,
+  sectors: List<F64>,  // each triangle's angle at the origin
+  angles: List<F64>,   // of the crease after each triangle
+  aim: Position,
+  width: F64,
+  depth: F64 = 30.0,  // how far the prop goes past the origin
+}
+
+fn ray(degrees: F64, length: F64) -> Position {
+  (length * degrees.to_radians().cos(), length * degrees.to_radians().sin())
+}
+
+fn Fan.design(self) -> Design {
+  // The first triangle's far edge is at x = `edge`, and carries the wall.
+  var heading = -@sectors[0] / 2.0
+  (edge, _) = ray(heading, 36)
+  reach = edge - @aim.0
+  var design = Design {
+    thickness: @thickness,
+    panels: [
+      rectangle("wall", edge, -5, 40, 10),
+      rectangle("top", edge + 40.0, -5, reach, 10),
+      rectangle("prop", edge + 40.0 + reach, @aim.1 - @width / 2.0, 40.0 + @depth, @width),
+    ],
+    creases: [bend("a", "wall", 90), bend("wall", "top", 90), bend("top", "prop", 90)],
+  }
+
+  for i, sector in @sectors {
+    outline: List<Position> = [(0, 0), ray(heading, 36), ray(heading + sector, 36)]
+    design.panels.push(Panel { name: letter(i), outline })
+    design.creases.push(bend(letter(i), letter((i + 1) % @sectors.size), @angles[i]))
+    heading += sector
+  }
+
+  design
+}
+
+// The floor is flat with up to twelve creases, or has four that fold together.
+fn random_fan(edit rng: Rng) -> Fan {
+  thickness = [0.4, 3.0][rng.below(2)]
+  (count, miss) = (rng.between(3, 12), thickness * [0.0, 0.1, 0.7][rng.below(3)])
+  var fan = Fan {
+    thickness,
+    sectors: List.filled(count, 360.0 / F64(count)),
+    angles: List.filled(count, 0.0),
+    aim: (anywhere(edit rng, -miss, miss), anywhere(edit rng, -miss, miss)),
+    width: [0.015, 0.3 * thickness, thickness][rng.below(3)],
+  }
+
+  if rng.chance(0.7) {
+    (a, b) = (anywhere(edit rng, 50, 130), anywhere(edit rng, 50, 130))
+    major = anywhere(edit rng, -60, 60)
+    ratio = ((a + b) / 2.0).to_radians().cos() / ((a - b) / 2.0).to_radians().cos()
+    minor = 2.0 * (ratio * (major / 2.0).to_radians().tan()).atan().to_degrees()
+    fan.sectors = [a, b, 180.0 - a, 180.0 - b]
+    fan.angles = [-minor, major, minor, major]
+  }
+
+  fan
+}
+
+test "a prop that goes through a floor cuts it, however many creases meet there, flat or folded" {
+  set_time_limit(120s)
+  var rng = random.new(1)
+  for _ in 0..1000 {
+    fan = random_fan(edit rng)
+    expect (fan, does_prop_cut_floor(any_way(edit rng, fan.design()))) == (fan, true)
+  }
+}
+
+test "a prop that ends inside the board where creases meet doesn't cut it" {
+  set_time_limit(120s)
+  var rng = random.new(2)
+  for _ in 0..1000 {
+    var fan = Fan { ..random_fan(edit rng), aim: (0, 0) }
+
+    // All of the prop's end is within half the thickness of the origin.
+    deepest = (fan.thickness.powi(2) - fan.width.powi(2)).sqrt() / 2.0
+    fan.depth = deepest * [0.0, 1.0, rng.float()][rng.below(3)]
+    expect (fan, carton.check(any_way(edit rng, fan.design())).findings.is_sound()) == (fan, true)
   }
 }
