@@ -1,69 +1,48 @@
 // Finds the cuts that creases hide. Where a crease is inside a board, no one face may come out on
-// both sides of another. So this takes all that's inside a wall's board, whichever panels it's made
-// of, and sees whether it joins the wall's two faces. A wall is one panel, or the two of a crease.
-import graph { UnionFind }
+// both sides of another. So this takes all that's inside a wall's board, whichever panels either of
+// them is made of, and sees whether it joins the wall's two faces.
 import vectors { Vec3, vec2, vec3 }
-import extra/space { Bounds }
 import extra/space/bvh
-import extra/space/shapes
 import ./cuts { Cut }
 import ./design { Side }
 import ./fold { Folded, Spot }
-import ./loops
+import ./joint { Joint, open_edges }
 import ./net { Net, precision }
 import ./patch { Patch, Point, hair }
-import ./seam { max_slope }
 import ./section { is_past }
-import ./shape { Edge, Shape, box_around }
+import ./shape { Border, Edge }
+import ./slab { Slab }
+import ./walls { Wall }
 
-type Wall = panel(Int) | bend(Bend)
+// Cells are joined if they're this near in the drawing, and a slit is widened by more than that.
+const max_gap = 10.0 * hair
+const kerf = 100.0 * hair
 
-// One stretch of a crease, which has the first panel on its left.
-data Bend { first: Int, second: Int, turn: F64, stretch: Edge }
-
-// One panel's share of a wall: what's over its patch, and on the `inward` side of the miter where
-// it meets the other panel. This is all in a space where the panel lies as it's drawn.
-data Slab {
+// A convex piece of a panel's drawing that's inside a slab, which is on one side of the panel
+// `wall`.
+data Cell {
   panel: Int,
+  wall: Int,
+  side: Side,
   patch: Patch,
-  joint: List<Edge> = [],  // where the other panel is, with that on the left
-  pivot: Spot = vec3(0.0, 0.0, 0.0),
-  inward: Spot = vec3(0.0, 0.0, 0.0),
+  is_filler: Bool,  // A filler only joins other cells, and never comes out.
 }
 
-// A convex piece of a panel that's inside a slab. Its corners are given in the panel's drawing, and
-// as the slab sees them.
-data Cell { panel: Int, corners: List<Point>, spots: List<Spot> }
-
-// Cells that are all in one piece, and reach both faces of a wall.
-data Passage { cells: List<Cell> }
+// Cells that are all in one piece, and the panels of theirs that come out of the wall's two faces,
+// which may be the same one.
+data Passage { cells: List<Cell>, ends: List<Int> }
 
 // Leaves out a cut if one of the other checks' cuts names a panel on each side of it.
 pub fn find(net: Net, folded: Folded, face_cuts: [Cut], layer_cuts: [Cut]) -> List<Cut> {
-  var walls = List.filled_by(net.panels.size, panel => Wall.panel(panel))
-  var joints = List.filled(net.panels.size, List<Edge>())
-  for crease in net.creases.filter(crease => loops.is_met(net, folded, crease)) {
-    for stretch in crease.stretches {
-      walls.push(:bend(Bend {
-        first: crease.first,
-        second: crease.second,
-        turn: crease.turn(),
-        stretch,
-      }))
-
-      joints[crease.first].push(stretch.reversed())
-      joints[crease.second].push(stretch)
-    }
-  }
-
   var named = Named { pairs: Set() }, found = List<Cut>()
   for cut in face_cuts + layer_cuts { named.add(cut) }
 
-  for wall in walls {
-    for passage in wall.passages(net, folded, joints, named) {
+  joints = joint.of_each_panel(net, folded)
+  for wall in walls.find(net, folded, joints) {
+    for passage in passages_through(net, folded, joints, wall, named) {
       if named.has(net, passage, wall) { continue }
 
-      cut = Cut(net, passage.ends(net), wall.panels(), passage.place())
+      cut = passage.cut(net, folded, wall)
       named.add(cut)
       found.push(cut)
     }
@@ -72,174 +51,175 @@ pub fn find(net: Net, folded: Folded, face_cuts: [Cut], layer_cuts: [Cut]) -> Li
   found
 }
 
-// Board that only catches the wall's edge doesn't pass through it, and pieces that only touch
-// aren't joined. So both have their open edges trimmed off. That's slow, and is done only around
-// the board that would pass through without it.
-fn Wall.passages(
-  self,
+// Board that only catches the wall's rim doesn't pass through it, and pieces that only touch
+// aren't joined. So the cells are trimmed at both kinds of open edge. That's slow, and is done only
+// to the board that would pass through without it.
+fn passages_through(
   net: Net,
   folded: Folded,
-  joints: [List<Edge>],
+  joints: [List<Joint>],
+  wall: Wall,
   named: Named,
 ) -> List<Passage> {
-  own = @panels()
-  near = folded.panels_near(@box(net, folded)).filter(panel => not own.has(panel))
-  if near.is_empty() { return [] }
+  inner = joints_among(joints, wall.panels)
+  slabs = slab.all_of(net, folded, wall.panels, inner)
 
-  var slabs = @slabs(net)
-  rough = near.flat_map(panel => cells(net, folded, slabs, panel, net.panels[panel].shape.patch))
-  suspects = passages_among(net, rough)
-    .filter(passage => not named.has(net, passage, self))
+  var rough = List<Cell>()
+  for panel in wall.near {
+    rough.append(cells(net, folded, slabs, panel, net.panels[panel].shape.patch, is_filler: false))
+  }
+
+  if ends_of(net, folded, slabs, rough) is none { return [] }
+
+  for joint in joints_among(joints, rough.map(cell => cell.panel)) {
+    rough.append(cells(net, folded, slabs, joint.panel, joint.filler(), is_filler: true))
+  }
+
+  suspects = passages_among(net, folded, slabs, rough)
+    .filter(passage => not named.has(net, passage, wall))
     .flat_map(passage => passage.cells)
   if suspects.is_empty() { return [] }
 
-  // A crease is the wall's edge too, if the panel beyond it soon ends. That panel may turn aside,
-  // and so can need twice the length to come out of the other's board.
-  width = (net.slack() + precision) * if self is :panel(_) { 1.0 } else { 2.0 }
-  edges = slabs.flat_map(slab => open_edges(net.panels[slab.panel].shape, slab.joint))
-  spots = suspects.flat_map(cell => cell.spots.map(spot => spot.xy()))
-  for edit slab in slabs { slab.patch = trimmed(slab.patch, spots, edges, width) }
+  rims = wall.panels.flat_map(panel => {
+    own = inner.filter(joint => joint.panel == panel)
+    open_edges(net.panels[panel].shape, own).map(edge => Rim { panel, edge })
+  })
 
-  var inside = List<Cell>()
-  for panel, group in suspects.group_by(cell => cell.panel) {
-    shape = net.panels[panel].shape
-    corners = group.flat_map(cell => cell.corners)
-    patch = trimmed(shape.patch, corners, open_edges(shape, joints[panel]), 2.0 * precision)
-    inside.append(cells(net, folded, slabs, panel, patch))
-  }
-
-  passages_among(net, inside)
+  passages_among(
+    net,
+    folded,
+    slabs,
+    parted_at_slits(net, joints, clear_of(net, folded, rims, suspects)),
+  )
 }
 
-fn Wall.panels(self) -> List<Int> {
-  match self {
-    :panel(panel) => [panel]
-    :bend(bend) => [bend.first, bend.second]
-  }
+fn joints_among(joints: [List<Joint>], panels: [Int]) -> List<Joint> {
+  chosen = Set.of(panels)
+  chosen.keys().flat_map(panel => joints[panel].filter(joint => chosen.has(joint.other)))
 }
 
-fn Wall.box(self, net: Net, folded: Folded) -> Bounds<F64> {
-  match self {
-    :panel(panel) => folded.boxes[panel]
-    :bend(bend) => seam.box_around(net, folded, bend.first, bend.stretch)
-  }
-}
+fn cells(
+  net: Net,
+  folded: Folded,
+  slabs: [Slab],
+  panel: Int,
+  board: Patch,
+  is_filler: Bool,
+) -> List<Cell> {
+  var found = List<Cell>()
+  for slab in slabs {
+    // Only a slab with fences goes on past its panel's box.
+    if slab.fences.is_empty() and not folded.boxes[slab.panel].intersects(folded.boxes[panel]) {
+      continue
+    }
 
-fn Wall.slabs(self, net: Net) -> List<Slab> {
-  match self {
-    :panel(panel) => [Slab { panel, patch: net.panels[panel].shape.patch }]
-    :bend(Bend { first, second, turn, stretch }) => [
-      mitered(net, first, stretch, turn),
-      mitered(net, second, stretch.reversed(), turn),
-    ]
-  }
-}
-
-// The slab of the panel that's on the left of a crease. Outside the bend, the miter is past the
-// crease, so the patch is carried on to meet it.
-fn mitered(net: Net, panel: Int, stretch: Edge, turn: F64) -> Slab {
-  (cos, sin) = ((turn / 2.0).to_radians().cos(), (turn / 2.0).to_radians().sin())
-  left = stretch.heading().perpendicular()
-  var patch = net.panels[panel].shape.patch
-  if stretch.length() > 2.0 * net.slack() {
-    middle = stretch.part(net.slack(), stretch.length() - net.slack())
-    corner = middle.band(left: precision, right: net.slack() / max(cos, max_slope))
-    patch = patch.union(corner)
-  }
-
-  Slab {
-    panel,
-    patch,
-    joint: [stretch.reversed()],
-    pivot: Vec3.of(stretch.from, 0.0),
-    inward: Vec3.of(left * cos, -sin),
-  }
-}
-
-fn open_edges(shape: Shape, joints: [Edge]) -> List<Edge> {
-  shape.edges.flat_map(edge => edge.without(joints, precision)).filter(edge => edge.length() > hair)
-}
-
-// The part of a patch that's in the box around some points, less what's within `width` of an edge.
-fn trimmed(patch: Patch, around: [Point], edges: [Edge], width: F64) -> Patch {
-  box = box_around(around).expand(precision)
-  (low, high) = (box.low.xy(), box.high.xy())
-  var rest = patch.intersection(Patch.of([low, vec2(high.x, low.y), high, vec2(low.x, high.y)]))
-  for edge in edges.filter(edge => edge.box().expand(2.0 * width).intersects(box)) {
-    rest = rest.without(edge.part(-width, edge.length() + width).band(left: width, right: width))
-  }
-
-  rest
-}
-
-// The parts of a panel's patch that are in the slabs, or just past their faces.
-fn cells(net: Net, folded: Folded, slabs: [Slab], panel: Int, patch: Patch) -> List<Cell> {
-  reach = net.slack() + 2.0 * hair
-  slabs.flat_map(slab => {
     pose = folded.poses[panel].seen_from(folded.poses[slab.panel])
-    patch
-      .part_where(point => reach - pose.place(point).z)
-      .part_where(point => reach + pose.place(point).z)
-      .part_where(point => slab.inward.dot(pose.place(point) - slab.pivot) + hair)
-      .parts_over(slab.patch, point => pose.place(point).xy())
-      .map(corners => Cell { panel, corners, spots: corners.map(corner => pose.place(corner)) })
+    for patch in slab.parts_of(board, pose, net.slack()) {
+      found.push(Cell { panel, wall: slab.panel, side: slab.side, patch, is_filler })
+    }
+  }
+
+  found
+}
+
+// An edge of one of a wall's panels, where the wall ends.
+data Rim { panel: Int, edge: Edge }
+
+fn clear_of(net: Net, folded: Folded, rims: [Rim], cells: [Cell]) -> List<Cell> {
+  width = net.slack() + precision
+  tree = bvh.new(rims.map(rim => folded.poses[rim.panel].box_around([rim.edge.from, rim.edge.to])))
+  var near = List<Int>()
+  cells.flat_map(cell => {
+    pose = folded.poses[cell.panel]
+    tree.query_box(pose.box_around(cell.patch.corners()).expand(2.0 * width), edit near)
+
+    var rest = cell.patch
+    for number in near {
+      Rim { panel, edge } = rims[number]
+      half = edge.length() / 2.0
+      rest = rest.outside_box(vec3(half + width, width, width), point => {
+        spot = folded.poses[panel].locate(pose.place(point))
+        Vec3.of(edge.view(spot.xy()) - vec2(half, 0.0), spot.z)
+      })
+    }
+
+    cell.cut_down_to(rest)
   })
 }
 
-fn passages_among(net: Net, cells: [Cell]) -> List<Passage> {
-  if not joins_faces(net, cells) { return [] }
+fn parted_at_slits(net: Net, joints: [List<Joint>], cells: [Cell]) -> List<Cell> {
+  panels = Set.of(cells.map(cell => cell.panel)).keys()
+  border = Border(panels.flat_map(panel => open_edges(net.panels[panel].shape, joints[panel])))
+  cells.flat_map(cell => cell.cut_down_to(border.shave(cell.patch, kerf)))
+}
 
-  // A crease's two panels may be drawn a little apart.
-  gap = precision + hair
-  boxes = cells.map(cell => box_around(cell.corners))
-  tree = bvh.new(boxes)
-  var groups = UnionFind(), near = List<Int>()
-  for i, cell in cells {
-    tree.query_box(boxes[i].expand(gap), edit near)
-    for other in near {
-      if groups.find(i) != groups.find(other) and cell.has_corner_near(cells[other], gap) {
-        _ = groups.union(i, other)
-      }
-    }
+fn Cell.cut_down_to(self, rest: Patch) -> List<Cell> {
+  rest.convex_parts().map(patch => Cell { ..self, patch })
+}
+
+fn passages_among(net: Net, folded: Folded, slabs: [Slab], cells: [Cell]) -> List<Passage> {
+  // Board gets from one side of a wall to the other only through the middle of one of its panels.
+  groups = patch.touching_groups(
+    cells.map(cell => cell.patch),
+    max_gap,
+    (a, b) => cells[a].side == cells[b].side or cells[a].wall == cells[b].wall,
+  )
+
+  groups.filter_map(group => {
+    joined = group.map(number => cells[number])
+    ends = try ends_of(net, folded, slabs, joined)
+    Passage { cells: joined, ends }
+  })
+}
+
+fn ends_of(net: Net, folded: Folded, slabs: [Slab], cells: [Cell]) -> List<Int>? {
+  var ends = List<Int>()
+  for side in Side.all {
+    end = try cells.first_where(cell => cell.side == side and cell.comes_out(net, folded, slabs))
+    ends.push_unique(end.panel)
   }
 
-  var pieces = Map<Size, List<Cell>>()
-  for i, cell in cells { pieces.get_or_insert(groups.find(i), []).push(cell) }
-  pieces.values().filter(piece => joins_faces(net, piece)).map(piece => Passage { cells: piece })
+  ends.sorted()
 }
 
-fn joins_faces(net: Net, cells: [Cell]) -> Bool {
-  Side.all.all(side => cells.any(cell => cell.comes_out(net, side)))
+// On the inside of a bend, board that's past one panel's face may still be inside another. That
+// can be so at both ends of a cell's side, so its middle is tried too.
+fn Cell.comes_out(self, net: Net, folded: Folded, slabs: [Slab]) -> Bool {
+  if @is_filler { return false }
+
+  var outside = @spots(folded).filter(spot => is_past(spot.z * @side.sign, net.slack()))
+  if outside is [first, second, ..] { outside.push(first.mix(second, 0.5)) }
+  outside.any(spot => {
+    placed = folded.poses[@wall].motion.transform_point(spot)
+    not slabs.any(slab => slab.holds(folded.poses[slab.panel].locate(placed), net.slack()))
+  })
 }
 
-fn Cell.comes_out(self, net: Net, side: Side) -> Bool {
-  @spots.any(spot => is_past(spot.z * side.sign, net.slack()))
+// The cell's corners, as its panel of the wall sees them.
+fn Cell.spots(self, folded: Folded) -> List<Spot> {
+  pose = folded.poses[@panel].seen_from(folded.poses[@wall])
+  @patch.corners().map(corner => pose.place(corner))
 }
 
-fn Cell.has_corner_near(self, other: Cell, gap: F64) -> Bool {
-  rim = other.corners.map(corner => Vec3.of(corner, 0.0))
-  for i, from in rim {
-    for corner in @corners {
-      nearest = shapes.closest_point_on_segment(Vec3.of(corner, 0.0), from, rim[(i + 1) % rim.size])
-      if (nearest.xy() - corner).length() <= gap { return true }
-    }
+// A report can't name a wall of more than two panels, so it has the two whose middles cross.
+fn Passage.cut(self, net: Net, folded: Folded, wall: Wall) -> Cut {
+  if wall.panels.size <= 2 {
+    return Cut(net, @ends, wall.panels, line_across(folded, @cells))
   }
 
-  false
+  deepest = @cells.min_by(
+    cell => (
+      cell.is_filler,
+      cell.spots(folded).map(spot => spot.z.abs()).min() else panic("a cell has corners"),
+    )
+  ) else panic("a passage has cells")
+  crossing = @cells.filter(cell => cell.panel == deepest.panel and cell.wall == deepest.wall)
+  Cut(net, [deepest.panel], [deepest.wall], line_across(folded, crossing))
 }
 
-// The panels that come out of the wall's two faces, which may be the same one.
-fn Passage.ends(self, net: Net) -> List<Int> {
-  var ends =
-    Side.all.filter_map(side => @cells.first_where(cell => cell.comes_out(net, side))?.panel)
-  ends.sort()
-  ends.dedup()
-  ends
-}
-
-// A line across the passage, in the wall's drawing.
-fn Passage.place(self) -> Edge {
-  points = @cells.flat_map(cell => cell.spots.map(spot => spot.xy()))
+// The line is in the wall's drawing.
+fn line_across(folded: Folded, cells: [Cell]) -> Edge {
+  points = cells.flat_map(cell => cell.spots(folded).map(spot => spot.xy()))
   from = farthest(points, points[0])
   Edge { from, to: farthest(points, from) }
 }
@@ -258,7 +238,7 @@ fn Named.add(edit self, cut: Cut) {
 }
 
 fn Named.has(self, net: Net, passage: Passage, wall: Wall) -> Bool {
-  wall.panels().any(panel => {
-    passage.cells.any(cell => @pairs.has((net.panels[cell.panel].name, net.panels[panel].name)))
+  Set.of(passage.cells.map(cell => cell.panel)).any(panel => {
+    wall.panels.any(other => @pairs.has((net.panels[panel].name, net.panels[other].name)))
   })
 }

@@ -1,6 +1,6 @@
 // Areas of the plane, kept as convex pieces so that they're easy to intersect and measure.
 import graph { UnionFind }
-import vectors { Vec2, Vec3, vec2 }
+import vectors { Vec2, Vec3, vec2, vec3 }
 import extra/space { Bounds }
 import extra/space/bvh
 
@@ -41,6 +41,16 @@ pub fn Patch.append(edit self, take other: Patch) { @pieces.append(take other.pi
 pub fn Patch.convex_parts(self) -> List<Patch> { @pieces.map(piece => Patch { pieces: [piece] }) }
 
 pub fn Patch.is_empty(self) -> Bool { @pieces.is_empty() }
+
+// Whether a point is in the patch, or within a hair of it.
+pub fn Patch.has(self, point: Point) -> Bool {
+  @pieces.any(piece => {
+    piece.low.x - hair <= point.x <= piece.high.x + hair
+      and piece.low.y - hair <= point.y <= piece.high.y + hair
+      and piece.sides()
+        .all(((from, to)) => (to - from).cross(point - from) >= -hair * (to - from).length())
+  })
+}
 
 pub fn Patch.area(self) -> F64 {
   var area = 0.0
@@ -103,10 +113,28 @@ pub fn Patch.part_where(self, level: fn(Point) -> F64) -> Patch {
   part
 }
 
+// The part of the patch that a linear map takes outside the box from `-corner` to `corner`.
+pub fn Patch.outside_box(take self, corner: Vec3<F64>, view: fn(Point) -> Vec3<F64>) -> Patch {
+  var outside = Patch.new()
+  for piece in take @pieces {
+    var inside = piece.corners, offcuts = Patch.new()
+    for axis in [vec3(0.0, 0.0, 1.0), vec3(0.0, 1.0, 0.0), vec3(1.0, 0.0, 0.0)] {
+      for way in [axis, -axis] {
+        offcuts.add(polygon_where(inside, point => way.dot(view(point)) - axis.dot(corner)))
+        inside = polygon_where(inside, point => axis.dot(corner) - way.dot(view(point)))
+      }
+    }
+
+    if inside.is_empty() { outside.pieces.push(piece) } else { outside.append(offcuts) }
+  }
+
+  outside
+}
+
 // The convex parts of the patch that a linear map takes to within a hair of the other. The map may
 // flatten the patch to a line, and then the parts can overlap.
-pub fn Patch.parts_over(self, other: Patch, shadow: fn(Point) -> Point) -> List<List<Point>> {
-  var parts = List<List<Point>>()
+pub fn Patch.parts_over(self, other: Patch, shadow: fn(Point) -> Point) -> List<Patch> {
+  var parts = List<Patch>()
   for piece in @pieces {
     (low, high) = box_of(piece.corners.map(shadow))
     reach = Piece { corners: [], low: low - vec2(hair, hair), high: high + vec2(hair, hair) }
@@ -119,7 +147,8 @@ pub fn Patch.parts_over(self, other: Patch, shadow: fn(Point) -> Point) -> List<
         corners = polygon_where(corners, corner => heading.cross(shadow(corner) - from) + hair)
       }
 
-      if not corners.is_empty() { parts.push(corners) }
+      part = Patch.of(corners)
+      if not part.is_empty() { parts.push(part) }
     }
   }
 
@@ -213,7 +242,7 @@ fn box_of(corners: [Point]) -> (Point, Point) {
   (low, high)
 }
 
-fn square(center: Point, side: F64) -> Patch {
+pub fn square(center: Point, side: F64) -> Patch {
   corners = [vec2(-0.5, -0.5), vec2(0.5, -0.5), vec2(0.5, 0.5), vec2(-0.5, 0.5)]
   Patch.of(corners.map(corner => center + corner * side))
 }

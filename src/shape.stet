@@ -129,6 +129,11 @@ pub fn Edge.view(self, point: Point) -> Point {
   vec2(heading.dot(point - @from), heading.cross(point - @from))
 }
 
+pub fn Edge.distance_to(self, point: Point) -> F64 {
+  seen = @view(point)
+  (seen.x - seen.x.clamp(0.0, @length())).hypot(seen.y)
+}
+
 // What's between two distances along the edge.
 pub fn Edge.part(self, start: F64, end: F64) -> Edge {
   Edge { from: @from + @heading() * start, to: @from + @heading() * end }
