@@ -11,7 +11,7 @@ import ./net { Net, precision }
 import ./patch { Patch, Point, hair }
 import ./section { is_past }
 import ./shape { Border, Edge }
-import ./slab { Slab }
+import ./slab { Slabs }
 import ./walls { Wall }
 
 // Cells are joined if they're this near in the drawing, and a slit is widened by more than that.
@@ -62,7 +62,7 @@ fn passages_through(
   named: Named,
 ) -> List<Passage> {
   inner = joints_among(joints, wall.panels)
-  slabs = slab.all_of(net, folded, wall.panels, inner)
+  slabs = Slabs(net, folded, wall.panels, inner)
 
   var rough = List<Cell>()
   for panel in wall.near {
@@ -101,18 +101,14 @@ fn joints_among(joints: [List<Joint>], panels: [Int]) -> List<Joint> {
 fn cells(
   net: Net,
   folded: Folded,
-  slabs: [Slab],
+  slabs: Slabs,
   panel: Int,
   board: Patch,
   is_filler: Bool,
 ) -> List<Cell> {
   var found = List<Cell>()
-  for slab in slabs {
-    // Only a slab with fences goes on past its panel's box.
-    if slab.fences.is_empty() and not folded.boxes[slab.panel].intersects(folded.boxes[panel]) {
-      continue
-    }
-
+  for number in slabs.near(folded.poses[panel].box_around(board.corners())) {
+    slab = slabs.all[number]
     pose = folded.poses[panel].seen_from(folded.poses[slab.panel])
     for patch in slab.parts_of(board, pose, net.slack()) {
       found.push(Cell { panel, wall: slab.panel, side: slab.side, patch, is_filler })
@@ -157,7 +153,7 @@ fn Cell.cut_down_to(self, rest: Patch) -> List<Cell> {
   rest.convex_parts().map(patch => Cell { ..self, patch })
 }
 
-fn passages_among(net: Net, folded: Folded, slabs: [Slab], cells: [Cell]) -> List<Passage> {
+fn passages_among(net: Net, folded: Folded, slabs: Slabs, cells: [Cell]) -> List<Passage> {
   // Board gets from one side of a wall to the other only through the middle of one of its panels.
   groups = patch.touching_groups(
     cells.map(cell => cell.patch),
@@ -172,7 +168,7 @@ fn passages_among(net: Net, folded: Folded, slabs: [Slab], cells: [Cell]) -> Lis
   })
 }
 
-fn ends_of(net: Net, folded: Folded, slabs: [Slab], cells: [Cell]) -> List<Int>? {
+fn ends_of(net: Net, folded: Folded, slabs: Slabs, cells: [Cell]) -> List<Int>? {
   var ends = List<Int>()
   for side in Side.all {
     end = try cells.first_where(cell => cell.side == side and cell.comes_out(net, folded, slabs))
@@ -184,15 +180,12 @@ fn ends_of(net: Net, folded: Folded, slabs: [Slab], cells: [Cell]) -> List<Int>?
 
 // On the inside of a bend, board that's past one panel's face may still be inside another. That
 // can be so at both ends of a cell's side, so its middle is tried too.
-fn Cell.comes_out(self, net: Net, folded: Folded, slabs: [Slab]) -> Bool {
+fn Cell.comes_out(self, net: Net, folded: Folded, slabs: Slabs) -> Bool {
   if @is_filler { return false }
 
   var outside = @spots(folded).filter(spot => is_past(spot.z * @side.sign, net.slack()))
   if outside is [first, second, ..] { outside.push(first.mix(second, 0.5)) }
-  outside.any(spot => {
-    placed = folded.poses[@wall].motion.transform_point(spot)
-    not slabs.any(slab => slab.holds(folded.poses[slab.panel].locate(placed), net.slack()))
-  })
+  outside.any(spot => not slabs.hold(net, folded, folded.poses[@wall].motion.transform_point(spot)))
 }
 
 // The cell's corners, as its panel of the wall sees them.

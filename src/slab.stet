@@ -2,7 +2,8 @@
 // board to one face: over a panel, along a crease, or off a point where creases
 // meet.
 import vectors { Vec3, vec2, vec3 }
-import extra/space
+import extra/space { Bounds }
+import extra/space/bvh
 import ./design { Side }
 import ./fold { Folded, Pose, Spot }
 import ./joint { Joint }
@@ -18,8 +19,10 @@ pub data Fence { pivot: Spot, inward: Spot }
 
 fn Fence.depth_of(self, spot: Spot) -> F64 { @inward.dot(spot - @pivot) }
 
+pub type Slabs { pub readonly all: List<Slab>, tree: bvh.Tree }
+
 // The slabs of some panels, given the joints between them.
-pub fn all_of(net: Net, folded: Folded, panels: [Int], joints: [Joint]) -> List<Slab> {
+pub fn Slabs.new(net: Net, folded: Folded, panels: [Int], joints: [Joint]) -> Slabs {
   var slabs = List<Slab>()
   for side in Side.all {
     for panel in panels {
@@ -37,7 +40,28 @@ pub fn all_of(net: Net, folded: Folded, panels: [Int], joints: [Joint]) -> List<
     if around.size >= 3 { slabs.append(tips(folded, bend, around, net.slack())) }
   }
 
-  slabs
+  tree = bvh.new(slabs.map(slab => slab.box(folded, net.slack())))
+  Slabs { all: slabs, tree }
+}
+
+// The positions of the slabs that may reach into a box.
+pub fn Slabs.near(self, box: Bounds<F64>) -> List<Int> {
+  var near = List<Int>()
+  @tree.query_box(box, edit near)
+  near.sorted()
+}
+
+pub fn Slabs.hold(self, net: Net, folded: Folded, spot: Spot) -> Bool {
+  @near(Bounds.from_points([spot])).any(number => {
+    slab = @all[number]
+    slab.holds(folded.poses[slab.panel].locate(spot), net.slack())
+  })
+}
+
+fn Slab.box(self, folded: Folded, slack: F64) -> Bounds<F64> {
+  pose = folded.poses[@panel]
+  (base, rise) = (pose.box_around(@patch.corners()), pose.normal() * (slack * @side.sign))
+  Bounds.from_points([base.low, base.high, base.low + rise, base.high + rise]).expand(precision)
 }
 
 // Carries a panel's face on to the miter where it meets the other's, which is past the crease on
@@ -103,7 +127,7 @@ pub fn Slab.parts_of(self, board: Patch, pose: Pose, slack: F64) -> List<Patch> 
   inside.parts_over(@patch, point => pose.place(point).xy())
 }
 
-pub fn Slab.holds(self, spot: Spot, slack: F64) -> Bool {
+fn Slab.holds(self, spot: Spot, slack: F64) -> Bool {
   height = spot.z * @side.sign
   height >= -hair
     and not is_past(height, slack)

@@ -1,8 +1,9 @@
 // Chooses the walls that board may pass through. A wall is one panel, the two of a crease, or all
 // that are joined around a place where other board meets them.
+import arrays
 import extra/space { Bounds }
 import extra/space/bvh
-import ./fold { Folded, Pose }
+import ./fold { Folded, Pose, Spot }
 import ./joint { Joint }
 import ./loops
 import ./net { Net, precision }
@@ -88,9 +89,9 @@ fn meeting(net: Net, folded: Folded, wall: Int, other: Int) -> (Point, Point)? {
 }
 
 // Where an outline first reaches a plane, and how far it goes along it.
-data Chord { start: fold.Spot, span: Span }
+data Chord { start: Spot, span: Span }
 
-fn chord(outline: [Point], pose: Pose, plane: Pose, along: fold.Spot) -> Chord? {
+fn chord(outline: [Point], pose: Pose, plane: Pose, along: Spot) -> Chord? {
   spots = outline.map(corner => pose.place(corner))
   heights = spots.map(spot => plane.locate(spot).z)
 
@@ -98,7 +99,7 @@ fn chord(outline: [Point], pose: Pose, plane: Pose, along: fold.Spot) -> Chord? 
   level = min(max(0.0, try heights.min()), try heights.max())
   if level.abs() > precision { return none }
 
-  var hits = List<fold.Spot>()
+  var hits = List<Spot>()
   for i, spot in spots {
     next = (i + 1) % spots.size
     (here, there) = (heights[i] - level, heights[next] - level)
@@ -136,12 +137,13 @@ fn wide_walls(net: Net, folded: Folded, links: Links, contacts: [Contact]) -> Li
     if covered.has((contact.panels[0], contact.panels[1])) { continue }
 
     spread = Spread(net, folded, links, contact)
-    for panel, _ in spread.sheets[0] {
-      if not spread.is_well_inside(0, panel) { continue }
-      for other, _ in spread.sheets[1] {
-        if links.touching[panel].has(other) and spread.is_well_inside(1, other) {
-          covered.add((panel, other))
-        }
+    [inside, passing] = arrays.map(spread.sheets, sheet => sheet.filter(panel => {
+      not spread.stops.any(stop => is_near(net, folded, stop, panel))
+    }))
+
+    for panel in inside {
+      for other in passing {
+        if links.touching[panel].has(other) { covered.add((panel, other)) }
       }
     }
 
@@ -153,36 +155,36 @@ fn wide_walls(net: Net, folded: Folded, links: Links, contacts: [Contact]) -> Li
 }
 
 // Two sheets of joined panels, which spread from a contact for as long as they're near each other.
-// The first is the wall. Each panel has its distance from the contact in the drawing.
+// The first is the wall.
 data Spread {
-  sheets: [Map<Int, F64>; 2],
-  cut_short_at: F64 = F64.infinity(),  // the least distance of a panel that had to be left out
+  sheets: [Set<Int>; 2],
+  stops: List<Joint> = [],  // where a sheet couldn't go on, though it was near the other
 }
 
-data Step { sheet: Int, panel: Int, distance: F64 }
+// A way for a sheet to go on, and how far that is from the contact in the drawing.
+data Step { sheet: Int, joint: Joint, distance: F64 }
 
 fn is_nearer(a: Step, b: Step) -> Bool { a.distance < b.distance }
 
 // If the two sheets are parts of one loop of board, they meet halfway around it.
 fn Spread.new(net: Net, folded: Folded, links: Links, contact: Contact) -> Spread {
+  var spread = Spread { sheets: arrays.map(contact.panels, panel => Set.of([panel])) }
+
   // Only the smaller panel is searched around, since the other may have any number of joints.
   sizes = contact.panels.map(panel => folded.boxes[panel].size().length())
-  first = if sizes[0] < sizes[1] { 0 } else { 1 }
-  var spread = Spread { sheets: [Map(), Map()] }, steps = Heap<Step>()
-  spread.sheets[1 - first][contact.panels[1 - first]] = 0.0
-  steps.push(Step { sheet: first, panel: contact.panels[first], distance: 0.0 }, is_nearer)
-
-  while steps.pop(is_nearer) is some(step) {
-    if spread.sheets[step.sheet].has(step.panel) { continue }
-    if not spread.can_take(net, folded, links, step) {
-      spread.cut_short_at = min(spread.cut_short_at, step.distance)
+  smaller = if sizes[0] < sizes[1] { 0 } else { 1 }
+  var steps =
+    Heap.of(spread.steps_near(net, folded, links, contact, contact.panels[smaller]), is_nearer)
+  while steps.pop(is_nearer) is some(Step { sheet, joint, .. }) {
+    if spread.sheets[sheet].has(joint.other) { continue }
+    if not spread.can_take(net, folded, links, sheet, joint.other) {
+      spread.stops.push(joint)
       continue
     }
 
-    spread.sheets[step.sheet][step.panel] = step.distance
-    for (sheet, joint) in spread.opened_by(net, folded, links, step) {
-      distance = joint.stretch.distance_to(contact.places[sheet])
-      steps.push(Step { sheet, panel: joint.other, distance }, is_nearer)
+    spread.sheets[sheet].add(joint.other)
+    for step in spread.steps_near(net, folded, links, contact, joint.other) {
+      steps.push(step, is_nearer)
     }
   }
 
@@ -191,12 +193,11 @@ fn Spread.new(net: Net, folded: Folded, links: Links, contact: Contact) -> Sprea
 
 // A sheet stops before it meets itself. A wall also stops before it doubles back into its own
 // board, where its two sides couldn't be told apart.
-fn Spread.can_take(self, net: Net, folded: Folded, links: Links, step: Step) -> Bool {
-  own = @sheets[step.sheet]
-  not @sheets[1 - step.sheet].has(step.panel)
-    and not links.touching[step.panel].any(other => own.has(other))
-    and not (step.sheet == 0
-      and own.any((other, _) => doubles_back(net, folded, step.panel, other)))
+fn Spread.can_take(self, net: Net, folded: Folded, links: Links, sheet: Int, panel: Int) -> Bool {
+  own = @sheets[sheet]
+  not @sheets[1 - sheet].has(panel)
+    and not links.touching[panel].any(other => own.has(other))
+    and not (sheet == 0 and own.any(other => doubles_back(net, folded, panel, other)))
 }
 
 fn doubles_back(net: Net, folded: Folded, panel: Int, other: Int) -> Bool {
@@ -207,29 +208,32 @@ fn doubles_back(net: Net, folded: Folded, panel: Int, other: Int) -> Bool {
   over.heights(over.patch) is some(span) and max(span.low, -span.high) <= 2.0 * net.slack()
 }
 
-// The joints that lead out of either sheet, and that this step has put near the other sheet.
-fn Spread.opened_by(
+// The steps out of either sheet that a new panel has put near the other sheet.
+fn Spread.steps_near(
   self,
   net: Net,
   folded: Folded,
   links: Links,
-  step: Step,
-) -> List<(Int, Joint)> {
-  (own, across) = (step.sheet, 1 - step.sheet)
-  var opened = List<(Int, Joint)>(), near = List<Int>()
-  links.tree.query_box(folded.boxes[step.panel].expand(2.0 * precision), edit near)
-  for number in near {
+  contact: Contact,
+  panel: Int,
+) -> List<Step> {
+  own = if @sheets[0].has(panel) { 0 } else { 1 }
+  var near = List<Int>()
+  links.tree.query_box(folded.boxes[panel].expand(2.0 * precision), edit near)
+  near.filter_map(number => {
     joint = links.joints[number]
-    if joint.panel == step.panel and not @sheets[own].has(joint.other) {
-      if @sheets[across].any((panel, _) => is_near(net, folded, joint, panel)) {
-        opened.push((own, joint))
-      }
-    } else if @sheets[across].has(joint.panel) and not @sheets[across].has(joint.other) {
-      if is_near(net, folded, joint, step.panel) { opened.push((across, joint)) }
-    }
-  }
+    sheet = if joint.panel == panel { own } else { 1 - own }
+    if not @sheets[sheet].has(joint.panel) or @sheets[sheet].has(joint.other) { return none }
 
-  opened
+    is_open = if sheet == own {
+      @sheets[1 - own].any(other => is_near(net, folded, joint, other))
+    } else {
+      is_near(net, folded, joint, panel)
+    }
+
+    if not is_open { return none }
+    Step { sheet, joint, distance: joint.stretch.distance_to(contact.places[sheet]) }
+  })
 }
 
 // Whether a joint may be within a board's thickness of a panel.
@@ -243,8 +247,4 @@ fn is_near(net: Net, folded: Folded, joint: Joint, panel: Int) -> Bool {
       folded.poses[panel].locate(to).z,
       reach,
     ) is not none
-}
-
-fn Spread.is_well_inside(self, sheet: Int, panel: Int) -> Bool {
-  @sheets[sheet].get(panel) is some(distance) and distance <= @cut_short_at / 2.0
 }

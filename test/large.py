@@ -81,3 +81,18 @@ for panel, joint in zip(curve["panels"], [*curve["creases"], {}]):
     panel["outline"] = [[x / 80, y] for x, y in panel["outline"]]
     joint["direction"] = "valley"
 expect_exit(0, **curve)
+
+
+# A strip in 3 mm board that's diced both ways, and whose ends cross or roll up on each other.
+def curl(first, last, rows):
+    cells = [(x, y) for x in range(68) for y in range(rows)]
+    panels = [square(f"{x} {y}", x * 10, y * 10) for x, y in cells]
+    for panel in panels:
+        panel["outline"] = [[x / 20, y / 10] for x, y in panel["outline"]]
+    creases = [crease(f"{x} {y}", f"{x + 1} {y}", 10 * (first <= x <= last)) for x, y in cells if x < 67]
+    creases += [crease(f"{x} {y - 1}", f"{x} {y}", 0) for x, y in cells if y > 0]
+    return {"thickness": 3, "panels": panels, "creases": creases}
+
+
+assert len(expect_exit(1, **curl(20, 46, 60))["cuts"]) == 1
+expect_exit(0, **curl(0, 66, 20))
