@@ -1,7 +1,6 @@
 // Finds the cuts that creases hide. Where a crease is inside a board, no one face may come out on
 // both sides of another. So this takes all that's inside a wall's board, whichever panels either of
 // them is made of, and sees whether it joins the wall's two faces.
-import vectors { Vec3, vec2, vec3 }
 import extra/space/bvh
 import ./cuts { Cut }
 import ./design { Side }
@@ -132,11 +131,7 @@ fn clear_of(net: Net, folded: Folded, rims: [Rim], cells: [Cell]) -> List<Cell> 
     var rest = cell.patch
     for number in near {
       Rim { panel, edge } = rims[number]
-      half = edge.length() / 2.0
-      rest = rest.outside_box(vec3(half + width, width, width), point => {
-        spot = folded.poses[panel].locate(pose.place(point))
-        Vec3.of(edge.view(spot.xy()) - vec2(half, 0.0), spot.z)
-      })
+      rest = edge.carve(rest, width, point => folded.poses[panel].locate(pose.place(point)))
     }
 
     cell.cut_down_to(rest)

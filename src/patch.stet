@@ -117,9 +117,18 @@ pub fn Patch.part_where(self, level: fn(Point) -> F64) -> Patch {
 pub fn Patch.outside_box(take self, corner: Vec3<F64>, view: fn(Point) -> Vec3<F64>) -> Patch {
   var outside = Patch.new()
   for piece in take @pieces {
+    var seen = Bounds<F64>.empty()
+    for point in piece.corners { seen = seen.expand_to_point(view(point)) }
+    if not seen.intersects(Bounds { low: -corner, high: corner }) {
+      outside.pieces.push(piece)
+      continue
+    }
+
     var inside = piece.corners, offcuts = Patch.new()
     for axis in [vec3(0.0, 0.0, 1.0), vec3(0.0, 1.0, 0.0), vec3(1.0, 0.0, 0.0)] {
       for way in [axis, -axis] {
+        if inside.all(point => way.dot(view(point)) <= axis.dot(corner)) { continue }
+
         offcuts.add(polygon_where(inside, point => way.dot(view(point)) - axis.dot(corner)))
         inside = polygon_where(inside, point => axis.dot(corner) - way.dot(view(point)))
       }

@@ -1,5 +1,5 @@
 // The flat shape of a panel: a polygon in one piece, which may be concave and may have holes.
-import vectors { Vec3, vec2 }
+import vectors { Vec3, vec2, vec3 }
 import extra/space { Bounds }
 import extra/space/bvh
 import ./patch { Patch, Point }
@@ -57,9 +57,14 @@ fn is_in_pieces(inside: Patch, drawn: [Edge], tolerance: F64) -> Bool {
 
   cores = Border(drawn).shave(inside, 0.6 * tolerance).convex_parts()
   groups = patch.touching_groups(cores, 0.01 * tolerance + patch.hair, (_, _) => true)
-  first =
-    groups.find_where(group => encloses(drawn, cores[group[0]].corners()[0])) else return false
-  groups[first + 1..].any(group => encloses(drawn, cores[group[0]].corners()[0]))
+  var count = 0
+  for group in groups {
+    // Welding may have added a scrap of board where none was drawn.
+    if encloses(drawn, cores[group[0]].corners()[0]) { count += 1 }
+    if count > 1 { return true }
+  }
+
+  false
 }
 
 fn is_convex(edges: [Edge]) -> Bool {
@@ -72,8 +77,9 @@ fn is_convex(edges: [Edge]) -> Bool {
 }
 
 fn encloses(edges: [Edge], point: Point) -> Bool {
-  edges.count(edge => edge.left() <= point.x < edge.right() and edge.y_at(point.x) < point.y) % 2
-    == 1
+  below =
+    edges.count(edge => edge.left() <= point.x < edge.right() and edge.y_at(point.x) < point.y)
+  below % 2 == 1
 }
 
 // Edges that are quick to find by where they are.
@@ -84,15 +90,14 @@ pub fn Border.new(take edges: List<Edge>) -> Border {
   Border { edges, tree }
 }
 
-// What's left of a patch without all that's within `width` of an edge, across it or past its ends.
+// What's left of a patch without all that's within `width` of any edge.
 pub fn Border.shave(self, whole: Patch, width: F64) -> Patch {
   var shaved = Patch.new(), near = List<Int>()
   for part in whole.convex_parts() {
     @tree.query_box(box_around(part.corners()).expand(2.0 * width), edit near)
     var rest = part
     for number in near {
-      edge = @edges[number]
-      rest = rest.without(edge.part(-width, edge.length() + width).band(left: width, right: width))
+      rest = @edges[number].carve(rest, width, point => Vec3.of(point, 0.0))
     }
 
     shaved.append(rest)
@@ -148,6 +153,16 @@ pub fn Edge.band(self, left: F64, right: F64) -> Patch {
     @to + across * left,
     @from + across * left,
   ])
+}
+
+// What's left of a patch without all that's within `width` of the edge: beside it, above or below
+// it, or past its ends. A linear map places the patch in a space where the edge lies as it's drawn.
+pub fn Edge.carve(self, take whole: Patch, width: F64, place: fn(Point) -> Vec3<F64>) -> Patch {
+  (heading, middle) = (@heading(), @from.mix(@to, 0.5))
+  whole.outside_box(vec3(@length() / 2.0 + width, width, width), point => {
+    spot = place(point)
+    vec3(heading.dot(spot.xy() - middle), heading.cross(spot.xy() - middle), spot.z)
+  })
 }
 
 // Whether both ends are near the endless line through the other edge.
