@@ -40,6 +40,13 @@ test "a strip of narrow panels whose ends cross is a cut" {
   }
 }
 
+test "its cut is reported once, by the two panels whose middles cross" {
+  for design in many_ways(curled(20, 46).design()) {
+    names = carton.check(design).findings.cuts.map(cut => (cut.panels + cut.through).sorted())
+    expect names == [["(14, 0)", "(53, 0)"]]
+  }
+}
+
 test "the same strip may make a U, or roll up and lie flat on itself" {
   set_time_limit(120s)
   for design in many_ways(each(curled(20, 37), curled(0, 66)).design()) {

@@ -2,7 +2,7 @@
 import random { Rng }
 import ./carton
 import ./design { Design, Panel, Position }
-import ./drawing { any_way, anywhere, bend, letter, many_ways, rectangle }
+import ./drawing { any_way, anywhere, bend, corners, letter, many_ways, rectangle }
 
 // The prop comes straight down on the point where a, b, c and d meet, and reaches it at x = 156.
 fn tongue(width: F64, end: F64) -> Design {
@@ -48,6 +48,15 @@ test "the same tongue may end inside the floor's board" {
   for design in many_ways(tongue(each(4.0, 3.0, 0.5, 0.03, 0.012), 157.5)) {
     expect carton.check(design).findings.is_sound()
   }
+}
+
+test "the same tongue may go through a slot where the creases would meet" {
+  var slotted = tongue(3, 170)
+  for i, (x, y) in [(8.5, 38.5), (8.5, 40.0), (10.0, 38.5), (10.0, 40.0)] {
+    slotted.panels[i].holes = [corners(x, y, 1.5, 1.5)]
+  }
+
+  for design in many_ways(slotted) { expect carton.check(design).findings.is_sound() }
 }
 
 // A floor of triangles around the origin, and a prop that comes straight down on it from 40 mm up.
