@@ -1,12 +1,11 @@
 # Notes
 
 ## Open questions about the spec
-- Should the angle tolerance hold for every loop, or for each crease? Today the net is folded by the fewest creases from its first panel, and each other crease has to be within the tolerance of that shape. So a loop through two such creases can be off by twice the tolerance, and near the limit the order of the file can decide. One crease that's given three times, at 90°, 90.1° and 89.9°, is sound, but it's open if 90.1° comes first. The held panel never matters.
-- Should a panel that's creased inside a board be let off if it passes the board's end before it's through? Today it's a cut if it's steeper than about 6°. A foot that overlaps a 0.4 mm floor by 1 mm and droops by 10° is reported, though it's still inside the floor at its end. Letting it off means fewer false alarms, but could hide a cut where the floor goes on past a crease.
+None.
 
 ## Rules that must always hold
 1. My carton is folded as I drew it: no panel is stretched or mirrored, each crease turns by its angle in its direction, and the panel that I hold doesn't move.
-2. I'm always told when one panel comes out of the far side of another, even if it's a spike that's narrower than the board, or goes through exactly at a crease.
+2. I'm always told when board comes out of the far side of other board, however narrow it is, and even at a crease, or where creases meet or lie close together.
 3. Panels that only touch, at an edge or a corner, or that lie flat together, are never called a cut. Nor is a panel that ends inside another's board. That's so whatever their outlines and decimals, wherever the net lies on the sheet, and in whatever order the file lists them.
 4. A tab passes only if it faces the side that I named, is within my gap and overlaps by as much as I asked. A tab that does all three passes.
 5. I'm told when the angles around a loop of creases disagree.
@@ -18,6 +17,7 @@
 - A tab's overlap is a share of the tab's own area.
 - A tab's gap is measured at its widest, over the part of the tab that's above its target. So a tab that touches only at its crease fails.
 - A loop's angles must agree to 0.1°, unless the design says otherwise.
+- The angle tolerance holds for each crease. The net is folded by the fewest creases from its first panel, and each other crease has to be within the tolerance of that shape. So near the limit, the file's order can decide.
 - A drawing is taken to be exact to 0.01 mm. Edges that are this near are shared, and the same amount is added to half the thickness wherever that's the allowance. What's exactly at the allowance is within it, whether it's a panel's end, a tab or a loop's gap.
 - A design is refused if its panels overlap in the flat net or aren't all joined by creases, if an outline crosses itself or has no area, if a name is repeated or unknown, or if it has an unknown field.
 - A panel that its holes or slits part, alone or together, is refused, even if every piece is on a crease. Pieces that meet only at points are separate. A hole or a slit may reach an edge if it leaves the panel whole.
@@ -30,10 +30,12 @@
 - A loop's report lists all of its panels, since any of its angles may be the wrong one. One wrong angle can open several loops. The positions then follow the fewest creases from the first panel in the file.
 - Panels whose ends catch each other by no more than half the thickness don't cut.
 - Two panels whose faces cross are reported once, at one of the places where they do.
-- A panel that lies flat in another's board, to within about 6°, doesn't cut it by drooping once it's past that panel's end. A steeper one that's creased inside the board is judged as if the board went on.
+- A panel that lies flat in another's board, to within about 6°, doesn't cut it by drooping once it's past that panel's end.
+- A panel that's creased inside a board at over about 6° is judged as if the board went on. That can be a false alarm, which is better than a missed cut.
 - Two creases lie together if they're within about 6° of each other, or 45° if one is too short to get clear of the other.
 - Creases that are no farther apart than the board is thick are also judged as one. A cut there is reported once, and may name it by the panels on its two sides.
-- Where creases hide a cut from the faces, it's found by following the board from one face of the wall to the other. That's done only more than half the thickness in from the wall's edges, or a whole thickness if the wall is creased there. It's named by the panels that come out on the two sides.
+- Where creases hide a cut from the faces, it's found by following the board from one face of the wall to the other, across any number of creases in either. Board is followed only where it's more than half the thickness from the wall's cut edges, and it's out only once it's clear of all the wall's panels there.
+- Such a cut is named by the panels that come out on the two sides, and the panel or crease that they pass through. If it takes more of the wall than that to show it, it's named by the two panels whose middles cross.
 - Panels don't bend, so a flap can't weave through a slit in the panel that it lies flat on.
 - A tab is on the wrong side if any of it that's over the target is more than half the thickness behind the target's plane.
 - A tab's overlap is its shadow on the target, less any part where another panel, flat or tilted, has to lie between them.
