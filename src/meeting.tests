@@ -143,3 +143,22 @@ test "a prop that ends inside the board where creases meet doesn't cut it" {
     expect (fan, carton.check(any_way(edit rng, fan.design())).findings.is_sound()) == (fan, true)
   }
 }
+
+test "a prop cuts a floor whose creases close their loop only to within the tolerance" {
+  var rng = random.new(3)
+  for _ in 0..1000 {
+    var design = tongue(0.5, 170)
+
+    // The wall leans by a little more on one side, which shifts that half of the floor.
+    design.panels[4] = rectangle("wall", 50, 0, 33, 40)
+    design.panels.push(rectangle("twin", 50, 40, 33, 40))
+    design.creases[5] = bend("d", "twin", anywhere(edit rng, -90, -89.9))
+    design.creases.push(bend("twin", "top", -90.08))
+
+    // That can open a crack along one of the floor's creases, and the prop may be anywhere in it.
+    start = anywhere(edit rng, 122.95, 123.05)
+    design.panels[5] = rectangle("top", 83, 0, start - 83.0, 80)
+    design.panels[6] = rectangle("prop", start, anywhere(edit rng, 39, 40.5), 47, 0.5)
+    expect does_prop_cut_floor(any_way(edit rng, design))
+  }
+}
