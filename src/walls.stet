@@ -70,6 +70,7 @@ fn contacts_in(net: Net, folded: Folded) -> List<Contact> {
 }
 
 // Panels that are parallel don't count, nor do those that meet only where they do in the flat net.
+// A loop may shift those by as much as the slack.
 fn meeting(net: Net, folded: Folded, wall: Int, other: Int) -> (Point, Point)? {
   (wall_pose, other_pose) = (folded.poses[wall], folded.poses[other])
   line = wall_pose.normal().cross(other_pose.normal())
@@ -82,7 +83,7 @@ fn meeting(net: Net, folded: Folded, wall: Int, other: Int) -> (Point, Point)? {
   for distance in [common.middle(), common.low, common.high] {
     spot = in_other.start + along * (distance - in_other.span.low)
     places = (wall_pose.locate(spot).xy(), other_pose.locate(spot).xy())
-    if (places.0 - places.1).length() > 2.0 * precision { return places }
+    if (places.0 - places.1).length() > net.slack() + precision { return places }
   }
 
   none
