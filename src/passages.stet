@@ -84,12 +84,8 @@ fn passages_through(
     open_edges(net.panels[panel].shape, own).map(edge => Rim { panel, edge })
   })
 
-  passages_among(
-    net,
-    folded,
-    slabs,
-    parted_at_slits(net, joints, clear_of(net, folded, rims, suspects)),
-  )
+  trimmed = parted_at_slits(net, joints, clear_of(net, folded, rims, suspects))
+  passages_among(net, folded, slabs, trimmed)
 }
 
 fn joints_among(joints: [List<Joint>], panels: [Int]) -> List<Joint> {
@@ -189,18 +185,19 @@ fn Cell.spots(self, folded: Folded) -> List<Spot> {
   @patch.corners().map(corner => pose.place(corner))
 }
 
+// How near the cell comes to the middle of the wall.
+fn Cell.height(self, folded: Folded) -> F64 {
+  @spots(folded).map(spot => spot.z.abs()).min() else panic("a cell has corners")
+}
+
 // A report can't name a wall of more than two panels, so it has the two whose middles cross.
 fn Passage.cut(self, net: Net, folded: Folded, wall: Wall) -> Cut {
   if wall.panels.size <= 2 {
     return Cut(net, @ends, wall.panels, line_across(folded, @cells))
   }
 
-  deepest = @cells.min_by(
-    cell => (
-      cell.is_filler,
-      cell.spots(folded).map(spot => spot.z.abs()).min() else panic("a cell has corners"),
-    )
-  ) else panic("a passage has cells")
+  deepest =
+    @cells.min_by(cell => (cell.is_filler, cell.height(folded))) else panic("a passage has cells")
   crossing = @cells.filter(cell => cell.panel == deepest.panel and cell.wall == deepest.wall)
   Cut(net, [deepest.panel], [deepest.wall], line_across(folded, crossing))
 }

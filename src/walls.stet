@@ -1,6 +1,5 @@
 // Chooses the walls that board may pass through. A wall is one panel, the two of a crease, or all
 // that are joined around a place where other board meets them.
-import arrays
 import extra/space { Bounds }
 import extra/space/bvh
 import ./fold { Folded, Pose, Spot }
@@ -138,11 +137,8 @@ fn wide_walls(net: Net, folded: Folded, links: Links, contacts: [Contact]) -> Li
     if covered.has((contact.panels[0], contact.panels[1])) { continue }
 
     spread = Spread(net, folded, links, contact)
-    [inside, passing] = arrays.map(spread.sheets, sheet => sheet.filter(panel => {
-      not spread.stops.any(stop => is_near(net, folded, stop, panel))
-    }))
-
-    for panel in inside {
+    passing = spread.clear_of_stops(net, folded, 1)
+    for panel in spread.clear_of_stops(net, folded, 0) {
       for other in passing {
         if links.touching[panel].has(other) { covered.add((panel, other)) }
       }
@@ -169,7 +165,7 @@ fn is_nearer(a: Step, b: Step) -> Bool { a.distance < b.distance }
 
 // If the two sheets are parts of one loop of board, they meet halfway around it.
 fn Spread.new(net: Net, folded: Folded, links: Links, contact: Contact) -> Spread {
-  var spread = Spread { sheets: arrays.map(contact.panels, panel => Set.of([panel])) }
+  var spread = Spread { sheets: [Set.of([contact.panels[0]]), Set.of([contact.panels[1]])] }
 
   // Only the smaller panel is searched around, since the other may have any number of joints.
   sizes = contact.panels.map(panel => folded.boxes[panel].size().length())
@@ -235,6 +231,10 @@ fn Spread.steps_near(
     if not is_open { return none }
     Step { sheet, joint, distance: joint.stretch.distance_to(contact.places[sheet]) }
   })
+}
+
+fn Spread.clear_of_stops(self, net: Net, folded: Folded, sheet: Int) -> List<Int> {
+  @sheets[sheet].keys().filter(panel => not @stops.any(stop => is_near(net, folded, stop, panel)))
 }
 
 // Whether a joint may be within a board's thickness of a panel.
