@@ -12,6 +12,8 @@ None.
 6. The panel that I hold changes the positions, and never what's found.
 7. A carton with a fault, or a file that makes no sense, is never called sound.
 8. A design with a panel in more than one piece is never called sound.
+9. A dieline gets the same findings as the same net typed by hand, however its lines are ordered, directed, split or repeated.
+10. No crease that I drew, and no cut in the board, is silently left out. If it can't be used, the drawing is refused.
 
 ## Other rules
 - A tab's overlap is a share of the tab's own area.
@@ -42,3 +44,15 @@ None.
 - Tabs are glued in the file's order. If two need opposite orders of the same layers, the later one misses.
 - Where the creases leave the order of layers open, one order is chosen for all of the tabs. Each tab in turn has the other layers put out of its way, unless that makes a tab miss or a bad stack and the other order doesn't. So if two need the same spot, the earlier one gets it, whichever panel of each is called the tab.
 - Gaps are rounded to 0.001 mm, overlaps to 0.01% and a loop's angle to 0.0001°, before they're compared. A value that equals its limit passes. If it meets a limit with more decimals and rounding would take it past, it's reported as the limit.
+
+## Other rules for a dieline
+- A label that's drawn twice, with the same text at the same point, counts once.
+- A label's text is UTF-8, or else Windows-1252, and may have `\U+00E9` escapes. Its spaces are kept.
+- Heights (z), line widths and a label's alignment are ignored.
+- An entity on the three layers is refused if it lacks a number that it needs, if its radius isn't above 0, if it's an arc whose two angles are equal, or if it's a polyline that miscounts its points.
+- An end that nearly meets a line's middle is moved onto it, so the line stays straight.
+- A curve that only brushes a crease, as at a tangent, doesn't run along it. The crease stops where the board between them is a sliver.
+- Where a cut and a crease overlap by 0.02 mm or less, that part is cut.
+- A line that's too short to tell from a point, and is on no other of its layer, is a slit of one point if it's a cut, and is refused if it's a crease.
+- A crease is refused if its two panels change sides along it, as in a typed net.
+- Creases are taken in the order of their panels' labels, whatever the order of the lines and of the design's entries.
