@@ -17,7 +17,12 @@ pub data Design {
   angle_tolerance: Degrees = 0.1,  // how far the angles around a loop may disagree
 }
 
-pub data Panel { name: Text, outline: List<Position>, holes: List<List<Position>> = [] }
+pub data Panel {
+  name: Text,
+  outline: List<Position>,
+  holes: List<List<Position>> = [],
+  has_slits: Bool = false,  // If so, a hole with no area is a slit, and not a mistake.
+}
 
 // A crease runs along the edge that its two panels share.
 pub data Crease {
@@ -25,6 +30,10 @@ pub data Crease {
   angle: Degrees,  // 0 leaves the board flat, and 180 doubles it over.
   direction: Direction,
   line: (Position, Position)? = none,  // This picks an edge, if the panels share several.
+
+  // If there are any, the panels are joined only along these, which have the first on their left.
+  // The rest of the edge is slit.
+  stretches: List<(Position, Position)> = [],
 }
 
 // A mountain fold leaves the print on the outside of the bend, and a valley fold on the inside.
@@ -47,6 +56,10 @@ pub table Side | sign: F64 {
 }
 
 pub Design is Json
+
+// These fields come from a dieline, and a design file can't have them.
+pub Panel is Json { skip has_slits }
+pub Crease is Json { skip stretches }
 
 // An unknown field is refused, since a misspelled "creases" would otherwise go unchecked.
 pub fn parse(source: [u8]) -> Design fails json.Error { json.decode_strict<Design>(source) }

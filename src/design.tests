@@ -15,3 +15,8 @@ test "a value that's out of range, or a misspelled field, is refused with its pl
 
   expect parse(two_panels.replace("creases", "crease")) fails json.Error { .. }
 }
+
+test "a file can't have the fields that a dieline fills in" {
+  expect parse(two_panels.replace(`"name"`, `"has_slits": true, "name"`)) fails json.Error { .. }
+  expect parse(two_panels.replace(`"angle"`, `"stretches": [], "angle"`)) fails json.Error { .. }
+}

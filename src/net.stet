@@ -182,7 +182,8 @@ fn point(position: Position) -> Point { vec2(position.0, position.1) }
 fn shape_of(panel: design.Panel) -> Shape fails Refusal {
   claim if succeeds { Panel { name: panel.name, shape: result }.is_from(panel) }
 
-  Shape(panel.outline.map(point), panel.holes.map(hole => hole.map(point)), precision) catch flaw {
+  holes = panel.holes.map(hole => hole.map(point))
+  Shape(panel.outline.map(point), holes, precision, panel.has_slits) catch flaw {
     fail panel_refusal(panel.name, match flaw {
       :no_area => :no_area
       :tangled => :tangled
@@ -226,7 +227,7 @@ fn locate(crease: design.Crease, panels: [Panel], numbers: Map<Text, Int>) -> Cr
   subject = "the crease between {json.quote(crease.between.0)} and {json.quote(crease.between.1)}"
   if first == second { fail Refusal { subject, mistake: :same_panel } }
 
-  var stretches = panels[first].shape.shared_edges(panels[second].shape, precision)
+  var stretches = joins(crease, panels[first].shape, panels[second].shape)
   if crease.line is some((from, to)) {
     line = Edge { from: point(from), to: point(to) }
     stretches.retain(stretch => stretch.is_along(line, precision))
@@ -235,6 +236,18 @@ fn locate(crease: design.Crease, panels: [Panel], numbers: Map<Text, Int>) -> Cr
   if stretches.is_empty() { fail Refusal { subject, mistake: :no_shared_edge } }
   axis = common_axis(stretches) else fail Refusal { subject, mistake: :several_edges }
   Crease { first, second, angle: crease.angle, direction: crease.direction, axis, stretches }
+}
+
+// Where a crease may join two shapes. That's nowhere if it gives a stretch that isn't on both.
+fn joins(crease: design.Crease, first: Shape, second: Shape) -> List<Edge> {
+  if crease.stretches.is_empty() { return first.shared_edges(second, precision) }
+
+  given = crease.stretches.map(((from, to)) => Edge { from: point(from), to: point(to) })
+  are_shared = given.all(stretch => {
+    first.borders(stretch, precision) and second.borders(stretch.reversed(), precision)
+  })
+
+  if are_shared { given } else { [] }
 }
 
 // The edge that spans all of these, if they're on one line and point the same way.

@@ -26,6 +26,7 @@ pub fn Shape.new(
   take outline: List<Point>,
   take holes: List<List<Point>>,
   tolerance: F64 = 0.0,
+  has_slits: Bool = false,  // whether a hole may have no area
 ) -> Shape fails Flaw {
   claim if succeeds {
     identical(result.outline, outline) and identical(result.holes, holes)
@@ -40,9 +41,8 @@ pub fn Shape.new(
     trapezoids(edges)
   }
 
-  if inside.is_empty() or holes.any(hole => patch.signed_area(hole).abs() <= speck) {
-    fail :no_area
-  }
+  if inside.is_empty() { fail :no_area }
+  if not has_slits and holes.any(hole => patch.signed_area(hole).abs() <= speck) { fail :no_area }
 
   if is_in_pieces(inside, drawn, tolerance) { fail :in_pieces }
 
@@ -113,6 +113,14 @@ pub fn Shape.shared_edges(self, other: Shape, tolerance: F64) -> List<Edge> {
     .flat_map(stretch => @backed_parts(stretch, tolerance))
     .flat_map(stretch => other.backed_parts(stretch.reversed(), tolerance))
     .map(stretch => stretch.reversed())
+}
+
+// Whether both ends of a stretch are near edges of this shape that go its way.
+pub fn Shape.borders(self, stretch: Edge, tolerance: F64) -> Bool {
+  [stretch.from, stretch.to].all(end => @edges.any(edge => {
+    (edge.to - edge.from).dot(stretch.to - stretch.from) > 0.0
+      and edge.distance_to(end) <= tolerance
+  }))
 }
 
 // There's no board behind an edge where another of the shape's runs back along it. A hole only has
