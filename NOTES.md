@@ -47,7 +47,7 @@ None.
 
 ## Other rules for a dieline
 - A label that's drawn twice, with the same text at the same point, counts once.
-- A label's text is UTF-8, or else Windows-1252, and may have `\U+00E9` escapes. Its spaces are kept.
+- A label's text is UTF-8, or else Latin-1, and may have `\U+00E9` escapes. Its spaces are kept.
 - Heights (z), line widths and a label's alignment are ignored.
 - An entity on the three layers is refused if it lacks a number that it needs, if its radius isn't above 0, if it's an arc whose two angles are equal, or if it's a polyline that miscounts its points.
 - An end that nearly meets a line's middle is moved onto it, so the line stays straight.

@@ -1,0 +1,24 @@
+// Short ways for tests to write a DXF file.
+import ./design { Position }
+
+// Puts each of the words on a line of its own.
+pub fn groups(words: Str) -> Text { words.replace(" ", "\n") + "\n" }
+
+pub fn section(name: Str, contents: Str) -> Text {
+  groups("0 SECTION 2 {name}") + contents + groups("0 ENDSEC")
+}
+
+pub fn file(entities: Str) -> Text { section("ENTITIES", entities) + groups("0 EOF") }
+
+pub fn line(layer: Str, from: Position, to: Position) -> Text {
+  groups("0 LINE 8 {layer} 10 {from.0} 20 {from.1} 11 {to.0} 21 {to.1}")
+}
+
+pub fn polyline(layer: Str, points: [Position], is_closed: Bool = true) -> Text {
+  groups("0 LWPOLYLINE 8 {layer} 90 {points.size} 70 {if is_closed { 1 } else { 0 }}")
+    + points.map(((x, y)) => groups("10 {x} 20 {y}")).join("")
+}
+
+pub fn label(name: Str, x: F64, y: F64) -> Text {
+  groups("0 TEXT 8 names 10 {x} 20 {y} 40 2.5 1") + name + "\n"
+}
