@@ -22,3 +22,11 @@ pub fn polyline(layer: Str, points: [Position], is_closed: Bool = true) -> Text 
 pub fn label(name: Str, x: F64, y: F64) -> Text {
   groups("0 TEXT 8 names 10 {x} 20 {y} 40 2.5 1") + name + "\n"
 }
+
+pub fn circle(x: F64, y: F64, radius: F64) -> Text {
+  groups("0 CIRCLE 8 cut 10 {x} 20 {y} 40 {radius}")
+}
+
+pub fn arc(x: F64, y: F64, radius: F64, start: F64, end: F64) -> Text {
+  groups("0 ARC 8 cut 10 {x} 20 {y} 40 {radius} 50 {start} 51 {end}")
+}

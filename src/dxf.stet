@@ -1,12 +1,12 @@
 // Reads the cuts, creases and labels of a text DXF file. Whatever is on their three layers is
 // either read or refused.
 import vectors { vec2 }
-import ./design { Coordinate }
+import ./arc
 import ./patch { Point }
 
 pub data Drawing { cuts: List<Line> = [], creases: List<Line> = [], labels: List<Label> = [] }
 
-// The two ends of a straight line.
+// The two ends of a line. A curve also has points between them, which it's followed by.
 pub type Line = List<Point>
 
 pub data Label { name: Text, at: Point }
@@ -25,6 +25,7 @@ pub table Flaw   | message: Str {
   damaged        | "has a value that's missing, repeated or not a number"
   out_of_range   | "has a point that isn't from -1000000 to 1000000"
   curved         | "has a bulge"
+  no_size        | "has a radius that isn't above 0, or the same angle at both ends"
 }
 
 pub Error is Shown {
@@ -51,7 +52,10 @@ table Code    | number: Int {
   end_x       | 11
   y           | 20
   end_y       | 21
+  radius      | 40
   bulge       | 42
+  start_angle | 50
+  end_angle   | 51
   flags       | 70
   point_count | 90
   extrusion_x | 210
@@ -126,18 +130,27 @@ fn Drawing.add(edit self, entity: Record, layer: Layer, is_in_block: Bool) fails
   if not entity.is_from_above() { fail :not_from_above }
 
   match (layer, entity.kind[..]) {
-    (:cut, "LINE" | "LWPOLYLINE") => @cuts.append(entity.lines())
-    (:crease, "LINE" | "LWPOLYLINE") => @creases.append(entity.lines())
+    (:cut, "ARC") =>
+      @cuts.push(entity.curve(entity.number(:start_angle), entity.number(:end_angle)))
+    (:cut, "CIRCLE") => @cuts.push(entity.curve(0.0, 360.0))
+    (:cut, "LINE" | "LWPOLYLINE") => @cuts.append(entity.lines(layer))
+    (:crease, "LINE" | "LWPOLYLINE") => @creases.append(entity.lines(layer))
     (:names, "TEXT") => @labels.push(entity.label())
     else => fail :unsupported
   }
 }
 
-fn Record.lines(self) -> List<Line> fails Flaw {
-  if @kind == "LINE" { [[@point(:x, :y), @point(:end_x, :end_y)]] } else { @polyline() }
+fn Record.curve(self, start_angle: F64, end_angle: F64) -> Line fails Flaw {
+  (center, radius) = (vec2(@number(:x), @number(:y)), @number(:radius))
+  if radius <= 0.0 or start_angle == end_angle { fail :no_size }
+  arc.around(center, radius, start_angle, end_angle) else fail :out_of_range
 }
 
-fn Record.polyline(self) -> List<Line> fails Flaw {
+fn Record.lines(self, layer: Layer) -> List<Line> fails Flaw {
+  if @kind == "LINE" { [[@point(:x, :y), @point(:end_x, :end_y)]] } else { @polyline(layer) }
+}
+
+fn Record.polyline(self, layer: Layer) -> List<Line> fails Flaw {
   // Each point's groups start with its x.
   var points = List<Record>()
   for group in @groups {
@@ -154,8 +167,11 @@ fn Record.polyline(self) -> List<Line> fails Flaw {
   is_closed = @number(:flags, 0.0).floor_mod(2.0) == 1.0
   var lines = List<Line>()
   for i in 0..(if is_closed or points.size == 1 { points.size } else { points.size - 1 }) {
-    if points[i].number(:bulge, 0.0) != 0.0 { fail :curved }
-    lines.push([points[i].point(:x, :y), points[(i + 1) % points.size].point(:x, :y)])
+    bulge = points[i].number(:bulge, 0.0)
+    if layer is :crease and bulge != 0.0 { fail :curved }
+
+    (from, to) = (points[i].point(:x, :y), points[(i + 1) % points.size].point(:x, :y))
+    lines.push(arc.bulging(from, to, bulge) else fail :out_of_range)
   }
 
   lines
@@ -218,7 +234,7 @@ fn Record.layer(self) -> Layer? { Layer.from_name((try @word(:layer)).lower_asci
 
 fn Record.point(self, x: Code, y: Code) -> Point fails Flaw {
   point = vec2(@number(x), @number(y))
-  if Coordinate.of(point.x) is none or Coordinate.of(point.y) is none { fail :out_of_range }
+  if not arc.is_on_sheet(point) { fail :out_of_range }
   point
 }
 
