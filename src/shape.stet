@@ -90,6 +90,20 @@ pub fn Border.new(take edges: List<Edge>) -> Border {
   Border { edges, tree }
 }
 
+// The positions of the edges that may come within `margin` of another, in order.
+pub fn Border.around(self, edge: Edge, margin: F64) -> List<Int> {
+  var near = List<Int>()
+  @tree.query_box(edge.box().expand(margin), edit near)
+  near.sort()
+  near
+}
+
+// The positions of the edges that are within a distance of a point, in order.
+pub fn Border.within(self, point: Point, distance: F64) -> List<Int> {
+  @around(Edge { from: point, to: point }, distance)
+    .filter(number => @edges[number].distance_to(point) <= distance)
+}
+
 // What's left of a patch without all that's within `width` of any edge.
 pub fn Border.shave(self, whole: Patch, width: F64) -> Patch {
   var shaved = Patch.new(), near = List<Int>()
@@ -143,8 +157,15 @@ pub fn Edge.view(self, point: Point) -> Point {
 }
 
 pub fn Edge.distance_to(self, point: Point) -> F64 {
+  if @length() == 0.0 { return (point - @from).length() }
+
   seen = @view(point)
   (seen.x - seen.x.clamp(0.0, @length())).hypot(seen.y)
+}
+
+// Whether either end is within a distance of the other edge.
+pub fn Edge.ends_near(self, other: Edge, distance: F64) -> Bool {
+  other.distance_to(@from) <= distance or other.distance_to(@to) <= distance
 }
 
 // What's between two distances along the edge.
