@@ -76,7 +76,7 @@ fn is_convex(edges: [Edge]) -> Bool {
   true
 }
 
-fn encloses(edges: [Edge], point: Point) -> Bool {
+pub fn encloses(edges: [Edge], point: Point) -> Bool {
   below =
     edges.count(edge => edge.left() <= point.x < edge.right() and edge.y_at(point.x) < point.y)
   below % 2 == 1
@@ -226,7 +226,7 @@ fn Edge.shared_with(self, facing: Edge, tolerance: F64) -> Edge? {
   if end - start > tolerance and stretch.is_along(facing, tolerance) { stretch } else { none }
 }
 
-fn ring_edges(ring: [Point], is_hole: Bool) -> List<Edge> {
+pub fn ring_edges(ring: [Point], is_hole: Bool) -> List<Edge> {
   is_backward = (patch.signed_area(ring) < 0.0) != is_hole
   var edges = List<Edge>()
   for i, from in ring {
