@@ -30,3 +30,20 @@ pub fn circle(x: F64, y: F64, radius: F64) -> Text {
 pub fn arc(x: F64, y: F64, radius: F64, start: F64, end: F64) -> Text {
   groups("0 ARC 8 cut 10 {x} 20 {y} 40 {radius} 50 {start} 51 {end}")
 }
+
+// A crease up the whole height of the sleeve.
+pub fn upright(x: F64) -> Text { line("crease", (x, 0), (x, 80)) }
+
+pub fn sleeve_outline() -> Text { polyline("cut", [(0, 0), (143, 0), (143, 80), (0, 80)]) }
+
+pub fn four_labels() -> Text {
+  label("base", 25, 40) + label("wall", 60, 40) + label("top", 90, 40) + label("prop", 120, 40)
+}
+
+// The net of examples/bad-sleeve.json.
+pub fn sleeve() -> Text {
+  sleeve_outline()
+    + [50.0, 70.0, 110.0, 133.0].map(upright).join("")
+    + four_labels()
+    + label("foot", 138, 40)
+}

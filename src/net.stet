@@ -66,6 +66,15 @@ pub table Mistake | message: Str {
   no_shared_edge  | "isn't on an edge that both panels have"
   several_edges   | "could be on several edges, so it needs a line that picks one"
   disconnected    | "aren't joined by creases"
+
+  // These are only for a dieline.
+  no_label        | "has no label, which is a TEXT on the layer \"names\""
+  on_line         | "is on a line"
+  not_enclosed    | "is in no enclosed region"
+  same_region     | "are in the same region"
+  crowded         | "are too crowded to tell where they meet"
+  along_cut       | "runs along a cut"
+  not_between     | "doesn't have two different panels on its sides"
 }
 
 pub Refusal is Shown {
