@@ -9,12 +9,22 @@ pub type Degrees = F64 where 0.0 <= it <= 180.0, "must be from 0 to 180"
 pub type Share = F64 where 0.0 < it <= 1.0, "must be above 0, and at most 1"
 pub type Position = (Coordinate, Coordinate)
 
+const default_angle_tolerance = 0.1
+
 pub data Design {
   thickness: Length,
   panels: List<Panel>,
   creases: List<Crease> = [],
   tabs: List<Tab> = [],
-  angle_tolerance: Degrees = 0.1,  // how far the angles around a loop may disagree
+  // how far the angles around a loop may disagree
+  angle_tolerance: Degrees = default_angle_tolerance,
+}
+
+// What a design says when its panels and creases are in a dieline.
+pub data Plan {
+  thickness: Length,
+  tabs: List<Tab> = [],
+  angle_tolerance: Degrees = default_angle_tolerance,
 }
 
 pub data Panel {

@@ -1,5 +1,11 @@
 // Short ways for tests to write a DXF file.
-import ./design { Position }
+import random { Rng }
+import extra/space { direction_from_degrees }
+import ./design { Design, Position }
+import ./drawing { anywhere }
+import ./dxf { Drawing, Line }
+import ./net { Net }
+import ./patch { Point }
 
 // Puts each of the words on a line of its own.
 pub fn groups(words: Str) -> Text { words.replace(" ", "\n") + "\n" }
@@ -46,4 +52,68 @@ pub fn sleeve() -> Text {
     + [50.0, 70.0, 110.0, 133.0].map(upright).join("")
     + four_labels()
     + label("foot", 138, 40)
+}
+
+// A line for each edge of each panel, so each crease is drawn twice, and a label in each panel.
+pub fn traced(design: Design) -> Text {
+  net = Net(design)
+  var entities = ""
+  for number, panel in net.panels {
+    var facing =
+      net.creases.filter(crease => crease.second == number).flat_map(crease => crease.stretches)
+    for crease in net.creases.filter(crease => crease.first == number) {
+      facing.append(crease.stretches.map(stretch => stretch.reversed()))
+    }
+
+    for edge in facing {
+      entities.add(line("crease", (edge.from.x, edge.from.y), (edge.to.x, edge.to.y)))
+    }
+
+    for edge in panel.shape.edges.flat_map(edge => edge.without(facing, 1e-6)) {
+      entities.add(line("cut", (edge.from.x, edge.from.y), (edge.to.x, edge.to.y)))
+    }
+
+    largest =
+      panel.shape.patch.convex_parts().max_by(part => part.area()) else panic("a panel has board")
+    [a, b, c, d] = largest.corners() else panic("a shape is made of trapezoids")
+    middle = (a + b + c + d) / 4.0
+    entities.add(label(panel.name, middle.x, middle.y))
+  }
+
+  entities
+}
+
+// The same drawing with its lines shuffled, and its straight ones turned around, split and
+// repeated. Each of their ends is moved by up to `wobble`.
+pub fn muddled(edit rng: Rng, drawing: Drawing, wobble: F64) -> Drawing {
+  cuts = muddled_lines(edit rng, drawing.cuts, wobble)
+  Drawing { ..drawing, cuts, creases: muddled_lines(edit rng, drawing.creases, wobble) }
+}
+
+fn muddled_lines(edit rng: Rng, lines: [Line], wobble: F64) -> List<Line> {
+  var pieces = List<Line>()
+  for whole in lines {
+    for _ in 0..rng.between(1, 2) {
+      [from, to] = whole else {
+        pieces.push(whole)
+        continue
+      }
+
+      middle = from.mix(to, anywhere(edit rng, 0.2, 0.8))
+      parts: List<Line> = if rng.chance(0.5) {
+        [[to, from]]
+      } else {
+        [[from, middle], [to, middle]]
+      }
+
+      for part in parts { pieces.push(part.map(end => nudged(edit rng, end, wobble))) }
+    }
+  }
+
+  rng.shuffle(edit pieces)
+  pieces
+}
+
+fn nudged(edit rng: Rng, point: Point, wobble: F64) -> Point {
+  point + direction_from_degrees(anywhere(edit rng, 0, 360)) * (wobble * rng.float().sqrt())
 }

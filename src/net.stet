@@ -75,6 +75,7 @@ pub table Mistake | message: Str {
   crowded         | "are too crowded to tell where they meet"
   along_cut       | "runs along a cut"
   not_between     | "doesn't have two different panels on its sides"
+  changes_sides   | "has the same panel on its left in one place and on its right in another"
 }
 
 pub Refusal is Shown {
@@ -260,7 +261,7 @@ fn joins(crease: design.Crease, first: Shape, second: Shape) -> List<Edge> {
 }
 
 // The edge that spans all of these, if they're on one line and point the same way.
-fn common_axis(stretches: [Edge]) -> Edge? {
+pub fn common_axis(stretches: [Edge]) -> Edge? {
   heading = (try stretches.first()).heading()
   from = (try stretches.min_by(stretch => stretch.from.dot(heading))).from
   to = (try stretches.max_by(stretch => stretch.to.dot(heading))).to

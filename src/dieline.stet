@@ -1,0 +1,109 @@
+// The library's entry for a dieline: `to_design` takes the panels and creases from a drawing, and
+// gives a design for `carton.check`.
+import ./design { Crease, Design, Panel, Plan, Position }
+import ./dxf { Drawing, Label }
+import ./net { Refusal, common_axis }
+import ./patch { Point }
+import ./regions { Region, key }
+import ./shape { Edge }
+import ./sheet { Sheet, crease_refusal }
+
+pub fn to_design(plan: Plan, take drawing: Drawing) -> Design fails Refusal {
+  drawing.labels = without_repeats(drawing.labels)
+  sheet = Sheet(drawing)
+  names = drawing.labels.map(label => label.name)
+  Design {
+    thickness: plan.thickness,
+    panels: List.filled_by(names.size, i => panel_of(names[i], sheet.panels[i])),
+    creases: creases_of(sheet, names),
+    tabs: plan.tabs,
+    angle_tolerance: plan.angle_tolerance,
+  }
+}
+
+fn without_repeats(labels: [Label]) -> List<Label> {
+  var seen = Set<(Text, (u64, u64))>(), kept = List<Label>()
+  for label in labels {
+    if seen.add((label.name, key(label.at))) { kept.push(label) }
+  }
+
+  kept
+}
+
+fn panel_of(name: Str, region: Region) -> Panel {
+  Panel {
+    name,
+    outline: region.outline.map(position),
+    holes: (region.holes + region.slits).map(ring => ring.map(position)),
+    has_slits: not region.slits.is_empty(),
+  }
+}
+
+// Each is a 90° mountain. They're in the order of their panels.
+fn creases_of(sheet: Sheet, names: [Text]) -> List<Crease> fails Refusal {
+  var by_pair = Map<(Int, Int), List<Edge>>()
+  for score in sheet.scores {
+    pair = (min(score.left, score.right), max(score.left, score.right))
+    by_pair.get_or_insert(pair, [])
+      .push(if score.left == pair.0 { score.edge } else { score.edge.reversed() })
+  }
+
+  on_slits = Set.of(sheet.panels.flat_map(panel => panel.slits.flat_map(slit => slit.map(key))))
+  var creases = List<Crease>()
+  for entry in by_pair.entry_list().sorted_by(each => each.key) {
+    for edges in straight_groups(entry.value) {
+      axis = common_axis(edges) else fail crease_refusal(edges[0], :changes_sides)
+      creases.push(Crease {
+        between: (names[entry.key.0], names[entry.key.1]),
+        angle: 90.0,
+        direction: :mountain,
+        stretches: stretches_of(edges.sorted_by(edge => axis.view(edge.from).x), on_slits),
+      })
+    }
+  }
+
+  creases
+}
+
+// Sorts edges into those that are on one straight line. The longer ones are the surer of their
+// line.
+fn straight_groups(edges: [Edge]) -> List<List<Edge>> {
+  if are_in_line(edges) { return [copy edges] }
+
+  var groups = List<List<Edge>>()
+  for edge in edges.sorted_by(each => -each.length()) {
+    if groups.find_where(group => are_in_line(group + [edge])) is some(number) {
+      groups[number].push(edge)
+    } else {
+      groups.push([edge])
+    }
+  }
+
+  groups
+}
+
+fn are_in_line(edges: [Edge]) -> Bool {
+  heading = edges[0].heading()
+  common_axis(edges.map(edge => if heading.dot(edge.to - edge.from) < 0.0 {
+    edge.reversed()
+  } else {
+    edge
+  })) is not none
+}
+
+// Joins the edges that follow on from each other. A slit ends a stretch, as it does in a typed net.
+fn stretches_of(edges: [Edge], on_slits: Set<(u64, u64)>) -> List<(Position, Position)> {
+  var stretches = List<(Position, Position)>()
+  for i, edge in edges {
+    if i > 0 and edges[i - 1].to == edge.from and not on_slits.has(key(edge.from)) {
+      stretches[stretches.size - 1].1 = position(edge.to)
+    } else {
+      stretches.push((position(edge.from), position(edge.to)))
+    }
+  }
+
+  stretches
+}
+
+// What's drawn is in range, but moving an end onto a line at the limit can take it just past.
+fn position(point: Point) -> Position { (point.x.clamp(-1e6, 1e6), point.y.clamp(-1e6, 1e6)) }
