@@ -23,6 +23,7 @@ pub data Design {
 // What a design says when its panels and creases are in a dieline.
 pub data Plan {
   thickness: Length,
+  creases: List<Crease> = [],  // those that aren't 90° mountains
   tabs: List<Tab> = [],
   angle_tolerance: Degrees = default_angle_tolerance,
 }

@@ -1,5 +1,6 @@
 // The library's entry for a dieline: `to_design` takes the panels and creases from a drawing, and
 // gives a design for `carton.check`.
+import ./angles
 import ./design { Crease, Design, Panel, Plan, Position }
 import ./dxf { Drawing, Label }
 import ./net { Refusal, common_axis }
@@ -15,7 +16,7 @@ pub fn to_design(plan: Plan, take drawing: Drawing) -> Design fails Refusal {
   Design {
     thickness: plan.thickness,
     panels: List.filled_by(names.size, i => panel_of(names[i], sheet.panels[i])),
-    creases: creases_of(sheet, names),
+    creases: angles.assigned(creases_of(sheet, names), plan.creases),
     tabs: plan.tabs,
     angle_tolerance: plan.angle_tolerance,
   }

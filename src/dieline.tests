@@ -3,7 +3,7 @@ import ./carton { Report }
 import ./drafting {
   arc, circle, file, four_labels, groups, label, line, muddled, polyline, sleeve, traced, upright,
 }
-import ./drawing { corners }
+import ./drawing { bend, corners, rectangle }
 
 const bad_sleeve: [u8] = embed "../examples/bad-sleeve.json"
 const tuck_box: [u8] = embed "../examples/tuck-box.json"
@@ -143,4 +143,84 @@ test "a typed net's refusals still apply" {
   }
 
   expect check(tongue(), with_tabs_of(bad_sleeve)) fails Refusal { mistake: :unknown_name, .. }
+}
+
+fn folding(take creases: List<Crease>) -> Plan { Plan { thickness: 0.4, creases } }
+
+test "an entry turns a crease the other way, whichever panel it names first" {
+  entry = each(bend("card", "flap", 90), bend("flap", "card", 90))
+  expect check(flap_in_window(), folding([entry])).panels[1].outline
+    == [(10, 10, 0), (20, 10, 0), (20, 10, 10), (10, 10, 10)]
+}
+
+test "the tuck box's seam misses as a valley" {
+  plan = Plan { ..with_tabs_of(tuck_box), creases: [bend("left", "seam", 90)] }
+  tabs = check(traced(design.parse(tuck_box)), plan).findings.tabs
+  expect tabs.map(tab => (tab.misses.is_empty(), tab.fit.overlap)) == [(false, 0.0), (true, 1.0)]
+}
+
+test "an entry for no drawn crease is refused, and so are two for the same one" {
+  box = traced(design.parse(tuck_box))
+  expect check(box, folding([bend("front", each("back", "front", "nothing"), 90)])) fails Refusal {
+    mistake: :not_drawn,
+    ..,
+  }
+
+  expect check(box, folding([bend("left", "seam", 90), bend("seam", "left", 90)])) fails Refusal {
+    mistake: :repeated_name,
+    ..,
+  }
+}
+
+fn along(from: Position, to: Position) -> Crease {
+  Crease { ..bend("a", "b", 0), line: (from, to) }
+}
+
+test "a line picks among several creases between two panels" {
+  corner = polyline("cut", corners(0, 0, 40, 40))
+    + polyline("crease", [(0, 10), (20, 10), (20, 0)], is_closed: false)
+    + label("a", 5, 5)
+    + label("b", 30, 30)
+  (level, plumb) = (along((-9, 10), (90, 10)), along((20, 3), (20.004, 2)))
+  expect design_of(corner, folding([level])).creases.map(crease => crease.angle) == [0.0, 90.0]
+  expect design_of(corner, folding([plumb])).creases.map(crease => crease.angle) == [90.0, 0.0]
+  expect check(corner, folding([plumb])).findings.open_loops.size == 1
+  expect check(corner, folding([plumb, level])).findings.is_sound()
+  expect check(corner, folding([bend("a", "b", 0)])) fails Refusal { mistake: :several_edges, .. }
+  expect check(corner, folding([along((5, 10), (5, each(10.0, 11.0)))])) fails Refusal {
+    mistake: :not_drawn,
+    ..,
+  }
+}
+
+fn lipped(low: Str, middle: Str, high: Str) -> Report {
+  lines =
+    line(low, (10, 0), (10, 20)) + line(middle, (10, 20), (10, 60)) + line(high, (10, 60), (10, 80))
+  check(tongue() + lines + label("lip", 5, 40), folding([bend("lip", "base", 0)]))
+}
+
+test "a cut that interrupts or continues a crease is a slit" {
+  expect lipped("crease", "cut", each("crease", "cut")).findings.is_sound()
+}
+
+test "with a crease in the slit's place, the cut is the typed net's" {
+  typed = Design {
+    thickness: 0.4,
+    panels: [
+      rectangle("base", 10, 0, 40, 80),
+      rectangle("wall", 50, 0, 20, 80),
+      rectangle("top", 70, 0, 40, 80),
+      rectangle("prop", 110, 30, 25, 20),
+      rectangle("lip", 0, 0, 10, 80),
+    ],
+    creases: [
+      bend("base", "wall", -90),
+      bend("wall", "top", -90),
+      bend("top", "prop", -90),
+      bend("base", "lip", 0),
+    ],
+  }
+
+  report = lipped("crease", "crease", "crease")
+  expect report.findings.cuts.size == 1 and report == carton.check(typed)
 }

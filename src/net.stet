@@ -76,6 +76,7 @@ pub table Mistake | message: Str {
   along_cut       | "runs along a cut"
   not_between     | "doesn't have two different panels on its sides"
   changes_sides   | "has the same panel on its left in one place and on its right in another"
+  not_drawn       | "is in the design, but matches none that's drawn"
 }
 
 pub Refusal is Shown {
@@ -187,7 +188,7 @@ pub fn Net.number_of(self, name: Str) -> Int fails Refusal {
   @panels.find_where(panel => panel.name == name) else fail panel_refusal(name, :unknown_name)
 }
 
-fn point(position: Position) -> Point { vec2(position.0, position.1) }
+pub fn point(position: Position) -> Point { vec2(position.0, position.1) }
 
 fn shape_of(panel: design.Panel) -> Shape fails Refusal {
   claim if succeeds { Panel { name: panel.name, shape: result }.is_from(panel) }
