@@ -67,6 +67,7 @@ pub table Side | sign: F64 {
 }
 
 pub Design is Json
+pub Plan is Json
 
 // These fields come from a dieline, and a design file can't have them.
 pub Panel is Json { skip has_slits }
@@ -74,3 +75,16 @@ pub Crease is Json { skip stretches }
 
 // An unknown field is refused, since a misspelled "creases" would otherwise go unchecked.
 pub fn parse(source: [u8]) -> Design fails json.Error { json.decode_strict<Design>(source) }
+
+pub data HasPanels {}
+
+pub HasPanels is Shown {
+  fn text(self) -> Text {
+    "the design can't have \"panels\", since they come from the dieline"
+  }
+}
+
+pub fn parse_plan(source: [u8]) -> Plan fails json.Error | HasPanels {
+  if json.parse(source).at("panels").has_value() { fail HasPanels {} }
+  json.decode_strict<Plan>(source)
+}

@@ -1,31 +1,43 @@
-// The command, which checks one design file.
+// The command, which checks one design file, alone or with its dieline.
 import cli
 import io
 import json
 import system
 import ./carton { Report }
-import ./design
+import ./design { Design }
+import ./dieline
+import ./dxf
 import ./wording
 
 // Folds a carton's net, and reports where its panels end up and what's wrong with it. Exits with 0
 // if it's sound, 1 if it has faults, 2 if it can't be checked, and 3 if the report can't be
 // written.
 data Options {
-  file: cli.FileOrDash,  // the design, in JSON, or - for standard input
-  hold: Text?,           // the panel to hold still, which is the first by default
-  as_json: Bool,         // print the report as JSON
+  file: cli.FileOrDash,      // the design, in JSON, or - for standard input
+  dieline: cli.FileOrDash?,  // a text DXF file to take the panels and creases from
+  hold: Text?,               // the panel to hold still, which is the first by default
+  as_json: Bool,             // print the report as JSON
 }
 
-Options is cli.Cli { file as "FILE", hold as "--hold PANEL", as_json as "--json" }
+Options is cli.Cli {
+  file as "FILE", dieline as "--dieline DXF", hold as "--hold PANEL", as_json as "--json"
+}
 
 fn check_file(options: Options) -> Report {
   claim if succeeds {
     last carton.check returned report and identical(report, result)
   }
 
-  source = io.reader_or_stdin(options.file.path()).read_all()
-  carton.check(design.parse(source), options.hold)
+  carton.check(read_design(options), options.hold)
 }
+
+fn read_design(options: Options) -> Design {
+  source = contents_of(options.file)
+  drawing = options.dieline else return design.parse(source)
+  dieline.to_design(design.parse_plan(source), dxf.parse(contents_of(drawing)))
+}
+
+fn contents_of(file: cli.FileOrDash) -> List<u8> { io.reader_or_stdin(file.path()).read_all() }
 
 fn complain(exit_code: u8, message: Str) -> u8 {
   io.report(exit_code, "foldcheck: {system.unquoted_line(message)}")

@@ -1,5 +1,6 @@
 // These tests run the real main on a simulated machine.
-import server/scenarios { CommandResult, run_command }
+import server/scenarios { CommandResult, run_command, write_file }
+import ./drafting { file, groups, sleeve, upright }
 import ./drawing { bend, corners, glue, strip }
 
 fn with_tool(scene: fn()) {
@@ -155,5 +156,53 @@ test "a name can't forge a line of the report" with scenarios {
   with_tool(() => {
     printed = run_on(forged).stdout
     expect printed.lines().size == 3 and not printed.contains("\r")
+  })
+}
+
+const typed_box: [u8] = embed "../examples/tuck-box.json"
+const box_plan: [u8] = embed "../examples/tuck-box-plan.json"
+const box_dieline: [u8] = embed "../examples/tuck-box.dxf"
+
+test "the README's dieline has the findings of the typed box" with scenarios {
+  with_tool(() => {
+    write_file("box.dxf", box_dieline)
+    ran = run_command("- --dieline box.dxf --hold lid --json", input: box_plan)
+    report = json.decode<Report>(ran.stdout)
+    expect ran.exit_code == 0 and report.held == "lid"
+    expect report.findings == carton.check(design.parse(typed_box)).findings
+  })
+}
+
+test "a dieline's faults are printed as a typed net's are" with scenarios {
+  with_tool(() => {
+    write_file("plan.json", json.encode(design.Plan {
+      thickness: 0.4,
+      tabs: design.parse(bad_sleeve).tabs,
+    }))
+
+    expect run_command("plan.json --dieline - --hold top", input: file(sleeve()))
+      == run_command("- --hold top", input: bad_sleeve)
+  })
+}
+
+test "a dieline that can't be used exits with 2, and so does a design with panels" with scenarios {
+  with_tool(() => {
+    write_file("plan.json", `{"thickness": 0.4}`)
+    write_file("sleeve.dxf", file(sleeve()))
+    expect run_command("plan.json --dieline x") == refused(`"x": no such file or folder`)
+    expect run_command("plan.json --dieline plan.json")
+      == refused("line 1 of the dieline: this isn't a text DXF file")
+    expect run_command("plan.json --dieline -", input: file(groups("0 SPLINE 8 cut") + sleeve()))
+      == refused(
+        `line 5 of the dieline: the SPLINE on the layer "cut" isn't a kind of entity that's read there`
+      )
+    expect run_command("plan.json --dieline -", input: file(sleeve() + upright(0)))
+      == refused("the crease at (0, 40) runs along a cut")
+    expect run_command("- --dieline -", input: `{"thickness": 0.4}`).exit_code == 2
+
+    has_panels = refused(`the design can't have "panels", since they come from the dieline`)
+    expect run_command("- --dieline sleeve.dxf", input: bad_sleeve) == has_panels
+    expect run_command("- --dieline sleeve.dxf", input: `{"thickness": 0.4, "panels": []}`)
+      == has_panels
   })
 }
