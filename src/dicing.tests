@@ -7,7 +7,7 @@ import ./design { Crease, Design, Panel }
 import ./drawing { bend, rectangle, turned }
 
 // A rectangle on a grid of 10 mm cells, which is creased to an earlier one.
-data Block { x: Int, y: Int, width: Int, height: Int, parent: Int, angle: F64 }
+pub data Block { x: Int, y: Int, width: Int, height: Int, parent: Int, angle: F64 }
 
 fn Block.cells(self) -> List<(Int, Int)> {
   List.filled_by(@width * @height, i => (@x + i % @width, @y + i / @width))
@@ -22,7 +22,7 @@ fn owners(blocks: [Block]) -> Map<(Int, Int), Int> {
   owner
 }
 
-fn random_blocks(edit rng: Rng) -> List<Block> {
+pub fn random_blocks(edit rng: Rng) -> List<Block> {
   var blocks: List<Block> = [Block { x: 0, y: 0, width: 3, height: 3, parent: 0, angle: 0 }]
   while blocks.size < 9 {
     parent = max(rng.below(blocks.size), rng.below(blocks.size))
@@ -47,7 +47,7 @@ fn random_blocks(edit rng: Rng) -> List<Block> {
   blocks
 }
 
-fn whole(blocks: [Block]) -> Design {
+pub fn whole(blocks: [Block]) -> Design {
   var panels = List<Panel>(), creases = List<Crease>()
   for i, block in blocks {
     panels.push(
@@ -65,7 +65,7 @@ fn whole(blocks: [Block]) -> Design {
   Design { thickness: 0.4, panels, creases }
 }
 
-fn diced(blocks: [Block]) -> Design {
+pub fn diced(blocks: [Block]) -> Design {
   owner = owners(blocks)
   var panels = List<Panel>(), creases = List<Crease>()
   for (x, y), here in owner {

@@ -55,7 +55,8 @@ pub fn of(drawing: Drawing) -> List<Stroke> fails Crowded {
     if next == strokes { return strokes }
 
     if rounds == max_rounds {
-      moving = (strokes + next).first_where(stroke => strokes.has(stroke) != next.has(stroke))
+      moving = next.first_where(stroke => not strokes.has(stroke))
+        else strokes.first_where(stroke => not next.has(stroke))
       fail Crowded { near: moving?.edge.from else panic("the rounds differ") }
     }
 
