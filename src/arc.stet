@@ -1,7 +1,8 @@
 // Follows a circular arc with straight pieces.
 import extra/space { angle_of, direction_from_degrees }
-import ./design { Coordinate }
+import ./design { max_coordinate }
 import ./patch { Point }
+import ./section { is_past }
 
 // No piece is farther than this from its arc. That leaves room to tell an end that's within 0.01 mm
 // of the arc from one that's 0.02 mm away.
@@ -12,7 +13,7 @@ const max_sag = 0.004
 data Arc { from: Point, to: Point, radius: F64, start: F64, sweep: F64 }
 
 pub fn is_on_sheet(point: Point) -> Bool {
-  Coordinate.of(point.x) is not none and Coordinate.of(point.y) is not none
+  not is_past(point.x.abs(), max_coordinate) and not is_past(point.y.abs(), max_coordinate)
 }
 
 // Goes counterclockwise from one angle to the other, and all the way around if they're the same

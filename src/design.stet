@@ -3,7 +3,11 @@
 import json { Json }
 
 // Up to a kilometer from the origin, rounding stays far below a drawing's precision.
-pub type Coordinate = F64 where -1e6 <= it <= 1e6, "must be from -1000000 to 1000000"
+pub const max_coordinate = 1e6
+
+pub type Coordinate = F64
+  where -max_coordinate <= it <= max_coordinate, "must be from -1000000 to 1000000"
+
 pub type Length = F64 where 0.0 <= it <= 1e6, "must be from 0 to 1000000"
 pub type Degrees = F64 where 0.0 <= it <= 180.0, "must be from 0 to 180"
 pub type Share = F64 where 0.0 < it <= 1.0, "must be above 0, and at most 1"

@@ -1,7 +1,7 @@
 // The library's entry for a dieline: `to_design` takes the panels and creases from a drawing, and
 // gives a design for `carton.check`.
 import ./angles
-import ./design { Crease, Design, Panel, Plan, Position }
+import ./design { Crease, Design, Panel, Plan, Position, max_coordinate }
 import ./dxf { Drawing, Label }
 import ./net { Refusal, common_axis }
 import ./patch { Point }
@@ -106,5 +106,7 @@ fn stretches_of(edges: [Edge], on_slits: Set<(u64, u64)>) -> List<(Position, Pos
   stretches
 }
 
-// What's drawn is in range, but moving an end onto a line at the limit can take it just past.
-fn position(point: Point) -> Position { (point.x.clamp(-1e6, 1e6), point.y.clamp(-1e6, 1e6)) }
+// What's drawn is in range, but rounding or joining can take a point at the limit just past it.
+fn position(point: Point) -> Position {
+  (point.x.clamp(-max_coordinate, max_coordinate), point.y.clamp(-max_coordinate, max_coordinate))
+}

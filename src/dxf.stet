@@ -87,7 +87,7 @@ pub fn parse(source: [u8]) -> Drawing fails Error {
       "ENDSEC" => section = none
       "SECTION" | "EOF" => fail record.error(:cut_short)
       "BLOCK" | "ENDBLK" => {}
-      else => if record.layer() is some(layer) {
+      else => if (section == "ENTITIES" or section == "BLOCKS") and record.layer() is some(layer) {
         drawing.add(record, layer, is_in_block: section == "BLOCKS") catch flaw {
           fail record.error(:entity(record.kind, layer, flaw))
         }

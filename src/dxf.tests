@@ -32,6 +32,7 @@ test "a file's style and its other layers change nothing" {
       file(artwork + sample() + groups("30 7 210 0 220 1e-16 230 1.0")),
       section("HEADER", groups("9 $LUNITS 70 2 9 $INSUNITS 70 4")) + plain,
       section("HEADER", groups("9 $INSUNITS 70 0")) + plain,
+      section("OBJECTS", groups("0 LAYER_INDEX 8 cut")) + plain,
       section("TABLES", groups("0 TABLE 2 LAYER 0 LAYER 2 cut 0 ENDTAB")) + plain,
       section("BLOCKS", groups("0 BLOCK 8 cut") + artwork + groups("0 ENDBLK 8 cut")) + plain,
     )
