@@ -40,7 +40,15 @@ pub fn bulging(from: Point, to: Point, bulge: F64) -> List<Point>? {
 
   sweep = 4.0 * bulge.atan().to_degrees()
   start = angle_of(to - from).to_degrees() - 90.0 - sweep / 2.0
-  Arc { from, to, radius: chord * (bulge + 1.0 / bulge) / 4.0, start, sweep }.points()
+  Arc { from, to, radius: radius_of(from, to, bulge), start, sweep }.points()
+}
+
+pub fn radius_of(from: Point, to: Point, bulge: F64) -> F64 {
+  if bulge == 0.0 {
+    F64.infinity()
+  } else {
+    (to - from).length() * (bulge + 1.0 / bulge).abs() / 4.0
+  }
 }
 
 // The points between the ends depend only on the circle, so arcs that overlap have the same ones.

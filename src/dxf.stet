@@ -4,9 +4,16 @@ import vectors { vec2 }
 import ./arc
 import ./patch { Point }
 
-pub data Drawing { cuts: List<Line> = [], creases: List<Line> = [], labels: List<Label> = [] }
+pub data Drawing {
+  cuts: List<Line> = [],
+  curves: List<Line> = [],  // the cuts that bend too tightly to run along a crease
+  creases: List<Line> = [],
+  labels: List<Label> = [],
+}
 
-// The two ends of a line. A curve also has points between them, which it's followed by.
+const max_curve_radius = 1000.0
+
+// The two ends of a line. An arc also has points along it.
 pub type Line = List<Point>
 
 pub data Label { name: Text, at: Point }
@@ -130,51 +137,53 @@ fn Drawing.add(edit self, entity: Record, layer: Layer, is_in_block: Bool) fails
   if not entity.is_from_above() { fail :not_from_above }
 
   match (layer, entity.kind[..]) {
-    (:cut, "ARC") =>
-      @cuts.push(entity.curve(entity.number(:start_angle), entity.number(:end_angle)))
-    (:cut, "CIRCLE") => @cuts.push(entity.curve(0.0, 360.0))
-    (:cut, "LINE" | "LWPOLYLINE") => @cuts.append(entity.lines(layer))
-    (:crease, "LINE" | "LWPOLYLINE") => @creases.append(entity.lines(layer))
+    (:cut, "ARC") => @add_arc(entity, entity.number(:start_angle), entity.number(:end_angle))
+    (:cut, "CIRCLE") => @add_arc(entity, 0.0, 360.0)
+    (:cut | :crease, "LINE") => @add_span(layer, entity.point(:x, :y), entity.point(:end_x, :end_y))
+    (:cut | :crease, "LWPOLYLINE") => @add_polyline(entity, layer)
     (:names, "TEXT") => @labels.push(entity.label())
     else => fail :unsupported
   }
 }
 
-fn Record.curve(self, start_angle: F64, end_angle: F64) -> Line fails Flaw {
-  (center, radius) = (vec2(@number(:x), @number(:y)), @number(:radius))
+fn Drawing.add_arc(edit self, entity: Record, start_angle: F64, end_angle: F64) fails Flaw {
+  (center, radius) = (vec2(entity.number(:x), entity.number(:y)), entity.number(:radius))
   if radius <= 0.0 or start_angle == end_angle { fail :no_size }
-  arc.around(center, radius, start_angle, end_angle) else fail :out_of_range
+  @add_cut(arc.around(center, radius, start_angle, end_angle) else fail :out_of_range, radius)
 }
 
-fn Record.lines(self, layer: Layer) -> List<Line> fails Flaw {
-  if @kind == "LINE" { [[@point(:x, :y), @point(:end_x, :end_y)]] } else { @polyline(layer) }
-}
-
-fn Record.polyline(self, layer: Layer) -> List<Line> fails Flaw {
+fn Drawing.add_polyline(edit self, entity: Record, layer: Layer) fails Flaw {
   // Each point's groups start with its x.
   var points = List<Record>()
-  for group in @groups {
+  for group in entity.groups {
     if group.code == Code.x.number {
-      points.push(Record { line_number: @line_number, kind: @kind })
+      points.push(Record { line_number: entity.line_number, kind: entity.kind })
     }
 
     if not points.is_empty() { points[points.size - 1].groups.push(group) }
   }
 
   count = F64(points.size)
-  if points.is_empty() or @number(:point_count, count) != count { fail :damaged }
+  if points.is_empty() or entity.number(:point_count, count) != count { fail :damaged }
 
-  is_closed = @number(:flags, 0.0).floor_mod(2.0) == 1.0
-  var lines = List<Line>()
+  is_closed = entity.number(:flags, 0.0).floor_mod(2.0) == 1.0
   for i in 0..(if is_closed or points.size == 1 { points.size } else { points.size - 1 }) {
-    bulge = points[i].number(:bulge, 0.0)
-    if layer is :crease and bulge != 0.0 { fail :curved }
-
     (from, to) = (points[i].point(:x, :y), points[(i + 1) % points.size].point(:x, :y))
-    lines.push(arc.bulging(from, to, bulge) else fail :out_of_range)
+    @add_span(layer, from, to, points[i].number(:bulge, 0.0))
   }
+}
 
-  lines
+fn Drawing.add_span(edit self, layer: Layer, from: Point, to: Point, bulge: F64 = 0.0) fails Flaw {
+  if layer is :crease {
+    if bulge != 0.0 { fail :curved }
+    @creases.push([from, to])
+  } else {
+    @add_cut(arc.bulging(from, to, bulge) else fail :out_of_range, arc.radius_of(from, to, bulge))
+  }
+}
+
+fn Drawing.add_cut(edit self, take line: Line, radius: F64) {
+  if radius <= max_curve_radius { @curves.push(line) } else { @cuts.push(line) }
 }
 
 fn Record.label(self) -> Label fails Flaw {

@@ -107,7 +107,7 @@ test "arcs, circles and bulges are read as curves" {
     (polyline("cut", [(12, 15), (12, 25)]) + groups("42 1"), 7.0, 12.0),
     (groups("0 LWPOLYLINE 8 cut 10 12 20 25 42 -1 10 12 20 15"), 12.0, 17.0),
   )
-  xs = parse(file(entity)).cuts.flat_map(cut => cut.map(point => point.x.round_to(6)))
+  xs = parse(file(entity)).curves.flat_map(cut => cut.map(point => point.x.round_to(6)))
   expect xs.min() == left and xs.max() == right
 }
 

@@ -41,14 +41,12 @@ fn Stroke.new(a: Point, b: Point, kind: Kind) -> Stroke {
 
 // The strokes are in order of their edges. An edge has one for each kind of line that's on it.
 pub fn of(drawing: Drawing) -> List<Stroke> fails Crowded {
-  straight = drawing.cuts.filter(line => not is_curved(line))
   var strokes =
-    rejoined(strokes_of(drawing.creases, :crease)) + rejoined(strokes_of(straight, :cut))
-  curves = drawing.cuts.filter(is_curved)
+    rejoined(strokes_of(drawing.creases, :crease)) + rejoined(strokes_of(drawing.cuts, :cut))
   var ends = corners_of(strokes)
-  for curve in curves { ends.extend([curve[0], curve[curve.size - 1]]) }
+  for curve in drawing.curves { ends.extend([curve[0], curve[curve.size - 1]]) }
 
-  strokes = joined(in_order(strokes + strokes_of(curves, :curve)), ends, reach)
+  strokes = joined(in_order(strokes + strokes_of(drawing.curves, :curve)), ends, reach)
   var rounds = 1
   loop {
     next = joined(strokes, [], short_reach)
@@ -63,11 +61,6 @@ pub fn of(drawing: Drawing) -> List<Stroke> fails Crowded {
     strokes = next
     rounds += 1
   }
-}
-
-fn is_curved(line: Line) -> Bool {
-  chord = Edge { from: line[0], to: line[line.size - 1] }
-  line.any(point => chord.distance_to(point) > 2.0 * reach)
 }
 
 fn strokes_of(lines: [Line], kind: Kind) -> List<Stroke> {
@@ -136,7 +129,7 @@ fn joined(strokes: [Stroke], ends: [Point], crossing_reach: F64) -> List<Stroke>
 
   // Two lines meet only once. A shallow crossing may be far from where they're meant to.
   for Crossing { strokes: (a, b), at, .. } in knots.crossings().sorted_by(each => -each.sine) {
-    if not knots.join(a, b) { knots.tie(at, crossing_reach) }
+    if not knots.are_joined(a, b) { knots.tie(at, crossing_reach) }
   }
 
   knots.strokes_between()
@@ -158,14 +151,18 @@ fn Knots.new(strokes: [Stroke]) -> Knots {
   Knots { strokes, border, stops: List.filled(strokes.size, Set<Int>()) }
 }
 
-// How far the strokes near an end would have to go sideways to meet there.
-fn Knots.misfit(self, end: Point) -> F64 {
-  var total = 0.0
-  for number in @border.within(end, reach) { total += @strokes[number].edge.view(end).y.abs() }
-  total.round_to(6)
+// How far the creases near an end would have to go sideways to meet there, and then the cuts.
+fn Knots.misfit(self, end: Point) -> (F64, F64) {
+  var creases = 0.0, cuts = 0.0
+  for number in @border.within(end, 2.0 * reach) {
+    offset = @strokes[number].edge.view(end).y.abs()
+    if @strokes[number].kind is :crease { creases += offset } else { cuts += offset }
+  }
+
+  (creases.round_to(6), cuts.round_to(6))
 }
 
-fn Knots.join(self, a: Int, b: Int) -> Bool { @stops[a].has_any(@stops[b]) }
+fn Knots.are_joined(self, a: Int, b: Int) -> Bool { @stops[a].has_any(@stops[b]) }
 
 // Has the strokes within a distance of a point go through it, or through a knot that's near it.
 fn Knots.tie(edit self, point: Point, distance: F64) {
@@ -197,7 +194,7 @@ fn Knots.crossings(self) -> List<Crossing> {
   var found = List<Crossing>()
   for a, Stroke { edge, .. } in @strokes {
     for b in @border.around(edge, 0.0) {
-      if b <= a or @join(a, b) { continue }
+      if b <= a or @are_joined(a, b) { continue }
 
       other = @strokes[b].edge
       (before, after) = (other.view(edge.from).y, other.view(edge.to).y)

@@ -35,7 +35,7 @@ test "an end meets a line, an end or a curve at 0.01 mm, and not at over 0.02" {
     ring = arc.around(at - out * 3.0, 3, 0, 360) else panic("it's on the sheet")
     expect loose_ends(of(Drawing { cuts: [stem, bar] })) == if meets { 3 } else { 4 }
     expect loose_ends(of(Drawing { cuts: [stem, [at, at - out]] })) == if meets { 2 } else { 4 }
-    expect loose_ends(of(Drawing { cuts: [stem, ring] })) == if meets { 1 } else { 2 }
+    expect loose_ends(of(Drawing { cuts: [stem], curves: [ring] })) == if meets { 1 } else { 2 }
   }
 }
 
@@ -76,4 +76,11 @@ test "the mesh is the same however the lines are ordered, directed, split or rep
     expect of(Drawing { cuts, creases })
       == of(Drawing { cuts: redrawn(edit rng, cuts), creases: redrawn(edit rng, creases) })
   }
+}
+
+test "where a crease's end nearly meets a corner, the crease keeps its line" {
+  (corner, start, end) = (vec2(0.0, 0.0), vec2(0.0, 0.009), vec2(9.0, 0.009))
+  cuts: List<Line> = [[corner, vec2(-9.0, 1.0)], [corner, vec2(-9.0, -1.0)]]
+  strokes = of(Drawing { cuts, creases: [[start, end]] })
+  expect strokes.has(Stroke(start, end, :crease)) and loose_ends(strokes) == 3
 }

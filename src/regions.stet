@@ -107,7 +107,11 @@ fn rings_of(walk: [Point]) -> Region {
 
   var rings = Region {}, paths = List<List<Point>>()
   var trail = List<Point>(), on_trail = Set<(u64, u64)>()
-  for i in 0..=walk.size {
+
+  // Starting in the middle of a slit would list it as two.
+  before_tip = List.filled_by(walk.size, i => walk[i] == walk[(i + 2) % walk.size]).find(true)
+  start = (before_tip else 0) + 1
+  for i in start..=start + walk.size {
     point = walk[i % walk.size]
     if on_trail.has(key(point)) {
       ring = trail.split_off(

@@ -50,7 +50,7 @@ pub fn Sheet.new(drawing: Drawing) -> Sheet fails Refusal {
 
   // A cut that's too short to tell from a point has no edge.
   var panels = named.map(number => regions.all[number]), pricks = Set<(u64, u64)>()
-  for cut in drawing.cuts {
+  for cut in drawing.cuts + drawing.curves {
     point = cut.min_by(mesh.place) else panic("a line has ends")
     if border.within(point, max_shift).is_empty()
         and pricks.add(key(point))

@@ -104,3 +104,15 @@ test "a cut may cross a crease, leave it at a sharp angle or be tangent to it" {
   )
   expect refusal_of(sleeve() + cut) is none
 }
+
+test "a short piece of a tangent curve doesn't run along a crease, but a nearly straight arc does" {
+  expect refusal_of(sleeve() + drafting.arc(45, 10, 5, 0, 3) + drafting.arc(45, 10, 5, 3, 90))
+    is none
+
+  bowed = drafting.groups("0 LWPOLYLINE 8 cut 10 50 20 10 42 0.0008 10 50 20 30")
+  expect sheet_of(sleeve() + bowed) fails Refusal { mistake: :along_cut, .. }
+}
+
+test "a curved slit is listed in one piece" {
+  expect sheet_of(sleeve() + drafting.arc(20, 20, 5, 90, 270)).panels[0].slits.size == 1
+}

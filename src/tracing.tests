@@ -103,7 +103,8 @@ test "wherever a cut is in the board, a panel has an edge" {
       rng.between(1, 6),
       _ => random_cut(edit rng, corners[0].mix(corners[2], 0.8), size),
     )
-    drawing.cuts.extend(cuts)
+    drawing.cuts.append(cuts.filter(cut => cut.size == 2))
+    drawing.curves = cuts.filter(cut => cut.size > 2)
 
     // Cuts may leave a scrap hanging by a sliver.
     net = Net(redrawn(typed, drawing)) catch Refusal { mistake: :in_pieces, .. } {
