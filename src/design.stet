@@ -36,7 +36,7 @@ pub data Panel {
   name: Text,
   outline: List<Position>,
   holes: List<List<Position>> = [],
-  has_slits: Bool = false,  // If so, a hole with no area is a slit, and not a mistake.
+  is_traced: Bool = false,  // from a dieline, so that a hole with no area is a slit
 }
 
 // A crease runs along the edge that its two panels share.
@@ -74,7 +74,7 @@ pub Design is Json
 pub Plan is Json
 
 // These fields come from a dieline, and a design file can't have them.
-pub Panel is Json { skip has_slits }
+pub Panel is Json { skip is_traced }
 pub Crease is Json { skip stretches }
 
 // An unknown field is refused, since a misspelled "creases" would otherwise go unchecked.

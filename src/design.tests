@@ -17,6 +17,6 @@ test "a value that's out of range, or a misspelled field, is refused with its pl
 }
 
 test "a file can't have the fields that a dieline fills in" {
-  expect parse(two_panels.replace(`"name"`, `"has_slits": true, "name"`)) fails json.Error { .. }
+  expect parse(two_panels.replace(`"name"`, `"is_traced": true, "name"`)) fails json.Error { .. }
   expect parse(two_panels.replace(`"angle"`, `"stretches": [], "angle"`)) fails json.Error { .. }
 }

@@ -36,7 +36,7 @@ fn panel_of(name: Str, region: Region) -> Panel {
     name,
     outline: region.outline.map(position),
     holes: (region.holes + region.slits).map(ring => ring.map(position)),
-    has_slits: not region.slits.is_empty(),
+    is_traced: true,
   }
 }
 

@@ -224,3 +224,10 @@ test "with a crease in the slit's place, the cut is the typed net's" {
   report = lipped("crease", "crease", "crease")
   expect report.findings.cuts.size == 1 and report == carton.check(typed)
 }
+
+test "a panel that tapers to a cusp is one piece, whatever the radius" {
+  radius = F64(each(10..200)) / 100.0
+  cusp = polyline("cut", [(0, 0), (9, 0), (9, radius), (radius, radius)], is_closed: false)
+    + arc(0, radius, radius, 270, 0)
+  expect check(cusp + label("a", 8, 0.05), bare()).findings.is_sound()
+}

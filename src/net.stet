@@ -194,7 +194,7 @@ fn shape_of(panel: design.Panel) -> Shape fails Refusal {
   claim if succeeds { Panel { name: panel.name, shape: result }.is_from(panel) }
 
   holes = panel.holes.map(hole => hole.map(point))
-  Shape(panel.outline.map(point), holes, precision, panel.has_slits) catch flaw {
+  Shape(panel.outline.map(point), holes, precision, panel.is_traced) catch flaw {
     fail panel_refusal(panel.name, match flaw {
       :no_area => :no_area
       :tangled => :tangled

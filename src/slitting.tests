@@ -16,7 +16,7 @@ test "a tongue goes through a slit in the middle of a panel" {
   design.panels[0].holes = [[(20, 3), (20, 17)]]
   expect carton.check(design) fails Refusal { mistake: :no_area, .. }
 
-  design.panels[0].has_slits = true
+  design.panels[0].is_traced = true
   expect carton.check(design).findings.is_sound()
 
   design.panels[0].holes = [[(20, 8), (20, 17)]]
@@ -44,4 +44,11 @@ test "a stretch that's off the edge, backward or only a point is refused" {
   var design = tongue_at_crease()
   design.creases[3].stretches = [((20, 0), (20, 3)), ((20, 17), (20, each(21.0, 16.0, 17.0)))]
   expect carton.check(design) fails Refusal { mistake: :no_shared_edge, .. }
+}
+
+test "a traced panel is still in pieces if a slit parts a speck that's 0.02 mm wide" {
+  var design = strip([10.0], [])
+  design.panels[0].is_traced = true
+  design.panels[0].holes = [[(0, 0.0201), (0.0201, 0.0201), (0.0201, 0), (0.0201, 0.0201)]]
+  expect carton.check(design) fails Refusal { mistake: :in_pieces, .. }
 }
