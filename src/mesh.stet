@@ -172,7 +172,18 @@ fn Knots.tie(edit self, point: Point, distance: F64) {
     @by_cell.get_or_insert((cell(point.x), cell(point.y)), []).push(knot)
   }
 
-  for number in @border.within(point, distance) { @stops[number].add(knot) }
+  near = @border.within(point, distance)
+  nearest = near.filter(number => @strokes[number].edge.distance_to(point) <= short_reach)
+  for number in near {
+    // A stroke isn't bent farther than that to meet what it already meets close by.
+    if nearest.has(number) or not nearest.any(other => @meet_near(point, number, other)) {
+      @stops[number].add(knot)
+    }
+  }
+}
+
+fn Knots.meet_near(self, point: Point, a: Int, b: Int) -> Bool {
+  @stops[a].any(knot => @stops[b].has(knot) and (@points[knot] - point).length() <= 2.0 * reach)
 }
 
 fn cell(coordinate: F64) -> Int {

@@ -84,3 +84,11 @@ test "where a crease's end nearly meets a corner, the crease keeps its line" {
   strokes = of(Drawing { cuts, creases: [[start, end]] })
   expect strokes.has(Stroke(start, end, :crease)) and loose_ends(strokes) == 3
 }
+
+test "a crease isn't bent toward a corner that's just beside where it ends" {
+  (corner, start, end) = (vec2(0.0, 0.018), vec2(0.0, 0.0), vec2(9.0, 0.0))
+  cuts: List<Line> = [[corner, vec2(0.0, -9.0)], [corner, vec2(-1.0, 9.0)]]
+  creases: List<Line> = [[start, end], [vec2(0.0, 0.004), end], [vec2(0.0, -0.004), end]]
+  expect of(Drawing { cuts, creases }).filter(stroke => stroke.kind is :crease)
+    == [Stroke(start, end, :crease)]
+}
