@@ -10,6 +10,37 @@ import ./shape { Edge }
 import ./sheet { Sheet, crease_refusal }
 
 pub fn to_design(plan: Plan, take drawing: Drawing) -> Design fails Refusal {
+  claim if succeeds {
+    identical(result.thickness, plan.thickness)
+      and identical(result.tabs, plan.tabs)
+      and identical(result.angle_tolerance, plan.angle_tolerance)
+  }
+
+  // Each label names a panel, and the first one's is held by default.
+  claim if succeeds {
+    every label in (old drawing).labels {
+      any panel in result.panels { panel.name == label.name }
+    }
+  }
+
+  claim if succeeds {
+    result.panels.first()?.name == (old drawing).labels.first()?.name
+  }
+
+  // No entry is ignored, and any other crease is a 90° mountain.
+  claim if succeeds {
+    every entry in plan.creases {
+      any crease in result.creases { angles.is_folded_as(crease, entry) }
+    }
+  }
+
+  claim if succeeds {
+    every crease in result.creases {
+      (crease.angle == 90.0 and crease.direction is :mountain)
+        or any entry in plan.creases { angles.is_folded_as(crease, entry) }
+    }
+  }
+
   drawing.labels = without_repeats(drawing.labels)
   sheet = Sheet(drawing)
   names = drawing.labels.map(label => label.name)
@@ -23,8 +54,24 @@ pub fn to_design(plan: Plan, take drawing: Drawing) -> Design fails Refusal {
 }
 
 fn without_repeats(labels: [Label]) -> List<Label> {
+  claim every label in labels {
+    any each in result { each.name == label.name }
+  }
+
+  claim result.first()?.name == labels.first()?.name
+
   var seen = Set<(Text, (u64, u64))>(), kept = List<Label>()
-  for label in labels {
+  for at, label in labels {
+    invariant every mark in seen {
+      any each in kept { each.name == mark.0 }
+    }
+
+    invariant every i in 0..at {
+      any each in kept { each.name == labels[i].name }
+    }
+
+    invariant kept.first()?.name == labels[..at].first()?.name
+
     if seen.add((label.name, key(label.at))) { kept.push(label) }
   }
 
@@ -40,8 +87,12 @@ fn panel_of(name: Str, region: Region) -> Panel {
   }
 }
 
-// Each is a 90° mountain. They're in the order of their panels.
+// The creases are in the order of their panels.
 fn creases_of(sheet: Sheet, names: [Text]) -> List<Crease> fails Refusal {
+  claim if succeeds {
+    every crease in result { crease.angle == 90.0 and crease.direction is :mountain }
+  }
+
   var by_pair = Map<(Int, Int), List<Edge>>()
   for score in sheet.scores {
     pair = (min(score.left, score.right), max(score.left, score.right))
