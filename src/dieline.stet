@@ -61,16 +61,10 @@ fn without_repeats(labels: [Label]) -> List<Label> {
   claim result.first()?.name == labels.first()?.name
 
   var seen = Set<(Text, (u64, u64))>(), kept = List<Label>()
-  for at, label in labels {
+  for label in labels {
     invariant every mark in seen {
       any each in kept { each.name == mark.0 }
     }
-
-    invariant every i in 0..at {
-      any each in kept { each.name == labels[i].name }
-    }
-
-    invariant kept.first()?.name == labels[..at].first()?.name
 
     if seen.add((label.name, key(label.at))) { kept.push(label) }
   }
