@@ -1,7 +1,9 @@
 # Notes
 
 ## Open questions about the spec
-None.
+- Does a curve that's tangent to a crease "run along" it? It's within 0.01 mm of it for well over 0.02 mm. I took it not to, so that a flap with flared sides can be checked.
+- Is a label that's drawn twice at one point "drawn twice", or "in the same region as another"? I took it to count once.
+- A typed panel that tapers to a curved cusp is sometimes refused as being in pieces. I left that, since typed nets are to behave as before, but the same panel in a dieline is accepted. Should the typed one be too?
 
 ## Rules that must always hold
 1. My carton is folded as I drew it: no panel is stretched or mirrored, each crease turns by its angle in its direction, and the panel that I hold doesn't move.
@@ -48,10 +50,11 @@ None.
 ## Other rules for a dieline
 - A label that's drawn twice, with the same text at the same point, counts once.
 - A label's text is UTF-8, or else Latin-1, and may have `\U+00E9` escapes. Its spaces are kept.
-- Heights (z), line widths and a label's alignment are ignored.
+- Heights (z), line widths, a label's alignment and whether an entity is in paper space are ignored.
 - An entity on the three layers is refused if it lacks a number that it needs, if its radius isn't above 0, if it's an arc whose two angles are equal, or if it's a polyline that miscounts its points.
-- An end that nearly meets a line's middle is moved onto it, so the line stays straight.
-- A curve that only brushes a crease, as at a tangent, doesn't run along it. The crease stops where the board between them is a sliver.
+- An end that nearly meets a line's middle is moved onto it, so the line stays straight. Where a crease's end nearly meets a cut's, the cut's is moved.
+- A drawing is refused if its lines are so crowded that joining them never settles.
+- An arc with a radius of up to 1,000 mm never counts as running along a crease. Where it's within about 0.01 mm of one, as at a tangent, that part of the crease is cut.
 - Where a cut and a crease overlap by 0.02 mm or less, that part is cut.
 - A line that's too short to tell from a point, and is on no other of its layer, is a slit of one point if it's a cut, and is refused if it's a crease.
 - A crease is refused if its two panels change sides along it, as in a typed net.
