@@ -1,9 +1,7 @@
 # Notes
 
 ## Open questions about the spec
-- Does a curve that's tangent to a crease "run along" it? It's within 0.01 mm of it for well over 0.02 mm. I took it not to, so that a flap with flared sides can be checked.
-- Is a label that's drawn twice at one point "drawn twice", or "in the same region as another"? I took it to count once.
-- A typed panel that tapers to a curved cusp is sometimes refused as being in pieces. I left that, since typed nets are to behave as before, but the same panel in a dieline is accepted. Should the typed one be too?
+- Whose x, y and z axes is the size measured along? The report's positions use the held panel's, but then `--hold` could make a carton fit or not, against rule 6. I took the first panel's, as it's drawn, whichever is held. So a carton measures differently if its net is drawn at a slant, or if a slanted panel is listed first. Should it be turned to fit instead?
 
 ## Rules that must always hold
 1. My carton is folded as I drew it: no panel is stretched or mirrored, each crease turns by its angle in its direction, and the panel that I hold doesn't move.
@@ -16,6 +14,8 @@
 8. A design with a panel in more than one piece is never called sound.
 9. A dieline gets the same findings as the same net typed by hand, however its lines are ordered, directed, split or repeated.
 10. No crease that I drew, and no cut in the board, is silently left out. If it can't be used, the drawing is refused.
+11. A carton that's bigger than my `max_size` is never called sound, and one that fits is never called too big.
+12. A limit on the size changes nothing else in the report, apart from the verdict.
 
 ## Other rules
 - A tab's overlap is a share of the tab's own area.
@@ -25,6 +25,7 @@
 - A drawing is taken to be exact to 0.01 mm. Edges that are this near are shared, and the same amount is added to half the thickness wherever that's the allowance. What's exactly at the allowance is within it, whether it's a panel's end, a tab or a loop's gap.
 - A design is refused if its panels overlap in the flat net or aren't all joined by creases, if an outline crosses itself or has no area, if a name is repeated or unknown, or if it has an unknown field.
 - A panel that its holes or slits part, alone or together, is refused, even if every piece is on a crease. Pieces that meet only at points are separate. A hole or a slit may reach an edge if it leaves the panel whole.
+- A panel that tapers to a cusp is one piece.
 - A sliver that's narrower than 0.01 mm is neither a piece nor a bridge between pieces. Board that's wider than 0.02 mm is. Between those widths, it may go either way.
 - A panel's own edges may cross by up to 0.01 mm, and are then taken to touch.
 - Panels may overlap in the flat net by a sliver along their edges, of up to about 0.02 mm.
@@ -46,6 +47,9 @@
 - Tabs are glued in the file's order. If two need opposite orders of the same layers, the later one misses.
 - Where the creases leave the order of layers open, one order is chosen for all of the tabs. Each tab in turn has the other layers put out of its way, unless that makes a tab miss or a bad stack and the other order doesn't. So if two need the same spot, the earlier one gets it, whichever panel of each is called the tab.
 - Gaps are rounded to 0.001 mm, overlaps to 0.01% and a loop's angle to 0.0001°, before they're compared. A value that equals its limit passes. If it meets a limit with more decimals and rounding would take it past, it's reported as the limit.
+- The size is that of the smallest box around the folded board, with the thickness added to each length, longest first. What a hole takes off a panel's edge isn't counted, but any sliver that it leaves is.
+- The lengths are compared with `max_size` longest with longest, and rounded as a gap is. But a length is never reported as its limit, because of rule 12. So 17.7205 mm is reported as 17.721, and still fits 17.7206.
+- A `max_size` that isn't three lengths is refused, even if it's `null`.
 
 ## Other rules for a dieline
 - A label that's drawn twice, with the same text at the same point, counts once.
@@ -54,7 +58,7 @@
 - An entity on the three layers is refused if it lacks a number that it needs, if its radius isn't above 0, if it's an arc whose two angles are equal, or if it's a polyline that miscounts its points.
 - An end that nearly meets a line's middle is moved onto it, so the line stays straight. Where a crease's end nearly meets a cut's, the cut's is moved.
 - A drawing is refused if its lines are so crowded that joining them never settles.
-- An arc with a radius of up to 1,000 mm never counts as running along a crease. Where it's within about 0.01 mm of one, as at a tangent, that part of the crease is cut.
+- A curve that's tangent to a crease doesn't run along it. An arc with a radius of up to 1,000 mm never counts as running along a crease. Where it's within about 0.01 mm of one, as at a tangent, that part of the crease is cut.
 - Where a cut and a crease overlap by 0.02 mm or less, that part is cut.
 - A line that's too short to tell from a point, and is on no other of its layer, is a slit of one point if it's a cut, and is refused if it's a crease.
 - A crease is refused if its two panels change sides along it, as in a typed net.
