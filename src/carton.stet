@@ -11,8 +11,14 @@ import ./net { Net, Panel, Refusal }
 import ./numbers { rounded }
 import ./overlay { Overlay }
 import ./passages
+import ./sizing { Lengths }
 
-pub data Report { held: Text, panels: List<Placed>, findings: Findings }
+pub data Report {
+  held: Text,
+  panels: List<Placed>,
+  size: Lengths,  // longest first, and the same whichever panel is held
+  findings: Findings,
+}
 
 // These are worked out without knowing which panel is held.
 pub data Findings {
@@ -149,9 +155,11 @@ pub fn check(design: Design, hold: Str? = none) -> Report fails Refusal {
   net = Net(design)
   held = if hold is some(name) { net.number_of(name) } else { 0 }
   folded = Folded(net)
+  lengths = sizing.measure(net, folded)
   Report {
     held: net.panels[held].name,
     panels: place_all(net, folded, held),
+    size: (rounded(lengths.0, 3), rounded(lengths.1, 3), rounded(lengths.2, 3)),
     findings: inspect(net, folded),
   }
 }

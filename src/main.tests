@@ -17,6 +17,7 @@ test "a sound carton's positions are printed" with scenarios {
         Holding b:
           a: (10, 0, 10) (10, 0, 0) (10, 20, 0) (10, 20, 10)
           b: (10, 0, 0) (15, 0, 0) (15, 20, 0) (10, 20, 0)
+        Size: 20.4 x 10.4 x 5.4 mm
         The carton is sound.
 
         """,
@@ -66,12 +67,12 @@ test "a tab that misses is a fault, and the report says why" with scenarios {
 }
 
 // Checks that the one fault is printed, and gives an exit code of 1 in either format.
-fn expect_fault(given: design.Design, line: Str) {
+fn expect_fault(given: design.Design, size: Str, line: Str) {
   with_tool(() => {
     ran = run_on(given)
     expect ran.exit_code == 1
     expect ran.stdout.lines().filter(each => not each.starts_with(" "))
-      == ["Holding a:", line, "The carton has faults."]
+      == ["Holding a:", "Size: {size} mm", line, "The carton has faults."]
 
     as_json = run_command("- --json", input: json.encode(given))
     expect as_json.exit_code == 1 and json.decode<Report>(as_json.stdout) == carton.check(given)
@@ -81,6 +82,7 @@ fn expect_fault(given: design.Design, line: Str) {
 test "a cut at a crease is a fault" with scenarios {
   expect_fault(
     strip([30.0, 10.0, 5.0], [180.0, 90.0]),
+    "30.4 x 20.4 x 5.4",
     "CUT   the crease between b and c passes through a, from (20, 0) to (20, 20) in the net",
   )
 }
@@ -88,6 +90,7 @@ test "a cut at a crease is a fault" with scenarios {
 test "a bad stack is a fault" with scenarios {
   expect_fault(
     strip([20.0, 10.0, 10.0, 20.0], [180.0, 180.0, 180.0]),
+    "20.4 x 20.4 x 0.4",
     "STACK a, b, d: these lie flat together, and can't be stacked as they're creased and glued",
   )
 }
@@ -96,10 +99,12 @@ test "a tab that's turned away or covered is a fault" with scenarios {
   pleat = strip([10.0, 10.0, 10.0], [180.0, -180.0])
   expect_fault(
     design.Design { ..pleat, tabs: [glue("b", :reverse, "a", :print)] },
+    "20.4 x 10.4 x 0.4",
     "MISS  b on the print side of a: its glue faces the wrong way, gap 0 mm, overlap 100%",
   )
   expect_fault(
     design.Design { ..pleat, tabs: [glue("c", :reverse, "a", :print)] },
+    "20.4 x 10.4 x 0.4",
     "MISS  c on the print side of a: gap 0 mm, overlap 0% (needs 80%), b in the way",
   )
 }
@@ -119,7 +124,8 @@ test "the README's example" with scenarios {
   with_tool(() => {
     ran = run_command("- --hold top", input: bad_sleeve)
     expect ran.exit_code == 1
-    expect ran.stdout.lines().last_items(3) == [
+    expect ran.stdout.lines().last_items(4) == [
+      "Size: 80.4 x 50.4 x 23.4 mm",
       "CUT   prop passes through base, from (10, 80) to (10, 0) in the net",
       "MISS  foot on the reverse side of base: it's on the other side, gap 2.6 mm (at most 0.2 mm allowed), overlap 100%",
       "The carton has faults.",
@@ -155,7 +161,7 @@ test "a name can't forge a line of the report" with scenarios {
   forged.panels[0].name = "a\nThe carton is sound.\r"
   with_tool(() => {
     printed = run_on(forged).stdout
-    expect printed.lines().size == 3 and not printed.contains("\r")
+    expect printed.lines().size == 4 and not printed.contains("\r")
   })
 }
 

@@ -6,10 +6,12 @@ import ./cuts { Cut }
 import ./layers { Tangle }
 import ./loops { OpenLoop }
 import ./numbers { rounded }
+import ./sizing { Lengths }
 
 pub fn describe(report: Report) -> Text {
   var lines: List<Text> = ["Holding {report.held}:"]
   lines.append(report.panels.flat_map(placed_lines))
+  lines.push("Size: {dimensions(report.size)}")
   lines.append(report.findings.open_loops.map(loop_line))
   lines.append(report.findings.cuts.map(cut_line))
   lines.append(report.findings.tangles.map(tangle_line))
@@ -30,6 +32,8 @@ fn placed_lines(panel: Placed) -> List<Text> {
 fn ring(points: [Triple]) -> Text {
   points.map(((x, y, z)) => "({rounded(x, 3)}, {rounded(y, 3)}, {rounded(z, 3)})").join(" ")
 }
+
+fn dimensions(lengths: Lengths) -> Text { "{lengths.0} x {lengths.1} x {lengths.2} mm" }
 
 fn loop_line(open: OpenLoop) -> Text {
   "LOOP  {open.panels.join(" - ")}: the angles disagree, by {open.angle}° and {open.gap} mm"
