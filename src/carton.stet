@@ -26,6 +26,7 @@ pub data Findings {
   cuts: List<Cut>,
   tangles: List<Tangle>,
   tabs: List<TabResult>,
+  too_big: Bool,  // This is false if the design has no `max_size`.
 }
 
 pub type Triple = (F64, F64, F64)
@@ -74,7 +75,14 @@ pub fn check(design: Design, hold: Str? = none) -> Report fails Refusal {
 
   // The findings depend on the design alone, and not on which panel is held.
   claim if succeeds {
-    identical(result.findings, inspect(Net(design), Folded(Net(design))))
+    identical(
+      result.findings,
+      inspect(
+        Net(design),
+        Folded(Net(design)),
+        sizing.is_too_big(sizing.measure(Net(design), Folded(Net(design))), design.max_size),
+      ),
+    )
   }
 
   // The panel that's named is the one that's held, and the others are where the checks had them.
@@ -159,23 +167,24 @@ pub fn check(design: Design, hold: Str? = none) -> Report fails Refusal {
   Report {
     held: net.panels[held].name,
     panels: place_all(net, folded, held),
-    size: (rounded(lengths.0, 3), rounded(lengths.1, 3), rounded(lengths.2, 3)),
-    findings: inspect(net, folded),
+    size: sizing.reported(lengths),
+    findings: inspect(net, folded, too_big: sizing.is_too_big(lengths, design.max_size)),
   }
 }
 
 pub fn Findings.is_sound(self) -> Bool {
   claim result
-    == (@open_loops.size + @cuts.size + @tangles.size + @tabs.count(tab => tab.misses.size > 0)
-      == 0)
+    == (@open_loops.size + @cuts.size + @tangles.size + @tabs.count(tab => tab.misses.size > 0) == 0
+      and not @too_big)
 
   @open_loops.is_empty()
     and @cuts.is_empty()
     and @tangles.is_empty()
     and @tabs.all(tab => tab.misses.is_empty())
+    and not @too_big
 }
 
-fn inspect(net: Net, folded: Folded) -> Findings {
+fn inspect(net: Net, folded: Folded, too_big: Bool) -> Findings {
   // Nothing that's found is left out of the verdict.
   claim result.open_loops.is_empty()
     == every crease in net.creases { loops.closes(net, folded, crease) }
@@ -219,6 +228,7 @@ fn inspect(net: Net, folded: Folded) -> Findings {
     cuts: face_cuts + layers.cuts + hidden,
     tangles: layers.tangles,
     tabs: tab_results,
+    too_big,
   }
 }
 

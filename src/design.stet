@@ -12,6 +12,7 @@ pub type Length = F64 where 0.0 <= it <= 1e6, "must be from 0 to 1000000"
 pub type Degrees = F64 where 0.0 <= it <= 180.0, "must be from 0 to 180"
 pub type Share = F64 where 0.0 < it <= 1.0, "must be above 0, and at most 1"
 pub type Position = (Coordinate, Coordinate)
+pub type MaxSize = (Length, Length, Length)  // in any order
 
 const default_angle_tolerance = 0.1
 
@@ -22,6 +23,7 @@ pub data Design {
   tabs: List<Tab> = [],
   // how far the angles around a loop may disagree
   angle_tolerance: Degrees = default_angle_tolerance,
+  max_size: MaxSize? = none,
 }
 
 // What a design says when its panels and creases are in a dieline.
@@ -30,6 +32,7 @@ pub data Plan {
   creases: List<Crease> = [],  // those that aren't 90° mountains
   tabs: List<Tab> = [],
   angle_tolerance: Degrees = default_angle_tolerance,
+  max_size: MaxSize? = none,
 }
 
 pub data Panel {
@@ -70,8 +73,9 @@ pub table Side | sign: F64 {
   reverse      | -1.0
 }
 
-pub Design is Json
-pub Plan is Json
+// A `max_size` of null is refused, since the size would otherwise go unchecked.
+pub Design is Json { null_is_none = false }
+pub Plan is Json { null_is_none = false }
 
 // These fields come from a dieline, and a design file can't have them.
 pub Panel is Json { skip is_traced }

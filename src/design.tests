@@ -20,3 +20,11 @@ test "a file can't have the fields that a dieline fills in" {
   expect parse(two_panels.replace(`"name"`, `"is_traced": true, "name"`)) fails json.Error { .. }
   expect parse(two_panels.replace(`"angle"`, `"stretches": [], "angle"`)) fails json.Error { .. }
 }
+
+test "a crease's line may be null, though a limit on the size can't" {
+  expect parse(two_panels.replace(`"angle"`, `"line": null, "angle"`)) == parse(two_panels)
+  expect parse(two_panels.replace(`"panels"`, `"max_size": null, "panels"`)) fails json.Error {
+    path: "max_size",
+    ..,
+  }
+}

@@ -50,6 +50,7 @@ pub fn to_design(plan: Plan, take drawing: Drawing) -> Design fails Refusal {
     creases: angles.assigned(creases_of(sheet, names), plan.creases),
     tabs: plan.tabs,
     angle_tolerance: plan.angle_tolerance,
+    max_size: plan.max_size,
   }
 }
 

@@ -4,7 +4,7 @@ import io
 import json
 import system
 import ./carton { Report }
-import ./design { Design }
+import ./design { Design, MaxSize }
 import ./dieline
 import ./dxf
 import ./wording
@@ -23,12 +23,15 @@ Options is cli.Cli {
   file as "FILE", dieline as "--dieline DXF", hold as "--hold PANEL", as_json as "--json"
 }
 
-fn check_file(options: Options) -> Report {
+data Checked { report: Report, max_size: MaxSize? }
+
+fn check_file(options: Options) -> Checked {
   claim if succeeds {
-    last carton.check returned report and identical(report, result)
+    last carton.check returned report and identical(report, result.report)
   }
 
-  carton.check(read_design(options), options.hold)
+  given = read_design(options)
+  Checked { report: carton.check(given, options.hold), max_size: given.max_size }
 }
 
 fn read_design(options: Options) -> Design {
@@ -47,16 +50,21 @@ fn main() -> u8 {
   // The exit code is the library's verdict, unless the design is refused or the report is lost.
   claim if check_file failed _ { result == 2 }
   claim if io.write_stdout failed _ { result == 3 }
-  claim every check_file(_) returned report {
-    result == 3 or result == if report.findings.is_sound() { 0 } else { 1 }
+  claim every check_file(_) returned checked {
+    result == 3 or result == if checked.report.findings.is_sound() { 0 } else { 1 }
   }
 
   claim result != 3 or io.write_stdout failed _ or check_file never called
 
   options = cli.read<Options>("foldcheck") catch e { return cli.report(e) }
-  report = check_file(options) catch e { return complain(2, "{e}") }
+  Checked { report, max_size } = check_file(options) catch e { return complain(2, "{e}") }
 
-  output = if options.as_json { json.encode(report) + "\n" } else { wording.describe(report) }
+  output = if options.as_json {
+    json.encode(report) + "\n"
+  } else {
+    wording.describe(report, max_size)
+  }
+
   io.write_stdout(output) catch e { return complain(3, "the report is incomplete: {e}") }
 
   if report.findings.is_sound() { 0 } else { 1 }

@@ -133,6 +133,59 @@ test "the README's example" with scenarios {
   })
 }
 
+fn with_limit(source: [u8], max_size: Str) -> List<u8> {
+  source.replace(`"thickness"`, "\"max_size\": {max_size}, \"thickness\"")
+}
+
+test "a carton that fits has the report that it has with no limit" with scenarios {
+  with_tool(() => {
+    words = run_command("-", input: typed_box)
+    expect words.exit_code == 0 and not words.stdout.contains("BIG")
+    expect run_command("-", input: with_limit(typed_box, "[61, 41, 101]")) == words
+
+    as_json = run_command("- --json", input: typed_box)
+    expect as_json.stdout.contains(`"size":[100.4,60.4,40.4]`)
+    expect as_json.stdout.contains(`"too_big":false`)
+    expect run_command("- --json", input: with_limit(typed_box, "[61, 41, 101]")) == as_json
+  })
+}
+
+test "a carton that's too big has a fault, with its limits longest first" with scenarios {
+  with_tool(() => {
+    limited = with_limit(typed_box, "[60, 40, 100]")
+    ran = run_command("-", input: limited)
+    expect ran.exit_code == 1
+    expect ran.stdout.lines().last_items(5) == [
+      "Size: 100.4 x 60.4 x 40.4 mm",
+      "ok    seam on the reverse side of front: gap 0 mm, overlap 100%",
+      "ok    floor flap on the reverse side of floor: gap 0 mm, overlap 100%",
+      "BIG   the carton doesn't fit in 100 x 60 x 40 mm",
+      "The carton has faults.",
+    ]
+
+    unlimited = run_command("- --json", input: typed_box).stdout
+    expect run_command("- --json", input: limited) == CommandResult {
+      exit_code: 1,
+      stdout: unlimited.replace(`"too_big":false`, `"too_big":true`),
+    }
+
+    expect run_command("-", input: with_limit(typed_box, "[-0.0, 40.3994, 1e6]")).stdout
+      .contains("fit in 1000000 x 40.3994 x 0 mm\n")
+  })
+}
+
+test "being too big comes after the other faults, and fitting doesn't excuse them" with scenarios {
+  with_tool(() => {
+    big = run_command("-", input: with_limit(bad_sleeve, "[80, 60, 30]"))
+    expect big.exit_code == 1
+    expect big.stdout.lines().last_items(5).map(line => line.cut(' ').0)
+      == ["Size:", "CUT", "MISS", "BIG", "The"]
+
+    small = run_command("-", input: with_limit(bad_sleeve, "[81, 60, 30]"))
+    expect small.exit_code == 1 and small == run_command("-", input: bad_sleeve)
+  })
+}
+
 fn refused(message: Str) -> CommandResult {
   CommandResult { exit_code: 2, stderr: "foldcheck: {message}\n" }
 }
@@ -176,6 +229,38 @@ test "the README's dieline has the findings of the typed box" with scenarios {
     report = json.decode<Report>(ran.stdout)
     expect ran.exit_code == 0 and report.held == "lid"
     expect report.findings == carton.check(design.parse(typed_box)).findings
+  })
+}
+
+test "a dieline has a size, and its design may limit it" with scenarios {
+  with_tool(() => {
+    write_file("box.dxf", box_dieline)
+    small = run_command("- --dieline box.dxf", input: with_limit(box_plan, "[61, 41, 101]"))
+    expect small.exit_code == 0 and small.stdout.contains("\nSize: 100.4 x 60.4 x 40.4 mm\n")
+
+    big = run_command("- --dieline box.dxf", input: with_limit(box_plan, "[60, 40, 100]"))
+    expect big.exit_code == 1
+    expect big.stdout.ends_with("doesn't fit in 100 x 60 x 40 mm\nThe carton has faults.\n")
+  })
+}
+
+test "a limit that isn't three lengths exits with 2, with or without a dieline" with scenarios {
+  limit = each(
+    "[100, 60]",
+    "[100, 60, 40, 20]",
+    "[100, 60, -1]",
+    "[100, 60, 1000001]",
+    "100",
+    "[]",
+    "null",
+    `[100, 60, "40"]`,
+    `[100, 60, "NaN"]`,
+  )
+  (command, source) = each(("-", typed_box), ("- --dieline box.dxf", box_plan))
+  with_tool(() => {
+    write_file("box.dxf", box_dieline)
+    ran = run_command(command, input: with_limit(source, limit))
+    expect ran.exit_code == 2 and ran.stdout == "" and ran.stderr.contains("max_size")
   })
 }
 

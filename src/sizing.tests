@@ -1,6 +1,6 @@
 import random
-import ./carton { Report }
-import ./design { Design, Panel, Position }
+import ./carton { Findings, Report }
+import ./design { Design }
 import ./dieline
 import ./drafting { circle, file, label }
 import ./drawing { anywhere, bend, corners, patchwork, rectangle, scrambled }
@@ -93,4 +93,65 @@ test "a random net has the size of its corners with the first panel held, whiche
 
     expect carton.check(given, given.panels[rng.below(12)].name).size == report.size
   }
+}
+
+// The carton has to have no other fault.
+fn verdict(given: Design, max_size: MaxSize?, hold: Str? = none) -> Text {
+  findings = carton.check(Design { ..given, max_size }, hold).findings
+  expect findings.is_sound() != findings.too_big
+  if findings.too_big { "too big" } else { "sound" }
+}
+
+test "each length is compared with the limit of its rank, and fits if it equals it" {
+  box = design.parse(tuck_box)
+  expect verdict(box, (40.4, 100.4, 60.4)) == "sound"
+  expect verdict(box, (61, 41, 101)) == "sound"
+  expect verdict(box, (100.4, 60.4, 40.399)) == "too big"
+  expect verdict(box, (200, 200, 40)) == "too big"
+  expect verdict(open_box(), none) == "sound"
+  expect verdict(open_box(), (61, 41, 101)) == "too big"
+  expect verdict(thin_square(), (0, 50, 50)) == "sound"
+}
+
+test "a slanted flap fits or doesn't, whichever panel is held" {
+  (card, hold) = (card_with_flap(each(60.0, -60.0)), each("card", "flap"))
+  expect verdict(card, (61, 31, 17.721), hold) == "sound"
+  expect verdict(card, (61, 31, 17.72), hold) == "too big"
+
+  // It would fit in this along the flap's axes.
+  expect verdict(card, (46, 44, 31), hold) == "too big"
+}
+
+test "a length is rounded as a gap is, but isn't reported as its limit" {
+  // This is 17.72051 mm high, which rounds up.
+  card = card_with_flap(60)
+  expect verdict(card, (61, 31, 17.7206)) == "sound"
+  expect verdict(card, (61, 31, 17.7205)) == "too big"
+  expect size_of(Design { ..card, max_size: (61, 31, 17.7206) }) == (60.4, 30.4, 17.721)
+
+  // This one rounds down.
+  thin = Design { ..thin_square(), thickness: 0.0004 }
+  expect verdict(thin, (0, 50, 50)) == "sound"
+  expect verdict(thin, (0, 50, 49.9999)) == "too big"
+}
+
+test "a random net is too big just when no order of its limits holds it, and nothing else changes" {
+  var rng = random.new(2), big_count = 0
+  for _ in 0..300 {
+    given = scrambled(edit rng, patchwork(edit rng, 180))
+    lengths = by_hand(carton.check(given), given.thickness)
+    var limits = lengths.map(length => length + [-0.0006, 0.000002, 0.3, 40.0][rng.below(4)])
+    rng.shuffle(edit limits)
+    too_big = not [[0, 1, 2], [0, 2, 1], [1, 0, 2], [1, 2, 0], [2, 0, 1], [2, 1, 0]].any(
+      order => [0, 1, 2].all(i => lengths[i] <= limits[order[i]])
+    )
+
+    hold = given.panels[rng.below(12)].name
+    unlimited = carton.check(given, hold)
+    expect carton.check(Design { ..given, max_size: (limits[0], limits[1], limits[2]) }, hold)
+      == Report { ..unlimited, findings: Findings { ..unlimited.findings, too_big } }
+    if too_big { big_count += 1 }
+  }
+
+  expect 80 < big_count < 220
 }

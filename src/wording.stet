@@ -3,12 +3,14 @@ import printf
 import ./tabs { Facing, TabResult }
 import ./carton { Placed, Report, Triple }
 import ./cuts { Cut }
+import ./design { MaxSize }
 import ./layers { Tangle }
 import ./loops { OpenLoop }
 import ./numbers { rounded }
 import ./sizing { Lengths }
 
-pub fn describe(report: Report) -> Text {
+// The limit is that of the design that was checked, since a report doesn't repeat it.
+pub fn describe(report: Report, max_size: MaxSize?) -> Text {
   var lines: List<Text> = ["Holding {report.held}:"]
   lines.append(report.panels.flat_map(placed_lines))
   lines.push("Size: {dimensions(report.size)}")
@@ -16,6 +18,10 @@ pub fn describe(report: Report) -> Text {
   lines.append(report.findings.cuts.map(cut_line))
   lines.append(report.findings.tangles.map(tangle_line))
   lines.append(report.findings.tabs.map(tab_line))
+  if report.findings.too_big {
+    lines.push(big_line(max_size else panic("only a carton with a limit can be too big")))
+  }
+
   lines.push(
     if report.findings.is_sound() { "The carton is sound." } else { "The carton has faults." }
   )
@@ -33,7 +39,10 @@ fn ring(points: [Triple]) -> Text {
   points.map(((x, y, z)) => "({rounded(x, 3)}, {rounded(y, 3)}, {rounded(z, 3)})").join(" ")
 }
 
-fn dimensions(lengths: Lengths) -> Text { "{lengths.0} x {lengths.1} x {lengths.2} mm" }
+// Adding 0 turns a limit of -0 into 0.
+fn dimensions(lengths: Lengths) -> Text {
+  "{lengths.0 + 0.0} x {lengths.1 + 0.0} x {lengths.2 + 0.0} mm"
+}
 
 fn loop_line(open: OpenLoop) -> Text {
   "LOOP  {open.panels.join(" - ")}: the angles disagree, by {open.angle}° and {open.gap} mm"
@@ -71,6 +80,10 @@ fn tab_line(tab: TabResult) -> Text {
 
   verdict = if tab.misses.is_empty() { "ok   " } else { "MISS " }
   "{verdict} {tab.panel} on the {tab.target_side.name} side of {tab.target}: {notes.join(", ")}"
+}
+
+fn big_line(max_size: MaxSize) -> Text {
+  "BIG   the carton doesn't fit in {dimensions(sizing.longest_first(max_size))}"
 }
 
 table facing_note(facing: Facing) -> Str? {
