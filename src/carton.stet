@@ -65,6 +65,10 @@ spec fn hidden_cuts(net: Net, folded: Folded) -> List<Cut> {
   passages.find(net, folded, cuts.find(net, folded), Layers(net, folded).cuts)
 }
 
+spec fn measured(design: Design) -> Lengths fails Refusal {
+  sizing.measure(Net(design), Folded(Net(design)))
+}
+
 // The held panel stays where it's drawn, at z = 0 with its print side up. By default it's the
 // first.
 pub fn check(design: Design, hold: Str? = none) -> Report fails Refusal {
@@ -160,6 +164,31 @@ pub fn check(design: Design, hold: Str? = none) -> Report fails Refusal {
     }
   }
 
+  // The size doesn't depend on which panel is held, and the carton is judged by that size.
+  claim if succeeds {
+    identical(
+      result.size,
+      (
+        rounded(measured(design).0, 3),
+        rounded(measured(design).1, 3),
+        rounded(measured(design).2, 3),
+      ),
+    )
+  }
+
+  claim if succeeds {
+    result.findings.too_big == sizing.is_too_big(measured(design), design.max_size)
+  }
+
+  // A carton that can't be turned to go in the limit is too big, and one that can isn't.
+  claim if succeeds and design.max_size is some(limits) {
+    if result.findings.too_big {
+      not sizing.goes_in(measured(design), limits)
+    } else {
+      sizing.goes_in_once_rounded(measured(design), limits)
+    }
+  }
+
   net = Net(design)
   held = if hold is some(name) { net.number_of(name) } else { 0 }
   folded = Folded(net)
@@ -186,6 +215,7 @@ pub fn Findings.is_sound(self) -> Bool {
 
 fn inspect(net: Net, folded: Folded, too_big: Bool) -> Findings {
   // Nothing that's found is left out of the verdict.
+  claim result.too_big == too_big
   claim result.open_loops.is_empty()
     == every crease in net.creases { loops.closes(net, folded, crease) }
   claim every wall in 0..net.panels.size {

@@ -14,6 +14,7 @@ pub fn to_design(plan: Plan, take drawing: Drawing) -> Design fails Refusal {
     identical(result.thickness, plan.thickness)
       and identical(result.tabs, plan.tabs)
       and identical(result.angle_tolerance, plan.angle_tolerance)
+      and identical(result.max_size, plan.max_size)
   }
 
   // Each label names a panel, and the first one's is held by default.
