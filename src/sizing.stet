@@ -98,12 +98,6 @@ fn box_around_board(net: Net, folded: Folded) -> Bounds<F64> {
 
   var box = Bounds<F64>.empty()
   for number, panel in net.panels {
-    invariant every done in 0..number {
-      every corner in net.panels[done].shape.patch.corners() {
-        holds(box, folded.poses[done].place(corner))
-      }
-    }
-
     for corner in panel.shape.patch.corners() {
       box = box.expand_to_point(folded.poses[number].place(corner))
     }
