@@ -31,6 +31,10 @@ def zigzag(count, angle):
 expect_exit(0, **zigzag(50_000, 90))
 expect_exit(0, **zigzag(80, 180))
 
+# The chain is a staircase of 25,000 steps, and its size is still right to 0.001 mm.
+expect_exit(0, max_size=[10.4, 250_000.4, 250_000.4], **zigzag(50_000, 90))
+assert expect_exit(1, max_size=[10.4, 250_000.399, 250_000.4], **zigzag(50_000, 90))["too_big"]
+
 # A corrugated sheet with about 10,000 loops, and then with one angle wrong.
 cells = [(x, y) for x in range(100) for y in range(100)]
 panels = [square(f"{x} {y}", x * 10, y * 10) for x, y in cells]
