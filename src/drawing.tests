@@ -49,6 +49,10 @@ pub fn moved(take design: Design, right: F64, up: F64) -> Design {
 
 pub fn mirrored(take design: Design) -> Design { redrawn(design, ((x, y)) => (-x, y)) }
 
+pub fn to_two_decimals(take design: Design) -> Design {
+  redrawn(design, ((x, y)) => (x.round_to(2), y.round_to(2)))
+}
+
 fn redrawn(take design: Design, move: fn(Position) -> Position) -> Design {
   for edit panel in design.panels {
     panel.outline = panel.outline.map(move)
