@@ -16,6 +16,7 @@
 10. No crease that I drew, and no cut in the board, is silently left out. If it can't be used, the drawing is refused.
 11. A carton that's bigger than my `max_size` is never called sound, and one that fits is never called too big.
 12. A limit on the size changes nothing else in the report, apart from the verdict.
+13. A crease's `line` only picks an edge. Any two points that pick the same edge give the same report.
 
 ## Other rules
 - A tab's overlap is a share of the tab's own area.
@@ -31,6 +32,8 @@
 - Panels may overlap in the flat net by a sliver along their edges, of up to about 0.02 mm.
 - Coordinates and lengths go up to 1,000,000 mm, so that rounding stays far below the drawing's precision.
 - A crease joins panels where they touch in the flat net, so a hole that reaches it interrupts it. A seam that closes a tube is a tab.
+- A `line` picks the whole of a straight edge, across its slots. That's the edge that both points are within 0.01 mm of, or else one that the line through them runs along, or else one that they're in line with. It's refused if two edges fit equally well, or if its points are the same.
+- An edge that a typed `line` picks may have kinks of up to 0.014 mm, which is what rounding to two decimals can leave. With no `line`, a kink of over 0.01 mm makes two edges.
 - A loop is also open if a crease would be pulled apart by more than half the thickness, even when its turns add up.
 - A loop's report lists all of its panels, since any of its angles may be the wrong one. One wrong angle can open several loops. The positions then follow the fewest creases from the first panel in the file.
 - Panels whose ends catch each other by no more than half the thickness don't cut.

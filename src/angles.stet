@@ -1,9 +1,9 @@
 // Gives a dieline's creases the angles and directions that the entries in its design ask for.
 import json
-import ./design { Crease, Position }
+import ./design { Crease }
 import ./mesh { reach }
-import ./net { Mistake, Refusal, point }
-import ./shape { Edge }
+import ./net { Mistake, Refusal, edge_of }
+import ./picking
 
 // Whether an entry names a crease's two panels, and the crease has its angle and direction.
 pub spec fn is_folded_as(crease: Crease, entry: Crease) -> Bool {
@@ -50,7 +50,7 @@ pub fn assigned(drawn: [Crease], entries: [Crease]) -> List<Crease> fails Refusa
     }
 
     candidates = by_pair.get(pair_of(entry)) else fail refusal(entry, :not_drawn)
-    matches = candidates.filter(number => is_on_line(drawn[number], entry.line))
+    matches = meant_by(entry, candidates, drawn)
     if matches.size > 1 { fail refusal(entry, :several_edges) }
 
     number = matches.first() else fail refusal(entry, :not_drawn)
@@ -70,17 +70,13 @@ fn pair_of(crease: Crease) -> (Text, Text) {
   if first <= second { (first, second) } else { (second, first) }
 }
 
-// Two points that are close together don't give a line's direction well, so it's enough that
-// they're on the crease's own line.
-fn is_on_line(drawn: Crease, given: (Position, Position)?) -> Bool {
-  (from, to) = given else return true
-  line = Edge { from: point(from), to: point(to) }
-  axis = Edge {
-    from: point(drawn.stretches[0].0),
-    to: point(drawn.stretches[drawn.stretches.size - 1].1),
-  }
+// The candidates that an entry may mean, which is all of them if it has no line.
+fn meant_by(entry: Crease, candidates: [Int], drawn: [Crease]) -> List<Int> {
+  claim every number in result { candidates.has(number) }
 
-  axis.is_along(line, reach) or (line.length() > reach and line.is_along(axis, reach))
+  line = entry.line else return copy candidates
+  edges = candidates.map(number => drawn[number].stretches.map(edge_of))
+  picking.picked(edges, edge_of(line), reach).map(at => candidates[at])
 }
 
 fn refusal(entry: Crease, mistake: Mistake) -> Refusal {

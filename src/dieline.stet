@@ -3,8 +3,9 @@
 import ./angles
 import ./design { Crease, Design, Panel, Plan, Position, max_coordinate }
 import ./dxf { Drawing, Label }
-import ./net { Refusal, common_axis }
+import ./net { Refusal, precision }
 import ./patch { Point }
+import ./picking { common_axis, straight_groups }
 import ./regions { Region, key }
 import ./shape { Edge }
 import ./sheet { Sheet, crease_refusal }
@@ -99,8 +100,8 @@ fn creases_of(sheet: Sheet, names: [Text]) -> List<Crease> fails Refusal {
   on_slits = Set.of(sheet.panels.flat_map(panel => panel.slits.flat_map(slit => slit.map(key))))
   var creases = List<Crease>()
   for entry in by_pair.entry_list().sorted_by(each => each.key) {
-    for edges in straight_groups(entry.value) {
-      axis = common_axis(edges) else fail crease_refusal(edges[0], :changes_sides)
+    for edges in straight_groups(entry.value, precision) {
+      axis = common_axis(edges, precision) else fail crease_refusal(edges[0], :changes_sides)
       creases.push(Crease {
         between: (names[entry.key.0], names[entry.key.1]),
         angle: 90.0,
@@ -111,32 +112,6 @@ fn creases_of(sheet: Sheet, names: [Text]) -> List<Crease> fails Refusal {
   }
 
   creases
-}
-
-// Sorts edges into those that are on one straight line. The longer ones are the surer of their
-// line.
-fn straight_groups(edges: [Edge]) -> List<List<Edge>> {
-  if are_in_line(edges) { return [copy edges] }
-
-  var groups = List<List<Edge>>()
-  for edge in edges.sorted_by(each => -each.length()) {
-    if groups.find_where(group => are_in_line(group + [edge])) is some(number) {
-      groups[number].push(edge)
-    } else {
-      groups.push([edge])
-    }
-  }
-
-  groups
-}
-
-fn are_in_line(edges: [Edge]) -> Bool {
-  heading = edges[0].heading()
-  common_axis(edges.map(edge => if heading.dot(edge.to - edge.from) < 0.0 {
-    edge.reversed()
-  } else {
-    edge
-  })) is not none
 }
 
 // Joins the edges that follow on from each other. A slit ends a stretch, as it does in a typed net.

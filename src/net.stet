@@ -6,10 +6,14 @@ import vectors { vec2 }
 import extra/space/bvh
 import ./design { Design, Direction, Position, Side }
 import ./patch { Point }
+import ./picking { common_axis, straight_groups }
 import ./shape { Edge, Shape, box_around }
 
 // Two points of a drawing are the same if they're within this many millimeters.
 pub const precision = 0.01
+
+// Rounding to two decimals can put a corner this far off the line between two others.
+const max_kink = precision * 2.0.sqrt()
 
 pub type Net {
   pub readonly thickness: F64,
@@ -190,6 +194,10 @@ pub fn Net.number_of(self, name: Str) -> Int fails Refusal {
 
 pub fn point(position: Position) -> Point { vec2(position.0, position.1) }
 
+pub fn edge_of(ends: (Position, Position)) -> Edge {
+  Edge { from: point(ends.0), to: point(ends.1) }
+}
+
 fn shape_of(panel: design.Panel) -> Shape fails Refusal {
   claim if succeeds { Panel { name: panel.name, shape: result }.is_from(panel) }
 
@@ -239,13 +247,20 @@ fn locate(crease: design.Crease, panels: [Panel], numbers: Map<Text, Int>) -> Cr
   if first == second { fail Refusal { subject, mistake: :same_panel } }
 
   var stretches = joins(crease, panels[first].shape, panels[second].shape)
-  if crease.line is some((from, to)) {
-    line = Edge { from: point(from), to: point(to) }
-    stretches.retain(stretch => stretch.is_along(line, precision))
+  if stretches.is_empty() { fail Refusal { subject, mistake: :no_shared_edge } }
+
+  // Taking a kink for a corner would leave out a part of the crease, and any cut that's there.
+  straightness = if crease.line is none { precision } else { max_kink }
+  if crease.line is some(line) {
+    edges = straight_groups(stretches, straightness)
+    match picking.picked(edges, edge_of(line), precision) {
+      [] => fail Refusal { subject, mistake: :no_shared_edge }
+      [number] => stretches.retain(stretch => edges[number].has(stretch))
+      else => fail Refusal { subject, mistake: :several_edges }
+    }
   }
 
-  if stretches.is_empty() { fail Refusal { subject, mistake: :no_shared_edge } }
-  axis = common_axis(stretches) else fail Refusal { subject, mistake: :several_edges }
+  axis = common_axis(stretches, straightness) else fail Refusal { subject, mistake: :several_edges }
   Crease { first, second, angle: crease.angle, direction: crease.direction, axis, stretches }
 }
 
@@ -253,23 +268,12 @@ fn locate(crease: design.Crease, panels: [Panel], numbers: Map<Text, Int>) -> Cr
 fn joins(crease: design.Crease, first: Shape, second: Shape) -> List<Edge> {
   if crease.stretches.is_empty() { return first.shared_edges(second, precision) }
 
-  given = crease.stretches.map(((from, to)) => Edge { from: point(from), to: point(to) })
+  given = crease.stretches.map(edge_of)
   are_shared = given.all(stretch => {
     first.borders(stretch, precision) and second.borders(stretch.reversed(), precision)
   })
 
   if are_shared { given } else { [] }
-}
-
-// The edge that spans all of these, if they're on one line and point the same way.
-pub fn common_axis(stretches: [Edge]) -> Edge? {
-  heading = (try stretches.first()).heading()
-  from = (try stretches.min_by(stretch => stretch.from.dot(heading))).from
-  to = (try stretches.max_by(stretch => stretch.to.dot(heading))).to
-  axis = Edge { from, to }
-  is_straight =
-    stretches.all(each => each.is_along(axis, precision) and each.heading().dot(heading) > 0.0)
-  if is_straight { axis } else { none }
 }
 
 fn refuse_overlaps(panels: [Panel]) fails Refusal {

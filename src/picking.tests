@@ -74,10 +74,13 @@ fn notched(edit rng: Rng, has_second_edge: Bool) -> Design {
     lip += [(10, low), (8, low), (8, high), (10, high)]
   }
 
-  around: List<Position> = if has_second_edge { [(30, 80), (30, 90), (0, 90)] } else { [(0, 80)] }
+  around: List<Position> = if has_second_edge { [(50, 80), (50, 90), (0, 90)] } else { [(0, 80)] }
   design.panels[0].holes = []
   design.panels[0].outline = base + [(10.0, 80.0), (50.0, 80.0), (50.0, 0.0), (10.0, 0.0)]
   design.panels[1].outline = lip + [(10.0, 80.0)] + around + [(0.0, 0.0), (10.0, 0.0)]
+
+  // The top has the prop's corners too, so that rounding can't part the two.
+  design.panels[3].outline = [(70, 0), (110, 0), (110, 50), (110, 70), (110, 80), (70, 80)]
   design
 }
 
