@@ -26,7 +26,7 @@ fn layers_of(widths: [Int]) -> List<Layer> {
 }
 
 // Every way to give the layers different heights.
-fn orders(count: Int) -> List<List<Int>> {
+pub fn orders(count: Int) -> List<List<Int>> {
   if count == 0 { return [[]] }
   orders(count - 1).flat_map(order => {
     List.filled_by(count, at => order[..at] + [count - 1] + order[at..])
@@ -119,8 +119,17 @@ test "a stack is sound just when its tabs can all stick at once" {
       tabs: bonds.map(bond => bond.tab(widths)),
     }
 
-    is_sound = carton.check(scrambled(edit rng, drawn)).findings.is_sound()
+    findings = carton.check(scrambled(edit rng, drawn)).findings
+    is_sound = findings.is_sound()
     expect (widths, valleys, bonds, is_sound) == (widths, valleys, bonds, can_stick)
+
+    // Even in a carton with faults, the tabs that pass can all stick at once.
+    passed = List.filled_by(bonds.size, i => i).filter(i => findings.tabs[i].misses.is_empty())
+    do_stick = stacks.any(heights => {
+      passed.all(i => glued_cells(layers, heights, bonds[i]) >= bonds[i].cells)
+    })
+
+    expect (widths, valleys, bonds, do_stick) == (widths, valleys, bonds, true)
     verdicts.increment((needs_all, is_sound))
   }
 
