@@ -17,6 +17,7 @@
 11. A carton that's bigger than my `max_size` is never called sound, and one that fits is never called too big.
 12. A limit on the size changes nothing else in the report, apart from the verdict.
 13. A crease's `line` only picks an edge. Any two points that pick the same edge give the same report.
+14. Tabs pass together only if one order of the layers lets them all stick, whether those layers are drawn in one plane or a little apart.
 
 ## Other rules
 - A tab's overlap is a share of the tab's own area.
@@ -47,7 +48,8 @@
 - Panels don't bend, so a flap can't weave through a slit in the panel that it lies flat on.
 - A tab is on the wrong side if any of it that's over the target is more than half the thickness behind the target's plane.
 - A tab's overlap is its shadow on the target, less any part where another panel, flat or tilted, has to lie between them.
-- Tabs are glued in the file's order. If two need opposite orders of the same layers, the later one misses.
+- Tabs are glued in the file's order. One is on the wrong side if the creases, the drawing and the tabs before it leave the layers no order that has it on its own. So if two need opposite orders of the same layers, or three need a ring, the last one misses.
+- Two layers that are drawn over half the thickness apart are in the order that they're drawn in. Nearer ones may go either way, so long as that agrees with all the others.
 - Where the creases leave the order of layers open, one order is chosen for all of the tabs. Each tab in turn has the other layers put out of its way, unless that makes a tab miss or a bad stack and the other order doesn't. So if two need the same spot, the earlier one gets it, whichever panel of each is called the tab.
 - Gaps are rounded to 0.001 mm, overlaps to 0.01% and a loop's angle to 0.0001°, before they're compared. A value that equals its limit passes. If it meets a limit with more decimals and rounding would take it past, it's reported as the limit.
 - The size is that of the smallest box around the folded board, with the thickness added to each length, longest first. What a hole takes off a panel's edge isn't counted, but any sliver that it leaves is.

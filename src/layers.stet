@@ -6,9 +6,10 @@
 // - Where two creases lie on one line, one's panels are both inside or both outside the other's
 //   bend.
 //
-// If one of those can't be true, the board goes through itself at that crease, which is a cut. Then
-// one more rule is applied for as long as it tells anything new: where three panels overlap, what's
-// above the middle one is above what's below it. If that can't be true, they're a tangle.
+// If one of those can't be true, the board goes through itself at that crease, which is a cut. A
+// panel may be flush with two that are clear of each other, so their measured order is a fact too.
+// Then one more rule is applied for as long as it tells anything new: where three panels overlap,
+// what's above the middle one is above what's below it. If that can't be true, they're a tangle.
 import vectors { vec2 }
 import extra/space
 import ./cuts { Cut }
@@ -22,7 +23,7 @@ import ./patch { Point }
 
 pub type Layers {
   pub readonly facts: Facts,
-  stacks: List<List<Overlay>>,  // for each panel, those that are flush with it
+  stacks: List<List<Overlay>>,  // for each panel, those that are flush with it or nearly so
   pub readonly cuts: List<Cut>,
   pub readonly tangles: List<Tangle>,
 }
@@ -42,7 +43,7 @@ pub fn Layers.new(net: Net, folded: Folded) -> Layers {
   // No contradiction about the order of the layers goes unreported.
   claim if Facts.learn returned false { result.cuts.size + result.tangles.size > 0 }
 
-  stacks = List.filled_by(net.panels.size, wall => overlay.flush_with(net, folded, wall))
+  stacks = List.filled_by(net.panels.size, wall => overlay.stack_on(net, folded, wall))
   var layers = Layers { facts: Facts(), stacks, cuts: [], tangles: [] }
   seams = Seams(net, folded)
   for seam in seams.all { layers.add_doubling(net, folded, seam) }
@@ -61,13 +62,34 @@ pub fn Layers.new(net: Net, folded: Folded) -> Layers {
     }
   }
 
+  layers.add_measured(net, folded)
   layers.settle(net, folded)
   layers
 }
 
-// Puts a tab on its side of a target that it's flush with, or returns false if it can't be there.
-pub fn Layers.glue(edit self, folded: Folded, tab: Tab) -> Bool {
-  @facts.learn(is_on(folded, tab.panel, tab.target, tab.target_side), true)
+// Puts each tab on its side of a target that it's flush with, unless what's known and the tabs
+// before it leave the layers no such order.
+pub fn Layers.glue(edit self, net: Net, folded: Folded, tabs: [Tab]) {
+  claim @follows(old self)
+
+  if tabs.is_empty() { return }
+
+  // Deducing takes in every stack, so it's done for as many tabs at once as will go together.
+  var facts = @facts
+  for tab in tabs {
+    _ = facts.learn(is_on(folded, tab.panel, tab.target, tab.target_side), true)
+  }
+
+  if deduce(net, folded, @stacks, edit facts).all(panels => @is_tangled(net, panels)) {
+    @facts = facts
+  } else if tabs.size > 1 {
+    @glue(net, folded, tabs[..tabs.size / 2])
+    @glue(net, folded, tabs[tabs.size / 2..])
+  }
+}
+
+pub fn Layers.is_glued(self, folded: Folded, tab: Tab) -> Bool {
+  @facts.value_of(is_on(folded, tab.panel, tab.target, tab.target_side)) == true
 }
 
 // All that would be known if an open question had this answer, or none if that makes a tangle.
@@ -90,8 +112,8 @@ pub fn is_on(folded: Folded, panel: Int, wall: Int, side: Side) -> Term {
   is_on_print(folded, panel, wall).flipped_if(side is :reverse)
 }
 
-fn Layers.is_flush(self, panel: Int, wall: Int) -> Bool {
-  @stacks[wall].any(layer => layer.panel == panel)
+fn Layers.is_flush(self, net: Net, panel: Int, wall: Int) -> Bool {
+  @stacks[wall].any(layer => layer.panel == panel and layer.measured_side(net.slack()) is none)
 }
 
 // Whether a panel is on the print side of a wall that it lies flat against.
@@ -131,7 +153,7 @@ fn Layers.add_wall(edit self, net: Net, folded: Folded, seam: Seam, wall: Int) {
 // Whether a leaf that starts in a wall's board is on its print side. One that's flush with the
 // wall may drift off its plane once it's past the wall's end, and that doesn't put it on a side.
 fn Layers.side_of_wall(self, net: Net, folded: Folded, leaf: Leaf, wall: Int) -> Term {
-  if leaf.exit_from(net, folded, wall) is some(side) and not @is_flush(leaf.panel, wall) {
+  if leaf.exit_from(net, folded, wall) is some(side) and not @is_flush(net, leaf.panel, wall) {
     Term.known(side is :print)
   } else {
     is_on_print(folded, leaf.panel, wall)
@@ -206,8 +228,18 @@ fn Spoke.lies_along(self, net: Net, folded: Folded, other: Spoke) -> Bool {
       or other.leaf.exit_from(net, folded, @leaf.panel) is none)
 }
 
-// Draws the conclusions about stacks of three. Call it again after gluing tabs.
-pub fn Layers.settle(edit self, net: Net, folded: Folded) {
+// Takes the order of layers that are drawn apart from their positions, where the creases don't say.
+fn Layers.add_measured(edit self, net: Net, folded: Folded) {
+  for wall, stack in @stacks {
+    for layer in stack {
+      side = layer.measured_side(net.slack()) else continue
+      @facts.presume(is_on(folded, layer.panel, wall, side))
+    }
+  }
+}
+
+// Draws the conclusions about stacks of three.
+fn Layers.settle(edit self, net: Net, folded: Folded) {
   claim @follows(old self)
   claim if Facts.learn returned false { @tangles.size > 0 }
 
@@ -258,7 +290,11 @@ fn order_around(
 
 // One mistake can upset many triples of a stack, so a panel is named in only one tangle.
 pub fn Layers.add_tangle(edit self, net: Net, panels: [Int]) {
-  names = panels.sorted().map(panel => net.panels[panel].name)
-  if @tangles.any(tangle => tangle.panels.any(name => names.has(name))) { return }
-  @tangles.push(Tangle { panels: names })
+  if @is_tangled(net, panels) { return }
+  @tangles.push(Tangle { panels: panels.sorted().map(panel => net.panels[panel].name) })
+}
+
+// Whether one of these panels is in a tangle that's been reported.
+fn Layers.is_tangled(self, net: Net, panels: [Int]) -> Bool {
+  @tangles.any(tangle => panels.any(panel => tangle.panels.has(net.panels[panel].name)))
 }

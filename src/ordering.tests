@@ -58,6 +58,18 @@ test "it can be glued outside either, or between them" {
   expect misses(design, between) == [[], []]
 }
 
+test "nor can it be outside the base if its crease rests inside the liner" {
+  var design = lined(3, 3, 1.5)
+  design.panels[4].outline = corners(277, 40, 80, 50)
+  expect misses(design, [outside_base()]) == [[:wrong_side]]
+
+  // This lip stands on the outside of the base, where there's no liner.
+  design.panels.push(rectangle("lip", 165, 168.5, 50, 10))
+  design.creases.push(bend("flap", "lip", 90))
+  expect carton.check(design).findings.tangles.map(tangle => tangle.panels)
+    == [["base", "liner", "flap"]]
+}
+
 // A tray in 3 mm board, whose four walls carry the flaps a to d at these heights. The flaps all
 // cover the same square, which is over half of each, and no crease says which is on top. Their
 // reverse sides are up.

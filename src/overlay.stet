@@ -1,8 +1,9 @@
 // The part of one panel that's straight above or below another, which is called the wall.
+import ./design { Side }
 import ./fold { Folded, Pose }
-import ./net { Net }
+import ./net { Net, precision }
 import ./patch { Patch, Point }
-import ./section { Span }
+import ./section { Span, is_past }
 import ./seam { max_slope }
 
 // The pose and the patch are in a space where the wall lies as it's drawn.
@@ -15,12 +16,24 @@ pub fn Overlay.new(net: Net, folded: Folded, panel: Int, wall: Int) -> Overlay {
 }
 
 // The overlays of the panels that lie flat on a wall, so near that their order can't be measured.
-pub fn flush_with(net: Net, folded: Folded, wall: Int) -> List<Overlay> {
-  others = folded.panels_near(folded.boxes[wall])
+// If there are any, it also has those that are clear of the wall and may be as near to one of them.
+pub fn stack_on(net: Net, folded: Folded, wall: Int) -> List<Overlay> {
+  slack = net.slack()
+  others = folded.panels_near(folded.boxes[wall].expand(2.0 * precision))
     .filter(panel => { panel != wall and are_parallel(folded, panel, wall) })
-  others.map(panel => Overlay(net, folded, panel, wall)).filter(overlay => {
-    overlay.heights(overlay.patch) is some(span) and span.is_within(net.slack())
+  stack = others.map(panel => Overlay(net, folded, panel, wall)).filter(overlay => {
+    span = overlay.heights(overlay.patch) else return false
+    goes_through = is_past(span.high, slack) and is_past(-span.low, slack)
+    not goes_through and max(span.low, -span.high) <= 2.0 * (slack + precision)
   })
+
+  if stack.any(overlay => overlay.measured_side(slack) is none) { stack } else { [] }
+}
+
+// The side of the wall that a panel in its stack is clear on, or none if it's flush with the wall.
+pub fn Overlay.measured_side(self, slack: F64) -> Side? {
+  span = try @heights(@patch)
+  if span.is_within(slack) { none } else if span.middle() > 0.0 { :print } else { :reverse }
 }
 
 fn are_parallel(folded: Folded, a: Int, b: Int) -> Bool {

@@ -45,6 +45,12 @@ pub fn Facts.learn(edit self, term: Term, value: Bool) -> Bool {
   true
 }
 
+// Records that a term is true, if the facts leave that open.
+pub fn Facts.presume(edit self, term: Term) {
+  rest = @reduced(term.flipped_if(true))
+  if rest.unknowns.last() is some(highest) { @by_highest[highest] = rest }
+}
+
 // An equal term, whose highest unknown is one that no fact is filed under.
 fn Facts.reduced(self, take term: Term) -> Term {
   while term.unknowns.last() is some(highest) and @by_highest.get(highest) is some(fact) {

@@ -97,6 +97,15 @@ pub fn check_all(net: Net, folded: Folded, edit layers: Layers) -> List<TabResul
   }
 
   overlays = net.tabs.map(tab => Overlay(net, folded, tab.panel, tab.target))
+  var flush = List<Tab>()
+  for i, tab in net.tabs {
+    if measured_facing(net, tab, overlays[i]) is :correct and is_flush(net, tab, overlays[i]) {
+      flush.push(tab)
+    }
+  }
+
+  layers.glue(net, folded, flush)
+
   var facings = List<Facing>()
   for i, tab in net.tabs {
     invariant facings.size == i
@@ -104,10 +113,9 @@ pub fn check_all(net: Net, folded: Folded, edit layers: Layers) -> List<TabResul
       if facings[j] is :correct { faces_its_side(overlays[j], net.tabs[j], net.thickness) }
     }
 
-    facings.push(stick(net, folded, edit layers, tab, overlays[i]))
+    facings.push(facing_of(net, folded, layers, tab, overlays[i]))
   }
 
-  layers.settle(net, folded)
   covers = List.filled_by(net.tabs.size, i => {
     if facings[i] is :correct {
       cover.candidates(net, folded, net.tabs[i], overlays[i])
@@ -164,19 +172,28 @@ fn judge(tab: Tab, fit: Fit) -> List<Miss> {
   misses
 }
 
-// Tries to put a tab on the side that it names.
-fn stick(net: Net, folded: Folded, edit layers: Layers, tab: Tab, over: Overlay) -> Facing {
-  claim if Layers.glue returned false { result is :behind }
+// How a tab faces its target, once the layers have been glued.
+fn facing_of(net: Net, folded: Folded, layers: Layers, tab: Tab, over: Overlay) -> Facing {
+  claim if Layers.is_glued returned false { result is :behind }
   claim if result is :correct { faces_its_side(over, tab, net.thickness) }
 
-  heights = heights_of(net, tab, over)
-  if is_past(-heights.low, net.slack()) { return :behind }
+  facing = measured_facing(net, tab, over)
+  is_up_to_layers = facing is :correct and is_flush(net, tab, over)
+  if is_up_to_layers and not layers.is_glued(folded, tab) { :behind } else { facing }
+}
+
+// How a tab faces its target, as far as their positions say.
+fn measured_facing(net: Net, tab: Tab, over: Overlay) -> Facing {
+  claim if result is :correct { faces_its_side(over, tab, net.thickness) }
+
+  if is_past(-heights_of(net, tab, over).low, net.slack()) { return :behind }
 
   is_glue_toward = over.pose.normal().z * tab.glue_side.sign * tab.target_side.sign < -edge_on
-  if not is_glue_toward { return :turned_away }
+  if is_glue_toward { :correct } else { :turned_away }
+}
 
-  is_flush = heights.is_within(net.slack()) and not over.patch.is_empty()
-  if is_flush and not layers.glue(folded, tab) { :behind } else { :correct }
+fn is_flush(net: Net, tab: Tab, over: Overlay) -> Bool {
+  heights_of(net, tab, over).is_within(net.slack()) and not over.patch.is_empty()
 }
 
 // Settles the order of the layers wherever that's still open and matters to a tab. Each tab in turn

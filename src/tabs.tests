@@ -109,7 +109,7 @@ test "three layers can't each be glued on top of the next" {
     glue("a", :reverse, "i", :print),
   ]
   expect carton.check(Design { ..coil, tabs: tabs[..2] }).findings.is_sound()
-  expect not carton.check(Design { ..coil, tabs }).findings.is_sound()
+  expect results(coil, tabs).map(tab => tab.misses) == [[], [], [:wrong_side]]
 }
 
 test "of two tabs that want the same spot, the earlier one gets it" {
