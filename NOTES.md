@@ -18,6 +18,7 @@
 12. A limit on the size changes nothing else in the report, apart from the verdict.
 13. A crease's `line` only picks an edge. Any two points that pick the same edge give the same report.
 14. Tabs pass together only if one order of the layers lets them all stick, whether those layers are drawn in one plane or a little apart.
+15. Panels that lie flat together are never called a cut because a loop beside them closes only to within its tolerance.
 
 ## Other rules
 - A tab's overlap is a share of the tab's own area.
@@ -43,7 +44,7 @@
 - A panel that's creased inside a board at over about 6° is judged as if the board went on. That can be a false alarm, which is better than a missed cut.
 - Two creases lie together if they're within about 6° of each other, or 45° if one is too short to get clear of the other.
 - Creases that are no farther apart than the board is thick are also judged as one. A cut there is reported once, and may name it by the panels on its two sides.
-- Where creases hide a cut from the faces, it's found by following the board from one face of the wall to the other, across any number of creases in either. Board is followed only where it's more than half the thickness from the wall's cut edges, and it's out only once it's clear of all the wall's panels there.
+- Where creases hide a cut from the faces, it's found by following the board from one face of the wall to the other, across any number of creases in either. Board is followed only where it's more than half the thickness from the wall's cut edges, and it's out only once it's clear of all the wall's panels there. A way out counts for a side only if the nearest panel or crease of the wall has it on that side.
 - Such a cut is named by the panels that come out on the two sides, and the panel or crease that they pass through. If it takes more of the wall than that to show it, it's named by the two panels whose middles cross.
 - Panels don't bend, so a flap can't weave through a slit in the panel that it lies flat on.
 - A tab is on the wrong side if any of it that's over the target is more than half the thickness behind the target's plane.

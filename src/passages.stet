@@ -176,7 +176,9 @@ fn Cell.comes_out(self, net: Net, folded: Folded, slabs: Slabs) -> Bool {
 
   var outside = @spots(folded).filter(spot => is_past(spot.z * @side.sign, net.slack()))
   if outside is [first, second, ..] { outside.push(first.mix(second, 0.5)) }
-  outside.any(spot => not slabs.hold(net, folded, folded.poses[@wall].motion.transform_point(spot)))
+  outside.map(spot => folded.poses[@wall].motion.transform_point(spot)).any(spot => {
+    not slabs.hold(net, folded, spot) and slabs.is_on_side(net, folded, spot, @wall, @side)
+  })
 }
 
 // The cell's corners, as its panel of the wall sees them.

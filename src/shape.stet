@@ -135,6 +135,12 @@ pub fn Shape.shared_edges(self, other: Shape, tolerance: F64) -> List<Edge> {
     .map(stretch => stretch.reversed())
 }
 
+// How far a point is from the board.
+pub fn Shape.distance_to(self, point: Point) -> F64 {
+  if @patch.has(point) { return 0.0 }
+  @edges.map(edge => edge.distance_to(point)).min() else panic("a shape has edges")
+}
+
 // Whether both ends of a stretch are near edges of this shape that go its way.
 pub fn Shape.borders(self, stretch: Edge, tolerance: F64) -> Bool {
   [stretch.from, stretch.to].all(end => @edges.any(edge => {

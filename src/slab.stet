@@ -13,20 +13,28 @@ import ./section { is_past }
 
 // What's on one side of a patch and inside all of the fences, in a space where the panel lies as
 // it's drawn. Slabs overlap on the inside of a bend.
-pub data Slab { panel: Int, side: Side, patch: Patch, fences: List<Fence> = [] }
+pub data Slab { panel: Int, side: Side, base: Base, patch: Patch, fences: List<Fence> = [] }
+
+// The part of the wall that a slab stands on.
+pub type Base = panel | crease(Joint) | point
 
 pub data Fence { pivot: Spot, inward: Spot }
 
 fn Fence.depth_of(self, spot: Spot) -> F64 { @inward.dot(spot - @pivot) }
 
-pub type Slabs { pub readonly all: List<Slab>, tree: bvh.Tree }
+pub type Slabs {
+  pub readonly all: List<Slab>,
+  tree: bvh.Tree,
+  // a panel, its side that's inside a bend, and the bend's other one
+  insides: Set<(Int, Side, Int)>,
+}
 
 // The slabs of some panels, given the joints between them.
 pub fn Slabs.new(net: Net, folded: Folded, panels: [Int], joints: [Joint]) -> Slabs {
   var slabs = List<Slab>()
   for side in Side.all {
     for panel in panels {
-      slabs.push(Slab { panel, side, patch: net.panels[panel].shape.patch })
+      slabs.push(Slab { panel, side, base: :panel, patch: net.panels[panel].shape.patch })
     }
 
     for joint in joints { slabs.push(mitered(joint, side, net.slack())) }
@@ -41,7 +49,11 @@ pub fn Slabs.new(net: Net, folded: Folded, panels: [Int], joints: [Joint]) -> Sl
   }
 
   tree = bvh.new(slabs.map(slab => slab.box(folded, net.slack())))
-  Slabs { all: slabs, tree }
+  insides = bends.map(bend => {
+    (bend.panel, if bend.turn > 0.0 { Side.print } else { Side.reverse }, bend.other)
+  })
+
+  Slabs { all: slabs, tree, insides: Set.of(insides) }
 }
 
 // The positions of the slabs that may reach into a box.
@@ -56,6 +68,47 @@ pub fn Slabs.hold(self, net: Net, folded: Folded, spot: Spot) -> Bool {
     slab = @all[number]
     slab.holds(folded.poses[slab.panel].locate(spot), net.slack())
   })
+}
+
+// Whether a spot that's just past a panel's face is on that side of the whole wall. It isn't if the
+// face has come out of the wall's other side, and there are two ways that it can. A face is carried
+// on past its creases, which can take it through a part of the wall that's then nearer the spot.
+// And a loop may shift a panel by the slack, and so push the inside of a bend through its other
+// panel.
+pub fn Slabs.is_on_side(
+  self,
+  net: Net,
+  folded: Folded,
+  spot: Spot,
+  panel: Int,
+  side: Side,
+) -> Bool {
+  seen = folded.poses[panel].locate(spot)
+  own = net.panels[panel].shape.distance_to(seen.xy()).hypot(seen.z)
+  shifted = max(own, 2.0 * just_past(net.slack()))
+
+  rivals = @near(Bounds.from_points([spot]).expand(shifted)).filter_map(number => {
+    slab = @all[number]
+    distance = try slab.distance_to(folded.poses[slab.panel].locate(spot))
+    reach = if @insides.has((panel, side, slab.panel)) { shifted } else { own }
+    if distance < reach { (distance, slab.side) } else { none }
+  })
+
+  nearest = rivals.min_by(rival => rival.0) else return true
+  nearest.1 == side
+}
+
+// How far a spot is from the slab's panel or crease, if it's straight out from that on this side.
+fn Slab.distance_to(self, spot: Spot) -> F64? {
+  match @base {
+    :panel => if spot.z * @side.sign > 0.0 and @patch.has(spot.xy()) { spot.z.abs() } else { none }
+    :crease(joint) => {
+      (seen, half) = (joint.stretch.view(spot.xy()), (joint.turn / 2.0).to_radians())
+      is_out = (seen.y * half.sin() + spot.z * half.cos()) * @side.sign > 0.0
+      if is_out and 0.0 < seen.x < joint.stretch.length() { seen.y.hypot(spot.z) } else { none }
+    }
+    :point => none
+  }
 }
 
 fn Slab.box(self, folded: Folded, slack: F64) -> Bounds<F64> {
@@ -73,6 +126,7 @@ fn mitered(joint: Joint, side: Side, slack: F64) -> Slab {
   Slab {
     panel: joint.panel,
     side,
+    base: :crease(joint),
     patch: joint.stretch.band(left: precision, right: slack * half.tan().abs() + precision),
     fences: [Fence { pivot: Vec3.of(joint.stretch.from, 0.0) - inward * overlap, inward }],
   }
@@ -104,6 +158,7 @@ fn tips(folded: Folded, bend: Joint, around: [Joint], slack: F64) -> List<Slab> 
     Slab {
       panel: bend.panel,
       side,
+      base: :point,
       patch: patch.square(bend.stretch.from, 8.0 * slack),
       fences: behind + faces + [Fence { pivot, inward: print_faces * side.sign }],
     }
