@@ -2,7 +2,7 @@
 import random
 import ./carton
 import ./design { Design, Panel, Position }
-import ./drawing { any_way, anywhere, bend, corners, many_ways }
+import ./drawing { any_way, anywhere, bend, corners, many_ways, turned }
 
 const tuck_box: [u8] = embed "../examples/tuck-box.json"
 
@@ -149,4 +149,25 @@ test "what a hole cuts off is a piece just when it's wider than a sliver" {
     alone(corners(0, 0, 40, 40), [hole]),
     if width > 0.02 { in_pieces("a") } else { "sound" },
   )
+}
+
+// What's left at the corner of a square once a quarter of a circle is taken out. It has two cusps.
+fn spandrel(radius: F64, steps: Int) -> List<Position> {
+  curve: List<Position> = List.filled_by(steps + 1, i => {
+    turn = (90.0 * F64(i) / F64(steps)).to_radians()
+    ((radius - radius * turn.sin()).round_to(6), (radius - radius * turn.cos()).round_to(6))
+  })
+
+  [(0.0, 0.0)] + curve
+}
+
+test "a panel that tapers to a cusp is one piece, at any slant" {
+  drawn = alone(spandrel(20, 45), [])
+  expect carton.check(drawn).size == (20.4, 20.4, 0.4)
+  for degrees in 0..360 { expect verdict(turned(drawn, F64(degrees))) == "sound" }
+}
+
+test "the corners that a diamond leaves of a square are pieces" {
+  diamond: List<Position> = [(10, 0), (20, 10), (10, 20), (0, 10)]
+  expect_verdict(alone(corners(0, 0, 20, 20), [diamond]), in_pieces("a"))
 }
