@@ -171,3 +171,18 @@ test "the corners that a diamond leaves of a square are pieces" {
   diamond: List<Position> = [(10, 0), (20, 10), (10, 20), (0, 10)]
   expect_verdict(alone(corners(0, 0, 20, 20), [diamond]), in_pieces("a"))
 }
+
+test "cusps of any size and fineness are part of their panel, and don't join it to another piece" {
+  set_time_limit(120s)
+  var rng = random.new(3)
+  for _ in 0..1000 {
+    radius = 0.2 * 1000.0.pow(rng.float())
+    outline = spandrel(radius, rng.between(2, 100))
+    expect (outline, verdict(any_way(edit rng, alone(outline, [])))) == (outline, "sound")
+
+    // A round hole that touches two sides of a square cuts off the same shape.
+    hole = outline[1..] + [(radius, radius)]
+    found = verdict(any_way(edit rng, alone(corners(0, 0, 2.0 * radius, 2.0 * radius), [hole])))
+    expect (hole, found) == (hole, in_pieces("a"))
+  }
+}
