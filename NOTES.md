@@ -28,7 +28,7 @@
 - A drawing is taken to be exact to 0.01 mm. Edges that are this near are shared, and the same amount is added to half the thickness wherever that's the allowance. What's exactly at the allowance is within it, whether it's a panel's end, a tab or a loop's gap.
 - A design is refused if its panels overlap in the flat net or aren't all joined by creases, if an outline crosses itself or has no area, if a name is repeated or unknown, or if it has an unknown field.
 - A panel that its holes or slits part, alone or together, is refused, even if every piece is on a crease. Pieces that meet only at points are separate. A hole or a slit may reach an edge if it leaves the panel whole.
-- A panel that tapers to a cusp is one piece.
+- A panel that tapers to a cusp is one piece, whether it's typed or traced. But if rounding pinches it to a sliver, what's beyond that goes by its width.
 - A sliver that's narrower than 0.01 mm is neither a piece nor a bridge between pieces. Board that's wider than 0.02 mm is. Between those widths, it may go either way.
 - A panel's own edges may cross by up to 0.01 mm, and are then taken to touch.
 - Panels may overlap in the flat net by a sliver along their edges, of up to about 0.02 mm.

@@ -26,7 +26,7 @@ pub fn Shape.new(
   take outline: List<Point>,
   take holes: List<List<Point>>,
   tolerance: F64 = 0.0,
-  is_traced: Bool = false,  // If so, it may have cusps, and holes with no area.
+  is_traced: Bool = false,  // If so, it may have holes with no area.
 ) -> Shape fails Flaw {
   claim if succeeds {
     identical(result.outline, outline) and identical(result.holes, holes)
@@ -44,7 +44,7 @@ pub fn Shape.new(
   if inside.is_empty() { fail :no_area }
   if not is_traced and holes.any(hole => patch.signed_area(hole).abs() <= speck) { fail :no_area }
 
-  if is_in_pieces(inside, drawn, tolerance, is_traced) { fail :in_pieces }
+  if is_in_pieces(inside, drawn, tolerance) { fail :in_pieces }
 
   Shape { outline, holes, edges, patch: inside }
 }
@@ -52,7 +52,7 @@ pub fn Shape.new(
 // Shaves every edge by enough to take away what's narrower than the tolerance. Even at a corner,
 // that leaves some of what's twice as wide. Welding changes widths, so this goes by the drawn
 // edges.
-fn is_in_pieces(inside: Patch, drawn: [Edge], tolerance: F64, may_have_cusps: Bool) -> Bool {
+fn is_in_pieces(inside: Patch, drawn: [Edge], tolerance: F64) -> Bool {
   if is_convex(drawn) { return false }
 
   border = Border(drawn)
@@ -61,9 +61,7 @@ fn is_in_pieces(inside: Patch, drawn: [Edge], tolerance: F64, may_have_cusps: Bo
   var count = 0
   for group in groups {
     // Shaving a cusp can leave a crumb near its tip, which shaving a little more takes away.
-    if may_have_cusps and group.all(core => border.shave(cores[core], 0.7 * tolerance).is_empty()) {
-      continue
-    }
+    if group.all(core => border.shave(cores[core], 0.7 * tolerance).is_empty()) { continue }
 
     // Welding may have added a scrap of board where none was drawn.
     if encloses(drawn, cores[group[0]].corners()[0]) { count += 1 }
