@@ -12,10 +12,10 @@ def crease(first, second, angle):
     return {"between": [first, second], "angle": abs(angle), "direction": direction}
 
 
-def expect_exit(code, **design):
+def expect_exit(code, seconds=60, **design):
     command = [os.environ["PROGRAM"], "-", "--json"]
     source = json.dumps({"thickness": 0.4, **design})
-    ran = subprocess.run(command, input=source, text=True, capture_output=True, timeout=60)
+    ran = subprocess.run(command, input=source, text=True, capture_output=True, timeout=seconds)
     assert ran.returncode == code, (ran.returncode, ran.stderr)
     return json.loads(ran.stdout)["findings"]
 
@@ -100,3 +100,22 @@ def curl(first, last, rows):
 
 assert len(expect_exit(1, **curl(20, 46, 60))["cuts"]) == 1
 expect_exit(0, **curl(0, 66, 20))
+
+
+# A round tub that's 300 mm across, whose base and lid are creased to the first of its facets.
+def tub(count, lid_angle):
+    width, radius = 300 * math.tan(math.pi / count), 150 / math.cos(math.pi / count)
+    turns = [(2 * i + 1) * math.pi / count for i in range(count)]
+    rim = [(width / 2 + radius * math.sin(t), radius * math.cos(t)) for t in turns]
+    panels = [square(f"{i}", i * 10, 0) for i in range(count)]
+    for panel in panels:
+        panel["outline"] = [[x / 10 * width, y * 10] for x, y in panel["outline"]]
+    panels.append({"name": "base", "outline": [[x, y - 150] for x, y in rim]})
+    panels.append({"name": "lid", "outline": [[x, 250 - y] for x, y in rim]})
+    creases = [crease(f"{i}", f"{i + 1}", -360 / count) for i in range(count - 1)]
+    creases += [crease("0", "base", -90), crease("0", "lid", -lid_angle)]
+    return {"panels": panels, "creases": creases}
+
+
+expect_exit(0, seconds=10, max_size=[300.4, 300.4, 100.4], **tub(720, 90))
+assert expect_exit(1, seconds=10, **tub(720, 120))["cuts"]
