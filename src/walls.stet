@@ -130,25 +130,29 @@ fn Links.new(
   Links { joints, tree, touching }
 }
 
-// A wall around each contact, unless it's well inside one that's been made already.
+// A wall around each contact, unless it's well inside one that's been made already. It is if
+// either of its panels is clear of that one's stops, since a large panel may be near some stop
+// wherever the contact is.
 fn wide_walls(net: Net, folded: Folded, links: Links, contacts: [Contact]) -> List<Wall> {
-  var walls = List<Wall>(), covered = Set<(Int, Int)>()
+  var walls = Set<Wall>(), covered = Set<(Int, Int)>()
   for contact in contacts {
     if covered.has((contact.panels[0], contact.panels[1])) { continue }
 
     spread = Spread(net, folded, links, contact)
-    passing = spread.clear_of_stops(net, folded, 1)
-    for panel in spread.clear_of_stops(net, folded, 0) {
-      for other in passing {
-        if links.touching[panel].has(other) { covered.add((panel, other)) }
+    clear = [0, 1].map(sheet => spread.clear_of_stops(net, folded, sheet))
+    for panel in spread.sheets[0] {
+      for other in links.touching[panel] {
+        if spread.sheets[1].has(other) and (clear[0].has(panel) or clear[1].has(other)) {
+          covered.add((panel, other))
+        }
       }
     }
 
     wall = Wall { panels: spread.sheets[0].keys().sorted(), near: spread.sheets[1].keys().sorted() }
-    if wall.panels.size > 1 { walls.push(wall) }
+    if wall.panels.size > 1 { walls.add(wall) }
   }
 
-  walls
+  walls.keys()
 }
 
 // Two sheets of joined panels, which spread from a contact for as long as they're near each other.
@@ -233,8 +237,10 @@ fn Spread.steps_near(
   })
 }
 
-fn Spread.clear_of_stops(self, net: Net, folded: Folded, sheet: Int) -> List<Int> {
-  @sheets[sheet].keys().filter(panel => not @stops.any(stop => is_near(net, folded, stop, panel)))
+fn Spread.clear_of_stops(self, net: Net, folded: Folded, sheet: Int) -> Set<Int> {
+  Set.of(
+    @sheets[sheet].keys().filter(panel => not @stops.any(stop => is_near(net, folded, stop, panel)))
+  )
 }
 
 // Whether a joint may be within a board's thickness of a panel.
