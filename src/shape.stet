@@ -58,6 +58,8 @@ fn is_in_pieces(inside: Patch, drawn: [Edge], tolerance: F64) -> Bool {
   border = Border(drawn)
   cores = border.shave(inside, 0.6 * tolerance).convex_parts()
   groups = patch.touching_groups(cores, 0.01 * tolerance + patch.hair, (_, _) => true)
+  if groups.size <= 1 { return false }
+
   var count = 0
   for group in groups {
     // Shaving a cusp can leave a crumb near its tip, which shaving a little more takes away.
