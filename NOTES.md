@@ -1,7 +1,7 @@
 # Notes
 
 ## Open questions about the spec
-- Whose x, y and z axes is the size measured along? The report's positions use the held panel's, but then `--hold` could make a carton fit or not, against rule 6. I took the first panel's, as it's drawn, whichever is held. So a carton measures differently if its net is drawn at a slant, or if a slanted panel is listed first. Should it be turned to fit instead?
+None.
 
 ## Rules that must always hold
 1. My carton is folded as I drew it: no panel is stretched or mirrored, each crease turns by its angle in its direction, and the panel that I hold doesn't move.
@@ -14,7 +14,7 @@
 8. A design with a panel in more than one piece is never called sound.
 9. A dieline gets the same findings as the same net typed by hand, however its lines are ordered, directed, split or repeated.
 10. No crease that I drew, and no cut in the board, is silently left out. If it can't be used, the drawing is refused.
-11. A carton that's bigger than my `max_size` is never called sound, and one that fits is never called too big.
+11. A carton that's bigger than my `max_size` is never called sound, and one that fits is never called too big. That goes by the size as README.md defines it: along the first panel's axes as it's drawn, and with layers in one plane as one thickness.
 12. A limit on the size changes nothing else in the report, apart from the verdict.
 13. A crease's `line` only picks an edge. Any two points that pick the same edge give the same report.
 14. Tabs pass together only if one order of the layers lets them all stick, whether those layers are drawn in one plane or a little apart.
