@@ -11,7 +11,7 @@ import ./section { is_past }
 pub data OpenLoop { panels: List<Text>, angle: F64, gap: F64 }
 
 // What it is for a folded shape to have a crease joined, and at its angle. The limits are written
-// out from NOTES.md, so that a slip in the code's can't change them.
+// out from README.md, so that a slip in the code's can't change them.
 pub spec fn closes(net: Net, folded: Folded, crease: Crease) -> Bool {
   opaque
 
