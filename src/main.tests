@@ -1,6 +1,6 @@
 // These tests run the real main on a simulated machine.
 import server/scenarios { CommandResult, run_command, write_file }
-import ./drafting { file, groups, sleeve, upright }
+import ./drafting { file, groups, label, polyline, sleeve, upright }
 import ./drawing { bend, corners, glue, strip }
 
 fn with_tool(scene: fn()) {
@@ -109,6 +109,59 @@ test "a tab that's turned away or covered is a fault" with scenarios {
   )
 }
 
+test "each layer that's in a tab's way is named" with scenarios {
+  pleat = strip([10.0, 10.0, 10.0, 10.0], [180.0, -180.0, 180.0])
+  expect_fault(
+    design.Design { ..pleat, tabs: [glue("d", :print, "a", :print)] },
+    "20.4 x 10.4 x 0.4",
+    "MISS  d on the print side of a: gap 0 mm, overlap 0% (needs 80%), b and c in the way",
+  )
+}
+
+// Checks the exact text of a part of the JSON, which decoding it again wouldn't.
+fn expect_json_fault(given: design.Design, part: Str) {
+  with_tool(() => {
+    ran = run_command("- --json", input: json.encode(given))
+    expect ran.exit_code == 1 and ran.stdout.contains(part)
+  })
+}
+
+test "the JSON has every field of the findings, and of a tab that misses" with scenarios {
+  expect_json_fault(
+    design.Design { ..strip([10.0, 5.0], [180.0]), tabs: [glue("b", :print, "a", :reverse)] },
+    `"findings":{"open_loops":[],"cuts":[],"tangles":[],"tabs":[{"panel":"b","target":"a","target_side":"reverse","max_gap":0.1,"min_overlap":0.8,"fit":{"facing":"turned_away","gap":0,"overlap":1,"in_the_way":[]},"misses":["wrong_side"]}],"too_big":false}`,
+  )
+}
+
+test "the JSON names the panels of a bad stack" with scenarios {
+  expect_json_fault(
+    strip([20.0, 10.0, 10.0, 20.0], [180.0, 180.0, 180.0]),
+    `"tangles":[{"panels":["a","b","d"]}]`,
+  )
+}
+
+test "the JSON has an open loop's panels, angle and gap" with scenarios {
+  var torn = strip([10.0, 5.0], [90.0])
+  torn.creases.push(bend("a", "b", 45))
+  expect_json_fault(torn, `"open_loops":[{"panels":["a","b"],"angle":45,"gap":0}]`)
+}
+
+fn crease_through_crease() -> design.Design {
+  strip([20.0, 10.0, 10.0, 14.142136, 5.0], [90.0, 90.0, 135.0, 0.0])
+}
+
+test "a crease that passes through another is named by the panels of both" with scenarios {
+  expect_fault(
+    crease_through_crease(),
+    "23.936 x 20.4 x 13.936",
+    "CUT   the crease between d and e passes through the crease between a and b, from (20, 0) to (20, 20) in the net",
+  )
+  expect_json_fault(
+    crease_through_crease(),
+    `"cuts":[{"panels":["d","e"],"through":["a","b"],"from":[20,0],"to":[20,20]}]`,
+  )
+}
+
 test "a hole is printed below its panel" with scenarios {
   var windowed = strip([10.0, 5.0], [90.0])
   windowed.panels[1].holes = [corners(11, 2, 3, 4)]
@@ -209,6 +262,42 @@ test "a panel in pieces exits with 2" with scenarios {
   })
 }
 
+test "an outline that crosses itself exits with 2" with scenarios {
+  var bow_tie = strip([4.0], [])
+  bow_tie.panels[0].outline = [(0, 0), (4, 4), (4, 0), (0, 4)]
+  with_tool(() => {
+    expect run_on(bow_tie)
+      == refused(`panel "a" has edges that cross, or a hole that isn't inside it`)
+  })
+}
+
+// Two panels whose shared edge is along x = 50, but for a corner in its middle that's at `x`.
+fn kinked(x: F64) -> design.Design {
+  var card = strip([50.0, 30.0], [-90.0])
+  card.panels[0].outline = [(0, 0), (50, 0), (x, 50), (50, 100), (0, 100)]
+  card.panels[1].outline = [(50, 0), (80, 0), (80, 100), (50, 100), (x, 50)]
+  card
+}
+
+fn expect_sound(given: design.Design, size: Str) {
+  ran = run_on(given)
+  expect ran.exit_code == 0 and ran.stdout.ends_with("Size: {size} mm\nThe carton is sound.\n")
+}
+
+test "a crease with a kink of just over 0.01 mm needs a line" with scenarios {
+  with_tool(() => {
+    expect_sound(kinked(50.008), "100.4 x 50.408 x 30.4")
+
+    var card = kinked(50.012)
+    expect run_on(card) == refused(
+      `the crease between "a" and "b" could be on several edges, so it needs a line that picks one`
+    )
+
+    card.creases[0].line = ((50, 0), (50, 100))
+    expect_sound(card, "100.4 x 50.412 x 30.4")
+  })
+}
+
 test "a name can't forge a line of the report" with scenarios {
   var forged = strip([10.0], [])
   forged.panels[0].name = "a\nThe carton is sound.\r"
@@ -295,5 +384,23 @@ test "a dieline that can't be used exits with 2, and so does a design with panel
     expect run_command("- --dieline sleeve.dxf", input: bad_sleeve) == has_panels
     expect run_command("- --dieline sleeve.dxf", input: `{"thickness": 0.4, "panels": []}`)
       == has_panels
+  })
+}
+
+fn run_on_dieline(entities: Str, creases: [design.Crease]) -> CommandResult {
+  write_file("plan.json", json.encode(design.Plan { thickness: 0.4, creases }))
+  run_command("plan.json --dieline -", input: file(entities))
+}
+
+test "a stray entry, a repeated one or a drawing with no label exits with 2" with scenarios {
+  lines = polyline("cut", corners(0, 0, 80, 100)) + drafting.line("crease", (50, 0), (50, 100))
+  card = lines + label("a", 25, 50) + label("b", 65, 50)
+  with_tool(() => {
+    expect run_on_dieline(card, [bend("b", "c", 90)])
+      == refused(`the crease between "b" and "c" is in the design, but matches none that's drawn`)
+    expect run_on_dieline(card, [bend("a", "b", 90), bend("b", "a", 90)])
+      == refused(`the crease between "b" and "a" is defined twice`)
+    expect run_on_dieline(lines, [])
+      == refused(`the drawing has no label, which is a TEXT on the layer "names"`)
   })
 }
