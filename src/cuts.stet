@@ -90,12 +90,12 @@ pub fn between(net: Net, folded: Folded, wall: Int, other: Int) -> Cut? {
   claim if result is some(cut) { cut.is_between(net, folded.poses, wall, other) }
 
   pose = folded.poses[other].seen_from(folded.poses[wall])
-  place = try crossing(net.panels[wall].shape, net.panels[other].shape, pose, net.slack())
+  place = try crossing(net.panels[wall].shape, net.panels[other].shape, pose, net.allowance())
   Cut(net, [other], [wall], place)
 }
 
 // Where the other shape, in that pose, cuts through a wall that lies as it's drawn.
-fn crossing(wall: Shape, other: Shape, pose: Pose, slack: F64) -> Edge? {
+fn crossing(wall: Shape, other: Shape, pose: Pose, allowance: F64) -> Edge? {
   tilt = pose.normal().xy()
   if tilt.length() <= level { return none }
 
@@ -104,16 +104,16 @@ fn crossing(wall: Shape, other: Shape, pose: Pose, slack: F64) -> Edge? {
   along = (tilt / tilt.length()).perpendicular()
   in_wall = section.solid_spans(
     wall,
-    slack,
+    allowance,
     point => vec2(point.dot(along), pose.locate(Vec3.of(point, 0.0)).z),
   )
-  in_other = section.solid_spans(other, slack, point => {
+  in_other = section.solid_spans(other, allowance, point => {
     spot = pose.place(point)
     vec2(spot.xy().dot(along), spot.z)
   })
 
   commons = in_wall.flat_map(
-    span => in_other.filter_map(other_span => span.deep_overlap(other_span, slack))
+    span => in_other.filter_map(other_span => span.deep_overlap(other_span, allowance))
   )
 
   // Board that goes squarely through shows the place best.

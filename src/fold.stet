@@ -117,7 +117,7 @@ pub fn Folded.new(net: Net) -> Folded {
 
   boxes = List.filled_by(
     poses.size,
-    i => poses[i].box_around(net.panels[i].shape.outline).expand(net.slack()),
+    i => poses[i].box_around(net.panels[i].shape.outline).expand(net.allowance()),
   )
   Folded { poses, boxes, tree: bvh.new(boxes), links }
 }

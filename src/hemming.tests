@@ -120,7 +120,8 @@ test "a hem and its prop cut a floor just when the prop turns into it, however a
   set_time_limit(120s)
   var rng = random.new(1)
   for _ in 0..2000 {
-    // One angle is off by up to its tolerance, or by as much as would part a crease by the slack.
+    // One angle is off by up to its tolerance, or by as much as would part a crease by the
+    // allowance.
     thickness = [0.0, 0.4, 3.0][rng.below(3)]
     limit = (if thickness == 0.0 { 0.005 } else { 0.099 }) * [0.0, 0.1, 1.0][rng.below(3)]
     var fan = random_fan(edit rng)

@@ -113,7 +113,7 @@ pub fn is_on(folded: Folded, panel: Int, wall: Int, side: Side) -> Term {
 }
 
 fn Layers.is_flush(self, net: Net, panel: Int, wall: Int) -> Bool {
-  @stacks[wall].any(layer => layer.panel == panel and layer.measured_side(net.slack()) is none)
+  @stacks[wall].any(layer => layer.panel == panel and layer.measured_side(net.allowance()) is none)
 }
 
 // Whether a panel is on the print side of a wall that it lies flat against.
@@ -170,11 +170,11 @@ fn Layers.add_bend(edit self, net: Net, folded: Folded, seam: Seam, bend: Seam) 
 
   if seam.shares_a_panel(bend) { return }
 
-  (in_seam, in_bend) = seam.shared_with(bend, folded, net.slack()) else return
-  if not seam.is_wholly_at(bend, folded, net.slack()) { return }
+  (in_seam, in_bend) = seam.shared_with(bend, folded, net.allowance()) else return
+  if not seam.is_wholly_at(bend, folded, net.allowance()) { return }
 
-  seam_leaves = seam.leaves(in_seam.middle(), seam.extent_of(bend, folded), net.slack())
-  bend_leaves = bend.leaves(in_bend.middle(), bend.extent_of(seam, folded), net.slack())
+  seam_leaves = seam.leaves(in_seam.middle(), seam.extent_of(bend, folded), net.allowance())
+  bend_leaves = bend.leaves(in_bend.middle(), bend.extent_of(seam, folded), net.allowance())
   if has_stub(net, folded, seam_leaves, bend_leaves) { return }
   if has_stub(net, folded, bend_leaves, seam_leaves) { return }
 
@@ -232,7 +232,7 @@ fn Spoke.lies_along(self, net: Net, folded: Folded, other: Spoke) -> Bool {
 fn Layers.add_measured(edit self, net: Net, folded: Folded) {
   for wall, stack in @stacks {
     for layer in stack {
-      side = layer.measured_side(net.slack()) else continue
+      side = layer.measured_side(net.allowance()) else continue
       @facts.presume(is_on(folded, layer.panel, wall, side))
     }
   }
@@ -280,7 +280,7 @@ fn order_around(
       order = is_on_print(folded, upper.panel, lower.panel)
       lower_faces_up = lower.pose.normal().z > 0.0
       if facts.value_of(order) == lower_faces_up { continue }
-      if upper.patch.intersection(lower.patch).is_sliver(net.slack() / 2.0) { continue }
+      if upper.patch.intersection(lower.patch).is_sliver(net.allowance() / 2.0) { continue }
       if not facts.learn(order, lower_faces_up) { tangled.push([lower.panel, middle, upper.panel]) }
     }
   }

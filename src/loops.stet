@@ -47,13 +47,13 @@ pub fn is_met(net: Net, folded: Folded, crease: Crease) -> Bool {
 
   ends = [crease.axis.from, crease.axis.to]
   angle_error(net, folded, crease) <= net.angle_tolerance
-    and not ends.any(end => is_past(parting(net, folded, crease, end), net.slack()))
+    and not ends.any(end => is_past(parting(net, folded, crease, end), net.allowance()))
 }
 
 // How far apart a crease's two panels put one of its points.
 fn parting(net: Net, folded: Folded, crease: Crease, point: Point) -> F64 {
   apart = folded.poses[crease.first].place(point) - folded.poses[crease.second].place(point)
-  rounded_within(apart.length(), 3, net.slack())
+  rounded_within(apart.length(), 3, net.allowance())
 }
 
 // How far the second panel is turned from where the crease would put it, in degrees.

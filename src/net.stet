@@ -186,7 +186,7 @@ pub fn Net.new(design: Design) -> Net fails Refusal {
 
 // How far the board reaches on each side of a panel's plane. What's nearer than this is touching
 // it.
-pub fn Net.slack(self) -> F64 { @thickness / 2.0 + precision }
+pub fn Net.allowance(self) -> F64 { @thickness / 2.0 + precision }
 
 pub fn Net.number_of(self, name: Str) -> Int fails Refusal {
   @panels.find_where(panel => panel.name == name) else fail panel_refusal(name, :unknown_name)

@@ -18,22 +18,22 @@ pub fn Overlay.new(net: Net, folded: Folded, panel: Int, wall: Int) -> Overlay {
 // The overlays of the panels that lie flat on a wall, so near that their order can't be measured.
 // If there are any, it also has those that are clear of the wall and may be as near to one of them.
 pub fn stack_on(net: Net, folded: Folded, wall: Int) -> List<Overlay> {
-  slack = net.slack()
+  allowance = net.allowance()
   others = folded.panels_near(folded.boxes[wall].expand(2.0 * precision))
     .filter(panel => { panel != wall and are_parallel(folded, panel, wall) })
   stack = others.map(panel => Overlay(net, folded, panel, wall)).filter(overlay => {
     span = overlay.heights(overlay.patch) else return false
-    goes_through = is_past(span.high, slack) and is_past(-span.low, slack)
-    not goes_through and max(span.low, -span.high) <= 2.0 * (slack + precision)
+    goes_through = is_past(span.high, allowance) and is_past(-span.low, allowance)
+    not goes_through and max(span.low, -span.high) <= 2.0 * (allowance + precision)
   })
 
-  if stack.any(overlay => overlay.measured_side(slack) is none) { stack } else { [] }
+  if stack.any(overlay => overlay.measured_side(allowance) is none) { stack } else { [] }
 }
 
 // The side of the wall that a panel in its stack is clear on, or none if it's flush with the wall.
-pub fn Overlay.measured_side(self, slack: F64) -> Side? {
+pub fn Overlay.measured_side(self, allowance: F64) -> Side? {
   span = try @heights(@patch)
-  if span.is_within(slack) { none } else if span.middle() > 0.0 { :print } else { :reverse }
+  if span.is_within(allowance) { none } else if span.middle() > 0.0 { :print } else { :reverse }
 }
 
 fn are_parallel(folded: Folded, a: Int, b: Int) -> Bool {

@@ -105,7 +105,7 @@ fn cells(
   for number in slabs.near(folded.poses[panel].box_around(board.corners())) {
     slab = slabs.all[number]
     pose = folded.poses[panel].seen_from(folded.poses[slab.panel])
-    for patch in slab.parts_of(board, pose, net.slack()) {
+    for patch in slab.parts_of(board, pose, net.allowance()) {
       found.push(Cell { panel, wall: slab.panel, side: slab.side, patch, is_filler })
     }
   }
@@ -117,7 +117,7 @@ fn cells(
 data Rim { panel: Int, edge: Edge }
 
 fn clear_of(net: Net, folded: Folded, rims: [Rim], cells: [Cell]) -> List<Cell> {
-  width = net.slack() + precision
+  width = net.allowance() + precision
   tree = bvh.new(rims.map(rim => folded.poses[rim.panel].box_around([rim.edge.from, rim.edge.to])))
   var near = List<Int>()
   cells.flat_map(cell => {
@@ -174,7 +174,7 @@ fn ends_of(net: Net, folded: Folded, slabs: Slabs, cells: [Cell]) -> List<Int>? 
 fn Cell.comes_out(self, net: Net, folded: Folded, slabs: Slabs) -> Bool {
   if @is_filler { return false }
 
-  var outside = @spots(folded).filter(spot => is_past(spot.z * @side.sign, net.slack()))
+  var outside = @spots(folded).filter(spot => is_past(spot.z * @side.sign, net.allowance()))
   if outside is [first, second, ..] { outside.push(first.mix(second, 0.5)) }
   outside.map(spot => folded.poses[@wall].motion.transform_point(spot)).any(spot => {
     not slabs.hold(net, folded, spot) and slabs.is_on_side(net, folded, spot, @wall, @side)

@@ -94,7 +94,7 @@ fn Seams.widen(self, net: Net, folded: Folded, seams: [Seam], both_ways: Bool) -
 }
 
 pub fn box_around(net: Net, folded: Folded, panel: Int, stretch: Edge) -> Bounds<F64> {
-  folded.poses[panel].box_around([stretch.from, stretch.to]).expand(net.slack())
+  folded.poses[panel].box_around([stretch.from, stretch.to]).expand(net.allowance())
 }
 
 pub fn Seam.reversed(self) -> Seam {
@@ -121,11 +121,11 @@ fn Seam.joined_to(self, other: Seam, net: Net, folded: Folded) -> Seam? {
   if to.x <= from.x or (to.y - from.y).abs() > max_slope * @stretch.length() { return none }
 
   // The next crease has to be ahead of this seam's start, by no more than the board's thickness.
-  slack = net.slack()
-  near = try section.within_band(from.y - slack, to.y - slack, slack)
+  allowance = net.allowance()
+  near = try section.within_band(from.y - allowance, to.y - allowance, allowance)
   alongside =
     Span { low: -from.x, high: next.stretch.length() - from.x }.scaled(1.0 / (to.x - from.x))
-  common = try near.deep_overlap(alongside, slack / @stretch.length())
+  common = try near.deep_overlap(alongside, allowance / @stretch.length())
   if (common.high - common.low) * @stretch.length() <= precision { return none }
 
   stretch = @part(common)
@@ -153,30 +153,32 @@ pub fn Seam.shares_a_panel(self, other: Seam) -> Bool {
 }
 
 pub fn Seam.beds_in(self, net: Net, folded: Folded, wall: Int) -> List<Bed> {
-  slack = net.slack()
+  allowance = net.allowance()
   pose = folded.poses[@first].seen_from(folded.poses[wall])
   (from, to) = (pose.place(@stretch.from), pose.place(@stretch.to))
 
   // If a steeper seam goes through the wall, so do its panels' faces.
   if (to.z - from.z).abs() > max_slope * @stretch.length() { return [] }
 
-  in_board = section.within_band(from.z, to.z, slack) else return []
+  in_board = section.within_band(from.z, to.z, allowance) else return []
   line = Edge { from: from.xy(), to: to.xy() }
   length = line.length()
-  section.solid_spans(net.panels[wall].shape, slack, point => line.view(point)).filter_map(span => {
-    common = try span.deep_overlap(in_board.scaled(length), slack)
-    beside = Span { low: span.low / length, high: span.high / length }
-    leaves = @leaves(common.middle() / length, beside, slack)
-    Bed { place: line.part(common.low, common.high), leaves }
-  })
+  section
+    .solid_spans(net.panels[wall].shape, allowance, point => line.view(point))
+    .filter_map(span => {
+      common = try span.deep_overlap(in_board.scaled(length), allowance)
+      beside = Span { low: span.low / length, high: span.high / length }
+      leaves = @leaves(common.middle() / length, beside, allowance)
+      Bed { place: line.part(common.low, common.high), leaves }
+    })
 }
 
 // The first and the second panel's leaves, starting this fraction of the way along the seam. They
-// take in the board that's beside a span of such fractions, less the slack at each end.
-pub fn Seam.leaves(self, fraction: F64, beside: Span, slack: F64) -> [Leaf; 2] {
+// take in the board that's beside a span of such fractions, less the allowance at each end.
+pub fn Seam.leaves(self, fraction: F64, beside: Span, allowance: F64) -> [Leaf; 2] {
   window = Span {
-    low: min((beside.low - fraction) * @stretch.length() + slack, 0.0),
-    high: max((beside.high - fraction) * @stretch.length() - slack, 0.0),
+    low: min((beside.low - fraction) * @stretch.length() + allowance, 0.0),
+    high: max((beside.high - fraction) * @stretch.length() - allowance, 0.0),
   }
 
   [
@@ -208,13 +210,13 @@ pub fn Seam.part(self, fractions: Span) -> Edge {
 }
 
 // Where two seams run together, as fractions of this one and of the other.
-pub fn Seam.shared_with(self, other: Seam, folded: Folded, slack: F64) -> (Span, Span)? {
+pub fn Seam.shared_with(self, other: Seam, folded: Folded, allowance: F64) -> (Span, Span)? {
   pose = folded.poses[@first].seen_from(folded.poses[other.first])
   ends = [@stretch.from, @stretch.to].map(end => pose.place(end))
   (from, to) = (other.stretch.view(ends[0].xy()), other.stretch.view(ends[1].xy()))
 
-  // This reaches all that's within the slack of the edge of either panel, at any angle.
-  reach = slack * 2.0.sqrt()
+  // This reaches all that's within the allowance of the edge of either panel, at any angle.
+  reach = allowance * 2.0.sqrt()
 
   // A short seam can cross at a steeper slant, and still never get clear of the other.
   slope = (to.y - from.y).hypot(ends[1].z - ends[0].z) / @stretch.length()
@@ -228,7 +230,7 @@ pub fn Seam.shared_with(self, other: Seam, folded: Folded, slack: F64) -> (Span,
 
   length = other.stretch.length()
   along = Span.between(from.mix(to, near.low).x, from.mix(to, near.high).x)
-  common = try along.deep_overlap(Span { low: 0.0, high: length }, slack)
+  common = try along.deep_overlap(Span { low: 0.0, high: length }, allowance)
   own = Span.between(
     (common.low - from.x) / (to.x - from.x),
     (common.high - from.x) / (to.x - from.x),
@@ -237,13 +239,13 @@ pub fn Seam.shared_with(self, other: Seam, folded: Folded, slack: F64) -> (Span,
 }
 
 // Given two seams that run together, whether the far creases of wide ones do too.
-pub fn Seam.is_wholly_at(self, other: Seam, folded: Folded, slack: F64) -> Bool {
+pub fn Seam.is_wholly_at(self, other: Seam, folded: Folded, allowance: F64) -> Bool {
   if not @is_wide() and not other.is_wide() { return true }
 
   (far, other_far) = (@reversed(), other.reversed())
-  far.shared_with(other, folded, slack) is not none
-    and @shared_with(other_far, folded, slack) is not none
-    and far.shared_with(other_far, folded, slack) is not none
+  far.shared_with(other, folded, allowance) is not none
+    and @shared_with(other_far, folded, allowance) is not none
+    and far.shared_with(other_far, folded, allowance) is not none
 }
 
 // The way that the leaf goes, in a space where the wall lies as it's drawn.
@@ -256,10 +258,11 @@ pub fn Leaf.heading_from(self, folded: Folded, wall: Int) -> Spot {
 pub fn Leaf.exit_from(self, net: Net, folded: Folded, wall: Int) -> Side? {
   pose = folded.poses[@panel].seen_from(folded.poses[wall])
   side: Side = if @heading_from(folded, wall).z > 0.0 { :print } else { :reverse }
-  if @gets_past_slack(net, point => pose.place(point).z * side.sign) { side } else { none }
+  if @gets_past_allowance(net, point => pose.place(point).z * side.sign) { side } else { none }
 }
 
-// Whether the leaf goes no farther than the slack past the seam that these other leaves start from.
+// Whether the leaf goes no farther than the allowance past the seam that these other leaves start
+// from.
 pub fn Leaf.stops_at(self, net: Net, folded: Folded, others: [Leaf; 2]) -> Bool {
   // The two seams needn't be quite parallel, so this goes squarely from the other one.
   pose = folded.poses[others[0].panel].seen_from(folded.poses[@panel])
@@ -270,15 +273,15 @@ pub fn Leaf.stops_at(self, net: Net, folded: Folded, others: [Leaf; 2]) -> Bool 
     onward.dot(folded.poses[@panel].locate(folded.poses[other.panel].place(other.start)).xy())
   })
 
-  not @gets_past_slack(net, point => onward.dot(point) - max(starts[0], starts[1]))
+  not @gets_past_allowance(net, point => onward.dot(point) - max(starts[0], starts[1]))
 }
 
-// Whether board goes on unbroken from the seam until `level` is over the slack. That's a linear
+// Whether board goes on unbroken from the seam until `level` is over the allowance. That's a linear
 // measure, which doesn't fall along the leaf's heading.
-fn Leaf.gets_past_slack(self, net: Net, level: fn(Point) -> F64) -> Bool {
+fn Leaf.gets_past_allowance(self, net: Net, level: fn(Point) -> F64) -> Bool {
   // The panel's own edge may be this far from the seam, and a smaller rise means nothing.
   step = precision + 2.0 * hair
-  climb = Span.between(level(@start + @heading * step), max(net.slack(), level(@start) + step))
+  climb = Span.between(level(@start + @heading * step), max(net.allowance(), level(@start) + step))
   spans = section.solid_spans(
     net.panels[@panel].shape,
     climb.high - climb.middle(),

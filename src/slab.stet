@@ -37,7 +37,7 @@ pub fn Slabs.new(net: Net, folded: Folded, panels: [Int], joints: [Joint]) -> Sl
       slabs.push(Slab { panel, side, base: :panel, patch: net.panels[panel].shape.patch })
     }
 
-    for joint in joints { slabs.push(mitered(joint, side, net.slack())) }
+    for joint in joints { slabs.push(mitered(joint, side, net.allowance())) }
   }
 
   bends = joints.filter(joint => joint.turn != 0.0)
@@ -45,10 +45,10 @@ pub fn Slabs.new(net: Net, folded: Folded, panels: [Int], joints: [Joint]) -> Sl
     // Fewer than three can only go straight through a point, or end at an open edge.
     around =
       bends.filter(other => (other.stretch.from - bend.stretch.from).length() <= 2.0 * precision)
-    if around.size >= 3 { slabs.append(tips(folded, bend, around, net.slack())) }
+    if around.size >= 3 { slabs.append(tips(folded, bend, around, net.allowance())) }
   }
 
-  tree = bvh.new(slabs.map(slab => slab.box(folded, net.slack())))
+  tree = bvh.new(slabs.map(slab => slab.box(folded, net.allowance())))
   insides = bends.map(bend => {
     (bend.panel, if bend.turn > 0.0 { Side.print } else { Side.reverse }, bend.other)
   })
@@ -66,14 +66,14 @@ pub fn Slabs.near(self, box: Bounds<F64>) -> List<Int> {
 pub fn Slabs.hold(self, net: Net, folded: Folded, spot: Spot) -> Bool {
   @near(Bounds.from_points([spot])).any(number => {
     slab = @all[number]
-    slab.holds(folded.poses[slab.panel].locate(spot), net.slack())
+    slab.holds(folded.poses[slab.panel].locate(spot), net.allowance())
   })
 }
 
 // Whether a spot that's just past a panel's face is on that side of the whole wall. It isn't if the
 // face has come out of the wall's other side, and there are two ways that it can. A face is carried
 // on past its creases, which can take it through a part of the wall that's then nearer the spot.
-// And a loop may shift a panel by the slack, and so push the inside of a bend through its other
+// And a loop may shift a panel by the allowance, and so push the inside of a bend through its other
 // panel.
 pub fn Slabs.is_on_side(
   self,
@@ -85,7 +85,7 @@ pub fn Slabs.is_on_side(
 ) -> Bool {
   seen = folded.poses[panel].locate(spot)
   own = net.panels[panel].shape.distance_to(seen.xy()).hypot(seen.z)
-  shifted = max(own, 2.0 * just_past(net.slack()))
+  shifted = max(own, 2.0 * just_past(net.allowance()))
 
   rivals = @near(Bounds.from_points([spot]).expand(shifted)).filter_map(number => {
     slab = @all[number]
@@ -111,30 +111,30 @@ fn Slab.distance_to(self, spot: Spot) -> F64? {
   }
 }
 
-fn Slab.box(self, folded: Folded, slack: F64) -> Bounds<F64> {
+fn Slab.box(self, folded: Folded, allowance: F64) -> Bounds<F64> {
   pose = folded.poses[@panel]
-  (base, rise) = (pose.box_around(@patch.corners()), pose.normal() * (slack * @side.sign))
+  (base, rise) = (pose.box_around(@patch.corners()), pose.normal() * (allowance * @side.sign))
   Bounds.from_points([base.low, base.high, base.low + rise, base.high + rise]).expand(precision)
 }
 
 // Carries a panel's face on to the miter where it meets the other's, which is past the crease on
 // the outside of a bend. The two overlap a little, so that a loop's rounding leaves no crack.
-fn mitered(joint: Joint, side: Side, slack: F64) -> Slab {
+fn mitered(joint: Joint, side: Side, allowance: F64) -> Slab {
   half = (joint.turn / 2.0).to_radians()
   inward = Vec3.of(joint.stretch.heading().perpendicular() * half.cos(), -half.sin())
-  overlap = min(precision, slack / 10.0)
+  overlap = min(precision, allowance / 10.0)
   Slab {
     panel: joint.panel,
     side,
     base: :crease(joint),
-    patch: joint.stretch.band(left: precision, right: slack * half.tan().abs() + precision),
+    patch: joint.stretch.band(left: precision, right: allowance * half.tan().abs() + precision),
     fences: [Fence { pivot: Vec3.of(joint.stretch.from, 0.0) - inward * overlap, inward }],
   }
 }
 
 // Carries a panel's faces past the start of its crease, where the others `around` start too. That
 // takes in what's behind all of those creases, and isn't past any of their panels' faces.
-fn tips(folded: Folded, bend: Joint, around: [Joint], slack: F64) -> List<Slab> {
+fn tips(folded: Folded, bend: Joint, around: [Joint], allowance: F64) -> List<Slab> {
   pivot = Vec3.of(bend.stretch.from, 0.0)
   in_order = around.sorted_by(joint => bearing(joint))
   poses = in_order.map(joint => folded.poses[joint.panel].seen_from(folded.poses[bend.panel]))
@@ -152,14 +152,14 @@ fn tips(folded: Folded, bend: Joint, around: [Joint], slack: F64) -> List<Slab> 
   Side.all.map(side => {
     faces = poses.map(pose => {
       outward = pose.normal() * side.sign
-      Fence { pivot: pivot + outward * just_past(slack), inward: -outward }
+      Fence { pivot: pivot + outward * just_past(allowance), inward: -outward }
     })
 
     Slab {
       panel: bend.panel,
       side,
       base: :point,
-      patch: patch.square(bend.stretch.from, 8.0 * slack),
+      patch: patch.square(bend.stretch.from, 8.0 * allowance),
       fences: behind + faces + [Fence { pivot, inward: print_faces * side.sign }],
     }
   })
@@ -167,13 +167,13 @@ fn tips(folded: Folded, bend: Joint, around: [Joint], slack: F64) -> List<Slab> 
 
 fn bearing(joint: Joint) -> F64 { space.angle_of(joint.stretch.heading()).to_degrees() }
 
-fn just_past(slack: F64) -> F64 { slack + 2.0 * hair }
+fn just_past(allowance: F64) -> F64 { allowance + 2.0 * hair }
 
 // The convex parts of some board that are in the slab, or just past its face. The board's pose is
 // as the slab's panel sees it.
-pub fn Slab.parts_of(self, board: Patch, pose: Pose, slack: F64) -> List<Patch> {
+pub fn Slab.parts_of(self, board: Patch, pose: Pose, allowance: F64) -> List<Patch> {
   var inside = board
-    .part_where(point => just_past(slack) - pose.place(point).z * @side.sign)
+    .part_where(point => just_past(allowance) - pose.place(point).z * @side.sign)
     .part_where(point => pose.place(point).z * @side.sign + hair)
   for fence in @fences {
     inside = inside.part_where(point => fence.depth_of(pose.place(point)) + hair)
@@ -182,10 +182,10 @@ pub fn Slab.parts_of(self, board: Patch, pose: Pose, slack: F64) -> List<Patch> 
   inside.parts_over(@patch, point => pose.place(point).xy())
 }
 
-fn Slab.holds(self, spot: Spot, slack: F64) -> Bool {
+fn Slab.holds(self, spot: Spot, allowance: F64) -> Bool {
   height = spot.z * @side.sign
   height >= -hair
-    and not is_past(height, slack)
+    and not is_past(height, allowance)
     and @fences.all(fence => fence.depth_of(spot) > hair)
     and @patch.has(spot.xy())
 }

@@ -186,14 +186,14 @@ fn facing_of(net: Net, folded: Folded, layers: Layers, tab: Tab, over: Overlay) 
 fn measured_facing(net: Net, tab: Tab, over: Overlay) -> Facing {
   claim if result is :correct { faces_its_side(over, tab, net.thickness) }
 
-  if is_past(-heights_of(net, tab, over).low, net.slack()) { return :behind }
+  if is_past(-heights_of(net, tab, over).low, net.allowance()) { return :behind }
 
   is_glue_toward = over.pose.normal().z * tab.glue_side.sign * tab.target_side.sign < -edge_on
   if is_glue_toward { :correct } else { :turned_away }
 }
 
 fn is_flush(net: Net, tab: Tab, over: Overlay) -> Bool {
-  heights_of(net, tab, over).is_within(net.slack()) and not over.patch.is_empty()
+  heights_of(net, tab, over).is_within(net.allowance()) and not over.patch.is_empty()
 }
 
 // Settles the order of the layers wherever that's still open and matters to a tab. Each tab in turn

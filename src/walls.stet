@@ -69,7 +69,7 @@ fn contacts_in(net: Net, folded: Folded) -> List<Contact> {
 }
 
 // Panels that are parallel don't count, nor do those that meet only where they do in the flat net.
-// A loop may shift those by as much as the slack.
+// A loop may shift those by as much as the allowance.
 fn meeting(net: Net, folded: Folded, wall: Int, other: Int) -> (Point, Point)? {
   (wall_pose, other_pose) = (folded.poses[wall], folded.poses[other])
   line = wall_pose.normal().cross(other_pose.normal())
@@ -82,7 +82,7 @@ fn meeting(net: Net, folded: Folded, wall: Int, other: Int) -> (Point, Point)? {
   for distance in [common.middle(), common.low, common.high] {
     spot = in_other.start + along * (distance - in_other.span.low)
     places = (wall_pose.locate(spot).xy(), other_pose.locate(spot).xy())
-    if (places.0 - places.1).length() > net.slack() + precision { return places }
+    if (places.0 - places.1).length() > net.allowance() + precision { return places }
   }
 
   none
@@ -206,7 +206,7 @@ fn doubles_back(net: Net, folded: Folded, panel: Int, other: Int) -> Bool {
   if not folded.boxes[panel].intersects(folded.boxes[other]) { return false }
 
   over = Overlay(net, folded, panel, other)
-  over.heights(over.patch) is some(span) and max(span.low, -span.high) <= 2.0 * net.slack()
+  over.heights(over.patch) is some(span) and max(span.low, -span.high) <= 2.0 * net.allowance()
 }
 
 // The steps out of either sheet that a new panel has put near the other sheet.
@@ -245,10 +245,10 @@ fn Spread.clear_of_stops(self, net: Net, folded: Folded, sheet: Int) -> Set<Int>
 
 // Whether a joint may be within a board's thickness of a panel.
 fn is_near(net: Net, folded: Folded, joint: Joint, panel: Int) -> Bool {
-  reach = 2.0 * (net.slack() + precision)
+  reach = 2.0 * (net.allowance() + precision)
   pose = folded.poses[joint.panel]
   (from, to) = (pose.place(joint.stretch.from), pose.place(joint.stretch.to))
-  Bounds.from_points([from, to]).expand(reach - net.slack()).intersects(folded.boxes[panel])
+  Bounds.from_points([from, to]).expand(reach - net.allowance()).intersects(folded.boxes[panel])
     and section.within_band(
       folded.poses[panel].locate(from).z,
       folded.poses[panel].locate(to).z,
