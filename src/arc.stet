@@ -2,7 +2,7 @@
 import extra/space { angle_of, direction_from_degrees }
 import ./design { max_coordinate }
 import ./patch { Point }
-import ./section { is_past }
+import ./tolerances { is_past }
 
 // No piece is farther than this from its arc. That leaves room to tell an end that's within 0.01 mm
 // of the arc from one that's 0.02 mm away.

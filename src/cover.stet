@@ -5,7 +5,7 @@ import ./net { Net, Tab }
 import ./overlay { Overlay }
 import ./parity { Term }
 import ./patch { Patch, Point }
-import ./section { is_past }
+import ./tolerances { is_past }
 
 // A part of a panel, as its shadow on the target. Where panels lie flat together, whether it's
 // between the tab and the target depends on the order of the layers.

@@ -3,12 +3,13 @@
 import ./angles
 import ./design { Crease, Design, Panel, Plan, Position, max_coordinate }
 import ./dxf { Drawing, Label }
-import ./net { Refusal, precision }
+import ./net { Refusal }
 import ./patch { Point }
 import ./picking { common_axis, straight_groups }
 import ./regions { Region, key }
 import ./shape { Edge }
 import ./sheet { Sheet, crease_refusal }
+import ./tolerances { precision }
 
 pub fn to_design(plan: Plan, take drawing: Drawing) -> Design fails Refusal {
   claim if succeeds {

@@ -18,8 +18,9 @@ import ./fold { Folded }
 import ./net { Net, Tab }
 import ./overlay { Overlay }
 import ./parity { Facts, Term }
-import ./seam { Bed, Leaf, Seam, Seams, max_slope }
 import ./patch { Point }
+import ./seam { Bed, Leaf, Seam, Seams }
+import ./tolerances { max_slope }
 
 pub type Layers {
   pub readonly facts: Facts,

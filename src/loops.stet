@@ -4,7 +4,7 @@ import ./fold { Folded }
 import ./net { Crease, Net }
 import ./numbers { rounded_within }
 import ./patch { Point }
-import ./section { is_past }
+import ./tolerances { is_past }
 
 // With all of the loop's other creases folded, the one from its last panel to its first would be
 // off by `angle` and pulled apart by `gap`. Any of the loop's angles may be the wrong one.

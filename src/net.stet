@@ -8,12 +8,10 @@ import ./design { Design, Direction, Position, Side }
 import ./patch { Point }
 import ./picking { common_axis, straight_groups }
 import ./shape { Edge, Shape, box_around }
-
-// Two points of a drawing are the same if they're within this many millimeters.
-pub const precision = 0.01
+import ./tolerances { allowance_for, precision }
 
 // Rounding to two decimals can put a corner this far off the line between two others.
-const max_kink = precision * 2.0.sqrt()
+const max_rounding_kink = precision * 2.0.sqrt()
 
 pub type Net {
   pub readonly thickness: F64,
@@ -184,9 +182,7 @@ pub fn Net.new(design: Design) -> Net fails Refusal {
   }
 }
 
-// How far the board reaches on each side of a panel's plane. What's nearer than this is touching
-// it.
-pub fn Net.allowance(self) -> F64 { @thickness / 2.0 + precision }
+pub fn Net.allowance(self) -> F64 { allowance_for(@thickness) }
 
 pub fn Net.number_of(self, name: Str) -> Int fails Refusal {
   @panels.find_where(panel => panel.name == name) else fail panel_refusal(name, :unknown_name)
@@ -250,7 +246,7 @@ fn locate(crease: design.Crease, panels: [Panel], numbers: Map<Text, Int>) -> Cr
   if stretches.is_empty() { fail Refusal { subject, mistake: :no_shared_edge } }
 
   // Taking a kink for a corner would leave out a part of the crease, and any cut that's there.
-  straightness = if crease.line is none { precision } else { max_kink }
+  straightness = if crease.line is none { precision } else { max_rounding_kink }
   if crease.line is some(line) {
     edges = straight_groups(stretches, straightness)
     match picking.picked(edges, edge_of(line), precision) {

@@ -1,4 +1,4 @@
-import ./patch { hair }
+import ./tolerances { hair }
 
 // Rounds a measurement for a report. Adding 0 turns a -0 into 0.
 pub fn rounded(value: F64, places: Int) -> F64 {

@@ -1,10 +1,10 @@
 // The part of one panel that's straight above or below another, which is called the wall.
 import ./design { Side }
 import ./fold { Folded, Pose }
-import ./net { Net, precision }
+import ./net { Net }
 import ./patch { Patch, Point }
-import ./section { Span, is_past }
-import ./seam { max_slope }
+import ./section { Span }
+import ./tolerances { is_past, max_slope, precision, touching_distance }
 
 // The pose and the patch are in a space where the wall lies as it's drawn.
 pub data Overlay { panel: Int, pose: Pose, patch: Patch }
@@ -24,7 +24,7 @@ pub fn stack_on(net: Net, folded: Folded, wall: Int) -> List<Overlay> {
   stack = others.map(panel => Overlay(net, folded, panel, wall)).filter(overlay => {
     span = overlay.heights(overlay.patch) else return false
     goes_through = is_past(span.high, allowance) and is_past(-span.low, allowance)
-    not goes_through and max(span.low, -span.high) <= 2.0 * (allowance + precision)
+    not goes_through and max(span.low, -span.high) <= touching_distance(allowance)
   })
 
   if stack.any(overlay => overlay.measured_side(allowance) is none) { stack } else { [] }

@@ -6,11 +6,11 @@ import ./cuts { Cut }
 import ./design { Side }
 import ./fold { Folded, Spot }
 import ./joint { Joint, open_edges }
-import ./net { Net, precision }
-import ./patch { Patch, Point, hair }
-import ./section { is_past }
+import ./net { Net }
+import ./patch { Patch, Point }
 import ./shape { Border, Edge }
 import ./slab { Slabs }
+import ./tolerances { hair, is_past, precision }
 import ./walls { Wall }
 
 // Cells are joined if they're this near in the drawing, and a slit is widened by more than that.

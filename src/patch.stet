@@ -3,11 +3,14 @@ import graph { UnionFind }
 import vectors { Vec2, Vec3, vec2, vec3 }
 import extra/space { Bounds }
 import extra/space/bvh
+import ./tolerances { hair }
 
 pub type Point = Vec2<F64>
 
-// A piece or an edge that's thinner than this many millimeters is only a rounding error.
-pub const hair = 1e-7
+// A patch is tried close up through a square that's this many of a sliver's widths across. Even
+// solid board looks thin in one of up to 4, so this is several times that. A far larger one would
+// take in separate spots together, which is what it's there to prevent.
+const close_up_widths = 20.0
 
 // An area of any form, which may be empty or in several parts.
 pub type Patch { pieces: List<Piece> }
@@ -65,7 +68,9 @@ pub fn Patch.corners(self) -> List<Point> { @pieces.flat_map(piece => piece.corn
 // far apart look thin as a whole, so it's also tried close up, around each piece.
 pub fn Patch.is_sliver(self, width: F64) -> Bool {
   @is_thin(width)
-    and @pieces.all(piece => @intersection(square(piece.center(), 20.0 * width)).is_thin(width))
+    and @pieces.all(
+      piece => @intersection(square(piece.center(), close_up_widths * width)).is_thin(width)
+    )
 }
 
 // Whether the patch has no more area than a band of this width around its box.

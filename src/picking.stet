@@ -1,7 +1,7 @@
 // Sorts the stretches where two panels meet into straight edges, and says which of those a crease's
 // `line` picks. The line has no say in what an edge is made of.
-import ./patch { hair }
 import ./shape { Edge }
+import ./tolerances { hair }
 
 // The edge that spans all of these, if they're on one line and point the same way.
 pub fn common_axis(stretches: [Edge], tolerance: F64) -> Edge? {

@@ -4,12 +4,13 @@ import vectors { vec2 }
 import extra/space { angle_of }
 import extra/space/bvh
 import ./mesh { place }
-import ./net { precision }
 import ./patch { Point, signed_area }
 import ./shape { Edge, box_around }
+import ./tolerances { precision }
 
-// A point isn't a corner if it's this near the line between its neighbors.
-const max_kink = 0.01 * precision
+// A point is a corner only if it's farther than this from the line between its neighbors. That's
+// far below the precision, so leaving the others out changes no panel's shape.
+const min_corner_offset = 0.01 * precision
 
 // A slit is a ring with no area, which goes along edges that have the region on both sides.
 pub data Region {
@@ -145,7 +146,7 @@ fn corners_of(ring: [Point], is_touched: fn(Point) -> Bool) -> List<Point> {
   for i in start + 1..start + ring.size {
     point = ring[i % ring.size]
     shortcut = Edge { from: corners[corners.size - 1], to: ring[(i + 1) % ring.size] }
-    if is_touched(point) or shortcut.distance_to(point) > max_kink { corners.push(point) }
+    if is_touched(point) or shortcut.distance_to(point) > min_corner_offset { corners.push(point) }
   }
 
   corners

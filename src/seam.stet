@@ -7,16 +7,20 @@ import extra/space/bvh
 import ./design { Side }
 import ./fold { Folded, Spot }
 import ./loops
-import ./net { Net, precision }
-import ./patch { Point, hair }
-import ./section { Span, is_past }
+import ./net { Net }
+import ./patch { Point }
+import ./section { Span }
 import ./shape { Edge }
+import ./tolerances { hair, is_past, max_slope, precision }
 
-// Lines and planes run together if the sine of their angle is at most this, which is about 6°.
-pub const max_slope = 0.1
-
-// The same for a seam that's too short to get clear of another, which is about 45°.
+// This takes the place of `max_slope` for a seam that's too short to get clear of another. It's
+// about 45°.
 const max_short_slope = 0.7
+
+// A seam is that short if it drifts sideways by no more than this many times the reach around the
+// other. That band is two reaches wide, and a seam that crosses it in the middle then has no more
+// than one reach outside it at each end.
+const max_short_drift = 4.0
 
 // One seam spans at most this many narrow panels. Each more would multiply the work on a curve
 // that's drawn with fine facets.
@@ -220,7 +224,7 @@ pub fn Seam.shared_with(self, other: Seam, folded: Folded, allowance: F64) -> (S
 
   // A short seam can cross at a steeper slant, and still never get clear of the other.
   slope = (to.y - from.y).hypot(ends[1].z - ends[0].z) / @stretch.length()
-  is_short = slope * min(@stretch.length(), other.stretch.length()) <= 4.0 * reach
+  is_short = slope * min(@stretch.length(), other.stretch.length()) <= max_short_drift * reach
   steepest = if is_short { max_short_slope } else { max_slope }
   if slope > steepest { return none }
 

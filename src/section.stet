@@ -5,8 +5,9 @@ import vectors { Vec3 }
 import extra/space { Bounds }
 import extra/space/bvh
 import extra/space/shapes
-import ./patch { Point, hair }
+import ./patch { Point }
 import ./shape { Shape }
+import ./tolerances { hair, is_past }
 
 pub data Span { low: F64, high: F64 }
 
@@ -88,9 +89,6 @@ pub fn within_band(start: F64, end: F64, margin: F64) -> Span? {
   (a, b) = ((-margin - from) / (to - from), (margin - from) / (to - from))
   Span { low: max(min(a, b), 0.0), high: min(max(a, b), 1.0) }
 }
-
-// What's drawn exactly at the margin stays within it, however it was rounded. A NaN is past it.
-pub fn is_past(distance: F64, margin: F64) -> Bool { not (distance <= margin + hair) }
 
 fn snapped(value: F64, margin: F64) -> F64 {
   if is_past(value.abs(), margin) { value } else { value.clamp(-margin, margin) }

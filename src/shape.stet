@@ -3,6 +3,7 @@ import vectors { Vec3, vec2, vec3 }
 import extra/space { Bounds }
 import extra/space/bvh
 import ./patch { Patch, Point }
+import ./tolerances { hair }
 
 // An area in square millimeters that's only a rounding error.
 const speck = 1e-9
@@ -57,7 +58,7 @@ fn is_in_pieces(inside: Patch, drawn: [Edge], tolerance: F64) -> Bool {
 
   border = Border(drawn)
   cores = border.shave(inside, 0.6 * tolerance).convex_parts()
-  groups = patch.touching_groups(cores, 0.01 * tolerance + patch.hair, (_, _) => true)
+  groups = patch.touching_groups(cores, 0.01 * tolerance + hair, (_, _) => true)
   if groups.size <= 1 { return false }
 
   var count = 0
@@ -76,7 +77,7 @@ fn is_in_pieces(inside: Patch, drawn: [Edge], tolerance: F64) -> Bool {
 fn is_convex(edges: [Edge]) -> Bool {
   for i, edge in edges {
     next = edges[(i + 1) % edges.size]
-    if next.from != edge.to or edge.view(next.to).y <= patch.hair { return false }
+    if next.from != edge.to or edge.view(next.to).y <= hair { return false }
   }
 
   true
@@ -152,7 +153,7 @@ pub fn Shape.borders(self, stretch: Edge, tolerance: F64) -> Bool {
 // There's no board behind an edge where another of the shape's runs back along it. A hole only has
 // to come near the outline for that, but an outline that comes near itself is a thin panel.
 fn Shape.backed_parts(self, stretch: Edge, tolerance: F64) -> List<Edge> {
-  stretch.without(@edges, if @holes.is_empty() { patch.hair } else { tolerance })
+  stretch.without(@edges, if @holes.is_empty() { hair } else { tolerance })
 }
 
 pub fn Edge.reversed(self) -> Edge { Edge { from: @to, to: @from } }

@@ -3,12 +3,12 @@
 import json
 import ./dxf { Drawing, Label, Line }
 import ./mesh { Stroke, reach }
-import ./net { Mistake, Refusal, precision }
+import ./net { Mistake, Refusal }
 import ./numbers { rounded }
 import ./patch { Point }
 import ./regions { Region, Regions, key }
-import ./section { is_past }
 import ./shape { Border, Edge }
+import ./tolerances { is_past, precision }
 
 // A cut and a crease may run along each other for this far.
 const max_overlap = 2.0 * precision

@@ -1,15 +1,19 @@
 // The room that a wall's board takes up. It's made of slabs, which each go from the middle of the
-// board to one face: over a panel, along a crease, or off a point where creases
-// meet.
+// board to one face: over a panel, along a crease, or off a point where creases meet.
 import vectors { Vec3, vec2, vec3 }
 import extra/space { Bounds }
 import extra/space/bvh
 import ./design { Side }
 import ./fold { Folded, Pose, Spot }
 import ./joint { Joint }
-import ./net { Net, precision }
-import ./patch { Patch, Point, hair }
-import ./section { is_past }
+import ./net { Net }
+import ./patch { Patch }
+import ./tolerances { hair, is_past, precision }
+
+// A slab off a point stands on a square that's this many allowances across, which its fences then
+// cut down. Faces meet farther from the point the sharper it is, and 4 allowances each way is
+// enough for a point as sharp as 30°.
+const tip_allowances = 8.0
 
 // What's on one side of a patch and inside all of the fences, in a space where the panel lies as
 // it's drawn. Slabs overlap on the inside of a bend.
@@ -159,7 +163,7 @@ fn tips(folded: Folded, bend: Joint, around: [Joint], allowance: F64) -> List<Sl
       panel: bend.panel,
       side,
       base: :point,
-      patch: patch.square(bend.stretch.from, 8.0 * allowance),
+      patch: patch.square(bend.stretch.from, tip_allowances * allowance),
       fences: behind + faces + [Fence { pivot, inward: print_faces * side.sign }],
     }
   })

@@ -3,12 +3,13 @@ import ./cover { Cover }
 import ./design { Side }
 import ./fold { Folded }
 import ./layers { Layers }
-import ./net { Net, Tab, precision }
+import ./net { Net, Tab }
 import ./numbers { rounded, rounded_within }
 import ./overlay { Overlay }
 import ./parity { Facts, Term }
 import ./patch { Patch }
-import ./section { Span, is_past }
+import ./section { Span }
+import ./tolerances { is_past, precision }
 
 // A tab is edge on to its target if the cosine of their angle is this small.
 const edge_on = 1e-9

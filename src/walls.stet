@@ -5,11 +5,12 @@ import extra/space/bvh
 import ./fold { Folded, Pose, Spot }
 import ./joint { Joint }
 import ./loops
-import ./net { Net, precision }
+import ./net { Net }
 import ./overlay { Overlay }
-import ./patch { Point, hair }
-import ./seam { max_slope }
+import ./patch { Point }
+import ./seam
 import ./section { Span }
+import ./tolerances { hair, max_slope, precision, touching_distance }
 
 pub data Wall { panels: List<Int>, near: List<Int> }  // `near` has those that may pass through.
 
@@ -245,7 +246,7 @@ fn Spread.clear_of_stops(self, net: Net, folded: Folded, sheet: Int) -> Set<Int>
 
 // Whether a joint may be within a board's thickness of a panel.
 fn is_near(net: Net, folded: Folded, joint: Joint, panel: Int) -> Bool {
-  reach = 2.0 * (net.allowance() + precision)
+  reach = touching_distance(net.allowance())
   pose = folded.poses[joint.panel]
   (from, to) = (pose.place(joint.stretch.from), pose.place(joint.stretch.to))
   Bounds.from_points([from, to]).expand(reach - net.allowance()).intersects(folded.boxes[panel])
