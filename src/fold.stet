@@ -2,7 +2,7 @@
 // the board. The first panel always stays put here, so that no check can depend on which is held.
 import vectors { Vec3, vec2, vec3 }
 import extra/space { Affine, Bounds, Mat3 }
-import extra/space/bvh
+import ./box_tree { BoxTree }
 import ./design { Direction, Position }
 import ./net { Crease, Net }
 import ./patch { Point }
@@ -15,7 +15,7 @@ pub data Pose { motion: Affine<F64> }
 pub type Folded {
   pub readonly poses: List<Pose>,         // one for each panel
   pub readonly boxes: List<Bounds<F64>>,  // Each is around a panel, including its thickness.
-  tree: bvh.Tree,
+  tree: BoxTree,
   links: List<Link?>,  // Only the first panel has none.
 }
 
@@ -119,15 +119,11 @@ pub fn Folded.new(net: Net) -> Folded {
     poses.size,
     i => poses[i].box_around(net.panels[i].shape.outline).expand(net.allowance()),
   )
-  Folded { poses, boxes, tree: bvh.new(boxes), links }
+  Folded { poses, boxes, tree: BoxTree(boxes), links }
 }
 
 // The panels that may reach into a box, in the design's order.
-pub fn Folded.panels_near(self, box: Bounds<F64>) -> List<Int> {
-  var near = List<Int>()
-  @tree.query_box(box, edit near)
-  near.sorted()
-}
+pub fn Folded.panels_near(self, box: Bounds<F64>) -> List<Int> { @tree.near(box) }
 
 pub fn Folded.depth(self, panel: Int) -> Int { @links[panel]?.depth else 0 }
 

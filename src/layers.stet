@@ -58,7 +58,7 @@ pub fn Layers.new(net: Net, folded: Folded) -> Layers {
   for number, bend in seams.all {
     invariant if Facts.learn returned false { layers.cuts.size > 0 }
 
-    for other in seams.near(bend.box).filter(other => other > number).sorted() {
+    for other in seams.tree.near_after(bend.box, number) {
       layers.add_bend(net, folded, seams.all[other], bend)
     }
   }

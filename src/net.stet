@@ -3,7 +3,7 @@
 import graph
 import json
 import vectors { vec2 }
-import extra/space/bvh
+import ./box_tree { BoxTree }
 import ./design { Design, Direction, Position, Side }
 import ./patch { Point }
 import ./picking { common_axis, straight_groups }
@@ -274,11 +274,9 @@ fn joins(crease: design.Crease, first: Shape, second: Shape) -> List<Edge> {
 
 fn refuse_overlaps(panels: [Panel]) fails Refusal {
   boxes = panels.map(panel => box_around(panel.shape.outline))
-  tree = bvh.new(boxes)
-  var near = List<Int>()
+  tree = BoxTree(boxes)
   for number, panel in panels {
-    tree.query_box(boxes[number], edit near)
-    for other in near.filter(other => other > number).sorted() {
+    for other in tree.near_after(boxes[number], number) {
       // Edges that are meant to be the same may leave a sliver, all the way around at worst.
       common = panel.shape.patch.intersection(panels[other].shape.patch)
       if not common.is_sliver(precision) { fail pair_refusal(panel, panels[other], :overlapping) }

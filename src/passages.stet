@@ -1,7 +1,7 @@
 // Finds the cuts that creases hide. Where a crease is inside a board, no one face may come out on
 // both sides of another. So this takes all that's inside a wall's board, whichever panels either of
 // them is made of, and sees whether it joins the wall's two faces.
-import extra/space/bvh
+import ./box_tree { BoxTree }
 import ./cuts { Cut }
 import ./design { Side }
 import ./fold { Folded, Spot }
@@ -102,7 +102,7 @@ fn cells(
   is_filler: Bool,
 ) -> List<Cell> {
   var found = List<Cell>()
-  for number in slabs.near(folded.poses[panel].box_around(board.corners())) {
+  for number in slabs.tree.near(folded.poses[panel].box_around(board.corners())) {
     slab = slabs.all[number]
     pose = folded.poses[panel].seen_from(folded.poses[slab.panel])
     for patch in slab.parts_of(board, pose, net.allowance()) {
@@ -118,14 +118,11 @@ data Rim { panel: Int, edge: Edge }
 
 fn clear_of(net: Net, folded: Folded, rims: [Rim], cells: [Cell]) -> List<Cell> {
   width = net.allowance() + precision
-  tree = bvh.new(rims.map(rim => folded.poses[rim.panel].box_around([rim.edge.from, rim.edge.to])))
-  var near = List<Int>()
+  tree = BoxTree(rims.map(rim => folded.poses[rim.panel].box_around([rim.edge.from, rim.edge.to])))
   cells.flat_map(cell => {
     pose = folded.poses[cell.panel]
-    tree.query_box(pose.box_around(cell.patch.corners()).expand(2.0 * width), edit near)
-
     var rest = cell.patch
-    for number in near {
+    for number in tree.near_unsorted(pose.box_around(cell.patch.corners()).expand(2.0 * width)) {
       Rim { panel, edge } = rims[number]
       rest = edge.carve(rest, width, point => folded.poses[panel].locate(pose.place(point)))
     }

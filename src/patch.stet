@@ -2,7 +2,7 @@
 import graph { UnionFind }
 import vectors { Vec2, Vec3, vec2, vec3 }
 import extra/space { Bounds }
-import extra/space/bvh
+import ./box_tree { BoxTree }
 import ./tolerances { hair }
 
 pub type Point = Vec2<F64>
@@ -201,11 +201,10 @@ pub fn touching_groups(
 ) -> List<List<Int>> {
   boxes =
     patches.map(each => Bounds.from_points(each.corners().map(corner => Vec3.of(corner, 0.0))))
-  tree = bvh.new(boxes)
-  var joined = UnionFind(), near = List<Int>()
+  tree = BoxTree(boxes)
+  var joined = UnionFind()
   for i, patch in patches {
-    tree.query_box(boxes[i].expand(gap), edit near)
-    for other in near {
+    for other in tree.near_unsorted(boxes[i].expand(gap)) {
       if other > i
           and joined.find(i) != joined.find(other)
           and may_join(i, other)

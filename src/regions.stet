@@ -2,7 +2,7 @@
 // apart than the drawing's precision elsewhere, as a mesh's are.
 import vectors { vec2 }
 import extra/space { angle_of }
-import extra/space/bvh
+import ./box_tree { BoxTree }
 import ./mesh { place }
 import ./patch { Point, signed_area }
 import ./shape { Edge, box_around }
@@ -23,7 +23,7 @@ pub type Regions {
   pub readonly all: List<Region>,
   on_left: List<Int?>,  // The edge n is at 2n, and the same edge going backward is at 2n + 1.
   outlines: List<List<Edge>>,
-  tree: bvh.Tree,
+  tree: BoxTree,
 }
 
 pub fn Regions.new(edges: [Edge]) -> Regions {
@@ -37,7 +37,7 @@ pub fn Regions.new(edges: [Edge]) -> Regions {
     all: enclosing.map(walk => walk.rings),
     on_left: List<Int?>.filled(sides.size, none),
     outlines: enclosing.map(walk => shape.ring_edges(walk.rings.outline, is_hole: false)),
-    tree: bvh.new(enclosing.map(walk => box_around(walk.rings.outline))),
+    tree: BoxTree(enclosing.map(walk => box_around(walk.rings.outline))),
   }
 
   for number, walk in enclosing {
@@ -58,9 +58,7 @@ pub fn Regions.new(edges: [Edge]) -> Regions {
 
 // The position of the region that a point is in, or none if nothing encloses it.
 pub fn Regions.at(self, point: Point) -> Int? {
-  var near = List<Int>()
-  @tree.query_box(box_around([point]), edit near)
-  near.sorted().first_where(number => shape.encloses(@outlines[number], point))
+  @tree.near(box_around([point])).first_where(number => shape.encloses(@outlines[number], point))
 }
 
 // The regions on the left and the right of an edge.

@@ -3,7 +3,7 @@
 // panels between them may never come out of the board that they're in.
 import vectors { Vec3, vec2 }
 import extra/space { Bounds }
-import extra/space/bvh
+import ./box_tree { BoxTree }
 import ./design { Side }
 import ./fold { Folded, Spot }
 import ./loops
@@ -44,7 +44,7 @@ pub data Leaf { panel: Int, start: Point, heading: Point, window: Span }
 pub data Bed { place: Edge, leaves: [Leaf; 2] }
 
 // All of a carton's seams. The ones that span narrow panels come last.
-pub type Seams { pub readonly all: List<Seam>, tree: bvh.Tree }
+pub type Seams { pub readonly all: List<Seam>, pub readonly tree: BoxTree }
 
 // Leaves out the creases of open loops, since their panels aren't where they should be.
 pub fn Seams.new(net: Net, folded: Folded) -> Seams {
@@ -68,22 +68,15 @@ pub fn Seams.new(net: Net, folded: Folded) -> Seams {
 }
 
 fn Seams.of(take all: List<Seam>) -> Seams {
-  tree = bvh.new(all.map(seam => seam.box))
+  tree = BoxTree(all.map(seam => seam.box))
   Seams { all, tree }
-}
-
-// The positions of the seams that may reach into a box, in no order.
-pub fn Seams.near(self, box: Bounds<F64>) -> List<Int> {
-  var near = List<Int>()
-  @tree.query_box(box, edit near)
-  near
 }
 
 // Takes these seams across their second panels, or across either, wherever those are narrow.
 fn Seams.widen(self, net: Net, folded: Folded, seams: [Seam], both_ways: Bool) -> List<Seam> {
   var wider = List<Seam>()
   for seam in seams {
-    for number in @near(seam.box) {
+    for number in @tree.near_unsorted(seam.box) {
       next = @all[number]
       if seam.joined_to(next, net, folded) is some(joined) { wider.push(joined) }
       if both_ways

@@ -3,8 +3,8 @@
 import graph { UnionFind }
 import vectors { Vec3 }
 import extra/space { Bounds }
-import extra/space/bvh
 import extra/space/shapes
+import ./box_tree { BoxTree }
 import ./patch { Point }
 import ./shape { Shape }
 import ./tolerances { hair, is_past }
@@ -54,11 +54,10 @@ fn obstacles_of(take pieces: List<Piece>) -> List<Obstacle> {
   pieces.sort_by(piece => piece.span.low)
 
   boxes = pieces.map(piece => Bounds.from_points(piece.ends).expand(hair))
-  tree = bvh.new(boxes)
-  var groups = UnionFind(), near = List<Int>()
+  tree = BoxTree(boxes)
+  var groups = UnionFind()
   for i, piece in pieces {
-    tree.query_box(boxes[i], edit near)
-    for other in near {
+    for other in tree.near_unsorted(boxes[i]) {
       if other != i and piece.ends_on(pieces[other]) { _ = groups.union(i, other) }
     }
   }

@@ -1,7 +1,7 @@
 // The flat shape of a panel: a polygon in one piece, which may be concave and may have holes.
 import vectors { Vec3, vec2, vec3 }
 import extra/space { Bounds }
-import extra/space/bvh
+import ./box_tree { BoxTree }
 import ./patch { Patch, Point }
 import ./tolerances { hair }
 
@@ -90,19 +90,16 @@ pub fn encloses(edges: [Edge], point: Point) -> Bool {
 }
 
 // Edges that are quick to find by where they are.
-pub type Border { edges: List<Edge>, tree: bvh.Tree }
+pub type Border { edges: List<Edge>, tree: BoxTree }
 
 pub fn Border.new(take edges: List<Edge>) -> Border {
-  tree = bvh.new(edges.map(edge => edge.box()))
+  tree = BoxTree(edges.map(edge => edge.box()))
   Border { edges, tree }
 }
 
 // The positions of the edges that may come within `margin` of another, in order.
 pub fn Border.around(self, edge: Edge, margin: F64) -> List<Int> {
-  var near = List<Int>()
-  @tree.query_box(edge.box().expand(margin), edit near)
-  near.sort()
-  near
+  @tree.near(edge.box().expand(margin))
 }
 
 // The positions of the edges that are within a distance of a point, in order.
@@ -113,9 +110,9 @@ pub fn Border.within(self, point: Point, distance: F64) -> List<Int> {
 
 // What's left of a patch without all that's within `width` of any edge.
 pub fn Border.shave(self, whole: Patch, width: F64) -> Patch {
-  var shaved = Patch.new(), near = List<Int>()
+  var shaved = Patch.new()
   for part in whole.convex_parts() {
-    @tree.query_box(box_around(part.corners()).expand(2.0 * width), edit near)
+    near = @tree.near_unsorted(box_around(part.corners()).expand(2.0 * width))
     var rest = part
     for number in near {
       rest = @edges[number].carve(rest, width, point => Vec3.of(point, 0.0))
@@ -254,15 +251,15 @@ pub fn ring_edges(ring: [Point], is_hole: Bool) -> List<Edge> {
 // Makes edges that nearly touch do so exactly. Corners that are near each other become one, and an
 // edge is led through each corner that's near it.
 fn welded(edges: [Edge], tolerance: F64) -> List<Edge> {
-  tree = bvh.new(edges.map(edge => edge.box()))
+  tree = BoxTree(edges.map(edge => edge.box()))
   moved = edges.map(edge => Edge {
     from: first_corner_near(edge.from, edges, tree, tolerance),
     to: first_corner_near(edge.to, edges, tree, tolerance),
   })
 
-  var parts = List<Edge>(), near = List<Int>()
+  var parts = List<Edge>()
   for edge in moved.filter(edge => edge.from != edge.to) {
-    tree.query_box(edge.box().expand(2.0 * tolerance), edit near)
+    near = tree.near_unsorted(edge.box().expand(2.0 * tolerance))
     on_edge = near.map(other => moved[other].from).filter(corner => {
       0.0 < edge.view(corner).x < edge.length() and edge.view(corner).y.abs() <= tolerance
     })
@@ -275,9 +272,8 @@ fn welded(edges: [Edge], tolerance: F64) -> List<Edge> {
   parts
 }
 
-fn first_corner_near(corner: Point, edges: [Edge], tree: bvh.Tree, tolerance: F64) -> Point {
-  var near = List<Int>()
-  tree.query_box(box_around([corner]).expand(tolerance), edit near)
+fn first_corner_near(corner: Point, edges: [Edge], tree: BoxTree, tolerance: F64) -> Point {
+  near = tree.near_unsorted(box_around([corner]).expand(tolerance))
   first = near.filter(other => (edges[other].from - corner).length() <= tolerance).min()
   edges[first else panic("each corner starts an edge")].from
 }

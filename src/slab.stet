@@ -2,7 +2,7 @@
 // board to one face: over a panel, along a crease, or off a point where creases meet.
 import vectors { Vec3, vec2, vec3 }
 import extra/space { Bounds }
-import extra/space/bvh
+import ./box_tree { BoxTree }
 import ./design { Side }
 import ./fold { Folded, Pose, Spot }
 import ./joint { Joint }
@@ -28,7 +28,7 @@ fn Fence.depth_of(self, spot: Spot) -> F64 { @inward.dot(spot - @pivot) }
 
 pub type Slabs {
   pub readonly all: List<Slab>,
-  tree: bvh.Tree,
+  pub readonly tree: BoxTree,
   // a panel, its side that's inside a bend, and the bend's other one
   insides: Set<(Int, Side, Int)>,
 }
@@ -52,7 +52,7 @@ pub fn Slabs.new(net: Net, folded: Folded, panels: [Int], joints: [Joint]) -> Sl
     if around.size >= 3 { slabs.append(tips(folded, bend, around, net.allowance())) }
   }
 
-  tree = bvh.new(slabs.map(slab => slab.box(folded, net.allowance())))
+  tree = BoxTree(slabs.map(slab => slab.box(folded, net.allowance())))
   insides = bends.map(bend => {
     (bend.panel, if bend.turn > 0.0 { Side.print } else { Side.reverse }, bend.other)
   })
@@ -60,15 +60,8 @@ pub fn Slabs.new(net: Net, folded: Folded, panels: [Int], joints: [Joint]) -> Sl
   Slabs { all: slabs, tree, insides: Set.of(insides) }
 }
 
-// The positions of the slabs that may reach into a box.
-pub fn Slabs.near(self, box: Bounds<F64>) -> List<Int> {
-  var near = List<Int>()
-  @tree.query_box(box, edit near)
-  near.sorted()
-}
-
 pub fn Slabs.hold(self, net: Net, folded: Folded, spot: Spot) -> Bool {
-  @near(Bounds.from_points([spot])).any(number => {
+  @tree.near(Bounds.from_points([spot])).any(number => {
     slab = @all[number]
     slab.holds(folded.poses[slab.panel].locate(spot), net.allowance())
   })
@@ -91,7 +84,7 @@ pub fn Slabs.is_on_side(
   own = net.panels[panel].shape.distance_to(seen.xy()).hypot(seen.z)
   shifted = max(own, 2.0 * just_past(net.allowance()))
 
-  rivals = @near(Bounds.from_points([spot]).expand(shifted)).filter_map(number => {
+  rivals = @tree.near(Bounds.from_points([spot]).expand(shifted)).filter_map(number => {
     slab = @all[number]
     distance = try slab.distance_to(folded.poses[slab.panel].locate(spot))
     reach = if @insides.has((panel, side, slab.panel)) { shifted } else { own }

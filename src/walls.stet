@@ -1,7 +1,7 @@
 // Chooses the walls that board may pass through. A wall is one panel, the two of a crease, or all
 // that are joined around a place where other board meets them.
 import extra/space { Bounds }
-import extra/space/bvh
+import ./box_tree { BoxTree }
 import ./fold { Folded, Pose, Spot }
 import ./joint { Joint }
 import ./loops
@@ -117,7 +117,7 @@ fn chord(outline: [Point], pose: Pose, plane: Pose, along: Spot) -> Chord? {
 const opposite = -0.87
 
 // How panels are joined, and which others each one has a contact with.
-data Links { joints: List<Joint>, tree: bvh.Tree, touching: List<Set<Int>> }
+data Links { joints: List<Joint>, tree: BoxTree, touching: List<Set<Int>> }
 
 fn Links.new(
   net: Net,
@@ -127,7 +127,7 @@ fn Links.new(
 ) -> Links {
   var joints = List<Joint>()
   for own in by_panel { joints.extend(own) }
-  tree = bvh.new(joints.map(joint => seam.box_around(net, folded, joint.panel, joint.stretch)))
+  tree = BoxTree(joints.map(joint => seam.box_around(net, folded, joint.panel, joint.stretch)))
   Links { joints, tree, touching }
 }
 
@@ -220,9 +220,7 @@ fn Spread.steps_near(
   panel: Int,
 ) -> List<Step> {
   own = if @sheets[0].has(panel) { 0 } else { 1 }
-  var near = List<Int>()
-  links.tree.query_box(folded.boxes[panel].expand(2.0 * precision), edit near)
-  near.filter_map(number => {
+  links.tree.near_unsorted(folded.boxes[panel].expand(2.0 * precision)).filter_map(number => {
     joint = links.joints[number]
     sheet = if joint.panel == panel { own } else { 1 - own }
     if not @sheets[sheet].has(joint.panel) or @sheets[sheet].has(joint.other) { return none }
