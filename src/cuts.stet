@@ -1,12 +1,13 @@
 // Finds the panels that pass through each other's faces. A panel does that only if it comes out on
 // both sides of the other's board, so one that ends at the other or lies along it doesn't.
 import vectors { Vec3, vec2 }
+import ./edge { Edge }
 import ./fold { Folded, Pose }
 import ./net { Net }
 import ./numbers { rounded }
 import ./patch { Point }
 import ./section { Span }
-import ./shape { Edge, Shape }
+import ./shape { Shape }
 
 // Planes are parallel if the sine of their angle is this small.
 const level = 1e-12

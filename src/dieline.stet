@@ -3,11 +3,11 @@
 import ./angles
 import ./design { Crease, Design, Panel, Plan, Position, max_coordinate }
 import ./dxf { Drawing, Label }
+import ./edge { Edge }
 import ./net { Refusal }
 import ./patch { Point }
 import ./picking { common_axis, straight_groups }
 import ./regions { Region, key }
-import ./shape { Edge }
 import ./sheet { Sheet, crease_refusal }
 import ./tolerances { precision }
 

@@ -1,9 +1,10 @@
 // Where each panel's board goes on into another's.
+import ./edge { Edge }
 import ./fold { Folded }
 import ./loops
 import ./net { Net }
 import ./patch { Patch }
-import ./shape { Edge, Shape }
+import ./shape { Shape }
 import ./tolerances { hair, precision }
 
 // One stretch of a crease, which has `panel` on its left and `other` on its right. The turn is in

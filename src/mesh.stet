@@ -1,8 +1,9 @@
 // Joins a drawing's lines into a mesh, whose strokes meet only at their ends. What's drawn is put
 // in a standard form first, so the mesh doesn't depend on how lines are ordered, directed or split.
+import ./border { Border }
 import ./dxf { Drawing, Line }
+import ./edge { Edge }
 import ./patch { Point }
-import ./shape { Border, Edge }
 import ./tolerances { precision }
 
 // Points that are this near become one, and an end that's this near a line meets it. It's halfway

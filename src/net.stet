@@ -5,9 +5,10 @@ import json
 import vectors { vec2 }
 import ./box_tree { BoxTree }
 import ./design { Design, Direction, Position, Side }
-import ./patch { Point }
+import ./edge { Edge }
+import ./patch { Point, flat_box }
 import ./picking { common_axis, straight_groups }
-import ./shape { Edge, Shape, box_around }
+import ./shape { Shape }
 import ./tolerances { allowance_for, precision }
 
 // Rounding to two decimals can put a corner this far off the line between two others.
@@ -273,7 +274,7 @@ fn joins(crease: design.Crease, first: Shape, second: Shape) -> List<Edge> {
 }
 
 fn refuse_overlaps(panels: [Panel]) fails Refusal {
-  boxes = panels.map(panel => box_around(panel.shape.outline))
+  boxes = panels.map(panel => flat_box(panel.shape.outline))
   tree = BoxTree(boxes)
   for number, panel in panels {
     for other in tree.near_after(boxes[number], number) {

@@ -1,14 +1,15 @@
 // Finds the cuts that creases hide. Where a crease is inside a board, no one face may come out on
 // both sides of another. So this takes all that's inside a wall's board, whichever panels either of
 // them is made of, and sees whether it joins the wall's two faces.
+import ./border { Border }
 import ./box_tree { BoxTree }
 import ./cuts { Cut }
 import ./design { Side }
+import ./edge { Edge }
 import ./fold { Folded, Spot }
 import ./joint { Joint, open_edges }
 import ./net { Net }
 import ./patch { Patch, Point }
-import ./shape { Border, Edge }
 import ./slab { Slabs }
 import ./tolerances { hair, is_past, precision }
 import ./walls { Wall }

@@ -199,8 +199,7 @@ pub fn touching_groups(
   gap: F64,
   may_join: fn(Int, Int) -> Bool,
 ) -> List<List<Int>> {
-  boxes =
-    patches.map(each => Bounds.from_points(each.corners().map(corner => Vec3.of(corner, 0.0))))
+  boxes = patches.map(each => flat_box(each.corners()))
   tree = BoxTree(boxes)
   var joined = UnionFind()
   for i, patch in patches {
@@ -243,6 +242,11 @@ pub fn signed_area(corners: [Point]) -> F64 {
   }
 
   doubled / 2.0
+}
+
+// The box around some points of the flat net, at z = 0.
+pub fn flat_box(points: [Point]) -> Bounds<F64> {
+  Bounds.from_points(points.map(point => Vec3.of(point, 0.0)))
 }
 
 fn box_of(corners: [Point]) -> (Point, Point) {

@@ -1,6 +1,6 @@
 // Sorts the stretches where two panels meet into straight edges, and says which of those a crease's
 // `line` picks. The line has no say in what an edge is made of.
-import ./shape { Edge }
+import ./edge { Edge }
 import ./tolerances { hair }
 
 // The edge that spans all of these, if they're on one line and point the same way.

@@ -3,9 +3,9 @@
 import vectors { vec2 }
 import extra/space { angle_of }
 import ./box_tree { BoxTree }
+import ./edge { Edge, encloses, ring_edges }
 import ./mesh { place }
-import ./patch { Point, signed_area }
-import ./shape { Edge, box_around }
+import ./patch { Point, flat_box, signed_area }
 import ./tolerances { precision }
 
 // A point is a corner only if it's farther than this from the line between its neighbors. That's
@@ -36,8 +36,8 @@ pub fn Regions.new(edges: [Edge]) -> Regions {
   var regions = Regions {
     all: enclosing.map(walk => walk.rings),
     on_left: List<Int?>.filled(sides.size, none),
-    outlines: enclosing.map(walk => shape.ring_edges(walk.rings.outline, is_hole: false)),
-    tree: BoxTree(enclosing.map(walk => box_around(walk.rings.outline))),
+    outlines: enclosing.map(walk => ring_edges(walk.rings.outline, is_hole: false)),
+    tree: BoxTree(enclosing.map(walk => flat_box(walk.rings.outline))),
   }
 
   for number, walk in enclosing {
@@ -58,7 +58,7 @@ pub fn Regions.new(edges: [Edge]) -> Regions {
 
 // The position of the region that a point is in, or none if nothing encloses it.
 pub fn Regions.at(self, point: Point) -> Int? {
-  @tree.near(box_around([point])).first_where(number => shape.encloses(@outlines[number], point))
+  @tree.near(flat_box([point])).first_where(number => encloses(@outlines[number], point))
 }
 
 // The regions on the left and the right of an edge.

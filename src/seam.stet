@@ -5,12 +5,12 @@ import vectors { Vec3, vec2 }
 import extra/space { Bounds }
 import ./box_tree { BoxTree }
 import ./design { Side }
+import ./edge { Edge }
 import ./fold { Folded, Spot }
 import ./loops
 import ./net { Net }
 import ./patch { Point }
 import ./section { Span }
-import ./shape { Edge }
 import ./tolerances { hair, is_past, max_slope, precision }
 
 // This takes the place of `max_slope` for a seam that's too short to get clear of another. It's

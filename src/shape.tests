@@ -1,3 +1,4 @@
+import vectors { vec2 }
 import extra/space
 
 fn ring(points: [(F64, F64)]) -> List<Point> { points.map(((x, y)) => vec2(x, y)) }

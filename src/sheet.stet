@@ -1,13 +1,14 @@
 // Says what a drawing's lines and labels mean: which regions are panels, and where creases join
 // them.
 import json
+import ./border { Border }
 import ./dxf { Drawing, Label, Line }
+import ./edge { Edge }
 import ./mesh { Stroke, reach }
 import ./net { Mistake, Refusal }
 import ./numbers { rounded }
 import ./patch { Point }
 import ./regions { Region, Regions, key }
-import ./shape { Border, Edge }
 import ./tolerances { is_past, precision }
 
 // A cut and a crease may run along each other for this far.

@@ -7,6 +7,9 @@ pub const precision = 0.01
 // A piece, an edge or a difference that's smaller than this is only an error of floating point.
 pub const hair = 1e-7
 
+// The same for an area, in square millimeters.
+pub const speck = 1e-9
+
 // Lines and planes run together if the sine of their angle is at most this, which is about 6°.
 pub const max_slope = 0.1
 
