@@ -4,6 +4,7 @@ import vectors { Vec3, vec2, vec3 }
 import extra/space { Affine, Bounds, Mat3 }
 import ./box_tree { BoxTree }
 import ./design { Direction, Position }
+import ./edge { Edge }
 import ./net { Crease, Net }
 import ./patch { Point }
 
@@ -124,6 +125,11 @@ pub fn Folded.new(net: Net) -> Folded {
 
 // The panels that may reach into a box, in the design's order.
 pub fn Folded.panels_near(self, box: Bounds<F64>) -> List<Int> { @tree.near(box) }
+
+// The box around the board that's along an edge of a panel's drawing, including its thickness.
+pub fn Folded.box_along(self, net: Net, panel: Int, edge: Edge) -> Bounds<F64> {
+  @poses[panel].box_around([edge.from, edge.to]).expand(net.allowance())
+}
 
 pub fn Folded.depth(self, panel: Int) -> Int { @links[panel]?.depth else 0 }
 

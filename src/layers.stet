@@ -30,6 +30,7 @@ pub type Layers {
 }
 
 // Three panels that lie flat together, and whose creases or glue put each of them above the next.
+// A report in words calls it a STACK. It has nothing to do with a refusal for a `tangled` outline.
 pub data Tangle { panels: List<Text> }
 
 // Whether an earlier state had the same cuts, and all of its tangles are still there.

@@ -31,11 +31,15 @@ pub data Stroke { edge: Edge, kind: Kind }
 pub data Crowded { near: Point }
 
 // A key that sorts points from left to right, and then upward.
-pub fn place(point: Point) -> (F64, F64) { (point.x, point.y) }
+pub fn sort_key(point: Point) -> (F64, F64) { (point.x, point.y) }
 
 fn Stroke.new(a: Point, b: Point, kind: Kind) -> Stroke {
   Stroke {
-    edge: if place(a) <= place(b) { Edge { from: a, to: b } } else { Edge { from: b, to: a } },
+    edge: if sort_key(a) <= sort_key(b) {
+      Edge { from: a, to: b }
+    } else {
+      Edge { from: b, to: a }
+    },
     kind,
   }
 }
@@ -73,7 +77,9 @@ fn strokes_of(lines: [Line], kind: Kind) -> List<Stroke> {
 // Also leaves out repeats, and strokes with no length.
 fn in_order(take strokes: List<Stroke>) -> List<Stroke> {
   strokes.retain(stroke => stroke.edge.length() > 0.0)
-  strokes.sort_by(stroke => (place(stroke.edge.from), place(stroke.edge.to), Int(stroke.kind)))
+  strokes.sort_by(
+    stroke => (sort_key(stroke.edge.from), sort_key(stroke.edge.to), Int(stroke.kind))
+  )
   strokes.dedup()
   strokes
 }
@@ -83,7 +89,7 @@ fn corners_of(strokes: [Stroke]) -> List<Point> {
 }
 
 fn each_once(take points: List<Point>) -> List<Point> {
-  points.sort_by(place)
+  points.sort_by(sort_key)
   points.dedup()
   points
 }

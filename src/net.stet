@@ -57,6 +57,8 @@ pub data Tab {
 // Why a design makes no sense, and the part of it that's at fault.
 pub data Refusal { subject: Text, mistake: Mistake }
 
+// A `tangled` outline crosses itself in the flat net. That has nothing to do with a `Tangle`, which
+// is a fault in the order of folded layers.
 pub table Mistake | message: Str {
   no_panels       | "has no panels"
   repeated_name   | "is defined twice"
@@ -202,7 +204,7 @@ fn shape_of(panel: design.Panel) -> Shape fails Refusal {
   Shape(panel.outline.map(point), holes, precision, panel.is_traced) catch flaw {
     fail panel_refusal(panel.name, match flaw {
       :no_area => :no_area
-      :tangled => :tangled
+      :self_crossing => :tangled
       :in_pieces => :in_pieces
     })
   }

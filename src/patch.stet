@@ -107,10 +107,6 @@ pub fn Patch.intersection(self, other: Patch) -> Patch {
   common
 }
 
-pub fn Patch.union(take self, other: Patch) -> Patch {
-  Patch { pieces: @without(other).pieces + other.pieces }
-}
-
 // The part of the patch where a linear measure isn't negative.
 pub fn Patch.part_where(self, level: fn(Point) -> F64) -> Patch {
   var part = Patch.new()

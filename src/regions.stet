@@ -4,7 +4,7 @@ import vectors { vec2 }
 import extra/space { angle_of }
 import ./box_tree { BoxTree }
 import ./edge { Edge, encloses, ring_edges }
-import ./mesh { place }
+import ./mesh { sort_key }
 import ./patch { Point, flat_box, signed_area }
 import ./tolerances { precision }
 
@@ -46,7 +46,8 @@ pub fn Regions.new(edges: [Edge]) -> Regions {
 
   // Any other walk goes around the outside of some edges that touch no others.
   for walk in walks[..walks.size - enclosing.size] {
-    leftmost = walk.sides.map(side => sides[side].from).min_by(place) else panic("a walk has sides")
+    leftmost =
+      walk.sides.map(side => sides[side].from).min_by(sort_key) else panic("a walk has sides")
     number = regions.at(leftmost - vec2(precision / 2.0, 0.0)) else continue
     regions.all[number].holes.extend(walk.rings.holes)
     regions.all[number].slits.extend(walk.rings.slits)

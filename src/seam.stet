@@ -52,7 +52,7 @@ pub fn Seams.new(net: Net, folded: Folded) -> Seams {
   plain = Seams.of(met.flat_map(crease => {
     turn = crease.turn()
     crease.stretches.map(stretch => {
-      box = box_around(net, folded, crease.first, stretch)
+      box = folded.box_along(net, crease.first, stretch)
       Seam { first: crease.first, second: crease.second, turn, stretch, far_stretch: stretch, box }
     })
   }))
@@ -88,10 +88,6 @@ fn Seams.widen(self, net: Net, folded: Folded, seams: [Seam], both_ways: Bool) -
   }
 
   wider
-}
-
-pub fn box_around(net: Net, folded: Folded, panel: Int, stretch: Edge) -> Bounds<F64> {
-  folded.poses[panel].box_around([stretch.from, stretch.to]).expand(net.allowance())
 }
 
 pub fn Seam.reversed(self) -> Seam {
@@ -133,7 +129,7 @@ fn Seam.joined_to(self, other: Seam, net: Net, folded: Folded) -> Seam? {
     turn,
     stretch,
     far_stretch: next.stretch.part(from.mix(to, common.low).x, from.mix(to, common.high).x),
-    box: box_around(net, folded, @first, stretch),
+    box: folded.box_along(net, @first, stretch),
   }
 }
 

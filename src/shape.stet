@@ -13,8 +13,8 @@ pub type Shape {
   pub readonly patch: Patch,
 }
 
-// A shape is tangled if its edges cross, or if it has a hole that isn't inside it.
-pub type Flaw = no_area | tangled | in_pieces
+// A hole that isn't inside the outline also counts as crossing it.
+pub type Flaw = no_area | self_crossing | in_pieces
 
 // The outline and the holes may each go either way around. Edges may touch, so a slit can be drawn
 // with no width, and those that cross by no more than `tolerance` are taken to touch. Board that's
@@ -35,7 +35,7 @@ pub fn Shape.new(
   var edges = drawn
   inside = sweep.trapezoids(edges) else {
     edges = welded(edges, tolerance)
-    sweep.trapezoids(edges) else fail :tangled
+    sweep.trapezoids(edges) else fail :self_crossing
   }
 
   if inside.is_empty() { fail :no_area }

@@ -26,13 +26,13 @@ test "a shape with no area is refused" {
 }
 
 test "crossed edges and stray holes are refused" {
-  expect Shape(ring([(0, 0), (4, 4), (4, 0), (0, 4)]), []) fails :tangled
-  expect Shape(ring([(0, 0), (4, 4), (0, 4), (4, 0)]), []) fails :tangled
+  expect Shape(ring([(0, 0), (4, 4), (4, 0), (0, 4)]), []) fails :self_crossing
+  expect Shape(ring([(0, 0), (4, 4), (0, 4), (4, 0)]), []) fails :self_crossing
 
   outline = square(0.0, 0.0, 10.0)
-  expect Shape(outline, [square(20.0, 0.0, 1.0)]) fails :tangled
-  expect Shape(outline, [square(9.0, 1.0, 2.0)]) fails :tangled
-  expect Shape(outline, [square(1.0, 1.0, 3.0), square(2.0, 2.0, 3.0)]) fails :tangled
+  expect Shape(outline, [square(20.0, 0.0, 1.0)]) fails :self_crossing
+  expect Shape(outline, [square(9.0, 1.0, 2.0)]) fails :self_crossing
+  expect Shape(outline, [square(1.0, 1.0, 3.0), square(2.0, 2.0, 3.0)]) fails :self_crossing
 }
 
 type Height = Int where 1 <= it <= 5

@@ -52,7 +52,7 @@ pub fn Sheet.new(drawing: Drawing) -> Sheet fails Refusal {
   // A cut that's too short to tell from a point has no edge.
   var panels = named.map(number => regions.all[number]), pricks = Set<(u64, u64)>()
   for cut in drawing.cuts + drawing.curves {
-    point = cut.min_by(mesh.place) else panic("a line has ends")
+    point = cut.min_by(mesh.sort_key) else panic("a line has ends")
     if border.within(point, max_shift).is_empty()
         and pricks.add(key(point))
         and panel_in(regions.at(point), named) is some(panel) {

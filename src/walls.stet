@@ -8,7 +8,6 @@ import ./loops
 import ./net { Net }
 import ./overlay { Overlay }
 import ./patch { Point }
-import ./seam
 import ./section { Span }
 import ./tolerances { hair, max_slope, precision, touching_distance }
 
@@ -33,7 +32,7 @@ pub fn find(net: Net, folded: Folded, joints: [List<Joint>]) -> List<Wall> {
     is_hem = crease.angle > 90.0 and crease.angle.to_radians().sin() <= max_slope
     if is_hem or not loops.is_met(net, folded, crease) { continue }
 
-    box = seam.box_around(net, folded, crease.first, crease.axis)
+    box = folded.box_along(net, crease.first, crease.axis)
     if small_wall(folded, touching, [crease.first, crease.second], box) is some(wall) {
       walls.push(wall)
     }
@@ -127,7 +126,7 @@ fn Links.new(
 ) -> Links {
   var joints = List<Joint>()
   for own in by_panel { joints.extend(own) }
-  tree = BoxTree(joints.map(joint => seam.box_around(net, folded, joint.panel, joint.stretch)))
+  tree = BoxTree(joints.map(joint => folded.box_along(net, joint.panel, joint.stretch)))
   Links { joints, tree, touching }
 }
 
