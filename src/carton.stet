@@ -108,11 +108,11 @@ pub fn check(design: Design, hold: Str? = none) -> Report fails Refusal {
 
   // Every two panels whose boxes meet are tried, and a cut between them is reported.
   claim if succeeds {
-    every wall, box in Folded(Net(design)).boxes {
+    every base, box in Folded(Net(design)).boxes {
       every other, other_box in Folded(Net(design)).boxes {
-        if other > wall
+        if other > base
             and fold.do_meet(box, other_box)
-            and cuts.between(Net(design), Folded(Net(design)), wall, other) is some(cut) {
+            and cuts.between(Net(design), Folded(Net(design)), base, other) is some(cut) {
           cut.is_in(result.findings.cuts)
         }
       }
@@ -218,9 +218,9 @@ fn inspect(net: Net, folded: Folded, too_big: Bool) -> Findings {
   claim result.too_big == too_big
   claim result.open_loops.is_empty()
     == every crease in net.creases { loops.closes(net, folded, crease) }
-  claim every wall in 0..net.panels.size {
-    every other in folded.panels_near(folded.boxes[wall]) {
-      if other > wall and cuts.between(net, folded, wall, other) is some(cut) {
+  claim every base in 0..net.panels.size {
+    every other in folded.panels_near(folded.boxes[base]) {
+      if other > base and cuts.between(net, folded, base, other) is some(cut) {
         cut.is_in(result.cuts)
       }
     }

@@ -41,24 +41,24 @@ pub spec fn straddles(outline: [Point], allowance: F64, height: fn(Point) -> F64
 
 // Whether a cut names two panels that each come out on both sides of the other's plane. So neither
 // one just touches the other, lies flat on it or ends inside its board.
-pub spec fn Cut.is_between(self, net: Net, poses: [Pose], wall: Int, other: Int) -> Bool {
-  if not (0 <= wall < other < min(net.panels.size, poses.size)) { return false }
+pub spec fn Cut.is_between(self, net: Net, poses: [Pose], base: Int, other: Int) -> Bool {
+  if not (0 <= base < other < min(net.panels.size, poses.size)) { return false }
 
-  pose = poses[other].seen_from(poses[wall])
+  pose = poses[other].seen_from(poses[base])
   allowance = net.thickness / 2.0 + 0.01
-  @through == [net.panels[wall].name]
+  @through == [net.panels[base].name]
     and @panels == [net.panels[other].name]
     and straddles(net.panels[other].shape.outline, allowance, corner => pose.place(corner).z)
     and straddles(
-      net.panels[wall].shape.outline,
+      net.panels[base].shape.outline,
       allowance,
       corner => pose.locate(Vec3.of(corner, 0.0)).z,
     )
 }
 
 pub spec fn Cut.is_between_faces(self, net: Net, poses: [Pose]) -> Bool {
-  any wall in 0..poses.size {
-    any other in 0..poses.size { @is_between(net, poses, wall, other) }
+  any base in 0..poses.size {
+    any other in 0..poses.size { @is_between(net, poses, base, other) }
   }
 }
 
@@ -68,16 +68,16 @@ pub spec fn Cut.is_in(self, cuts: [Cut]) -> Bool {
 
 pub fn find(net: Net, folded: Folded) -> List<Cut> {
   claim every cut in result { cut.is_between_faces(net, folded.poses) }
-  claim every wall in 0..net.panels.size {
-    every other in folded.panels_near(folded.boxes[wall]) {
-      if other > wall and between(net, folded, wall, other) is some(cut) { cut.is_in(result) }
+  claim every base in 0..net.panels.size {
+    every other in folded.panels_near(folded.boxes[base]) {
+      if other > base and between(net, folded, base, other) is some(cut) { cut.is_in(result) }
     }
   }
 
   var cuts = List<Cut>()
-  for wall in 0..net.panels.size {
-    for other in folded.panels_near(folded.boxes[wall]) {
-      if other > wall and between(net, folded, wall, other) is some(cut) { cuts.push(cut) }
+  for base in 0..net.panels.size {
+    for other in folded.panels_near(folded.boxes[base]) {
+      if other > base and between(net, folded, base, other) is some(cut) { cuts.push(cut) }
     }
   }
 
@@ -85,26 +85,26 @@ pub fn find(net: Net, folded: Folded) -> List<Cut> {
 }
 
 // The cut that a later panel's face makes in an earlier one's.
-pub fn between(net: Net, folded: Folded, wall: Int, other: Int) -> Cut? {
-  require wall < other
+pub fn between(net: Net, folded: Folded, base: Int, other: Int) -> Cut? {
+  require base < other
 
-  claim if result is some(cut) { cut.is_between(net, folded.poses, wall, other) }
+  claim if result is some(cut) { cut.is_between(net, folded.poses, base, other) }
 
-  pose = folded.poses[other].seen_from(folded.poses[wall])
-  place = try crossing(net.panels[wall].shape, net.panels[other].shape, pose, net.allowance())
-  Cut(net, [other], [wall], place)
+  pose = folded.poses[other].seen_from(folded.poses[base])
+  place = try crossing(net.panels[base].shape, net.panels[other].shape, pose, net.allowance())
+  Cut(net, [other], [base], place)
 }
 
-// Where the other shape, in that pose, cuts through a wall that lies as it's drawn.
-fn crossing(wall: Shape, other: Shape, pose: Pose, allowance: F64) -> Edge? {
+// Where the other shape, in that pose, cuts through a base that lies as it's drawn.
+fn crossing(base: Shape, other: Shape, pose: Pose, allowance: F64) -> Edge? {
   tilt = pose.normal().xy()
   if tilt.length() <= level { return none }
 
   // Both shapes are measured along the line where their planes meet, and by their height above the
   // other's plane.
   along = (tilt / tilt.length()).perpendicular()
-  in_wall = section.solid_spans(
-    wall,
+  in_base = section.solid_spans(
+    base,
     allowance,
     point => vec2(point.dot(along), pose.locate(Vec3.of(point, 0.0)).z),
   )
@@ -113,7 +113,7 @@ fn crossing(wall: Shape, other: Shape, pose: Pose, allowance: F64) -> Edge? {
     vec2(spot.xy().dot(along), spot.z)
   })
 
-  commons = in_wall.flat_map(
+  commons = in_base.flat_map(
     span => in_other.filter_map(other_span => span.deep_overlap(other_span, allowance))
   )
 

@@ -2,7 +2,7 @@
 // can't say, so each such pair is an unknown, and the creases give facts about those:
 //
 // - A panel that's doubled over lies on the side that it was folded toward.
-// - The two panels of a crease that lies on a wall are on the same side of that wall.
+// - The two panels of a crease that lies on a third, the base, are on the same side of that one.
 // - Where two creases lie on one line, one's panels are both inside or both outside the other's
 //   bend.
 //
@@ -45,14 +45,14 @@ pub fn Layers.new(net: Net, folded: Folded) -> Layers {
   // No contradiction about the order of the layers goes unreported.
   claim if Facts.learn returned false { result.cuts.size + result.tangles.size > 0 }
 
-  stacks = List.filled_by(net.panels.size, wall => overlay.stack_on(net, folded, wall))
+  stacks = List.filled_by(net.panels.size, base => overlay.stack_on(net, folded, base))
   var layers = Layers { facts: Facts(), stacks, cuts: [], tangles: [] }
   seams = Seams(net, folded)
   for seam in seams.all { layers.add_doubling(net, folded, seam) }
 
   for seam in seams.all {
-    for wall in folded.panels_near(seam.box) {
-      if not seam.has(wall) { layers.add_wall(net, folded, seam, wall) }
+    for base in folded.panels_near(seam.box) {
+      if not seam.has(base) { layers.add_beds(net, folded, seam, base) }
     }
   }
 
@@ -109,21 +109,21 @@ pub fn Layers.choose(edit self, net: Net, folded: Folded, question: Term, answer
   @settle(net, folded)
 }
 
-// Whether a panel is on this side of a wall that it lies flat against.
-pub fn is_on(folded: Folded, panel: Int, wall: Int, side: Side) -> Term {
-  is_on_print(folded, panel, wall).flipped_if(side is :reverse)
+// Whether a panel is on this side of a base that it lies flat against.
+pub fn is_on(folded: Folded, panel: Int, base: Int, side: Side) -> Term {
+  is_on_print(folded, panel, base).flipped_if(side is :reverse)
 }
 
-fn Layers.is_flush(self, net: Net, panel: Int, wall: Int) -> Bool {
-  @stacks[wall].any(layer => layer.panel == panel and layer.measured_side(net.allowance()) is none)
+fn Layers.is_flush(self, net: Net, panel: Int, base: Int) -> Bool {
+  @stacks[base].any(layer => layer.panel == panel and layer.measured_side(net.allowance()) is none)
 }
 
-// Whether a panel is on the print side of a wall that it lies flat against.
-fn is_on_print(folded: Folded, panel: Int, wall: Int) -> Term {
+// Whether a panel is on the print side of a base that it lies flat against.
+fn is_on_print(folded: Folded, panel: Int, base: Int) -> Term {
   // A pair's unknown says whether the later panel is on the earlier one's print side.
-  pair = Term.unknown(max(panel, wall) * folded.poses.size + min(panel, wall))
-  faces_same_way = folded.poses[panel].normal().dot(folded.poses[wall].normal()) > 0.0
-  pair.flipped_if(panel < wall and faces_same_way)
+  pair = Term.unknown(max(panel, base) * folded.poses.size + min(panel, base))
+  faces_same_way = folded.poses[panel].normal().dot(folded.poses[base].normal()) > 0.0
+  pair.flipped_if(panel < base and faces_same_way)
 }
 
 fn Layers.add_doubling(edit self, net: Net, folded: Folded, seam: Seam) {
@@ -138,27 +138,27 @@ fn Layers.add_doubling(edit self, net: Net, folded: Folded, seam: Seam) {
   }
 }
 
-fn Layers.add_wall(edit self, net: Net, folded: Folded, seam: Seam, wall: Int) {
+fn Layers.add_beds(edit self, net: Net, folded: Folded, seam: Seam, base: Int) {
   claim @cuts.size >= (old @cuts).size
   claim if Facts.learn returned false { @cuts.size > 0 }
 
-  if seam.is_wide() and seam.reversed().beds_in(net, folded, wall).is_empty() { return }
+  if seam.is_wide() and seam.reversed().beds_in(net, folded, base).is_empty() { return }
 
-  for Bed { place, leaves } in seam.beds_in(net, folded, wall) {
-    sides = leaves.map(leaf => @side_of_wall(net, folded, leaf, wall))
+  for Bed { place, leaves } in seam.beds_in(net, folded, base) {
+    sides = leaves.map(leaf => @side_of_base(net, folded, leaf, base))
     if not @facts.learn(sides[0].differs_from(sides[1]), false) {
-      return @add_cut(Cut(net, seam.panels(), [wall], place), is_wide: seam.is_wide())
+      return @add_cut(Cut(net, seam.panels(), [base], place), is_wide: seam.is_wide())
     }
   }
 }
 
-// Whether a leaf that starts in a wall's board is on its print side. One that's flush with the
-// wall may drift off its plane once it's past the wall's end, and that doesn't put it on a side.
-fn Layers.side_of_wall(self, net: Net, folded: Folded, leaf: Leaf, wall: Int) -> Term {
-  if leaf.exit_from(net, folded, wall) is some(side) and not @is_flush(net, leaf.panel, wall) {
+// Whether a leaf that starts in a base's board is on its print side. One that's flush with the
+// base may drift off its plane once it's past the base's end, and that doesn't put it on a side.
+fn Layers.side_of_base(self, net: Net, folded: Folded, leaf: Leaf, base: Int) -> Term {
+  if leaf.exit_from(net, folded, base) is some(side) and not @is_flush(net, leaf.panel, base) {
     Term.known(side is :print)
   } else {
-    is_on_print(folded, leaf.panel, wall)
+    is_on_print(folded, leaf.panel, base)
   }
 }
 
@@ -232,10 +232,10 @@ fn Spoke.lies_along(self, net: Net, folded: Folded, other: Spoke) -> Bool {
 
 // Takes the order of layers that are drawn apart from their positions, where the creases don't say.
 fn Layers.add_measured(edit self, net: Net, folded: Folded) {
-  for wall, stack in @stacks {
+  for base, stack in @stacks {
     for layer in stack {
       side = layer.measured_side(net.allowance()) else continue
-      @facts.presume(is_on(folded, layer.panel, wall, side))
+      @facts.presume(is_on(folded, layer.panel, base, side))
     }
   }
 }

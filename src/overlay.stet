@@ -1,4 +1,4 @@
-// The part of one panel that's straight above or below another, which is called the wall.
+// The part of one panel that's straight above or below another, which is called the base.
 import ./design { Side }
 import ./fold { Folded, Pose }
 import ./net { Net }
@@ -6,22 +6,22 @@ import ./patch { Patch, Point }
 import ./section { Span }
 import ./tolerances { is_past, max_slope, precision, touching_distance }
 
-// The pose and the patch are in a space where the wall lies as it's drawn.
+// The pose and the patch are in a space where the base lies as it's drawn.
 pub data Overlay { panel: Int, pose: Pose, patch: Patch }
 
-pub fn Overlay.new(net: Net, folded: Folded, panel: Int, wall: Int) -> Overlay {
-  pose = folded.poses[panel].seen_from(folded.poses[wall])
+pub fn Overlay.new(net: Net, folded: Folded, panel: Int, base: Int) -> Overlay {
+  pose = folded.poses[panel].seen_from(folded.poses[base])
   shadow = net.panels[panel].shape.patch.mapped(point => pose.place(point).xy())
-  Overlay { panel, pose, patch: shadow.intersection(net.panels[wall].shape.patch) }
+  Overlay { panel, pose, patch: shadow.intersection(net.panels[base].shape.patch) }
 }
 
-// The overlays of the panels that lie flat on a wall, so near that their order can't be measured.
-// If there are any, it also has those that are clear of the wall and may be as near to one of them.
-pub fn stack_on(net: Net, folded: Folded, wall: Int) -> List<Overlay> {
+// The overlays of the panels that lie flat on a base, so near that their order can't be measured.
+// If there are any, it also has those that are clear of the base and may be as near to one of them.
+pub fn stack_on(net: Net, folded: Folded, base: Int) -> List<Overlay> {
   allowance = net.allowance()
-  others = folded.panels_near(folded.boxes[wall].expand(2.0 * precision))
-    .filter(panel => { panel != wall and are_parallel(folded, panel, wall) })
-  stack = others.map(panel => Overlay(net, folded, panel, wall)).filter(overlay => {
+  others = folded.panels_near(folded.boxes[base].expand(2.0 * precision))
+    .filter(panel => { panel != base and are_parallel(folded, panel, base) })
+  stack = others.map(panel => Overlay(net, folded, panel, base)).filter(overlay => {
     span = overlay.heights(overlay.patch) else return false
     goes_through = is_past(span.high, allowance) and is_past(-span.low, allowance)
     not goes_through and max(span.low, -span.high) <= touching_distance(allowance)
@@ -30,7 +30,7 @@ pub fn stack_on(net: Net, folded: Folded, wall: Int) -> List<Overlay> {
   if stack.any(overlay => overlay.measured_side(allowance) is none) { stack } else { [] }
 }
 
-// The side of the wall that a panel in its stack is clear on, or none if it's flush with the wall.
+// The side of the base that a panel in its stack is clear on, or none if it's flush with the base.
 pub fn Overlay.measured_side(self, allowance: F64) -> Side? {
   span = try @heights(@patch)
   if span.is_within(allowance) { none } else if span.middle() > 0.0 { :print } else { :reverse }
@@ -40,7 +40,7 @@ fn are_parallel(folded: Folded, a: Int, b: Int) -> Bool {
   folded.poses[a].normal().cross(folded.poses[b].normal()).length() <= max_slope
 }
 
-// How high the panel is above the wall's print side, over some part of the overlay's patch.
+// How high the panel is above the base's print side, over some part of the overlay's patch.
 pub fn Overlay.heights(self, part: Patch) -> Span? {
   claim every corner in part.corners() { result is some(span) and span.covers(@height_at(corner)) }
 

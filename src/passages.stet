@@ -19,10 +19,10 @@ const max_gap = 10.0 * hair
 const kerf = 100.0 * hair
 
 // A convex piece of a panel's drawing that's inside a slab, which is on one side of the panel
-// `wall`.
+// `base` of the wall.
 data Cell {
   panel: Int,
-  wall: Int,
+  base: Int,
   side: Side,
   patch: Patch,
   is_filler: Bool,  // A filler only joins other cells, and never comes out.
@@ -107,7 +107,7 @@ fn cells(
     slab = slabs.all[number]
     pose = folded.poses[panel].seen_from(folded.poses[slab.panel])
     for patch in slab.parts_of(board, pose, net.allowance()) {
-      found.push(Cell { panel, wall: slab.panel, side: slab.side, patch, is_filler })
+      found.push(Cell { panel, base: slab.panel, side: slab.side, patch, is_filler })
     }
   }
 
@@ -147,7 +147,7 @@ fn passages_among(net: Net, folded: Folded, slabs: Slabs, cells: [Cell]) -> List
   groups = patch.touching_groups(
     cells.map(cell => cell.patch),
     max_gap,
-    (a, b) => cells[a].side == cells[b].side or cells[a].wall == cells[b].wall,
+    (a, b) => cells[a].side == cells[b].side or cells[a].base == cells[b].base,
   )
 
   groups.filter_map(group => {
@@ -174,14 +174,14 @@ fn Cell.comes_out(self, net: Net, folded: Folded, slabs: Slabs) -> Bool {
 
   var outside = @spots(folded).filter(spot => is_past(spot.z * @side.sign, net.allowance()))
   if outside is [first, second, ..] { outside.push(first.mix(second, 0.5)) }
-  outside.map(spot => folded.poses[@wall].motion.transform_point(spot)).any(spot => {
-    not slabs.hold(net, folded, spot) and slabs.is_on_side(net, folded, spot, @wall, @side)
+  outside.map(spot => folded.poses[@base].motion.transform_point(spot)).any(spot => {
+    not slabs.hold(net, folded, spot) and slabs.is_on_side(net, folded, spot, @base, @side)
   })
 }
 
-// The cell's corners, as its panel of the wall sees them.
+// The cell's corners, as its base sees them.
 fn Cell.spots(self, folded: Folded) -> List<Spot> {
-  pose = folded.poses[@panel].seen_from(folded.poses[@wall])
+  pose = folded.poses[@panel].seen_from(folded.poses[@base])
   @patch.corners().map(corner => pose.place(corner))
 }
 
@@ -198,8 +198,8 @@ fn Passage.cut(self, net: Net, folded: Folded, wall: Wall) -> Cut {
 
   deepest =
     @cells.min_by(cell => (cell.is_filler, cell.height(folded))) else panic("a passage has cells")
-  crossing = @cells.filter(cell => cell.panel == deepest.panel and cell.wall == deepest.wall)
-  Cut(net, [deepest.panel], [deepest.wall], line_across(folded, crossing))
+  crossing = @cells.filter(cell => cell.panel == deepest.panel and cell.base == deepest.base)
+  Cut(net, [deepest.panel], [deepest.base], line_across(folded, crossing))
 }
 
 // The line is in the wall's drawing.

@@ -40,7 +40,7 @@ pub data Seam {
 // the board in `window` counts, which is measured to the left of that way.
 pub data Leaf { panel: Int, start: Point, heading: Point, window: Span }
 
-// A place in a wall's drawing where a seam lies in its board, and the seam's leaves from there.
+// A place in a base's drawing where a seam lies in its board, and the seam's leaves from there.
 pub data Bed { place: Edge, leaves: [Leaf; 2] }
 
 // All of a carton's seams. The ones that span narrow panels come last.
@@ -145,19 +145,19 @@ pub fn Seam.shares_a_panel(self, other: Seam) -> Bool {
   @has(other.first) or @has(other.second) or other.narrow.any(panel => @has(panel))
 }
 
-pub fn Seam.beds_in(self, net: Net, folded: Folded, wall: Int) -> List<Bed> {
+pub fn Seam.beds_in(self, net: Net, folded: Folded, base: Int) -> List<Bed> {
   allowance = net.allowance()
-  pose = folded.poses[@first].seen_from(folded.poses[wall])
+  pose = folded.poses[@first].seen_from(folded.poses[base])
   (from, to) = (pose.place(@stretch.from), pose.place(@stretch.to))
 
-  // If a steeper seam goes through the wall, so do its panels' faces.
+  // If a steeper seam goes through the base, so do its panels' faces.
   if (to.z - from.z).abs() > max_slope * @stretch.length() { return [] }
 
   in_board = section.within_band(from.z, to.z, allowance) else return []
   line = Edge { from: from.xy(), to: to.xy() }
   length = line.length()
   section
-    .solid_spans(net.panels[wall].shape, allowance, point => line.view(point))
+    .solid_spans(net.panels[base].shape, allowance, point => line.view(point))
     .filter_map(span => {
       common = try span.deep_overlap(in_board.scaled(length), allowance)
       beside = Span { low: span.low / length, high: span.high / length }
@@ -241,16 +241,16 @@ pub fn Seam.is_wholly_at(self, other: Seam, folded: Folded, allowance: F64) -> B
     and far.shared_with(other_far, folded, allowance) is not none
 }
 
-// The way that the leaf goes, in a space where the wall lies as it's drawn.
-pub fn Leaf.heading_from(self, folded: Folded, wall: Int) -> Spot {
-  pose = folded.poses[@panel].seen_from(folded.poses[wall])
+// The way that the leaf goes, in a space where the base lies as it's drawn.
+pub fn Leaf.heading_from(self, folded: Folded, base: Int) -> Spot {
+  pose = folded.poses[@panel].seen_from(folded.poses[base])
   pose.motion.linear.apply(Vec3.of(@heading, 0.0))
 }
 
-// The side on which the leaf comes out of a wall's board, taking the wall to be endless.
-pub fn Leaf.exit_from(self, net: Net, folded: Folded, wall: Int) -> Side? {
-  pose = folded.poses[@panel].seen_from(folded.poses[wall])
-  side: Side = if @heading_from(folded, wall).z > 0.0 { :print } else { :reverse }
+// The side on which the leaf comes out of a base's board, taking the base to be endless.
+pub fn Leaf.exit_from(self, net: Net, folded: Folded, base: Int) -> Side? {
+  pose = folded.poses[@panel].seen_from(folded.poses[base])
+  side: Side = if @heading_from(folded, base).z > 0.0 { :print } else { :reverse }
   if @gets_past_allowance(net, point => pose.place(point).z * side.sign) { side } else { none }
 }
 

@@ -17,10 +17,10 @@ const tip_allowances = 8.0
 
 // What's on one side of a patch and inside all of the fences, in a space where the panel lies as
 // it's drawn. Slabs overlap on the inside of a bend.
-pub data Slab { panel: Int, side: Side, base: Base, patch: Patch, fences: List<Fence> = [] }
+pub data Slab { panel: Int, side: Side, footing: Footing, patch: Patch, fences: List<Fence> = [] }
 
 // The part of the wall that a slab stands on.
-pub type Base = panel | crease(Joint) | point
+pub type Footing = panel | crease(Joint) | point
 
 pub data Fence { pivot: Spot, inward: Spot }
 
@@ -38,7 +38,7 @@ pub fn Slabs.new(net: Net, folded: Folded, panels: [Int], joints: [Joint]) -> Sl
   var slabs = List<Slab>()
   for side in Side.all {
     for panel in panels {
-      slabs.push(Slab { panel, side, base: :panel, patch: net.panels[panel].shape.patch })
+      slabs.push(Slab { panel, side, footing: :panel, patch: net.panels[panel].shape.patch })
     }
 
     for joint in joints { slabs.push(mitered(joint, side, net.allowance())) }
@@ -97,7 +97,7 @@ pub fn Slabs.is_on_side(
 
 // How far a spot is from the slab's panel or crease, if it's straight out from that on this side.
 fn Slab.distance_to(self, spot: Spot) -> F64? {
-  match @base {
+  match @footing {
     :panel => if spot.z * @side.sign > 0.0 and @patch.has(spot.xy()) { spot.z.abs() } else { none }
     :crease(joint) => {
       (seen, half) = (joint.stretch.view(spot.xy()), (joint.turn / 2.0).to_radians())
@@ -110,8 +110,8 @@ fn Slab.distance_to(self, spot: Spot) -> F64? {
 
 fn Slab.box(self, folded: Folded, allowance: F64) -> Bounds<F64> {
   pose = folded.poses[@panel]
-  (base, rise) = (pose.box_around(@patch.corners()), pose.normal() * (allowance * @side.sign))
-  Bounds.from_points([base.low, base.high, base.low + rise, base.high + rise]).expand(precision)
+  (flat, rise) = (pose.box_around(@patch.corners()), pose.normal() * (allowance * @side.sign))
+  Bounds.from_points([flat.low, flat.high, flat.low + rise, flat.high + rise]).expand(precision)
 }
 
 // Carries a panel's face on to the miter where it meets the other's, which is past the crease on
@@ -123,7 +123,7 @@ fn mitered(joint: Joint, side: Side, allowance: F64) -> Slab {
   Slab {
     panel: joint.panel,
     side,
-    base: :crease(joint),
+    footing: :crease(joint),
     patch: joint.stretch.band(left: precision, right: allowance * half.tan().abs() + precision),
     fences: [Fence { pivot: Vec3.of(joint.stretch.from, 0.0) - inward * overlap, inward }],
   }
@@ -155,7 +155,7 @@ fn tips(folded: Folded, bend: Joint, around: [Joint], allowance: F64) -> List<Sl
     Slab {
       panel: bend.panel,
       side,
-      base: :point,
+      footing: :point,
       patch: patch.square(bend.stretch.from, tip_allowances * allowance),
       fences: behind + faces + [Fence { pivot, inward: print_faces * side.sign }],
     }

@@ -56,11 +56,11 @@ data Contact { panels: [Int; 2], places: [Point; 2] }
 // Has each contact both ways around.
 fn contacts_in(net: Net, folded: Folded) -> List<Contact> {
   var contacts = List<Contact>()
-  for wall, box in folded.boxes {
+  for base, box in folded.boxes {
     for other in folded.panels_near(box) {
-      if other > wall and meeting(net, folded, wall, other) is some((in_wall, in_other)) {
-        contacts.push(Contact { panels: [wall, other], places: [in_wall, in_other] })
-        contacts.push(Contact { panels: [other, wall], places: [in_other, in_wall] })
+      if other > base and meeting(net, folded, base, other) is some((in_base, in_other)) {
+        contacts.push(Contact { panels: [base, other], places: [in_base, in_other] })
+        contacts.push(Contact { panels: [other, base], places: [in_other, in_base] })
       }
     }
   }
@@ -70,18 +70,18 @@ fn contacts_in(net: Net, folded: Folded) -> List<Contact> {
 
 // Panels that are parallel don't count, nor do those that meet only where they do in the flat net.
 // A loop may shift those by as much as the allowance.
-fn meeting(net: Net, folded: Folded, wall: Int, other: Int) -> (Point, Point)? {
-  (wall_pose, other_pose) = (folded.poses[wall], folded.poses[other])
-  line = wall_pose.normal().cross(other_pose.normal())
+fn meeting(net: Net, folded: Folded, base: Int, other: Int) -> (Point, Point)? {
+  (base_pose, other_pose) = (folded.poses[base], folded.poses[other])
+  line = base_pose.normal().cross(other_pose.normal())
   if line.length() <= hair { return none }
 
   along = line / line.length()
-  in_other = try chord(net.panels[other].shape.outline, other_pose, wall_pose, along)
-  in_wall = try chord(net.panels[wall].shape.outline, wall_pose, other_pose, along)
-  common = try in_wall.span.deep_overlap(in_other.span, -precision)
+  in_other = try chord(net.panels[other].shape.outline, other_pose, base_pose, along)
+  in_base = try chord(net.panels[base].shape.outline, base_pose, other_pose, along)
+  common = try in_base.span.deep_overlap(in_other.span, -precision)
   for distance in [common.middle(), common.low, common.high] {
     spot = in_other.start + along * (distance - in_other.span.low)
-    places = (wall_pose.locate(spot).xy(), other_pose.locate(spot).xy())
+    places = (base_pose.locate(spot).xy(), other_pose.locate(spot).xy())
     if (places.0 - places.1).length() > net.allowance() + precision { return places }
   }
 
