@@ -11,20 +11,34 @@ import ./tolerances { hair, precision }
 // degrees, which are positive for a valley.
 pub data Joint { panel: Int, other: Int, turn: F64, stretch: Edge }
 
-// Leaves out the creases of open loops, since their panels aren't where they should be.
-pub fn of_each_panel(net: Net, folded: Folded) -> List<List<Joint>> {
-  var joints = List.filled(net.panels.size, List<Joint>())
+// A joint for each stretch of each crease, as its first panel sees it. This leaves out the creases
+// of open loops, since their panels aren't where they should be.
+pub fn find(net: Net, folded: Folded) -> List<Joint> {
+  var joints = List<Joint>()
   for crease in net.creases {
     if not loops.is_met(net, folded, crease) { continue }
 
-    (first, second, turn) = (crease.first, crease.second, crease.turn())
     for stretch in crease.stretches {
-      joints[first].push(Joint { panel: first, other: second, turn, stretch })
-      joints[second].push(Joint { panel: second, other: first, turn, stretch: stretch.reversed() })
+      joints.push(Joint { panel: crease.first, other: crease.second, turn: crease.turn(), stretch })
     }
   }
 
   joints
+}
+
+// The same joints, as each of their two panels sees them.
+pub fn of_each_panel(net: Net, folded: Folded) -> List<List<Joint>> {
+  var joints = List.filled(net.panels.size, List<Joint>())
+  for joint in find(net, folded) {
+    joints[joint.panel].push(joint)
+    joints[joint.other].push(joint.reversed())
+  }
+
+  joints
+}
+
+fn Joint.reversed(self) -> Joint {
+  Joint { panel: @other, other: @panel, turn: @turn, stretch: @stretch.reversed() }
 }
 
 // A crease's two panels may be drawn a little apart, and this carries the panel across that gap.

@@ -1,5 +1,5 @@
-// A seam is one unbroken stretch of a crease in the folded shape, with a panel on each side of it.
-// Creases that are no farther apart than the board is thick also act as one seam, since the narrow
+// A seam is a bend in the folded shape, with a panel on each side of it. Each joint is one. Joints
+// that are no farther apart than the board is thick also act as one wide seam, since the narrow
 // panels between them may never come out of the board that they're in.
 import vectors { Vec3, vec2 }
 import extra/space { Bounds }
@@ -7,7 +7,7 @@ import ./box_tree { BoxTree }
 import ./design { Side }
 import ./edge { Edge }
 import ./fold { Folded, Spot }
-import ./loops
+import ./joint { Joint }
 import ./net { Net }
 import ./patch { Point }
 import ./section { Span }
@@ -46,16 +46,8 @@ pub data Bed { place: Edge, leaves: [Leaf; 2] }
 // All of a carton's seams. The ones that span narrow panels come last.
 pub type Seams { pub readonly all: List<Seam>, pub readonly tree: BoxTree }
 
-// Leaves out the creases of open loops, since their panels aren't where they should be.
 pub fn Seams.new(net: Net, folded: Folded) -> Seams {
-  met = net.creases.filter(crease => loops.is_met(net, folded, crease))
-  plain = Seams.of(met.flat_map(crease => {
-    turn = crease.turn()
-    crease.stretches.map(stretch => {
-      box = folded.box_along(net, crease.first, stretch)
-      Seam { first: crease.first, second: crease.second, turn, stretch, far_stretch: stretch, box }
-    })
-  }))
+  plain = Seams.of(joint.find(net, folded).map(each => Seam.of(each, net, folded)))
 
   // Each wide seam is found from both of its sides, and is kept from one.
   var wide = List<Seam>(), widest = plain.widen(net, folded, plain.all, both_ways: true)
@@ -88,6 +80,13 @@ fn Seams.widen(self, net: Net, folded: Folded, seams: [Seam], both_ways: Bool) -
   }
 
   wider
+}
+
+// The seam of just one joint.
+fn Seam.of(only: Joint, net: Net, folded: Folded) -> Seam {
+  Joint { panel, other, turn, stretch } = only
+  box = folded.box_along(net, panel, stretch)
+  Seam { first: panel, second: other, turn, stretch, far_stretch: stretch, box }
 }
 
 pub fn Seam.reversed(self) -> Seam {
