@@ -1,9 +1,9 @@
 // The library's entry: `check` folds a design, and reports where its panels are and what's wrong.
 import json { Json }
 import vectors { vec2 }
-import ./tabs { TabResult }
 import ./cuts { Cut }
 import ./design { Design, Position }
+import ./faces
 import ./fold { Folded, Pose, Spot }
 import ./layers { Layers, Tangle }
 import ./loops { OpenLoop }
@@ -12,6 +12,7 @@ import ./numbers { rounded }
 import ./overlay { Overlay }
 import ./passages
 import ./sizing { Lengths }
+import ./tabs { TabResult }
 
 pub data Report {
   held: Text,
@@ -62,7 +63,7 @@ spec fn pose_when_held(poses: [Pose], panel: Int, held: Int) -> Pose {
 }
 
 spec fn hidden_cuts(net: Net, folded: Folded) -> List<Cut> {
-  passages.find(net, folded, cuts.find(net, folded), Layers(net, folded).cuts)
+  passages.find(net, folded, faces.find(net, folded), Layers(net, folded).cuts)
 }
 
 spec fn measured(design: Design) -> Lengths fails Refusal {
@@ -112,7 +113,7 @@ pub fn check(design: Design, hold: Str? = none) -> Report fails Refusal {
       every other, other_box in Folded(Net(design)).boxes {
         if other > base
             and fold.do_meet(box, other_box)
-            and cuts.between(Net(design), Folded(Net(design)), base, other) is some(cut) {
+            and faces.between(Net(design), Folded(Net(design)), base, other) is some(cut) {
           cut.is_in(result.findings.cuts)
         }
       }
@@ -137,7 +138,7 @@ pub fn check(design: Design, hold: Str? = none) -> Report fails Refusal {
   claim if succeeds and Layers.add_tangle called { result.findings.tangles.size > 0 }
   claim if succeeds {
     every cut in result.findings.cuts {
-      cut.is_between_faces(Net(design), Folded(Net(design)).poses)
+      faces.is_face_cut(cut, Net(design), Folded(Net(design)).poses)
         or cut.is_in(Layers(Net(design), Folded(Net(design))).cuts)
         or cut.is_in(hidden_cuts(Net(design), Folded(Net(design))))
     }
@@ -220,7 +221,7 @@ fn inspect(net: Net, folded: Folded, too_big: Bool) -> Findings {
     == every crease in net.creases { loops.closes(net, folded, crease) }
   claim every base in 0..net.panels.size {
     every other in folded.panels_near(folded.boxes[base]) {
-      if other > base and cuts.between(net, folded, base, other) is some(cut) {
+      if other > base and faces.between(net, folded, base, other) is some(cut) {
         cut.is_in(result.cuts)
       }
     }
@@ -231,7 +232,7 @@ fn inspect(net: Net, folded: Folded, too_big: Bool) -> Findings {
   claim every tangle in Layers(net, folded).tangles { result.tangles.has(tangle) }
   claim if Layers.add_tangle called { result.tangles.size > 0 }
   claim every cut in result.cuts {
-    cut.is_between_faces(net, folded.poses)
+    faces.is_face_cut(cut, net, folded.poses)
       or cut.is_in(Layers(net, folded).cuts)
       or cut.is_in(hidden_cuts(net, folded))
   }
@@ -250,7 +251,7 @@ fn inspect(net: Net, folded: Folded, too_big: Bool) -> Findings {
   }
 
   var layers = Layers(net, folded)
-  face_cuts = cuts.find(net, folded)
+  face_cuts = faces.find(net, folded)
   hidden = passages.find(net, folded, face_cuts, layers.cuts)
   tab_results = tabs.check_all(net, folded, edit layers)
   Findings {

@@ -1,16 +1,26 @@
-// Finds the panels that pass through each other's faces. A panel does that only if it comes out on
-// both sides of the other's board, so one that ends at the other or lies along it doesn't.
-import vectors { Vec3, vec2 }
+// A cut is a place where board comes out of the far side of other board. Three checks look for
+// them, since each finds some that the others can't. A report lists their cuts in this order:
+//
+// 1. `faces.find` tries each pair of panels, to see if one goes right through the other. It misses
+//    board that's creased just where it goes through, since no one panel is then on both sides.
+// 2. `Layers.new` tries each seam that lies on a panel or on another seam, to see if the seam's two
+//    panels have to be on opposite sides of that. Only this check knows the order of panels that
+//    lie flat together, so only it sees a hem that turns into the panel below it. But it takes a
+//    seam at a time, so it misses a cut where creases meet, cross at a slant or are many and close.
+// 3. `passages.find` follows board from one face of a wall to the other, across any number of
+//    creases in either. It goes by positions alone, so it can't tell which flat layer is on top.
+//    It also names a place least exactly, so it adds only the cuts that the others missed.
+//
+// They share these words:
+//
+// - A base is the one panel that another is measured against, in a space where it lies as drawn.
+// - A wall is a group of joined panels, which is taken as one board with two faces (walls.stet).
+// - A joint is one unbroken stretch of a crease that isn't in an open loop (joint.stet).
+// - A seam is a joint, or several that are so close together that they act as one (seam.stet).
+// - A panel is flush with a base if all of it that's over the base is within the allowance.
 import ./edge { Edge }
-import ./fold { Folded, Pose }
 import ./net { Net }
 import ./numbers { rounded }
-import ./patch { Point }
-import ./section { Span }
-import ./shape { Shape }
-
-// Planes are parallel if the sine of their angle is this small.
-const level = 1e-12
 
 // Each list has one panel, or the two panels of a crease. The ends of the cut are given where they
 // are in the flat drawing of `through`. If they cross in several places, this is one.
@@ -33,93 +43,6 @@ pub fn Cut.is_like(self, other: Cut) -> Bool {
 
 fn share_a_name(names: [Text], others: [Text]) -> Bool { names.any(name => others.has(name)) }
 
-// Whether an outline has corners that are farther than the allowance from a plane, on both sides.
-pub spec fn straddles(outline: [Point], allowance: F64, height: fn(Point) -> F64) -> Bool {
-  not outline.all(corner => height(corner) >= -allowance)
-    and not outline.all(corner => height(corner) <= allowance)
-}
-
-// Whether a cut names two panels that each come out on both sides of the other's plane. So neither
-// one just touches the other, lies flat on it or ends inside its board.
-pub spec fn Cut.is_between(self, net: Net, poses: [Pose], base: Int, other: Int) -> Bool {
-  if not (0 <= base < other < min(net.panels.size, poses.size)) { return false }
-
-  pose = poses[other].seen_from(poses[base])
-  allowance = net.thickness / 2.0 + 0.01
-  @through == [net.panels[base].name]
-    and @panels == [net.panels[other].name]
-    and straddles(net.panels[other].shape.outline, allowance, corner => pose.place(corner).z)
-    and straddles(
-      net.panels[base].shape.outline,
-      allowance,
-      corner => pose.locate(Vec3.of(corner, 0.0)).z,
-    )
-}
-
-pub spec fn Cut.is_between_faces(self, net: Net, poses: [Pose]) -> Bool {
-  any base in 0..poses.size {
-    any other in 0..poses.size { @is_between(net, poses, base, other) }
-  }
-}
-
 pub spec fn Cut.is_in(self, cuts: [Cut]) -> Bool {
   any cut in cuts { identical(cut, self) }
-}
-
-pub fn find(net: Net, folded: Folded) -> List<Cut> {
-  claim every cut in result { cut.is_between_faces(net, folded.poses) }
-  claim every base in 0..net.panels.size {
-    every other in folded.panels_near(folded.boxes[base]) {
-      if other > base and between(net, folded, base, other) is some(cut) { cut.is_in(result) }
-    }
-  }
-
-  var cuts = List<Cut>()
-  for base in 0..net.panels.size {
-    for other in folded.panels_near(folded.boxes[base]) {
-      if other > base and between(net, folded, base, other) is some(cut) { cuts.push(cut) }
-    }
-  }
-
-  cuts
-}
-
-// The cut that a later panel's face makes in an earlier one's.
-pub fn between(net: Net, folded: Folded, base: Int, other: Int) -> Cut? {
-  require base < other
-
-  claim if result is some(cut) { cut.is_between(net, folded.poses, base, other) }
-
-  pose = folded.poses[other].seen_from(folded.poses[base])
-  place = try crossing(net.panels[base].shape, net.panels[other].shape, pose, net.allowance())
-  Cut(net, [other], [base], place)
-}
-
-// Where the other shape, in that pose, cuts through a base that lies as it's drawn.
-fn crossing(base: Shape, other: Shape, pose: Pose, allowance: F64) -> Edge? {
-  tilt = pose.normal().xy()
-  if tilt.length() <= level { return none }
-
-  // Both shapes are measured along the line where their planes meet, and by their height above the
-  // other's plane.
-  along = (tilt / tilt.length()).perpendicular()
-  in_base = section.solid_spans(
-    base,
-    allowance,
-    point => vec2(point.dot(along), pose.locate(Vec3.of(point, 0.0)).z),
-  )
-  in_other = section.solid_spans(other, allowance, point => {
-    spot = pose.place(point)
-    vec2(spot.xy().dot(along), spot.z)
-  })
-
-  commons = in_base.flat_map(
-    span => in_other.filter_map(other_span => span.deep_overlap(other_span, allowance))
-  )
-
-  // Board that goes squarely through shows the place best.
-  common = try commons.min_by(span => span.is_backward())
-  place = Span.between(common.low, common.high)
-  origin = tilt * (pose.normal().dot(pose.motion.at) / tilt.length_squared())
-  Edge { from: origin + along * place.low, to: origin + along * place.high }
 }

@@ -10,6 +10,8 @@
 // panel may be flush with two that are clear of each other, so their measured order is a fact too.
 // Then one more rule is applied for as long as it tells anything new: where three panels overlap,
 // what's above the middle one is above what's below it. If that can't be true, they're a tangle.
+//
+// This is the second of the three checks that cuts.stet describes. Tabs use its order too.
 import vectors { vec2 }
 import extra/space
 import ./cuts { Cut }

@@ -1,6 +1,7 @@
-// Finds the cuts that creases hide. Where a crease is inside a board, no one face may come out on
-// both sides of another. So this takes all that's inside a wall's board, whichever panels either of
-// them is made of, and sees whether it joins the wall's two faces.
+// Finds the cuts that creases hide, which is the last of the three checks that cuts.stet describes.
+// Where a crease is inside a board, no one face may come out on both sides of another. So this
+// takes all that's inside a wall's board, whichever panels either of them is made of, and sees
+// whether it joins the wall's two faces.
 import ./border { Border }
 import ./box_tree { BoxTree }
 import ./cuts { Cut }
