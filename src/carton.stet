@@ -63,7 +63,7 @@ spec fn pose_when_held(poses: [Pose], panel: Int, held: Int) -> Pose {
 }
 
 spec fn hidden_cuts(net: Net, folded: Folded) -> List<Cut> {
-  passages.find(net, folded, faces.find(net, folded), Layers(net, folded).cuts)
+  passages.find(net, folded, faces.find(net, folded), Layers(net, folded).cuts.all)
 }
 
 spec fn measured(design: Design) -> Lengths fails Refusal {
@@ -126,7 +126,9 @@ pub fn check(design: Design, hold: Str? = none) -> Report fails Refusal {
   }
 
   claim if succeeds {
-    every cut in Layers(Net(design), Folded(Net(design))).cuts { cut.is_in(result.findings.cuts) }
+    every cut in Layers(Net(design), Folded(Net(design))).cuts.all {
+      cut.is_in(result.findings.cuts)
+    }
   }
 
   claim if succeeds {
@@ -139,7 +141,7 @@ pub fn check(design: Design, hold: Str? = none) -> Report fails Refusal {
   claim if succeeds {
     every cut in result.findings.cuts {
       faces.is_face_cut(cut, Net(design), Folded(Net(design)).poses)
-        or cut.is_in(Layers(Net(design), Folded(Net(design))).cuts)
+        or cut.is_in(Layers(Net(design), Folded(Net(design))).cuts.all)
         or cut.is_in(hidden_cuts(Net(design), Folded(Net(design))))
     }
   }
@@ -227,13 +229,13 @@ fn inspect(net: Net, folded: Folded, too_big: Bool) -> Findings {
     }
   }
 
-  claim every cut in Layers(net, folded).cuts { cut.is_in(result.cuts) }
+  claim every cut in Layers(net, folded).cuts.all { cut.is_in(result.cuts) }
   claim every cut in hidden_cuts(net, folded) { cut.is_in(result.cuts) }
   claim every tangle in Layers(net, folded).tangles { result.tangles.has(tangle) }
   claim if Layers.add_tangle called { result.tangles.size > 0 }
   claim every cut in result.cuts {
     faces.is_face_cut(cut, net, folded.poses)
-      or cut.is_in(Layers(net, folded).cuts)
+      or cut.is_in(Layers(net, folded).cuts.all)
       or cut.is_in(hidden_cuts(net, folded))
   }
 
@@ -252,11 +254,11 @@ fn inspect(net: Net, folded: Folded, too_big: Bool) -> Findings {
 
   var layers = Layers(net, folded)
   face_cuts = faces.find(net, folded)
-  hidden = passages.find(net, folded, face_cuts, layers.cuts)
+  hidden = passages.find(net, folded, face_cuts, layers.cuts.all)
   tab_results = tabs.check_all(net, folded, edit layers)
   Findings {
     open_loops: loops.find(net, folded),
-    cuts: face_cuts + layers.cuts + hidden,
+    cuts: face_cuts + layers.cuts.all + hidden,
     tangles: layers.tangles,
     tabs: tab_results,
     too_big,

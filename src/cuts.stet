@@ -35,14 +35,31 @@ pub fn Cut.new(net: Net, panels: [Int], through: [Int], place: Edge) -> Cut {
   }
 }
 
-// Whether the two cuts name one pair of panels, with one of the pair on each side.
-pub fn Cut.is_like(self, other: Cut) -> Bool {
-  (share_a_name(@panels, other.panels) and share_a_name(@through, other.through))
-    or (share_a_name(@panels, other.through) and share_a_name(@through, other.panels))
-}
-
-fn share_a_name(names: [Text], others: [Text]) -> Bool { names.any(name => others.has(name)) }
-
 pub spec fn Cut.is_in(self, cuts: [Cut]) -> Bool {
   any cut in cuts { identical(cut, self) }
+}
+
+// The cuts that have been found so far, which a check asks before it adds one that may be a repeat.
+pub type CutList {
+  pub readonly all: List<Cut>,
+  pairs: Set<(Text, Text)>,  // the panels that some cut has on its two sides, both ways around
+}
+  claim @pairs.is_empty() or @all.size > 0
+
+pub fn CutList.new() -> CutList { CutList { all: [], pairs: Set() } }
+
+pub fn CutList.add(edit self, take cut: Cut) {
+  for panel in cut.panels {
+    for other in cut.through { @pairs.extend([(panel, other), (other, panel)]) }
+  }
+
+  @all.push(cut)
+}
+
+// Whether a cut between these two groups of panels would be a repeat. It would if there's one
+// already that has a panel of each group on its two sides.
+pub fn CutList.has_between(self, net: Net, panels: [Int], others: [Int]) -> Bool {
+  panels.any(panel => {
+    others.any(other => @pairs.has((net.panels[panel].name, net.panels[other].name)))
+  })
 }

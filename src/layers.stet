@@ -14,8 +14,9 @@
 // This is the second of the three checks that cuts.stet describes. Tabs use its order too.
 import vectors { vec2 }
 import extra/space
-import ./cuts { Cut }
+import ./cuts { Cut, CutList }
 import ./design { Side }
+import ./edge { Edge }
 import ./fold { Folded }
 import ./net { Net, Tab }
 import ./overlay { Overlay }
@@ -27,7 +28,7 @@ import ./tolerances { max_slope }
 pub type Layers {
   pub readonly facts: Facts,
   stacks: List<List<Overlay>>,  // for each panel, those that are flush with it or nearly so
-  pub readonly cuts: List<Cut>,
+  pub readonly cuts: CutList,
   pub readonly tangles: List<Tangle>,
 }
 
@@ -37,18 +38,18 @@ pub data Tangle { panels: List<Text> }
 
 // Whether an earlier state had the same cuts, and all of its tangles are still there.
 pub spec fn Layers.follows(self, earlier: Layers) -> Bool {
-  earlier.cuts.size == @cuts.size
+  earlier.cuts.all.size == @cuts.all.size
     and earlier.tangles.size <= @tangles.size
-    and (every i, cut in earlier.cuts { identical(@cuts[i], cut) })
+    and (every i, cut in earlier.cuts.all { identical(@cuts.all[i], cut) })
     and every i, tangle in earlier.tangles { @tangles[i] == tangle }
 }
 
 pub fn Layers.new(net: Net, folded: Folded) -> Layers {
   // No contradiction about the order of the layers goes unreported.
-  claim if Facts.learn returned false { result.cuts.size + result.tangles.size > 0 }
+  claim if Facts.learn returned false { result.cuts.all.size + result.tangles.size > 0 }
 
   stacks = List.filled_by(net.panels.size, base => overlay.stack_on(net, folded, base))
-  var layers = Layers { facts: Facts(), stacks, cuts: [], tangles: [] }
+  var layers = Layers { facts: Facts(), stacks, cuts: CutList(), tangles: [] }
   seams = Seams(net, folded)
   for seam in seams.all { layers.add_doubling(net, folded, seam) }
 
@@ -59,7 +60,7 @@ pub fn Layers.new(net: Net, folded: Folded) -> Layers {
   }
 
   for number, bend in seams.all {
-    invariant if Facts.learn returned false { layers.cuts.size > 0 }
+    invariant if Facts.learn returned false { layers.cuts.all.size > 0 }
 
     for other in seams.tree.near_after(bend.box, number) {
       layers.add_bend(net, folded, seams.all[other], bend)
@@ -129,27 +130,27 @@ fn is_on_print(folded: Folded, panel: Int, base: Int) -> Term {
 }
 
 fn Layers.add_doubling(edit self, net: Net, folded: Folded, seam: Seam) {
-  claim @cuts.size >= (old @cuts).size
-  claim if Facts.learn returned false { @cuts.size > 0 }
+  claim @cuts.all.size >= (old @cuts).all.size
+  claim if Facts.learn returned false { @cuts.all.size > 0 }
 
   if seam.turn.abs() <= 90.0 { return }
 
   [first, second] = seam.panels()
   if not @facts.learn(is_on_print(folded, second, first), seam.turn > 0.0) {
-    @add_cut(Cut(net, [second], [first], seam.stretch), is_wide: seam.is_wide())
+    @add_cut(net, [second], [first], seam.stretch, is_wide: seam.is_wide())
   }
 }
 
 fn Layers.add_beds(edit self, net: Net, folded: Folded, seam: Seam, base: Int) {
-  claim @cuts.size >= (old @cuts).size
-  claim if Facts.learn returned false { @cuts.size > 0 }
+  claim @cuts.all.size >= (old @cuts).all.size
+  claim if Facts.learn returned false { @cuts.all.size > 0 }
 
   if seam.is_wide() and seam.reversed().beds_in(net, folded, base).is_empty() { return }
 
   for Bed { place, leaves } in seam.beds_in(net, folded, base) {
     sides = leaves.map(leaf => @side_of_base(net, folded, leaf, base))
     if not @facts.learn(sides[0].differs_from(sides[1]), false) {
-      return @add_cut(Cut(net, seam.panels(), [base], place), is_wide: seam.is_wide())
+      return @add_cut(net, seam.panels(), [base], place, is_wide: seam.is_wide())
     }
   }
 }
@@ -169,8 +170,8 @@ fn Layers.side_of_base(self, net: Net, folded: Folded, leaf: Leaf, base: Int) ->
 data Spoke { leaf: Leaf, heading: Point }
 
 fn Layers.add_bend(edit self, net: Net, folded: Folded, seam: Seam, bend: Seam) {
-  claim @cuts.size >= (old @cuts).size
-  claim if Facts.learn returned false { @cuts.size > 0 }
+  claim @cuts.all.size >= (old @cuts).all.size
+  claim if Facts.learn returned false { @cuts.all.size > 0 }
 
   if seam.shares_a_panel(bend) { return }
 
@@ -185,15 +186,16 @@ fn Layers.add_bend(edit self, net: Net, folded: Folded, seam: Seam, bend: Seam) 
   (spokes, arms) = (spokes_of(seam_leaves, bend, folded), spokes_of(bend_leaves, bend, folded))
   sides = spokes.map(spoke => side_of_bend(net, folded, spoke, bend.turn, arms))
   if not @facts.learn(sides[0].differs_from(sides[1]), false) {
-    cut = Cut(net, seam.panels(), bend.panels(), bend.part(in_bend))
-    @add_cut(cut, is_wide: seam.is_wide() or bend.is_wide())
+    is_wide = seam.is_wide() or bend.is_wide()
+    @add_cut(net, seam.panels(), bend.panels(), bend.part(in_bend), is_wide)
   }
 }
 
 // A seam that spans narrow panels covers the same place as its creases do, so its cut is left out
 // if that's been reported.
-fn Layers.add_cut(edit self, take cut: Cut, is_wide: Bool) {
-  if not (is_wide and @cuts.any(known => known.is_like(cut))) { @cuts.push(cut) }
+fn Layers.add_cut(edit self, net: Net, panels: [Int], through: [Int], place: Edge, is_wide: Bool) {
+  if is_wide and @cuts.has_between(net, panels, through) { return }
+  @cuts.add(Cut(net, panels, through, place))
 }
 
 // Whether one of the leaves is too short to come out anywhere around the other seam.

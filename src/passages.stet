@@ -4,7 +4,7 @@
 // whether it joins the wall's two faces.
 import ./border { Border }
 import ./box_tree { BoxTree }
-import ./cuts { Cut }
+import ./cuts { Cut, CutList }
 import ./design { Side }
 import ./edge { Edge }
 import ./fold { Folded, Spot }
@@ -33,18 +33,18 @@ data Cell {
 // which may be the same one.
 data Passage { cells: List<Cell>, ends: List<Int> }
 
-// Leaves out a cut if one of the other checks' cuts names a panel on each side of it.
+// Leaves out a cut that repeats an earlier one, or one of the other checks'.
 pub fn find(net: Net, folded: Folded, face_cuts: [Cut], layer_cuts: [Cut]) -> List<Cut> {
-  var named = Named { pairs: Set() }, found = List<Cut>()
-  for cut in face_cuts + layer_cuts { named.add(cut) }
+  var known = CutList(), found = List<Cut>()
+  for cut in face_cuts + layer_cuts { known.add(cut) }
 
   joints = joint.of_each_panel(net, folded)
   for wall in walls.find(net, folded, joints) {
-    for passage in passages_through(net, folded, joints, wall, named) {
-      if named.has(net, passage, wall) { continue }
+    for passage in passages_through(net, folded, joints, wall, known) {
+      if passage.is_repeat(net, wall, known) { continue }
 
       cut = passage.cut(net, folded, wall)
-      named.add(cut)
+      known.add(cut)
       found.push(cut)
     }
   }
@@ -60,7 +60,7 @@ fn passages_through(
   folded: Folded,
   joints: [List<Joint>],
   wall: Wall,
-  named: Named,
+  known: CutList,
 ) -> List<Passage> {
   inner = joints_among(joints, wall.panels)
   slabs = Slabs(net, folded, wall.panels, inner)
@@ -77,7 +77,7 @@ fn passages_through(
   }
 
   suspects = passages_among(net, folded, slabs, rough)
-    .filter(passage => not named.has(net, passage, wall))
+    .filter(passage => not passage.is_repeat(net, wall, known))
     .flat_map(passage => passage.cells)
   if suspects.is_empty() { return [] }
 
@@ -214,17 +214,6 @@ fn farthest(points: [Point], from: Point) -> Point {
   points.max_by(point => (point - from).length()) else panic("a passage has corners")
 }
 
-// The pairs of panels that some cut has on its two sides.
-data Named { pairs: Set<(Text, Text)> }
-
-fn Named.add(edit self, cut: Cut) {
-  for panel in cut.panels {
-    for wall in cut.through { @pairs.extend([(panel, wall), (wall, panel)]) }
-  }
-}
-
-fn Named.has(self, net: Net, passage: Passage, wall: Wall) -> Bool {
-  Set.of(passage.cells.map(cell => cell.panel)).any(panel => {
-    wall.panels.any(other => @pairs.has((net.panels[panel].name, net.panels[other].name)))
-  })
+fn Passage.is_repeat(self, net: Net, wall: Wall, known: CutList) -> Bool {
+  known.has_between(net, Set.of(@cells.map(cell => cell.panel)).keys(), wall.panels)
 }
