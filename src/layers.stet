@@ -117,10 +117,6 @@ pub fn is_on(folded: Folded, panel: Int, base: Int, side: Side) -> Term {
   is_on_print(folded, panel, base).flipped_if(side is :reverse)
 }
 
-fn Layers.is_flush(self, net: Net, panel: Int, base: Int) -> Bool {
-  @stacks[base].any(layer => layer.panel == panel and layer.measured_side(net.allowance()) is none)
-}
-
 // Whether a panel is on the print side of a base that it lies flat against.
 fn is_on_print(folded: Folded, panel: Int, base: Int) -> Term {
   // A pair's unknown says whether the later panel is on the earlier one's print side.
@@ -158,7 +154,10 @@ fn Layers.add_beds(edit self, net: Net, folded: Folded, seam: Seam, base: Int) {
 // Whether a leaf that starts in a base's board is on its print side. One that's flush with the
 // base may drift off its plane once it's past the base's end, and that doesn't put it on a side.
 fn Layers.side_of_base(self, net: Net, folded: Folded, leaf: Leaf, base: Int) -> Term {
-  if leaf.exit_from(net, folded, base) is some(side) and not @is_flush(net, leaf.panel, base) {
+  if leaf.exit_from(net, folded, base) is some(side)
+      and not @stacks[base].any(
+        layer => layer.panel == leaf.panel and layer.is_flush(net.allowance())
+      ) {
     Term.known(side is :print)
   } else {
     is_on_print(folded, leaf.panel, base)

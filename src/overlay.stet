@@ -27,13 +27,21 @@ pub fn stack_on(net: Net, folded: Folded, base: Int) -> List<Overlay> {
     not goes_through and max(span.low, -span.high) <= touching_distance(allowance)
   })
 
-  if stack.any(overlay => overlay.measured_side(allowance) is none) { stack } else { [] }
+  if stack.any(overlay => overlay.is_flush(allowance)) { stack } else { [] }
 }
 
-// The side of the base that a panel in its stack is clear on, or none if it's flush with the base.
+// Whether some of the panel is over the base, and all of that is within the allowance of it. Their
+// positions then can't say which is on top, so that's up to the order of the layers.
+pub fn Overlay.is_flush(self, allowance: F64) -> Bool {
+  @heights(@patch) is some(span) and span.is_within(allowance)
+}
+
+// The side of the base that a panel in its stack is drawn on, or none if it's flush with the base.
 pub fn Overlay.measured_side(self, allowance: F64) -> Side? {
+  if @is_flush(allowance) { return none }
+
   span = try @heights(@patch)
-  if span.is_within(allowance) { none } else if span.middle() > 0.0 { :print } else { :reverse }
+  if span.middle() > 0.0 { :print } else { :reverse }
 }
 
 fn are_parallel(folded: Folded, a: Int, b: Int) -> Bool {

@@ -100,7 +100,8 @@ pub fn check_all(net: Net, folded: Folded, edit layers: Layers) -> List<TabResul
   overlays = net.tabs.map(tab => Overlay(net, folded, tab.panel, tab.target))
   var flush = List<Tab>()
   for i, tab in net.tabs {
-    if measured_facing(net, tab, overlays[i]) is :correct and is_flush(net, tab, overlays[i]) {
+    if measured_facing(net, tab, overlays[i]) is :correct
+        and overlays[i].is_flush(net.allowance()) {
       flush.push(tab)
     }
   }
@@ -179,7 +180,7 @@ fn facing_of(net: Net, folded: Folded, layers: Layers, tab: Tab, over: Overlay) 
   claim if result is :correct { faces_its_side(over, tab, net.thickness) }
 
   facing = measured_facing(net, tab, over)
-  is_up_to_layers = facing is :correct and is_flush(net, tab, over)
+  is_up_to_layers = facing is :correct and over.is_flush(net.allowance())
   if is_up_to_layers and not layers.is_glued(folded, tab) { :behind } else { facing }
 }
 
@@ -191,10 +192,6 @@ fn measured_facing(net: Net, tab: Tab, over: Overlay) -> Facing {
 
   is_glue_toward = over.pose.normal().z * tab.glue_side.sign * tab.target_side.sign < -edge_on
   if is_glue_toward { :correct } else { :turned_away }
-}
-
-fn is_flush(net: Net, tab: Tab, over: Overlay) -> Bool {
-  heights_of(net, tab, over).is_within(net.allowance()) and not over.patch.is_empty()
 }
 
 // Settles the order of the layers wherever that's still open and matters to a tab. Each tab in turn
