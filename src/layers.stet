@@ -82,7 +82,7 @@ pub fn Layers.glue(edit self, net: Net, folded: Folded, tabs: [Tab]) {
   // Deducing takes in every stack, so it's done for as many tabs at once as will go together.
   var facts = @facts
   for tab in tabs {
-    _ = facts.learn(is_on(folded, tab.panel, tab.target, tab.target_side), true)
+    facts.presume(is_on(folded, tab.panel, tab.target, tab.target_side), true)
   }
 
   if deduce(net, folded, @stacks, edit facts).all(panels => @is_tangled(net, panels)) {
@@ -100,7 +100,7 @@ pub fn Layers.is_glued(self, folded: Folded, tab: Tab) -> Bool {
 // All that would be known if an open question had this answer, or none if that makes a tangle.
 pub fn Layers.supposing(self, net: Net, folded: Folded, question: Term, answer: Bool) -> Facts? {
   var facts = @facts
-  _ = facts.learn(question, answer)
+  facts.presume(question, answer)
   if deduce(net, folded, @stacks, edit facts).is_empty() { facts } else { none }
 }
 
@@ -108,7 +108,7 @@ pub fn Layers.supposing(self, net: Net, folded: Folded, question: Term, answer: 
 pub fn Layers.choose(edit self, net: Net, folded: Folded, question: Term, answer: Bool) {
   claim @follows(old self)
 
-  _ = @facts.learn(question, answer)
+  @facts.presume(question, answer)
   @settle(net, folded)
 }
 
@@ -238,7 +238,7 @@ fn Layers.add_measured(edit self, net: Net, folded: Folded) {
   for base, stack in @stacks {
     for layer in stack {
       side = layer.measured_side(net.allowance()) else continue
-      @facts.presume(is_on(folded, layer.panel, base, side))
+      @facts.presume(is_on(folded, layer.panel, base, side), true)
     }
   }
 }

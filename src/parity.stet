@@ -35,20 +35,23 @@ pub fn Facts.value_of(self, term: Term) -> Bool? {
   if rest.unknowns.is_empty() { rest.constant } else { none }
 }
 
-// Records a term's value. If that contradicts the facts, it changes nothing and returns false.
+// Records a value that a term must have. If that contradicts the facts, it changes nothing and
+// returns false, which the caller has to report. The claims in layers.stet hold it to that.
 pub fn Facts.learn(edit self, term: Term, value: Bool) -> Bool {
   claim result or identical(self, old self)
 
+  @record(term, value)
+}
+
+// Records a value that a term is to have if the facts leave that open. A contradiction is no fault
+// here, so this doesn't call `learn`, which those claims would take for one that went unreported.
+pub fn Facts.presume(edit self, term: Term, value: Bool) { _ = @record(term, value) }
+
+fn Facts.record(edit self, term: Term, value: Bool) -> Bool {
   rest = @reduced(term.flipped_if(value))
   highest = rest.unknowns.last() else return not rest.constant
   @by_highest[highest] = rest
   true
-}
-
-// Records that a term is true, if the facts leave that open.
-pub fn Facts.presume(edit self, term: Term) {
-  rest = @reduced(term.flipped_if(true))
-  if rest.unknowns.last() is some(highest) { @by_highest[highest] = rest }
 }
 
 // An equal term, whose highest unknown is one that no fact is filed under.
