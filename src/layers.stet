@@ -72,14 +72,26 @@ pub fn Layers.new(net: Net, folded: Folded) -> Layers {
   layers
 }
 
-// Puts each tab on its side of a target that it's flush with, unless what's known and the tabs
-// before it leave the layers no such order.
-pub fn Layers.glue(edit self, net: Net, folded: Folded, tabs: [Tab]) {
+// Takes the positions of some tabs that are flush with their targets, and puts each on the side
+// that it names. Returns those that it can't, since what's known and the tabs before them leave the
+// layers no such order.
+pub fn Layers.glue(edit self, net: Net, folded: Folded, numbers: [Int]) -> List<Int> {
+  claim @follows(old self)
+  claim every number in result { numbers.has(number) }
+  claim every number in numbers {
+    result.has(number) == not @is_glued(folded, net.tabs[number])
+  }
+
+  @glue_those_that_fit(net, folded, numbers.map(number => net.tabs[number]))
+  numbers.filter(number => not @is_glued(folded, net.tabs[number]))
+}
+
+// Deducing takes in every stack, so it's done for as many tabs at once as will go together.
+fn Layers.glue_those_that_fit(edit self, net: Net, folded: Folded, tabs: [Tab]) {
   claim @follows(old self)
 
   if tabs.is_empty() { return }
 
-  // Deducing takes in every stack, so it's done for as many tabs at once as will go together.
   var facts = @facts
   for tab in tabs {
     facts.presume(is_on(folded, tab.panel, tab.target, tab.target_side), true)
@@ -88,11 +100,12 @@ pub fn Layers.glue(edit self, net: Net, folded: Folded, tabs: [Tab]) {
   if deduce(net, folded, @stacks, edit facts).all(panels => @is_tangled(net, panels)) {
     @facts = facts
   } else if tabs.size > 1 {
-    @glue(net, folded, tabs[..tabs.size / 2])
-    @glue(net, folded, tabs[tabs.size / 2..])
+    @glue_those_that_fit(net, folded, tabs[..tabs.size / 2])
+    @glue_those_that_fit(net, folded, tabs[tabs.size / 2..])
   }
 }
 
+// Whether a tab is known to be on the side of its target that it names.
 pub fn Layers.is_glued(self, folded: Folded, tab: Tab) -> Bool {
   @facts.value_of(is_on(folded, tab.panel, tab.target, tab.target_side)) == true
 }

@@ -98,61 +98,69 @@ pub fn check_all(net: Net, folded: Folded, edit layers: Layers) -> List<TabResul
   }
 
   overlays = net.tabs.map(tab => Overlay(net, folded, tab.panel, tab.target))
-  var flush = List<Tab>()
-  for i, tab in net.tabs {
+  facings = glue_all(net, folded, edit layers, overlays)
+  covers = covers_of(net, folded, overlays, facings)
+  clear_the_way(net, folded, edit layers, overlays, covers)
+
+  List.filled_by(net.tabs.size, i => {
+    result_for(net, net.tabs[i], overlays[i], facings[i], in_the_way(covers[i], layers.facts))
+  })
+}
+
+// Returns how each tab faces its target. That's measured, except that a tab which is flush with its
+// target is behind it if the layers have no order that puts it on its own side.
+fn glue_all(net: Net, folded: Folded, edit layers: Layers, overlays: [Overlay]) -> List<Facing> {
+  proved require overlays.size == net.tabs.size
+  claim layers.follows(old layers)
+  claim result.size == net.tabs.size
+  claim every i, tab in net.tabs {
+    if result[i] is :correct { faces_its_side(overlays[i], tab, net.thickness) }
+  }
+
+  claim every i, tab in net.tabs {
     if measured_facing(net, tab, overlays[i]) is :correct
-        and overlays[i].is_flush(net.allowance()) {
-      flush.push(tab)
+        and overlays[i].is_flush(net.allowance())
+        and not layers.is_glued(folded, tab) {
+      result[i] is :behind
     }
   }
 
-  layers.glue(net, folded, flush)
+  var facings = List.filled_by(net.tabs.size, i => measured_facing(net, net.tabs[i], overlays[i]))
+  flush = List
+    .filled_by(net.tabs.size, i => i)
+    .filter(i => facings[i] is :correct and overlays[i].is_flush(net.allowance()))
+  unglued = layers.glue(net, folded, flush)
+  for i in unglued { facings[i] = :behind }
+  facings
+}
 
-  var facings = List<Facing>()
-  for i, tab in net.tabs {
-    invariant facings.size == i
-    invariant every j in 0..i {
-      if facings[j] is :correct { faces_its_side(overlays[j], net.tabs[j], net.thickness) }
-    }
-
-    facings.push(facing_of(net, folded, layers, tab, overlays[i]))
-  }
-
-  covers = List.filled_by(net.tabs.size, i => {
+// What may be in each tab's way. Nothing is, for one that's on the wrong side already.
+fn covers_of(
+  net: Net,
+  folded: Folded,
+  overlays: [Overlay],
+  facings: [Facing],
+) -> List<List<Cover>> {
+  List.filled_by(net.tabs.size, i => {
     if facings[i] is :correct {
       cover.candidates(net, folded, net.tabs[i], overlays[i])
     } else {
       List<Cover>()
     }
   })
-
-  clear_the_way(net, folded, edit layers, overlays, covers)
-
-  var results = List<TabResult>()
-  for i, tab in net.tabs {
-    invariant results.size == i
-    invariant every j in 0..i {
-      results[j].panel == net.panels[net.tabs[j].panel].name
-        and results[j].target == net.panels[net.tabs[j].target].name
-        and results[j].is_judged_by(
-          net.tabs[j].target_side,
-          net.tabs[j].max_gap,
-          net.tabs[j].min_overlap,
-        )
-    }
-
-    invariant every j in 0..i {
-      if results[j].misses.is_empty() { is_in_place(overlays[j], net.tabs[j], net.thickness) }
-    }
-
-    fit = measure(net, tab, overlays[i], facings[i], in_the_way(covers[i], layers.facts))
-    results.push(result_for(net, tab, fit))
-  }
-
-  results
 }
 
-fn result_for(net: Net, tab: Tab, take fit: Fit) -> TabResult {
+// Measures a tab and judges it. The covers are those that are in its way.
+fn result_for(net: Net, tab: Tab, over: Overlay, facing: Facing, covers: [Cover]) -> TabResult {
+  claim result.panel == net.panels[tab.panel].name and result.target == net.panels[tab.target].name
+  claim result.is_judged_by(tab.target_side, tab.max_gap, tab.min_overlap)
+  claim if result.misses.is_empty() {
+    facing is :correct
+      and result.fit.gap <= tab.max_gap
+      and is_within_gap(over, result.fit.gap, net.thickness)
+  }
+
+  fit = measure(net, tab, over, facing, covers)
   misses = judge(tab, fit)
   TabResult {
     panel: net.panels[tab.panel].name,
@@ -172,16 +180,6 @@ fn judge(tab: Tab, fit: Fit) -> List<Miss> {
   if not (fit.gap <= tab.max_gap) { misses.push(:too_far) }
   if not (fit.overlap >= tab.min_overlap) { misses.push(:too_little_overlap) }
   misses
-}
-
-// How a tab faces its target, once the layers have been glued.
-fn facing_of(net: Net, folded: Folded, layers: Layers, tab: Tab, over: Overlay) -> Facing {
-  claim if Layers.is_glued returned false { result is :behind }
-  claim if result is :correct { faces_its_side(over, tab, net.thickness) }
-
-  facing = measured_facing(net, tab, over)
-  is_up_to_layers = facing is :correct and over.is_flush(net.allowance())
-  if is_up_to_layers and not layers.is_glued(folded, tab) { :behind } else { facing }
 }
 
 // How a tab faces its target, as far as their positions say.
