@@ -1,6 +1,6 @@
 import random
 import vectors { vec2 }
-import ./drawing { anywhere }
+import ./helpers/designs { anywhere }
 
 test "an arc is followed closely and the right way, however it's given" {
   var rng = random.new(1)

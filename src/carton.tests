@@ -1,6 +1,6 @@
 import vectors { vec3 }
 import ./design { Degrees, Direction, Length, Position, Side }
-import ./drawing { Angle, bend, comb, glue, letter, strip, turned }
+import ./helpers/designs { Angle, bend, comb, glue, letter, strip, turned }
 
 type Square = Int where 0 <= it <= 8
 

@@ -3,7 +3,7 @@ import random { Rng }
 import vectors { vec2 }
 import ./carton
 import ./design { Crease, Design, Panel }
-import ./drawing { any_way, anywhere, bend, many_ways, rectangle }
+import ./helpers/designs { any_way, anywhere, bend, many_ways, rectangle }
 import ./patch { Point }
 
 // A strip of narrow panels, which flat creases may also divide into rows.

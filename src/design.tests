@@ -1,4 +1,4 @@
-import ./drawing { strip }
+import ./helpers/designs { strip }
 
 const two_panels = `{"thickness": 0.4, "panels": [{"name": "a", "outline": [[0, 0], [10, 0], [10, 20], [0, 20]]}, {"name": "b", "outline": [[10, 0], [15, 0], [15, 20], [10, 20]]}], "creases": [{"between": ["a", "b"], "angle": 90, "direction": "mountain"}]}`
 

@@ -1,9 +1,9 @@
 import random
 import ./carton { Report }
-import ./drafting {
+import ./helpers/designs { bend, corners, rectangle }
+import ./helpers/dxf_files {
   arc, circle, file, four_labels, groups, label, line, muddled, polyline, sleeve, traced, upright,
 }
-import ./drawing { bend, corners, rectangle }
 
 const bad_sleeve: [u8] = embed "../examples/bad-sleeve.json"
 const tuck_box: [u8] = embed "../examples/tuck-box.json"

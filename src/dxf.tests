@@ -1,4 +1,4 @@
-import ./drafting { circle, file, groups, label, line, polyline, section }
+import ./helpers/dxf_files { circle, file, groups, label, line, polyline, section }
 
 fn sample() -> Text {
   polyline("cut", [(0, 0), (9, 0), (0, 9)])
@@ -102,8 +102,8 @@ test "an entity on the three layers that can't be used is refused" {
 test "arcs, circles and bulges are read as curves" {
   (entity, left, right) = each(
     (circle(12, 20, 5), 7.0, 17.0),
-    (drafting.arc(12, 20, 5, 90, 270), 7.0, 12.0),
-    (drafting.arc(12, 20, 5, 270, 90), 12.0, 17.0),
+    (dxf_files.arc(12, 20, 5, 90, 270), 7.0, 12.0),
+    (dxf_files.arc(12, 20, 5, 270, 90), 12.0, 17.0),
     (polyline("cut", [(12, 15), (12, 25)]) + groups("42 1"), 7.0, 12.0),
     (groups("0 LWPOLYLINE 8 cut 10 12 20 25 42 -1 10 12 20 15"), 12.0, 17.0),
   )
@@ -112,7 +112,7 @@ test "arcs, circles and bulges are read as curves" {
 }
 
 test "a curve with no size, or that leaves the sheet, is refused" {
-  expect flaw_in(file(each(circle(0, 0, 0), circle(0, 0, -1), drafting.arc(0, 0, 1, 30, 30))))
+  expect flaw_in(file(each(circle(0, 0, 0), circle(0, 0, -1), dxf_files.arc(0, 0, 1, 30, 30))))
     == :no_size
   expect flaw_in(file(circle(0, 999_999, 2))) == :out_of_range
 }

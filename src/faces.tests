@@ -4,7 +4,7 @@ import extra/space { Affine, Mat3 }
 import extra/space/shapes
 import ./carton { Placed }
 import ./design { Design, Position }
-import ./drawing { corners, letter, patchwork, scrambled, strip, turned }
+import ./helpers/designs { corners, letter, patchwork, scrambled, strip, turned }
 
 fn cuts_in(design: Design) -> List<Cut> { carton.check(design).findings.cuts }
 

@@ -3,7 +3,7 @@ import random
 import vectors { vec3 }
 import ./carton { Placed, Triple }
 import ./design { Design, Panel }
-import ./drawing { corners, patchwork, scrambled }
+import ./helpers/designs { corners, patchwork, scrambled }
 
 // Positions are reported to a millionth of a millimeter.
 const error = 1e-5

@@ -4,7 +4,7 @@ import random { Rng }
 import vectors { Vec3, vec3 }
 import ./carton { Placed, Triple }
 import ./design { Design, Panel, Position, Side, Tab }
-import ./drawing { anywhere, bend, random_outline, rectangle, scrambled }
+import ./helpers/designs { anywhere, bend, random_outline, rectangle, scrambled }
 import ./tabs { Facing }
 
 type Spot = Vec3<F64>
@@ -204,7 +204,7 @@ test "a hem of any outline takes from a tab's overlap just what it covers" {
     drawn.panels[0] = rectangle("target", -49, -40, 49, 100)
     drawn.panels.push(random_panel(edit rng, "hem", 30, ((x, y)) => (-49.0 - x, y)))
     drawn.creases.push(bend("target", "hem", if is_inside { 180.0 } else { -180.0 }))
-    drawn.tabs = [Tab { ..drawing.glue("tab", :reverse, "target", :print), max_gap: 0.4 }]
+    drawn.tabs = [Tab { ..designs.glue("tab", :reverse, "target", :print), max_gap: 0.4 }]
 
     design = scrambled(edit rng, drawn)
     tab = placed(design, "tab")
@@ -233,7 +233,7 @@ test "a hem that's open by any angle takes from a tab's overlap just what's unde
     drawn.panels[0] = rectangle("target", -49, -40, 49, 100)
     drawn.panels.push(random_panel(edit rng, "hem", 30, ((x, y)) => (-49.0 - x, y)))
     drawn.creases.push(bend("target", "hem", if is_inside { angle } else { -angle }))
-    drawn.tabs = [drawing.glue("tab", :reverse, "target", :print)]
+    drawn.tabs = [designs.glue("tab", :reverse, "target", :print)]
 
     design = scrambled(edit rng, drawn)
     (tab, hem) = (placed(design, "tab"), placed(design, "hem"))

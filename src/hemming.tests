@@ -2,7 +2,7 @@
 import random { Rng }
 import ./carton
 import ./design { Design, Panel, Position }
-import ./drawing { any_way, anywhere, bend, letter, many_ways, rectangle }
+import ./helpers/designs { any_way, anywhere, bend, letter, many_ways, rectangle }
 
 // The hem covers half of the floor, and its prop starts where near and far meet the floor.
 fn hemmed(loop_error: F64, prop_angle: F64) -> Design {

@@ -1,7 +1,7 @@
 import random
 import ./carton
 import ./design { Design }
-import ./drawing { anywhere, bend, corners, letter, rectangle, scrambled, strip, turned }
+import ./helpers/designs { anywhere, bend, corners, letter, rectangle, scrambled, strip, turned }
 
 fn cuts_in(design: Design) -> List<Cut> { carton.check(design).findings.cuts }
 

@@ -1,7 +1,7 @@
 import random
 import ./carton
 import ./design { Design, Panel, Position }
-import ./drawing { Angle, anywhere, bend, comb, letter, rectangle, scrambled, turned }
+import ./helpers/designs { Angle, anywhere, bend, comb, letter, rectangle, scrambled, turned }
 import ./numbers { rounded }
 
 fn open_loops(design: Design, hold: Str) -> List<OpenLoop> {

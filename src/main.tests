@@ -1,7 +1,7 @@
 // These tests run the real main on a simulated machine.
 import server/scenarios { CommandResult, run_command, write_file }
-import ./drafting { file, groups, label, polyline, sleeve, upright }
-import ./drawing { bend, corners, glue, strip }
+import ./helpers/designs { bend, corners, glue, strip }
+import ./helpers/dxf_files { file, groups, label, polyline, sleeve, upright }
 
 fn with_tool(scene: fn()) {
   corner = json.encode(strip([10.0, 5.0], [90.0]))
@@ -393,7 +393,7 @@ fn run_on_dieline(entities: Str, creases: [design.Crease]) -> CommandResult {
 }
 
 test "a stray entry, a repeated one or a drawing with no label exits with 2" with scenarios {
-  lines = polyline("cut", corners(0, 0, 80, 100)) + drafting.line("crease", (50, 0), (50, 100))
+  lines = polyline("cut", corners(0, 0, 80, 100)) + dxf_files.line("crease", (50, 0), (50, 100))
   card = lines + label("a", 25, 50) + label("b", 65, 50)
   with_tool(() => {
     expect run_on_dieline(card, [bend("b", "c", 90)])

@@ -2,7 +2,7 @@
 import random { Rng }
 import ./carton
 import ./design { Design, Panel, Position }
-import ./drawing { any_way, anywhere, bend, corners, letter, many_ways, rectangle }
+import ./helpers/designs { any_way, anywhere, bend, corners, letter, many_ways, rectangle }
 
 // The prop comes straight down on the point where a, b, c and d meet, and reaches it at x = 156.
 fn tongue(width: F64, end: F64) -> Design {

@@ -2,7 +2,7 @@ import random { Rng }
 import vectors { vec2 }
 import extra/space { direction_from_degrees }
 import ./arc
-import ./drawing { anywhere }
+import ./helpers/designs { anywhere }
 
 fn spot(edit rng: Rng, size: F64) -> Point {
   vec2(anywhere(edit rng, 0, size), anywhere(edit rng, 0, size))

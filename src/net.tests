@@ -1,5 +1,5 @@
 import random { Rng }
-import ./drawing { anywhere, bend, corners, glue, rectangle, scrambled, strip, turned }
+import ./helpers/designs { anywhere, bend, corners, glue, rectangle, scrambled, strip, turned }
 
 fn refusal(design: Design) -> Text {
   _ = Net(design) catch e { return "{e}" }

@@ -2,8 +2,8 @@
 import random { Rng }
 import ./carton
 import ./design { Design, Panel, Position, Side, Tab }
-import ./drawing { bend, corners, letter, rectangle, scrambled }
-import ./stacking { orders }
+import ./helpers/designs { bend, corners, letter, rectangle, scrambled }
+import ./helpers/stacks { orders }
 import ./tabs { Miss }
 
 fn tab(panel: Str, glue_side: Side, target: Str, target_side: Side) -> Tab {

@@ -2,7 +2,7 @@
 import random
 import ./carton
 import ./design { Design, Panel, Position }
-import ./drawing { any_way, anywhere, bend, corners, many_ways, turned }
+import ./helpers/designs { any_way, anywhere, bend, corners, many_ways, turned }
 
 const tuck_box: [u8] = embed "../examples/tuck-box.json"
 

@@ -4,9 +4,9 @@ import ./carton
 import ./cuts { Cut }
 import ./design { Crease, Design, Panel, Plan, Position }
 import ./dieline
-import ./drafting { file, label, polyline }
-import ./drawing { anywhere, bend, corners, rectangle, to_two_decimals, turned }
 import ./dxf
+import ./helpers/designs { anywhere, bend, corners, rectangle, to_two_decimals, turned }
+import ./helpers/dxf_files { file, label, polyline }
 import ./net { Net, Refusal }
 
 fn with_line(take design: Design, from: Position, to: Position) -> Design {

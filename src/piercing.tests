@@ -2,7 +2,7 @@
 import random { Rng }
 import ./carton
 import ./design { Design, Panel, Position }
-import ./drawing { anywhere, bend, corners, rectangle, scrambled, strip }
+import ./helpers/designs { anywhere, bend, corners, rectangle, scrambled, strip }
 
 // A wall and a top hold a prop, which comes straight down on the floor at (30, 10) or near it.
 data Piercing {

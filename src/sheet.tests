@@ -1,6 +1,6 @@
 import vectors { vec2 }
-import ./drafting { circle, file, label, line, polyline, sleeve, sleeve_outline, upright }
-import ./drawing { corners }
+import ./helpers/designs { corners }
+import ./helpers/dxf_files { circle, file, label, line, polyline, sleeve, sleeve_outline, upright }
 
 fn sheet_of(entities: Str) -> Sheet { Sheet(dxf.parse(file(entities))) }
 
@@ -106,13 +106,13 @@ test "a cut may cross a crease, leave it at a sharp angle or be tangent to it" {
 }
 
 test "a short piece of a tangent curve doesn't run along a crease, but a nearly straight arc does" {
-  expect refusal_of(sleeve() + drafting.arc(45, 10, 5, 0, 3) + drafting.arc(45, 10, 5, 3, 90))
+  expect refusal_of(sleeve() + dxf_files.arc(45, 10, 5, 0, 3) + dxf_files.arc(45, 10, 5, 3, 90))
     is none
 
-  bowed = drafting.groups("0 LWPOLYLINE 8 cut 10 50 20 10 42 0.0008 10 50 20 30")
+  bowed = dxf_files.groups("0 LWPOLYLINE 8 cut 10 50 20 10 42 0.0008 10 50 20 30")
   expect sheet_of(sleeve() + bowed) fails Refusal { mistake: :along_cut, .. }
 }
 
 test "a curved slit is listed in one piece" {
-  expect sheet_of(sleeve() + drafting.arc(20, 20, 5, 90, 270)).panels[0].slits.size == 1
+  expect sheet_of(sleeve() + dxf_files.arc(20, 20, 5, 90, 270)).panels[0].slits.size == 1
 }

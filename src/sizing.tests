@@ -2,9 +2,9 @@ import random
 import ./carton { Findings, Report }
 import ./design { Design }
 import ./dieline
-import ./drafting { circle, file, label }
-import ./drawing { anywhere, bend, corners, patchwork, rectangle, scrambled }
 import ./dxf
+import ./helpers/designs { anywhere, bend, corners, patchwork, rectangle, scrambled }
+import ./helpers/dxf_files { circle, file, label }
 
 const tuck_box: [u8] = embed "../examples/tuck-box.json"
 const bad_sleeve: [u8] = embed "../examples/bad-sleeve.json"

@@ -1,7 +1,7 @@
 // Slits that only a dieline can draw: in the middle of a panel, and along a crease.
 import ./carton
 import ./design { Design }
-import ./drawing { bend, corners, rectangle, strip }
+import ./helpers/designs { bend, corners, rectangle, strip }
 import ./net { Refusal }
 
 // The tongue d comes down through a, from (20, 5) to (20, 15).

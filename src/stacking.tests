@@ -3,7 +3,8 @@
 import random { Rng }
 import ./carton
 import ./design { Design, Side, Tab }
-import ./drawing { letter, scrambled, strip }
+import ./helpers/designs { letter, scrambled, strip }
+import ./helpers/stacks { orders }
 
 // A panel as it's seen from the side, in cells of 10 mm. The even ones have their print side up.
 data Layer { start: Int, end: Int }
@@ -23,14 +24,6 @@ fn layers_of(widths: [Int]) -> List<Layer> {
   }
 
   layers
-}
-
-// Every way to give the layers different heights.
-pub fn orders(count: Int) -> List<List<Int>> {
-  if count == 0 { return [[]] }
-  orders(count - 1).flat_map(order => {
-    List.filled_by(count, at => order[..at] + [count - 1] + order[at..])
-  })
 }
 
 fn is_between(heights: [Int], layer: Int, a: Int, b: Int) -> Bool {

@@ -4,7 +4,7 @@
 import random { Rng }
 import ./carton
 import ./design { Design }
-import ./drawing { scrambled, strip, turned }
+import ./helpers/designs { scrambled, strip, turned }
 
 // One cell of the grid, in nudges.
 const cell = 100

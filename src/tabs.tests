@@ -1,7 +1,7 @@
 import random
 import ./carton
 import ./design { Design }
-import ./drawing {
+import ./helpers/designs {
   anywhere, bend, corners, glue, letter, moved, rectangle, scrambled, strip, turned,
 }
 

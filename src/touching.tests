@@ -2,7 +2,9 @@
 import random { Rng }
 import ./carton
 import ./design { Design, Panel, Position }
-import ./drawing { bend, corners, moved, random_outline, rectangle, scrambled, tenths, turned }
+import ./helpers/designs {
+  bend, corners, moved, random_outline, rectangle, scrambled, tenths, turned,
+}
 
 // Names what passes through what, if that's all that's wrong.
 fn cuts_in(design: Design) -> List<List<Text>> {

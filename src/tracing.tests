@@ -5,11 +5,11 @@ import extra/space { direction_from_degrees }
 import ./arc
 import ./carton { Findings }
 import ./design { Design, Plan, Position }
-import ./dicing { diced, random_blocks, whole }
 import ./dieline
-import ./drafting { file, muddled, traced }
-import ./drawing { any_way, anywhere, glue, patchwork, strip }
 import ./dxf { Drawing, Line }
+import ./helpers/blocks { diced, random_blocks, whole }
+import ./helpers/designs { any_way, anywhere, glue, patchwork, strip }
+import ./helpers/dxf_files { file, muddled, traced }
 import ./net { Net, Refusal, point }
 import ./patch { Point }
 

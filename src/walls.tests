@@ -1,7 +1,7 @@
 // The walls that are tried have to stay few, since each is compared with all that's near it.
 import random { Rng }
 import ./design { Design, Panel, Position }
-import ./drawing { anywhere, bend, rectangle, scrambled }
+import ./helpers/designs { anywhere, bend, rectangle, scrambled }
 
 // A round tub in `count` facets that are 5 mm wide, with a base and a lid on any of them.
 fn random_tub(edit rng: Rng, count: Int) -> Design {

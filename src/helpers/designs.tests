@@ -1,6 +1,6 @@
 // Short ways for tests to draw a design.
 import random { Rng }
-import ./design { Crease, Design, Panel, Position, Side, Tab }
+import ../design { Crease, Design, Panel, Position, Side, Tab }
 
 pub fn corners(x: F64, y: F64, width: F64, height: F64) -> List<Position> {
   [(x, y), (x + width, y), (x + width, y + height), (x, y + height)]

@@ -1,11 +1,11 @@
 // Short ways for tests to write a DXF file.
 import random { Rng }
 import extra/space { direction_from_degrees }
-import ./design { Design, Position }
-import ./drawing { anywhere }
-import ./dxf { Drawing, Line }
-import ./net { Net }
-import ./patch { Point }
+import ../design { Design, Position }
+import ../dxf { Drawing, Line }
+import ../net { Net }
+import ../patch { Point }
+import ./designs { anywhere }
 
 // Puts each of the words on a line of its own.
 pub fn groups(words: Str) -> Text { words.replace(" ", "\n") + "\n" }
