@@ -1,10 +1,10 @@
 import vectors { vec3 }
 import ./design { Degrees, Direction, Length, Position, Side }
 import ./helpers/designs { Angle, bend, comb, glue, letter, strip, turned }
+import ./helpers/examples { tuck_box }
+import ./helpers/reports { names_of, spot }
 
 type Square = Int where 0 <= it <= 8
-
-fn spot(triple: Triple) -> Spot { vec3(triple.0, triple.1, triple.2) }
 
 fn Placed.center(self) -> Spot { (spot(@outline[0]) + spot(@outline[2])) / 2.0 }
 
@@ -63,8 +63,6 @@ test "each crease stays joined, and turns as it was told to" (
   }
 }
 
-const tuck_box: [u8] = embed "../examples/tuck-box.json"
-
 test "a real carton is sound, with or without its thickness" {
   box = Design { ..design.parse(tuck_box), thickness: each(0.0, 0.4, 3.0) }
   expect check(box, each("front", "seam", "lid", "floor flap")).findings.is_sound()
@@ -76,7 +74,7 @@ test "a dust flap that's too long cuts through the far wall" {
   expect check(box).findings.cuts.is_empty()  // So far it only lies across that wall's top edge.
 
   box.creases[6].angle = 100
-  expect check(box).findings.cuts.map(cut => cut.panels + cut.through).has(["right dust", "left"])
+  expect names_of(check(box).findings.cuts).has(["right dust", "left"])
 }
 
 test "a tapered tray that's drawn to a hundredth of a millimeter is sound" (degrees: u8) {

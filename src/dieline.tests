@@ -4,9 +4,7 @@ import ./helpers/designs { bend, corners, rectangle }
 import ./helpers/dxf_files {
   arc, circle, file, four_labels, groups, label, line, muddled, polyline, sleeve, traced, upright,
 }
-
-const bad_sleeve: [u8] = embed "../examples/bad-sleeve.json"
-const tuck_box: [u8] = embed "../examples/tuck-box.json"
+import ./helpers/examples { bad_sleeve, tuck_box }
 
 fn bare() -> Plan { Plan { thickness: 0.4 } }
 
@@ -93,16 +91,17 @@ fn tongue() -> Text {
     + four_labels()
 }
 
-fn cuts_in(report: Report) -> List<Text> {
+// Each cut's panels and its two ends, whichever way around the report has those.
+fn cut_places(report: Report) -> List<Text> {
   report.findings.cuts.map(
     cut => "{cut.panels.join("-")} {cut.through.join("-")} {[cut.from, cut.to].sorted_by(end => end)}"
   )
 }
 
 test "a tongue goes through a slit that's long enough" {
-  expect cuts_in(check(tongue(), bare())) == ["prop base [(10, 30), (10, 50)]"]
+  expect cut_places(check(tongue(), bare())) == ["prop base [(10, 30), (10, 50)]"]
   expect check(tongue() + line("cut", (10, 20), (10, 60)), bare()).findings.is_sound()
-  expect cuts_in(check(tongue() + line("cut", (10, 35), (10, 60)), bare()))
+  expect cut_places(check(tongue() + line("cut", (10, 35), (10, 60)), bare()))
     == ["prop base [(10, 30), (10, 35)]"]
 }
 

@@ -3,10 +3,9 @@ import vectors { vec3 }
 import extra/space { Affine, Mat3 }
 import extra/space/shapes
 import ./carton { Placed }
-import ./design { Design, Position }
+import ./design { Design }
 import ./helpers/designs { corners, letter, patchwork, scrambled, strip, turned }
-
-fn cuts_in(design: Design) -> List<Cut> { carton.check(design).findings.cuts }
+import ./helpers/reports { cuts_in, spot }
 
 // The strip curls around, so that d comes straight down on a at x = 20, and goes `depth` past it.
 fn curl(depth: F64) -> Design { strip([30.0, 10.0, 10.0, 10.0 + depth], [90.0, 90.0, 90.0]) }
@@ -139,8 +138,6 @@ test "concave panels at any angle cross just when the plain model says so" {
 
   expect 500 < crossed < 4500
 }
-
-fn spot(triple: carton.Triple) -> fold.Spot { vec3(triple.0, triple.1, triple.2) }
 
 // The least distance between two straight edges. That's from an end of one, unless they pass each
 // other between their ends.

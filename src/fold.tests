@@ -1,14 +1,13 @@
 // Measures the positions in a report against the drawing, with none of the code that folds it.
 import random
 import vectors { vec3 }
-import ./carton { Placed, Triple }
+import ./carton { Placed }
 import ./design { Design, Panel }
 import ./helpers/designs { corners, patchwork, scrambled }
+import ./helpers/reports { spot }
 
 // Positions are reported to a millionth of a millimeter.
 const error = 1e-5
-
-fn spot(triple: Triple) -> Spot { vec3(triple.0, triple.1, triple.2) }
 
 // Each corner of a panel and of its holes, as it's drawn and as it's placed.
 fn corners_of(panel: Panel, placed: Placed) -> List<(Spot, Spot)> {

@@ -2,17 +2,16 @@
 // starts from the positions in the report, with the target held, and shares no code with the check.
 import random { Rng }
 import vectors { Vec3, vec3 }
-import ./carton { Placed, Triple }
+import ./carton { Placed }
 import ./design { Design, Panel, Position, Side, Tab }
 import ./helpers/designs { anywhere, bend, random_outline, rectangle, scrambled }
+import ./helpers/reports { spot }
 import ./tabs { Facing }
 
 type Spot = Vec3<F64>
 
 // An edge that has board on its left, as seen from above.
 data Border { from: Spot, to: Spot }
-
-fn spot(triple: Triple) -> Spot { vec3(triple.0, triple.1, triple.2) }
 
 fn borders_of(panel: Placed) -> List<Border> {
   var borders = List<Border>()

@@ -3,6 +3,7 @@ import random { Rng }
 import ./carton
 import ./design { Design, Panel, Position }
 import ./helpers/designs { any_way, anywhere, bend, letter, many_ways, rectangle }
+import ./helpers/reports { cuts_in, names_of }
 
 // The hem covers half of the floor, and its prop starts where near and far meet the floor.
 fn hemmed(loop_error: F64, prop_angle: F64) -> Design {
@@ -32,9 +33,7 @@ test "a hem doesn't cut its floor beside a loop that's a little off" {
 }
 
 test "a prop that goes down from the same hem does" {
-  expect carton.check(hemmed(each(0.02, 0.001), 90)).findings.cuts
-      .map(cut => cut.panels + cut.through)
-    == [["hem", "prop", "floor"]]
+  expect names_of(cuts_in(hemmed(each(0.02, 0.001), 90))) == [["hem", "prop", "floor"]]
 }
 
 test "a hem with no thickness doesn't cut its floor beside a point where creases meet" {

@@ -2,8 +2,7 @@ import random
 import ./carton
 import ./design { Design }
 import ./helpers/designs { anywhere, bend, corners, letter, rectangle, scrambled, strip, turned }
-
-fn cuts_in(design: Design) -> List<Cut> { carton.check(design).findings.cuts }
+import ./helpers/reports { cuts_in, names_of }
 
 // The strip curls around, so that d comes straight down and ends on a at x = 20. More panels
 // follow.
@@ -79,7 +78,7 @@ test "a hem is on the side that it was folded toward" {
 test "a panel can't be doubled over in both directions" {
   var design = strip([30.0, 10.0], [180.0])
   design.creases += strip([30.0, 10.0], [-180.0]).creases
-  expect cuts_in(design).map(cut => cut.panels + cut.through) == [["b", "a"]]
+  expect names_of(cuts_in(design)) == [["b", "a"]]
 }
 
 test "a crease may nest in another, or touch it, but not pass through it" (degrees: u8) {
@@ -128,8 +127,7 @@ test "a lip that ends inside a bend doesn't cut it, though its own crease is clo
 
 test "board that carries on from a narrow panel is followed through a bend" {
   widths = [20.0, 10.0, 10.0, 200.0.sqrt(), each(0.05, 0.2), 5.0]
-  expect cuts_in(strip(widths, [90.0, 90.0, 135.0, 0.0, 0.0])).map(cut => cut.panels + cut.through)
-    == [["d", "f", "a", "b"]]
+  expect names_of(cuts_in(strip(widths, [90.0, 90.0, 135.0, 0.0, 0.0]))) == [["d", "f", "a", "b"]]
   expect cuts_in(strip(widths, [90.0, 90.0, 135.0, 80.0, 80.0])).is_empty()
 }
 

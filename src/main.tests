@@ -2,6 +2,7 @@
 import server/scenarios { CommandResult, run_command, write_file }
 import ./helpers/designs { bend, corners, glue, strip }
 import ./helpers/dxf_files { file, groups, label, polyline, sleeve, upright }
+import ./helpers/examples { bad_sleeve, tuck_box, tuck_box_dieline, tuck_box_plan }
 
 fn with_tool(scene: fn()) {
   corner = json.encode(strip([10.0, 5.0], [90.0]))
@@ -171,8 +172,6 @@ test "a hole is printed below its panel" with scenarios {
   })
 }
 
-const bad_sleeve: [u8] = embed "../examples/bad-sleeve.json"
-
 test "the README's example" with scenarios {
   with_tool(() => {
     ran = run_command("- --hold top", input: bad_sleeve)
@@ -192,20 +191,20 @@ fn with_limit(source: [u8], max_size: Str) -> List<u8> {
 
 test "a carton that fits has the report that it has with no limit" with scenarios {
   with_tool(() => {
-    words = run_command("-", input: typed_box)
+    words = run_command("-", input: tuck_box)
     expect words.exit_code == 0 and not words.stdout.contains("BIG")
-    expect run_command("-", input: with_limit(typed_box, "[61, 41, 101]")) == words
+    expect run_command("-", input: with_limit(tuck_box, "[61, 41, 101]")) == words
 
-    as_json = run_command("- --json", input: typed_box)
+    as_json = run_command("- --json", input: tuck_box)
     expect as_json.stdout.contains(`"size":[100.4,60.4,40.4]`)
     expect as_json.stdout.contains(`"too_big":false`)
-    expect run_command("- --json", input: with_limit(typed_box, "[61, 41, 101]")) == as_json
+    expect run_command("- --json", input: with_limit(tuck_box, "[61, 41, 101]")) == as_json
   })
 }
 
 test "a carton that's too big has a fault, with its limits longest first" with scenarios {
   with_tool(() => {
-    limited = with_limit(typed_box, "[60, 40, 100]")
+    limited = with_limit(tuck_box, "[60, 40, 100]")
     ran = run_command("-", input: limited)
     expect ran.exit_code == 1
     expect ran.stdout.lines().last_items(5) == [
@@ -216,13 +215,13 @@ test "a carton that's too big has a fault, with its limits longest first" with s
       "The carton has faults.",
     ]
 
-    unlimited = run_command("- --json", input: typed_box).stdout
+    unlimited = run_command("- --json", input: tuck_box).stdout
     expect run_command("- --json", input: limited) == CommandResult {
       exit_code: 1,
       stdout: unlimited.replace(`"too_big":false`, `"too_big":true`),
     }
 
-    expect run_command("-", input: with_limit(typed_box, "[-0.0, 40.3994, 1e6]")).stdout
+    expect run_command("-", input: with_limit(tuck_box, "[-0.0, 40.3994, 1e6]")).stdout
       .contains("fit in 1000000 x 40.3994 x 0 mm\n")
   })
 }
@@ -307,27 +306,23 @@ test "a name can't forge a line of the report" with scenarios {
   })
 }
 
-const typed_box: [u8] = embed "../examples/tuck-box.json"
-const box_plan: [u8] = embed "../examples/tuck-box-plan.json"
-const box_dieline: [u8] = embed "../examples/tuck-box.dxf"
-
 test "the README's dieline has the findings of the typed box" with scenarios {
   with_tool(() => {
-    write_file("box.dxf", box_dieline)
-    ran = run_command("- --dieline box.dxf --hold lid --json", input: box_plan)
+    write_file("box.dxf", tuck_box_dieline)
+    ran = run_command("- --dieline box.dxf --hold lid --json", input: tuck_box_plan)
     report = json.decode<Report>(ran.stdout)
     expect ran.exit_code == 0 and report.held == "lid"
-    expect report.findings == carton.check(design.parse(typed_box)).findings
+    expect report.findings == carton.check(design.parse(tuck_box)).findings
   })
 }
 
 test "a dieline has a size, and its design may limit it" with scenarios {
   with_tool(() => {
-    write_file("box.dxf", box_dieline)
-    small = run_command("- --dieline box.dxf", input: with_limit(box_plan, "[61, 41, 101]"))
+    write_file("box.dxf", tuck_box_dieline)
+    small = run_command("- --dieline box.dxf", input: with_limit(tuck_box_plan, "[61, 41, 101]"))
     expect small.exit_code == 0 and small.stdout.contains("\nSize: 100.4 x 60.4 x 40.4 mm\n")
 
-    big = run_command("- --dieline box.dxf", input: with_limit(box_plan, "[60, 40, 100]"))
+    big = run_command("- --dieline box.dxf", input: with_limit(tuck_box_plan, "[60, 40, 100]"))
     expect big.exit_code == 1
     expect big.stdout.ends_with("doesn't fit in 100 x 60 x 40 mm\nThe carton has faults.\n")
   })
@@ -345,9 +340,9 @@ test "a limit that isn't three lengths exits with 2, with or without a dieline" 
     `[100, 60, "40"]`,
     `[100, 60, "NaN"]`,
   )
-  (command, source) = each(("-", typed_box), ("- --dieline box.dxf", box_plan))
+  (command, source) = each(("-", tuck_box), ("- --dieline box.dxf", tuck_box_plan))
   with_tool(() => {
-    write_file("box.dxf", box_dieline)
+    write_file("box.dxf", tuck_box_dieline)
     ran = run_command(command, input: with_limit(source, limit))
     expect ran.exit_code == 2 and ran.stdout == "" and ran.stderr.contains("max_size")
   })

@@ -3,6 +3,7 @@ import random { Rng }
 import ./carton
 import ./design { Design, Panel, Position }
 import ./helpers/designs { any_way, anywhere, bend, corners, letter, many_ways, rectangle }
+import ./helpers/reports { cuts_in, names_of }
 
 // The prop comes straight down on the point where a, b, c and d meet, and reaches it at x = 156.
 fn tongue(width: F64, end: F64) -> Design {
@@ -32,10 +33,7 @@ fn tongue(width: F64, end: F64) -> Design {
 
 // The floor's panels are the ones that are named by a letter.
 fn does_prop_cut_floor(design: Design) -> Bool {
-  carton.check(design).findings.cuts.any(cut => {
-    names = cut.panels + cut.through
-    names.has("prop") and names.any(name => name.size == 1)
-  })
+  names_of(cuts_in(design)).any(names => names.has("prop") and names.any(name => name.size == 1))
 }
 
 test "a tongue of any width cuts a floor where its creases meet" {

@@ -4,12 +4,15 @@ import extra/space { direction_from_degrees }
 import ./arc
 import ./helpers/designs { anywhere }
 
-fn spot(edit rng: Rng, size: F64) -> Point {
+fn random_point(edit rng: Rng, size: F64) -> Point {
   vec2(anywhere(edit rng, 0, size), anywhere(edit rng, 0, size))
 }
 
 fn scribble(edit rng: Rng, size: F64) -> List<Line> {
-  List<Line>.filled_by(rng.between(1, 9), _ => [spot(edit rng, size), spot(edit rng, size)])
+  List<Line>.filled_by(rng.between(1, 9), _ => [
+    random_point(edit rng, size),
+    random_point(edit rng, size),
+  ])
 }
 
 fn loose_ends(strokes: [Stroke]) -> Int {
@@ -28,7 +31,7 @@ test "an end meets a line, an end or a curve at 0.01 mm, and not at over 0.02" {
   (gap, meets) = each((0.01, true), (0.0201, false))
   var rng = random.new(1)
   for _ in 0..60 {
-    (at, out) = (spot(edit rng, 9e5), direction_from_degrees(anywhere(edit rng, 0, 360)))
+    (at, out) = (random_point(edit rng, 9e5), direction_from_degrees(anywhere(edit rng, 0, 360)))
     slant = out.rotate(direction_from_degrees(anywhere(edit rng, -80, 80)))
     stem: Line = [at + out * gap, at + slant * 9.0]
     bar: Line = [at + out.perpendicular(), at - out.perpendicular()]

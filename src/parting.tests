@@ -3,8 +3,7 @@ import random
 import ./carton
 import ./design { Design, Panel, Position }
 import ./helpers/designs { any_way, anywhere, bend, corners, many_ways, turned }
-
-const tuck_box: [u8] = embed "../examples/tuck-box.json"
+import ./helpers/examples { tuck_box }
 
 // These are positions in the tuck box's list of panels.
 const lid = 5

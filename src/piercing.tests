@@ -1,8 +1,8 @@
 // Board that goes through a floor is a cut, wherever either of them is creased.
 import random { Rng }
-import ./carton
 import ./design { Design, Panel, Position }
 import ./helpers/designs { anywhere, bend, corners, rectangle, scrambled, strip }
+import ./helpers/reports { cuts_in, names_of }
 
 // A wall and a top hold a prop, which comes straight down on the floor at (30, 10) or near it.
 data Piercing {
@@ -56,19 +56,15 @@ fn Piercing.design(self) -> Design {
   design
 }
 
-fn cuts_in(design: Design) -> List<List<Text>> {
-  carton.check(design).findings.cuts.map(cut => cut.panels + cut.through)
-}
-
 test "a prop cuts the floor if it has a slanted crease inside the floor's board" {
   prop = Piercing { thickness: 4, width: 20, knee: Knee { slant: 1.5 } }
-  expect cuts_in(prop.design()) == [["prop", "foot", "floor"]]
+  expect names_of(cuts_in(prop.design())) == [["prop", "foot", "floor"]]
 }
 
 test "a tongue that's as narrow as the board is thick cuts the floor across its crease" {
   thickness = each(0.4, 4.0)
   tongue = Piercing { thickness, width: thickness, twist: 90, floor_angle: each(0.0, 45.0, -45.0) }
-  expect cuts_in(tongue.design()) == [["prop", "floor", "far floor"]]
+  expect names_of(cuts_in(tongue.design())) == [["prop", "floor", "far floor"]]
 }
 
 // Either 0, or up to `size` from it.
@@ -101,7 +97,7 @@ test "board that goes right through a floor cuts it, however each of them is cre
   var rng = random.new(1)
   for _ in 0..3000 {
     prop = random_piercing(edit rng)
-    is_cut = cuts_in(scrambled(edit rng, prop.design())).any(names => {
+    is_cut = names_of(cuts_in(scrambled(edit rng, prop.design()))).any(names => {
       (names.has("prop") or names.has("foot")) and (names.has("floor") or names.has("far floor"))
     })
 
@@ -120,14 +116,14 @@ test "the same board doesn't if it ends inside the floor, or has a slot or a sli
 
     var short = Piercing { ..prop, length: 30.0 + [0.0, half, half + 0.01][rng.below(3)] }
     if edit short.knee is some(knee) { knee.depth = -knee.slant.abs() - half / 2.0 }
-    expect (short, cuts_in(scrambled(edit rng, short.design()))) == (short, [])
+    expect (short, names_of(cuts_in(scrambled(edit rng, short.design())))) == (short, [])
 
     // A wide prop may catch each end of its slot by the allowance.
     caught = if prop.width > 3.0 * half and rng.chance(0.5) { half + 0.01 } else { 0.0 }
     reach = prop.width / 2.0 - caught
     across = Piercing { ..prop, twist: 90, offset: 0 }
     slotted = with_slot(across.design(), reach, [0.0, half][rng.below(2)])
-    expect (across, cuts_in(scrambled(edit rng, slotted))) == (across, [])
+    expect (across, names_of(cuts_in(scrambled(edit rng, slotted)))) == (across, [])
   }
 }
 
@@ -155,5 +151,5 @@ fn with_slot(take design: Design, reach: F64, half_width: F64) -> Design {
 test "board that's creased just above a corner can't go out through it" {
   // The shelf e touches the wall b 0.25 mm above the floor a, and f slopes down from there.
   design = strip([14.0, 10.25, 20.0, 10.0, 20.0, 10.0], [-90.0, -90.0, -90.0, -90.0, 135.0])
-  expect cuts_in(design) == [["e", "f", "a", "b"]]
+  expect names_of(cuts_in(design)) == [["e", "f", "a", "b"]]
 }

@@ -5,9 +5,7 @@ import ./dieline
 import ./dxf
 import ./helpers/designs { anywhere, bend, corners, patchwork, rectangle, scrambled }
 import ./helpers/dxf_files { circle, file, label }
-
-const tuck_box: [u8] = embed "../examples/tuck-box.json"
-const bad_sleeve: [u8] = embed "../examples/bad-sleeve.json"
+import ./helpers/examples { bad_sleeve, tuck_box }
 
 fn open_box() -> Design {
   var box = design.parse(tuck_box)

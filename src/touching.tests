@@ -5,12 +5,13 @@ import ./design { Design, Panel, Position }
 import ./helpers/designs {
   bend, corners, moved, random_outline, rectangle, scrambled, tenths, turned,
 }
+import ./helpers/reports { names_of }
 
 // Names what passes through what, if that's all that's wrong.
-fn cuts_in(design: Design) -> List<List<Text>> {
+fn only_cuts(design: Design) -> List<List<Text>> {
   findings = carton.check(design).findings
   if findings.is_sound() != findings.cuts.is_empty() { panic("there's a fault that isn't a cut") }
-  findings.cuts.map(cut => cut.panels + cut.through)
+  names_of(findings.cuts)
 }
 
 // A tray with a tapered rollover wall, which reaches the middle of the floor if it ends at -104.
@@ -30,13 +31,13 @@ fn tray(end: F64) -> Design {
 test "a tapered wall may stand on the floor" {
   var design = Design { ..tray(-104), thickness: each(1.5, 0.0) }
   if each(false, true) { design.panels.reverse() }
-  expect cuts_in(design).is_empty()
+  expect only_cuts(design).is_empty()
 }
 
-test "a tapered wall may end inside the floor's board" { expect cuts_in(tray(-104.7)).is_empty() }
+test "a tapered wall may end inside the floor's board" { expect only_cuts(tray(-104.7)).is_empty() }
 
 test "a tapered wall that comes out below the floor cuts it" {
-  expect cuts_in(tray(-104.8)) == [["inner", "base"]]
+  expect only_cuts(tray(-104.8)) == [["inner", "base"]]
 }
 
 // A sleeve with a pointed prop, whose tip reaches the middle of the base if it's at 156.
@@ -53,10 +54,10 @@ fn sleeve(tip: F64) -> Design {
   }
 }
 
-test "a pointed flap may rest on a panel" { expect cuts_in(sleeve(156)).is_empty() }
+test "a pointed flap may rest on a panel" { expect only_cuts(sleeve(156)).is_empty() }
 
 test "a pointed flap whose tip comes out cuts the panel" {
-  expect cuts_in(sleeve(156.3)) == [["prop", "base"]]
+  expect only_cuts(sleeve(156.3)) == [["prop", "base"]]
 }
 
 // A box that's 60 mm wide, and is closed by two tapered flaps of this length.
@@ -81,15 +82,15 @@ fn two_flaps(length: F64) -> Design {
 }
 
 test "two flaps may each end at the other's crease" {
-  expect cuts_in(moved(two_flaps(60), 0, each(0.0, 20.0))).is_empty()
+  expect only_cuts(moved(two_flaps(60), 0, each(0.0, 20.0))).is_empty()
 }
 
 test "of two flaps that overhang each other's crease, one goes through the far wall" {
-  expect cuts_in(two_flaps(62)) == [["right", "right flap", "left flap"]]
+  expect only_cuts(two_flaps(62)) == [["right", "right flap", "left flap"]]
 }
 
 test "a wall may go just as far past the floor as a drawing's precision, wherever it's drawn" {
-  expect cuts_in(moved(tray(-104.76), F64(each(0..20)) * 1.1, 0)).is_empty()
+  expect only_cuts(moved(tray(-104.76), F64(each(0..20)) * 1.1, 0)).is_empty()
 }
 
 // A wall and a top carry a prop, which comes straight down from `height` to the floor at x = 20.
@@ -140,7 +141,7 @@ test "a panel of any outline that ends on another, or inside its board, never cu
     half = thickness / 2.0
     depth = [-half, 0.0, half, half + 0.01, thickness * rng.float() - half][rng.below(5)]
     design = random_prop(edit rng, thickness, depth)
-    expect (design, cuts_in(design)) == (design, [])
+    expect (design, only_cuts(design)) == (design, [])
   }
 }
 
@@ -150,7 +151,7 @@ test "a panel of any outline that comes out of the far side of another always cu
     thickness = thicknesses[rng.below(4)]
     depth = thickness / 2.0 + [0.02, 0.1, 0.1 + tenths(edit rng, 0, 9)][rng.below(3)]
     design = random_prop(edit rng, thickness, depth)
-    expect (design, cuts_in(design).map(names => names.has("prop"))) == (design, [true])
+    expect (design, only_cuts(design).map(names => names.has("prop"))) == (design, [true])
   }
 }
 
@@ -176,7 +177,7 @@ test "a panel that's creased inside another's board cuts it just when it comes o
     outline = random_outline(edit rng, (end_depth - depth) / angle.to_radians().cos())
     is_creased = rng.chance(0.5)
     design = scrambled(edit rng, footed(thickness, depth, angle, outline, is_creased))
-    cuts = cuts_in(design) catch refusal {
+    cuts = only_cuts(design) catch refusal {
       // A notch that leaves only a sliver along the crease parts the foot.
       expect refusal.mistake is :in_pieces and outline.any(((x, _)) => 0.0 < x < 0.01)
       continue
@@ -195,7 +196,7 @@ test "a panel that lies flat in another's board never cuts it, wherever it goes 
     droop = (end_depth - depth).atan2(20.0).to_degrees()
     outline = random_outline(edit rng, tenths(edit rng, 1, 200))
     design = scrambled(edit rng, footed(thickness, depth, droop - 90.0, outline, false))
-    expect (design, cuts_in(design)) == (design, [])
+    expect (design, only_cuts(design)) == (design, [])
   }
 }
 
@@ -208,7 +209,7 @@ test "an edge that's drawn twice has no board along it to cut with" {
     // A line with no width goes through the floor.
     tip = (height + past, 7.3 + past * lean)
     whisker: List<Position> = [(0, 0), (9, 0), (9, 7.3), tip, (9, 7.3), (9, 20), (0, 20)]
-    expect cuts_in(scrambled(edit rng, propped(0.4, height, whisker, false))).is_empty()
+    expect only_cuts(scrambled(edit rng, propped(0.4, height, whisker, false))).is_empty()
 
     // A hole that shares three edges with the outline takes away all that would have gone through.
     drop = (height + past) * lean / 4.0
@@ -217,6 +218,6 @@ test "an edge that's drawn twice has no board along it to cut with" {
     far = trimmed.panels[3].outline[1..3]
     (x, y) = (40.0 + height * 2.0, height * lean / 4.0)
     trimmed.panels[3].holes = [[(x, y), far[0], far[1], (x, 20.0 + y)]]
-    expect cuts_in(turned(trimmed, tenths(edit rng, 0, 360))).is_empty()
+    expect only_cuts(turned(trimmed, tenths(edit rng, 0, 360))).is_empty()
   }
 }

@@ -4,7 +4,7 @@ import random { Rng }
 import extra/space { direction_from_degrees }
 import ./arc
 import ./carton { Findings }
-import ./design { Design, Plan, Position }
+import ./design { Design, Plan }
 import ./dieline
 import ./dxf { Drawing, Line }
 import ./helpers/blocks { diced, random_blocks, whole }
