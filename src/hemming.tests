@@ -1,8 +1,9 @@
 // A hem doesn't cut the panel that it lies flat on, whatever creases meet beside it.
 import random { Rng }
 import ./carton
-import ./design { Design, Panel, Position }
-import ./helpers/designs { any_way, anywhere, bend, letter, many_ways, rectangle }
+import ./design { Design, Panel }
+import ./helpers/designs { any_way, anywhere, bend, many_ways, rectangle }
+import ./helpers/fans { Fan, ray }
 import ./helpers/reports { cuts_in, names_of }
 
 // The hem covers half of the floor, and its prop starts where near and far meet the floor.
@@ -63,56 +64,35 @@ test "a hem with no thickness doesn't cut its floor beside a point where creases
   }
 }
 
-// Panels around the origin. The first is the floor, and the others are all folded down below it.
-data Fan {
-  sectors: List<F64>,  // each panel's angle at the origin
-  angles: List<F64>,   // of the crease after each panel
-}
-
-// Either the floor has one straight edge with two panels on it, or four creases fold together.
+// The first panel is the floor, and the others are all folded down below it. Either the floor has
+// one straight edge with two panels on it, or four creases fold together.
 fn random_fan(edit rng: Rng) -> Fan {
   loop {
     (a, b) = (anywhere(edit rng, 20, 160), anywhere(edit rng, 20, 160))
     major = -[90.0, anywhere(edit rng, 90, 165)][rng.below(2)]
     if rng.chance(0.3) {
-      return Fan { sectors: [180, a, 180.0 - a], angles: [major, 0, major] }
+      return Fan.of_sectors([180.0, a, 180.0 - a], [major, 0, major])
     }
 
-    ratio = ((a + b) / 2.0).to_radians().cos() / ((a - b) / 2.0).to_radians().cos()
-    minor = 2.0 * (ratio * (major / 2.0).to_radians().tan()).atan().to_degrees()
-    if 90.0 <= minor <= 165.0 {
-      return Fan { sectors: [a, b, 180.0 - a, 180.0 - b], angles: [-minor, major, minor, major] }
-    }
+    fan = Fan.of_four_creases(a, b, major)
+    if -165.0 <= fan.angles[0] <= -90.0 { return fan }
   }
 }
 
-fn ray(degrees: F64) -> Position {
-  (100.0 * degrees.to_radians().cos(), 100.0 * degrees.to_radians().sin())
-}
-
-// The hem is folded back from x = 120, and the prop starts `short_by` from the origin.
-fn Fan.design(self, thickness: F64, short_by: F64, prop_angle: F64) -> Design {
-  var heading = @sectors[0] / 2.0
-  var design = Design {
+// The floor goes on to x = 120, where the hem is folded back. The prop starts `short_by` from the
+// origin.
+fn hemmed_fan(fan: Fan, thickness: F64, short_by: F64, prop_angle: F64) -> Design {
+  triangles = fan.design(radius: 100)
+  (start, end) = (ray(fan.bearings[0], 100), ray(fan.bearings[1], 100))
+  Design {
     thickness,
     panels: [
-      Panel { name: "a", outline: [(0, 0), ray(-heading), (120, -20), (120, 20), ray(heading)] },
+      Panel { name: "a", outline: [(0, 0), start, (120, -20), (120, 20), end] },
       rectangle("hem", 120, -10, 120.0 - short_by, 20),
       rectangle("prop", 240.0 - short_by, -10, 20, 20),
-    ],
-    creases: [bend("a", "hem", 180), bend("hem", "prop", prop_angle)],
+    ] + triangles.panels[1..],
+    creases: [bend("a", "hem", 180), bend("hem", "prop", prop_angle)] + triangles.creases,
   }
-
-  for i, sector in @sectors {
-    design.creases.push(bend(letter(i), letter((i + 1) % @sectors.size), @angles[i]))
-    if i == 0 { continue }
-
-    outline: List<Position> = [(0, 0), ray(heading), ray(heading + sector)]
-    design.panels.push(Panel { name: letter(i), outline })
-    heading += sector
-  }
-
-  design
 }
 
 test "a hem and its prop cut a floor just when the prop turns into it, however a loop closes there" {
@@ -130,9 +110,9 @@ test "a hem and its prop cut a floor just when the prop turns into it, however a
     is_down = rng.chance(0.2)
     angle = [90.0, anywhere(edit rng, 60, 130)][rng.below(2)]
     design = if is_down {
-      fan.design(thickness, 30, angle)
+      hemmed_fan(fan, thickness, 30, angle)
     } else {
-      fan.design(thickness, 0, -angle)
+      hemmed_fan(fan, thickness, 0, -angle)
     }
 
     findings = carton.check(any_way(edit rng, design)).findings

@@ -1,7 +1,8 @@
 import random
 import ./carton
-import ./design { Design, Panel, Position }
+import ./design { Design, Panel }
 import ./helpers/designs { Angle, anywhere, bend, comb, letter, rectangle, scrambled, turned }
+import ./helpers/fans { Fan }
 import ./numbers { rounded }
 
 fn open_loops(design: Design, hold: Str) -> List<OpenLoop> {
@@ -100,30 +101,13 @@ test "creases that form no loop never disagree" (angles: [Angle; 8], degrees: u8
     .is_empty()
 }
 
-// Triangles around a point, with a crease along each of these bearings. Those are in rising order.
-fn fan(bearings: [F64], angles: [F64]) -> Design {
-  count = bearings.size
-  rim: List<Position> =
-    bearings.map(bearing => (30.0 * bearing.to_radians().cos(), 30.0 * bearing.to_radians().sin()))
-  Design {
-    thickness: 0.4,
-    panels: List.filled_by(count, i => Panel {
-      name: letter(i),
-      outline: [(0, 0), rim[i], rim[(i + 1) % count]],
-    }),
-    creases: List.filled_by(
-      count,
-      i => bend(letter((i + count - 1) % count), letter(i), angles[i]),
-    ),
-  }
-}
-
 // A plain model: how far a walk around a fan has turned when it's back at its start, in degrees.
 // It multiplies quaternions, where the code has matrices.
-fn turn_around(bearings: [F64], angles: [F64]) -> F64 {
+fn turn_around(fan: Fan) -> F64 {
   var scalar = 1.0, vector = vec3(0.0, 0.0, 0.0)
-  for i, bearing in bearings {
-    half = angles[i].to_radians() / 2.0
+  for i, angle in fan.angles {
+    bearing = fan.bearings[(i + 1) % fan.bearings.size]
+    half = angle.to_radians() / 2.0
     axis = vec3(bearing.to_radians().cos(), bearing.to_radians().sin(), 0.0) * half.sin()
     next = axis * scalar + vector * half.cos() + vector.cross(axis)
     scalar = scalar * half.cos() - vector.dot(axis)
@@ -140,11 +124,11 @@ test "a loop of slanted creases is reported just when the plain model says that 
     bearings =
       List.filled_by(count, i => (F64(i) + anywhere(edit rng, 0, 0.8)) * 360.0 / F64(count))
     widest = [0.1, 0.1, 5.0, 180.0][rng.below(4)]
-    angles = List.filled_by(count, _ => anywhere(edit rng, -widest, widest))
-    turn = turn_around(bearings, angles)
+    fan = Fan { bearings, angles: List.filled_by(count, _ => anywhere(edit rng, -widest, widest)) }
+    turn = turn_around(fan)
     if turn.is_near(0.1, 1e-4) { continue }
 
-    found = open_loops(scrambled(edit rng, fan(bearings, angles)), letter(rng.below(count)))
+    found = open_loops(scrambled(edit rng, fan.design(radius: 30)), letter(rng.below(count)))
     expect found.size == if turn > 0.1 { 1 } else { 0 }
     for open in found {
       expect open.angle.is_near(turn, 1e-4)
@@ -159,21 +143,16 @@ test "a loop of slanted creases is reported just when the plain model says that 
 test "a point that can fold closes at every stage, until any one of its angles is changed" {
   var rng = random.new(2)
   for _ in 0..1000 {
-    // Opposite sectors add up to 180°, so the point folds flat. This is the known formula for it.
     (a, b) = (anywhere(edit rng, 20, 160), anywhere(edit rng, 20, 160))
-    ratio = ((a + b) / 2.0).to_radians().cos() / ((a - b) / 2.0).to_radians().cos()
-    major = anywhere(edit rng, -170, 170)
-    minor = 2.0 * (ratio * (major / 2.0).to_radians().tan()).atan().to_degrees()
-    bearings = [0.0, a, a + b, 180.0 + b]
-    var angles = [major, -minor, major, minor]
-    expect turn_around(bearings, angles) < 1e-9
+    var fan = Fan.of_four_creases(a, b, major: anywhere(edit rng, -170, 170))
+    expect turn_around(fan) < 1e-9
 
-    exact = Design { ..scrambled(edit rng, fan(bearings, angles)), angle_tolerance: 0 }
+    exact = Design { ..scrambled(edit rng, fan.design(radius: 30)), angle_tolerance: 0 }
     expect open_loops(exact, letter(rng.below(4))) == []
 
     error = [0.1, -0.1, 0.1001, -0.1001, 9.0][rng.below(5)]
-    angles[rng.below(4)] += error
-    found = open_loops(scrambled(edit rng, fan(bearings, angles)), letter(rng.below(4)))
+    fan.angles[rng.below(4)] += error
+    found = open_loops(scrambled(edit rng, fan.design(radius: 30)), letter(rng.below(4)))
     expect found.map(open => open.angle) == if error.abs() <= 0.1 { [] } else { [error.abs()] }
   }
 }

@@ -1,8 +1,9 @@
 // Board that goes through a point where creases meet is a cut, however narrow it is.
 import random { Rng }
 import ./carton
-import ./design { Design, Panel, Position }
-import ./helpers/designs { any_way, anywhere, bend, corners, letter, many_ways, rectangle }
+import ./design { Design, Position }
+import ./helpers/designs { any_way, anywhere, bend, corners, many_ways, rectangle }
+import ./helpers/fans { Fan, ray }
 import ./helpers/reports { cuts_in, names_of }
 
 // The prop comes straight down on the point where a, b, c and d meet, and reaches it at x = 156.
@@ -58,74 +59,56 @@ test "the same tongue may go through a slot where the creases would meet" {
 }
 
 // A floor of triangles around the origin, and a prop that comes straight down on it from 40 mm up.
-data Fan {
+data Propped {
   thickness: F64,
-  sectors: List<F64>,  // each triangle's angle at the origin
-  angles: List<F64>,   // of the crease after each triangle
+  floor: Fan,
   aim: Position,
   width: F64,
   depth: F64 = 30.0,  // how far the prop goes past the origin
 }
 
-fn ray(degrees: F64, length: F64) -> Position {
-  (length * degrees.to_radians().cos(), length * degrees.to_radians().sin())
-}
-
-fn Fan.design(self) -> Design {
+fn Propped.design(self) -> Design {
   // The first triangle's far edge is at x = `edge`, and carries the wall.
-  var heading = -@sectors[0] / 2.0
-  (edge, _) = ray(heading, 36)
+  (edge, _) = ray(@floor.bearings[0], 36)
   reach = edge - @aim.0
-  var design = Design {
+  floor = @floor.design(radius: 36)
+  Design {
     thickness: @thickness,
     panels: [
       rectangle("wall", edge, -5, 40, 10),
       rectangle("top", edge + 40.0, -5, reach, 10),
       rectangle("prop", edge + 40.0 + reach, @aim.1 - @width / 2.0, 40.0 + @depth, @width),
-    ],
-    creases: [bend("a", "wall", 90), bend("wall", "top", 90), bend("top", "prop", 90)],
+    ] + floor.panels,
+    creases: [bend("a", "wall", 90), bend("wall", "top", 90), bend("top", "prop", 90)]
+      + floor.creases,
   }
-
-  for i, sector in @sectors {
-    outline: List<Position> = [(0, 0), ray(heading, 36), ray(heading + sector, 36)]
-    design.panels.push(Panel { name: letter(i), outline })
-    design.creases.push(bend(letter(i), letter((i + 1) % @sectors.size), @angles[i]))
-    heading += sector
-  }
-
-  design
 }
 
 // The floor is flat with up to twelve creases, or has four that fold together.
-fn random_fan(edit rng: Rng) -> Fan {
+fn random_prop(edit rng: Rng) -> Propped {
   thickness = [0.4, 3.0][rng.below(2)]
   (count, miss) = (rng.between(3, 12), thickness * [0.0, 0.1, 0.7][rng.below(3)])
-  var fan = Fan {
+  var prop = Propped {
     thickness,
-    sectors: List.filled(count, 360.0 / F64(count)),
-    angles: List.filled(count, 0.0),
+    floor: Fan.of_sectors(List.filled(count, 360.0 / F64(count)), List.filled(count, 0.0)),
     aim: (anywhere(edit rng, -miss, miss), anywhere(edit rng, -miss, miss)),
     width: [0.015, 0.3 * thickness, thickness][rng.below(3)],
   }
 
   if rng.chance(0.7) {
     (a, b) = (anywhere(edit rng, 50, 130), anywhere(edit rng, 50, 130))
-    major = anywhere(edit rng, -60, 60)
-    ratio = ((a + b) / 2.0).to_radians().cos() / ((a - b) / 2.0).to_radians().cos()
-    minor = 2.0 * (ratio * (major / 2.0).to_radians().tan()).atan().to_degrees()
-    fan.sectors = [a, b, 180.0 - a, 180.0 - b]
-    fan.angles = [-minor, major, minor, major]
+    prop.floor = Fan.of_four_creases(a, b, major: anywhere(edit rng, -60, 60))
   }
 
-  fan
+  prop
 }
 
 test "a prop that goes through a floor cuts it, however many creases meet there, flat or folded" {
   set_time_limit(120s)
   var rng = random.new(1)
   for _ in 0..1000 {
-    fan = random_fan(edit rng)
-    expect (fan, does_prop_cut_floor(any_way(edit rng, fan.design()))) == (fan, true)
+    prop = random_prop(edit rng)
+    expect (prop, does_prop_cut_floor(any_way(edit rng, prop.design()))) == (prop, true)
   }
 }
 
@@ -133,12 +116,13 @@ test "a prop that ends inside the board where creases meet doesn't cut it" {
   set_time_limit(120s)
   var rng = random.new(2)
   for _ in 0..1000 {
-    var fan = Fan { ..random_fan(edit rng), aim: (0, 0) }
+    var prop = Propped { ..random_prop(edit rng), aim: (0, 0) }
 
     // All of the prop's end is within half the thickness of the origin.
-    deepest = (fan.thickness.powi(2) - fan.width.powi(2)).sqrt() / 2.0
-    fan.depth = deepest * [0.0, 1.0, rng.float()][rng.below(3)]
-    expect (fan, carton.check(any_way(edit rng, fan.design())).findings.is_sound()) == (fan, true)
+    deepest = (prop.thickness.powi(2) - prop.width.powi(2)).sqrt() / 2.0
+    prop.depth = deepest * [0.0, 1.0, rng.float()][rng.below(3)]
+    expect (prop, carton.check(any_way(edit rng, prop.design())).findings.is_sound())
+      == (prop, true)
   }
 }
 
