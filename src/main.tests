@@ -2,7 +2,7 @@
 import server/scenarios { CommandResult, run_command, write_file }
 import ./helpers/designs { bend, corners, glue, strip }
 import ./helpers/dxf_files { file, groups, label, polyline, sleeve, upright }
-import ./helpers/examples { bad_sleeve, tuck_box, tuck_box_dieline, tuck_box_plan }
+import ./helpers/examples { bad_sleeve, good_sleeve, tuck_box, tuck_box_dieline, tuck_box_plan }
 
 fn with_tool(scene: fn()) {
   corner = json.encode(strip([10.0, 5.0], [90.0]))
@@ -169,6 +169,20 @@ test "a hole is printed below its panel" with scenarios {
   with_tool(() => {
     expect run_on(windowed).stdout.lines()[3]
       == "    hole: (10, 2, 1) (10, 2, 4) (10, 6, 4) (10, 6, 1)"
+  })
+}
+
+const readme: [u8] = embed "../README.md"
+
+test "the README's first carton runs as it's shown" with scenarios {
+  with_tool(() => {
+    ran = run_command("-", input: good_sleeve)
+    expect ran.exit_code == 0 and readme.contains(good_sleeve)
+    expect readme.contains(ran.stdout.lines().map(line => "    {line}\n").join(""))
+
+    var flipped = design.parse(good_sleeve)
+    flipped.creases[3].direction = :valley
+    expect run_on(flipped).stdout.contains("\nMISS  flap")
   })
 }
 
