@@ -14,7 +14,7 @@
 // They share these words:
 //
 // - A base is the one panel that another is measured against, in a space where it lies as drawn.
-// - A wall is a group of joined panels, which is taken as one board with two faces (walls.stet).
+// - A wall is a group of one or more joined panels, taken as one board with two faces (walls.stet).
 // - A joint is one unbroken stretch of a crease that isn't in an open loop (joint.stet).
 // - A seam is a joint, or several that are so close together that they act as one (seam.stet).
 // - A panel is flush with a base if all of it that's over the base is within the allowance.
